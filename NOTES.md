@@ -1,0 +1,24 @@
+# Notes
+
+## Open questions
+SPEC.md is a brief, so these were decided here. Each is worth the owner's check.
+1. **Which excess does the contract pay for?** Each rock class has an overbreak tolerance and a pay
+   limit, both measured outward from the outline. Only the excess between the two is paid, at the
+   class's price. A tolerance of 0 gives a contract that pays from the outline to a pay line. Nobody
+   is asked whether the geology or the blasting caused the excess.
+2. **Who accepts?** An engineer does, and only a survey whose sections all pass. It's final, though a
+   later survey can take its place. Sections may be any distance apart: the engineer judges that.
+3. **Which survey is the latest?** The one submitted last, whatever the order of acceptance.
+4. **What if the design changes after acceptance?** The length keeps its accepted price until a later
+   survey of it is accepted.
+5. **What is the rock like between two measured points?** It's taken to be straight, and judged like
+   the points. So a corner that wasn't measured can fail a section.
+
+## Rules that must always hold
+1. Excess excavation on one side never cancels intruding rock on the other.
+2. A section with too wide a gap between measured points never passes.
+3. A survey is never accepted unless all of its sections pass.
+4. Each length of tunnel is paid for once, using its latest accepted survey.
+5. What was measured or accepted, and the terms that it was judged by, are never rewritten.
+6. Only a tunnel's team sees its data. Only its engineers design and accept, and only its crew
+   submits.
