@@ -1,0 +1,29 @@
+// These tests break each rule in `State.rules` on purpose. The routes never do, so nothing else
+// would notice if a rule were weakened or removed.
+
+// A State with one tunnel, whose id is "t".
+fn sample_state() -> State {
+  var state = State {}
+  add_tunnel(edit state, "t")
+  state
+}
+
+fn add_tunnel(edit state: State, id: Str) {
+  state.tunnels.put(id, Private(id, Tunnel { name: "Albula" }))
+}
+
+// Returns whether the rules let `user_id` make this edit to the sample.
+fn is_allowed(user_id: Str, make_edit: fn(edit State)) -> Bool {
+  before = sample_state()
+  role = if user_id == "admin" { admin_role } else { 0 }
+  var after = copy before, tx = saved_state.fake_tx(user_id, Moment.epoch(), role)
+  make_edit(edit after)
+  saved_state.run_rules(before, after, edit tx)
+  tx.broken_rule is none
+}
+
+test "only an admin creates a tunnel, and it then stays" {
+  expect is_allowed("admin", state => add_tunnel(edit state, "u"))
+  expect not is_allowed("eva", state => add_tunnel(edit state, "u"))
+  expect not is_allowed("admin", state => state.tunnels.remove("t"))
+}
