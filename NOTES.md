@@ -22,3 +22,7 @@ SPEC.md is a brief, so these were decided here. Each is worth the owner's check.
 5. What was measured or accepted, and the terms that it was judged by, are never rewritten.
 6. Only a tunnel's team sees its data. Only its engineers design and accept, and only its crew
    submits.
+
+## Other rules
+- Accounts can't be removed, since the contract's records name who submitted and accepted.
+- A tunnel's last engineer can't leave or take another role (409).

@@ -8,10 +8,16 @@ import server/auth
 import server/config
 import server/http
 import server/members
+import server/private_rows
 import server/saved_state
+import ./access
 import ./accounts
 import ./state { admin_role, database }
 import ./tunnel_routes
+
+// A tunnel's rows can only be read for a member of its team. That takes this claim and those in
+// src/access.stet.
+claim never uses private_rows.read_as except [access.viewer, access.writer]
 
 fn add_routes(edit router: http.Router<Text>) {
   accounts.add_routes(edit router)

@@ -1,4 +1,7 @@
 // These tests run the real server on a simulated network, disk and clock.
+import tasks
+import server/access_test { Customer }
+import server/request_search
 import server/scenarios { TestClient, anonymous, as_user }
 
 fn with_server(scenario: fn()) {
@@ -14,11 +17,92 @@ fn log_in(name: Str) -> TestClient {
     .with_login(anonymous().post("/login", "name={name}&password={name}+password", :form))
 }
 
+// A tunnel's path, and a client for each role on its team.
+data Site { path: Text, engineer: TestClient, crew: TestClient, observer: TestClient }
+
+fn new_site(name: Str = "albula") -> Site {
+  engineer = sign_up("{name}-engineer")
+  created = log_in("admin").post(
+    "/tunnels",
+    """
+      \{"name":"{name}","engineer":"{name}-engineer"}
+      """,
+  )
+  path = "/tunnels/{created.text_at("id")}"
+  (crew, observer) = (sign_up("{name}-crew"), sign_up("{name}-observer"))
+  expect engineer.put("{path}/team/{name}-crew", `{"role":"crew"}`).status() == 204
+  expect engineer.put("{path}/team/{name}-observer", `{"role":"observer"}`).status() == 204
+  Site { path, engineer, crew, observer }
+}
+
+// ## Teams
+
 test "only an admin creates a tunnel" with scenarios {
   with_server(() => {
-    body = `{"name":"Albula"}`
+    (admin, eva) = (log_in("admin"), sign_up("eva"))
+    body = `{"name":"Albula","engineer":"eva"}`
     expect anonymous().post("/tunnels", body).status() == 401
-    expect sign_up("eva").post("/tunnels", body).status() == 403
-    expect log_in("admin").post("/tunnels", body).text_at("name") == "Albula"
+    expect eva.post("/tunnels", body).status() == 403
+    expect admin.post("/tunnels", body.replace("eva", "nobody")).text_at("error") == "no_member"
+    expect admin.post("/tunnels", body).status() == 201
+    expect eva.get("/tunnels").text_at("items.0.name") == "Albula"
+    expect admin.get("/tunnels").int_at("items.size") == 0
   })
+}
+
+test "someone who is taken off the team no longer sees the tunnel" with scenarios {
+  with_server(() => {
+    Site { path, engineer, crew, .. } = new_site()
+    expect crew.get("{path}/team").int_at("items.size") == 3
+    expect crew.put("{path}/team/albula-crew", `{"role":"engineer"}`).status() == 403
+    expect engineer.delete("{path}/team/albula-crew").status() == 204
+    expect crew.get("{path}/team").status() == 404
+  })
+}
+
+test "when two engineers leave at once, one has to stay" with scenarios {
+  with_server(() => {
+    Site { path, engineer, crew, .. } = new_site()
+    expect engineer.put("{path}/team/albula-crew", `{"role":"engineer"}`).status() == 204
+    statuses = simulate(only: [], () => tasks.map([engineer, crew], leaver => {
+      leaver.delete("{path}/team/{leaver.name}").status()
+    }))
+
+    expect statuses.sorted() == [204, 409]
+  })
+}
+
+// ## Every route
+
+// The next two tests find each route by themselves. If one of them can't make a request work, send
+// that route one here.
+fn set_up_customer(name: Str) -> Customer {
+  site = new_site(name)
+  Site { path, engineer, crew, observer } = site
+  spare = sign_up("{name}-spare")
+  _ = engineer.put("{path}/team/{name}-spare", `{"role":"engineer"}`)
+  Customer {
+    people: [engineer, crew, observer],
+    staff: [log_in("admin")],
+    staff_only: ["POST /tunnels"],
+    refused: [
+      (crew, "POST PUT DELETE /tunnels/:tunnel/*"),
+      (observer, "POST PUT DELETE /tunnels/:tunnel/*"),
+    ],
+    leavers: [(spare, engineer.new_request("DELETE", "{path}/team/{name}-spare", ""))],
+  }
+}
+
+test "each route keeps tunnels and roles apart" with scenarios {
+  set_time_limit(10m)
+
+  // One person may work on several tunnels, so an engineer may add any account to the team.
+  access_test.run(with_server, set_up_customer, [
+    :shared_input("PUT /tunnels/:tunnel/team/:name", "name"),
+  ])
+}
+
+test "no sequence of requests breaks a rule" (seed: request_search.Seed) with scenarios {
+  set_time_limit(5m)
+  request_search.run(with_server, seed, set_up_customer)
 }

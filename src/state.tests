@@ -1,10 +1,12 @@
 // These tests break each rule in `State.rules` on purpose. The routes never do, so nothing else
 // would notice if a rule were weakened or removed.
 
-// A State with one tunnel, whose id is "t".
+// A State with one tunnel, whose id is "t". Eva is its engineer, and Cla is on its crew.
 fn sample_state() -> State {
   var state = State {}
   add_tunnel(edit state, "t")
+  state.roles.put(("t", "eva"), :engineer)
+  state.roles.put(("t", "cla"), :crew)
   state
 }
 
@@ -26,4 +28,14 @@ test "only an admin creates a tunnel, and it then stays" {
   expect is_allowed("admin", state => add_tunnel(edit state, "u"))
   expect not is_allowed("eva", state => add_tunnel(edit state, "u"))
   expect not is_allowed("admin", state => state.tunnels.remove("t"))
+}
+
+test "only its engineers change a tunnel's team" {
+  expect is_allowed("eva", state => state.roles.put(("t", "cla"), :engineer))
+  expect not is_allowed(each("cla", "admin"), state => state.roles.put(("t", "cla"), :engineer))
+}
+
+test "a tunnel has an engineer" {
+  expect not is_allowed("eva", state => state.roles.remove(("t", "eva")))
+  expect not is_allowed("eva", state => state.roles.put(("t", "eva"), :crew))
 }

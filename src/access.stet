@@ -1,0 +1,51 @@
+// Who may do what. Handlers look inside a tunnel's rows only through a Viewer.
+import error
+import server/http { SignedIn }
+import server/private_rows { Private, Reader }
+import server/saved_state { Tx }
+import ./state { Role, State }
+
+pub type Action = view | manage_team | design | accept | submit
+
+table may(role: Role, action: Action) -> Bool {
+  _         | :view                              => true
+  :engineer | :manage_team or :design or :accept => true
+  :crew     | :submit                            => true
+  _         | _                                  => false
+}
+
+// A member of one tunnel's team.
+pub check Viewer { reader: Reader }
+
+// Someone outside the team gets 404, as if the tunnel didn't exist.
+fn admit(state: State, member: Str, tunnel: Str, action: Action) -> Viewer {
+  claim succeeds == (state.roles.get((tunnel, member)) is some(held) and may(held, action))
+  claim if succeeds { result.reader.owner == tunnel }
+
+  role = error.found(state.role(tunnel, member))
+  if not may(role, action) {
+    fail error.forbidden("your role can't do that", code: "not_allowed")
+  }
+
+  Viewer { reader: private_rows.read_as(tunnel) }
+}
+
+pub fn viewer(state: State, caller: SignedIn<Text>, tunnel: Str, action: Action = :view) -> Viewer {
+  claim if succeeds { state.roles.has((result.reader.owner, caller.id)) }
+
+  admit(state, caller.id, tunnel, action)
+}
+
+// Use this inside a change, so that a proof of the rules knows who it's for.
+pub fn writer(state: State, tx: Tx, tunnel: Str, action: Action) -> Viewer {
+  claim if succeeds { state.roles.has((result.reader.owner, tx.user_id)) }
+
+  admit(state, tx.user_id, tunnel, action)
+}
+
+pub fn Viewer.tunnel(self) -> Str { @reader.owner }
+
+// Opens a row that was found under this viewer's tunnel.
+pub fn Viewer.open<T: Copy + Owned>(self, stored: Private<T>) -> T {
+  stored.read(@reader) else panic("a row is stored under its owner's id")
+}
