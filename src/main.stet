@@ -12,6 +12,7 @@ import server/private_rows
 import server/saved_state
 import ./access
 import ./accounts
+import ./design_routes
 import ./state { admin_role, database }
 import ./tunnel_routes
 
@@ -22,6 +23,7 @@ claim never uses private_rows.read_as except [access.viewer, access.writer]
 fn add_routes(edit router: http.Router<Text>) {
   accounts.add_routes(edit router)
   tunnel_routes.add_routes(edit router)
+  design_routes.add_routes(edit router)
   router.health("/healthz", () => true)
 }
 

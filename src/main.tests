@@ -2,7 +2,7 @@
 import tasks
 import server/access_test { Customer }
 import server/request_search
-import server/scenarios { TestClient, anonymous, as_user }
+import server/scenarios { Reply, TestClient, anonymous, as_user }
 
 fn with_server(scenario: fn()) {
   scenarios.run(main, settings: ["ADMIN_NAME=admin", "ADMIN_PASSWORD=admin password"], scenario)
@@ -72,6 +72,44 @@ test "when two engineers leave at once, one has to stay" with scenarios {
   })
 }
 
+// ## The design
+
+// This is 8 m wide and 6 m high, so that areas are easy to work out by hand.
+const box = `{"name":"box","start":{"x":-4,"y":0},"segments":[{"to":{"x":4,"y":0}},`
+  + `{"to":{"x":4,"y":6}},{"to":{"x":-4,"y":6}},{"to":{"x":-4,"y":0}}]}`
+
+const round = `{"name":"round","start":{"x":5,"y":0},"segments":[`
+  + `{"via":{"x":0,"y":5},"to":{"x":-5,"y":0}},{"via":{"x":0,"y":-5},"to":{"x":5,"y":0}}]}`
+
+const class_three = `{"name":"III","underbreak_tolerance":0.02,"overbreak_tolerance":0.1,`
+  + `"pay_limit":0.3,"max_gap":1,"price":200}`
+
+fn Site.add_outline(self, body: Str) -> Reply { @engineer.post("{@path}/outlines", body) }
+fn Site.add_rock_class(self, body: Str) -> Reply { @engineer.post("{@path}/rock-classes", body) }
+
+test "outlines and rock classes are stored, and can't be replaced" with scenarios {
+  with_server(() => {
+    site = new_site()
+    expect site.add_outline(box).status() == 201
+    expect site.add_rock_class(class_three).status() == 201
+    expect site.add_outline(box.replace("6", "7")).text_at("error") == "name_taken"
+    expect site.add_rock_class(class_three.replace("200", "900")).text_at("error") == "name_taken"
+    expect site.crew.get("{site.path}/outlines").json_at("items.0.segments.1.to.y") == "6.000"
+    expect site.crew.get("{site.path}/rock-classes").json_at("items.0.price") == "200.00"
+  })
+}
+
+test "a design that makes no sense is refused" with scenarios {
+  with_server(() => {
+    site = new_site()
+    open = box.replace(`"start":{"x":-4`, `"start":{"x":-3`)
+    expect site.add_outline(open).text_at("error") == "not_closed"
+    expect site.add_outline(box.replace("6", "50.001")).status() == 400
+    expect site.add_rock_class(class_three.replace("0.3", "0.099")).status() == 400
+    expect site.add_rock_class(class_three.replace("200", "-1")).status() == 400
+  })
+}
+
 // ## Every route
 
 // The next two tests find each route by themselves. If one of them can't make a request work, send
@@ -79,6 +117,9 @@ test "when two engineers leave at once, one has to stay" with scenarios {
 fn set_up_customer(name: Str) -> Customer {
   site = new_site(name)
   Site { path, engineer, crew, observer } = site
+  _ = site.add_outline(box.replace("box", "{name} box"))
+  _ = site.add_outline(round.replace("round", "{name} round"))
+  _ = site.add_rock_class(class_three.replace("III", "{name} III"))
   spare = sign_up("{name}-spare")
   _ = engineer.put("{path}/team/{name}-spare", `{"role":"engineer"}`)
   Customer {

@@ -1,5 +1,6 @@
 // Shapes that several modules' tests use. Their arguments are in millimetres.
 import ./outline { Drawing, Segment }
+import ./rock_class { RockClass }
 import ./units { Metres, Point }
 
 pub fn at(x: Int, y: Int) -> Point { Point { x: Metres.units(x), y: Metres.units(y) } }
@@ -32,5 +33,16 @@ pub fn horseshoe() -> Drawing {
       Segment { to: at(4000, 0) },
       Segment { to: at(-4000, 0) },
     ],
+  }
+}
+
+// Rock may intrude by 2 cm. Excess is paid from 10 to 30 cm out, at 200 francs a cubic metre.
+pub fn sound_rock() -> RockClass {
+  RockClass {
+    underbreak_tolerance: 0.02,
+    overbreak_tolerance: 0.1,
+    pay_limit: 0.3,
+    max_gap: 1,
+    price: 200,
   }
 }

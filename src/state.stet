@@ -3,6 +3,8 @@ import json { Json }
 import server/private_rows { Private }
 import server/saved_state { Tx }
 import server/store
+import ./outline { Drawing }
+import ./rock_class { RockClass }
 
 pub type Name = Text
   where not it.is_blank() and it.char_count() <= 80, "must have 1 to 80 characters"
@@ -30,6 +32,8 @@ pub RoleIndexes is store.Indexes<(Text, Text), Role> {
 pub type State {
   pub tunnels: store.Table<Text, Private<Tunnel>> = store.Table(),
   pub roles: store.Table<(Text, Text), Role, store.InMemory, RoleIndexes> = store.Table(),
+  pub outlines: store.Table<(Text, Text), Private<Drawing>> = store.Table(),        // by name
+  pub rock_classes: store.Table<(Text, Text), Private<RockClass>> = store.Table(),  // by name
 }
 
 pub State is store.Tables
@@ -43,9 +47,11 @@ pub State is saved_state.Stored {
 
   fn rules(before: State, after: State, edit tx: Tx) {
     // A new table won't compile until it's listed here.
-    State { tunnels: _, roles: _ } = after
+    State { tunnels: _, roles: _, outlines: _, rock_classes: _ } = after
 
     team_rules(before, after, edit tx)
+    design_rules(before, after, edit tx)
+    quota_rules(before, after, edit tx)
   }
 }
 
@@ -68,4 +74,42 @@ fn team_rules(before: State, after: State, edit tx: Tx) {
   })
 
   tx.guard_rule("a tunnel has an engineer", has_engineer, message: "A tunnel needs an engineer.")
+}
+
+// Whether this change only adds rows to a table, each of which belongs to the tunnel in its key,
+// where the user has this role.
+inline fn only_added_by<K: store.SavedKey, V: Copy + Owned + Equal>(
+  role: Role,
+  rows: store.Table<(Text, K), Private<V>>,
+  earlier_rows: store.Table<(Text, K), Private<V>>,
+  before: State,
+  user_id: Str,
+) -> Bool {
+  rows.all_changes(earlier_rows, ((tunnel, _), earlier, later) => {
+    earlier is none and later?.owner == tunnel and before.role(tunnel, user_id) == role
+  })
+}
+
+fn design_rules(before: State, after: State, edit tx: Tx) {
+  only_added = only_added_by(:engineer, after.outlines, before.outlines, before, tx.user_id)
+    and only_added_by(:engineer, after.rock_classes, before.rock_classes, before, tx.user_id)
+  tx.guard_rule("only an engineer adds to the design, and nobody rewrites it", only_added)
+}
+
+inline fn is_within<K: store.SavedKey, V: Copy + Owned + Equal>(
+  quota: Int,
+  rows: store.Table<(Text, K), V>,
+  earlier_rows: store.Table<(Text, K), V>,
+) -> Bool {
+  rows.all_changes(earlier_rows, ((tunnel, _), _, _) => rows.count_under(tunnel) <= quota)
+}
+
+fn quota_rules(before: State, after: State, edit tx: Tx) {
+  within_quotas = is_within(1000, after.outlines, before.outlines)
+    and is_within(1000, after.rock_classes, before.rock_classes)
+  tx.guard_rule(
+    "a tunnel keeps to its quotas",
+    within_quotas,
+    message: "The tunnel is at its quota.",
+  )
 }

@@ -1,17 +1,25 @@
 // These tests break each rule in `State.rules` on purpose. The routes never do, so nothing else
 // would notice if a rule were weakened or removed.
 
+import ./shapes { circle, sound_rock }
+
 // A State with one tunnel, whose id is "t". Eva is its engineer, and Cla is on its crew.
 fn sample_state() -> State {
   var state = State {}
   add_tunnel(edit state, "t")
   state.roles.put(("t", "eva"), :engineer)
   state.roles.put(("t", "cla"), :crew)
+  add_outline(edit state, "round", 5000)
+  state.rock_classes.put(("t", "III"), Private("t", sound_rock()))
   state
 }
 
 fn add_tunnel(edit state: State, id: Str) {
   state.tunnels.put(id, Private(id, Tunnel { name: "Albula" }))
+}
+
+fn add_outline(edit state: State, name: Str, radius: Int) {
+  state.outlines.put(("t", name), Private("t", circle(radius)))
 }
 
 // Returns whether the rules let `user_id` make this edit to the sample.
@@ -38,4 +46,17 @@ test "only its engineers change a tunnel's team" {
 test "a tunnel has an engineer" {
   expect not is_allowed("eva", state => state.roles.remove(("t", "eva")))
   expect not is_allowed("eva", state => state.roles.put(("t", "eva"), :crew))
+}
+
+test "only an engineer adds to the design, and nobody rewrites it" {
+  expect is_allowed("eva", state => add_outline(edit state, "wide", 6000))
+  expect not is_allowed("cla", state => add_outline(edit state, "wide", 6000))
+  expect not is_allowed("eva", state => add_outline(edit state, "round", 6000))
+  expect not is_allowed("eva", state => state.rock_classes.remove(("t", "III")))
+  expect not is_allowed("eva", state => state.outlines.put(("t", "wide"), Private("u", circle(9))))
+}
+
+test "a tunnel keeps to its quotas" {
+  expect is_allowed("eva", state => for i in 1..1000 { add_outline(edit state, "{i}", 9) })
+  expect not is_allowed("eva", state => for i in 1..1001 { add_outline(edit state, "{i}", 9) })
 }

@@ -1,0 +1,109 @@
+// The engineer's design. Outlines and rock classes never change, so that a verdict or a price can
+// always be traced to its terms. A revision gets a new name.
+import error
+import format
+import json { Json }
+import server/http { Created, Reply, Request, Response, SignedIn }
+import server/private_rows { Private }
+import server/verbs { Verbs }
+import ./access
+import ./outline { Drawing, Flaw, Outline, Segments }
+import ./paging { Listing, Wanted, listing }
+import ./rock_class { RockClass }
+import ./state { database, Name }
+import ./units { Point }
+
+pub fn add_routes(edit router: http.Router<Text>) {
+  router.write("POST /tunnels/:tunnel/outlines", add_outline)
+  router.read("GET /tunnels/:tunnel/outlines", list_outlines)
+
+  // allow(mass-assignment): every field of a rock class is the engineer's to set
+  router.write("POST /tunnels/:tunnel/rock-classes", add_rock_class)
+  router.read("GET /tunnels/:tunnel/rock-classes", list_rock_classes)
+}
+
+fn name_taken() -> error.Error {
+  error.conflict("that name is in use, so give a revision a new one", code: "name_taken")
+}
+
+data NamedOutline is Json { name: Name, start: Point, segments: Segments }
+
+fn refusal(flaw: Flaw) -> error.Error {
+  reason: error.Sentence = match flaw {
+    :not_closed => "the last segment has to end at the start"
+    :empty_segment => "a segment ends where it begins, but a full circle takes two arcs"
+    :flat_arc => "an arc's three points have to lie on a circle whose radius is at most 10 km"
+    :out_of_reach => "an arc goes more than {units.reach} m from the axis"
+    :too_long => "the outline is over 500 m long"
+    :crosses_itself => "the outline crosses or touches itself"
+  }
+
+  error.bad_request(reason, code: "{flaw}")
+}
+
+fn add_outline(
+  caller: SignedIn<Text>,
+  request: Request,
+  tunnel: Str,
+  new: NamedOutline,
+) -> Response {
+  database.read(request, state => { _ = access.viewer(state, caller, tunnel, :design) })
+  drawing = Drawing { start: new.start, segments: new.segments }
+  request.compute(() => {
+    _ = Outline(drawing) catch flaw { fail refusal(flaw) }
+  })
+
+  database.write(request, caller, (state, tx) => {
+    _ = access.writer(state, tx, tunnel, :design)
+    if state.outlines.has((tunnel, new.name)) { fail name_taken() }
+    state.outlines.insert((tunnel, new.name), Private(tunnel, drawing))
+    Created(new).respond()
+  })
+}
+
+fn list_outlines(
+  caller: SignedIn<Text>,
+  request: Request,
+  tunnel: Str,
+  wanted: Wanted,
+) -> Listing<NamedOutline> {
+  database.read(request, state => {
+    viewer = access.viewer(state, caller, tunnel)
+    rows = state.outlines.all().under(tunnel)
+    listing(rows.page<NamedOutline>(wanted.cursor, wanted.limit, ((_, name), stored) => {
+      Drawing { start, segments } = viewer.open(stored)
+      NamedOutline { name, start, segments }
+    }))
+  })
+}
+
+data NamedRockClass is Json { name: Name, terms: format.Flat<RockClass> }
+
+fn add_rock_class(
+  caller: SignedIn<Text>,
+  request: Request,
+  tunnel: Str,
+  new: NamedRockClass,
+) -> Response {
+  database.write(request, caller, (state, tx) => {
+    _ = access.writer(state, tx, tunnel, :design)
+    if state.rock_classes.has((tunnel, new.name)) { fail name_taken() }
+    state.rock_classes.insert((tunnel, new.name), Private(tunnel, new.terms.value))
+    Created(new).respond()
+  })
+}
+
+fn list_rock_classes(
+  caller: SignedIn<Text>,
+  request: Request,
+  tunnel: Str,
+  wanted: Wanted,
+) -> Listing<NamedRockClass> {
+  database.read(request, state => {
+    viewer = access.viewer(state, caller, tunnel)
+    rows = state.rock_classes.all().under(tunnel)
+    listing(rows.page<NamedRockClass>(wanted.cursor, wanted.limit, ((_, name), stored) => {
+      NamedRockClass { name, terms: format.Flat(viewer.open(stored)) }
+    }))
+  })
+}
