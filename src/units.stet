@@ -14,3 +14,6 @@ pub type Coordinate = Metres where -reach <= it <= reach
 // A place in a cross-section. x is to the right of the tunnel's axis, and y is above it.
 pub data Point { x: Coordinate, y: Coordinate }
 pub Point is Json
+
+// A position along the tunnel.
+pub type Chainage = Metres where -1_000_000 <= it <= 1_000_000
