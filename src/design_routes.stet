@@ -7,11 +7,13 @@ import server/http { Created, Reply, Request, Response, SignedIn }
 import server/private_rows { Private }
 import server/verbs { Verbs }
 import ./access
+import ./coverage { Piece }
+import ./layout
 import ./outline { Drawing, Flaw, Outline, Segments }
 import ./paging { Listing, Wanted, listing }
 import ./rock_class { RockClass }
-import ./state { database, Name }
-import ./units { Point }
+import ./state { database, Design, Name }
+import ./units { Chainage, Point }
 
 pub fn add_routes(edit router: http.Router<Text>) {
   router.write("POST /tunnels/:tunnel/outlines", add_outline)
@@ -20,6 +22,8 @@ pub fn add_routes(edit router: http.Router<Text>) {
   // allow(mass-assignment): every field of a rock class is the engineer's to set
   router.write("POST /tunnels/:tunnel/rock-classes", add_rock_class)
   router.read("GET /tunnels/:tunnel/rock-classes", list_rock_classes)
+  router.write("POST /tunnels/:tunnel/stretches", add_stretch)
+  router.read("GET /tunnels/:tunnel/stretches", list_stretches)
 }
 
 fn name_taken() -> error.Error {
@@ -105,5 +109,44 @@ fn list_rock_classes(
     listing(rows.page<NamedRockClass>(wanted.cursor, wanted.limit, ((_, name), stored) => {
       NamedRockClass { name, terms: format.Flat(viewer.open(stored)) }
     }))
+  })
+}
+
+data StretchBody is Json { from: Chainage, to: Chainage, outline: Name, rock_class: Name }
+
+// A stretch takes the place of whatever it overlaps, as when the rock turns out worse than planned.
+fn add_stretch(
+  caller: SignedIn<Text>,
+  request: Request,
+  tunnel: Str,
+  new: StretchBody,
+) -> Response {
+  database.write(request, caller, (state, tx) => {
+    viewer = access.writer(state, tx, tunnel, :design)
+    StretchBody { from, to, outline, rock_class } = new
+    error.check(from < to, "`from` has to be before `to`", code: "no_length")
+    error.check(state.outlines.has((tunnel, outline)), "no such outline", code: "no_outline")
+    has_class = state.rock_classes.has((tunnel, rock_class))
+    error.check(has_class, "no such rock class", code: "no_rock_class")
+
+    number = state.stretches.count_under(tunnel) + 1
+    state.stretches.insert((tunnel, number), Private(tunnel, Design { outline, rock_class }))
+    laid = layout.of(state, viewer).laid_with(Piece { from, to, number })
+    state.layouts.put(tunnel, Private(tunnel, laid))
+    Created(new).respond()
+  })
+}
+
+data Stretches is Json { items: List<StretchBody> }
+
+fn list_stretches(caller: SignedIn<Text>, request: Request, tunnel: Str) -> Stretches {
+  database.read(request, state => {
+    viewer = access.viewer(state, caller, tunnel)
+    items = layout.stretches(state, viewer, layout.of(state, viewer)).map(stretch => {
+      Design { outline, rock_class } = stretch.design
+      StretchBody { from: stretch.from, to: stretch.to, outline, rock_class }
+    })
+
+    Stretches { items }
   })
 }

@@ -1,4 +1,5 @@
 // These tests run the real server on a simulated network, disk and clock.
+import json
 import tasks
 import server/access_test { Customer }
 import server/request_search
@@ -87,6 +88,29 @@ const class_three = `{"name":"III","underbreak_tolerance":0.02,"overbreak_tolera
 fn Site.add_outline(self, body: Str) -> Reply { @engineer.post("{@path}/outlines", body) }
 fn Site.add_rock_class(self, body: Str) -> Reply { @engineer.post("{@path}/rock-classes", body) }
 
+fn Site.add_stretch(self, from: Int, to: Int, outline: Str, rock_class: Str) -> Reply {
+  ends = json.object().put("from", from).put("to", to)
+  body = ends.put("outline", outline).put("rock_class", rock_class).finish()
+  @engineer.post("{@path}/stretches", body)
+}
+
+// A tunnel whose first 100 m are a box in class III. Class IV is the same at twice the price.
+fn designed_site() -> Site {
+  site = new_site()
+  expect site.add_outline(box).status() == 201
+  expect site.add_rock_class(class_three).status() == 201
+  expect site.add_rock_class(class_three.replace("III", "IV").replace("200", "400")).status() == 201
+  expect site.add_stretch(0, 100, "box", "III").status() == 201
+  site
+}
+
+// Returns these fields of each item in a reply's list, as one line for each item.
+fn rows(reply: Reply, list: Str, fields: [Str]) -> List<Text> {
+  List.filled_by(reply.int_at("{list}.size"), i => {
+    fields.map(field => reply.json_at("{list}.{i}.{field}").replace(`"`, "")).join(" ")
+  })
+}
+
 test "outlines and rock classes are stored, and can't be replaced" with scenarios {
   with_server(() => {
     site = new_site()
@@ -110,6 +134,18 @@ test "a design that makes no sense is refused" with scenarios {
   })
 }
 
+test "a stretch takes the place of what it overlaps" with scenarios {
+  with_server(() => {
+    site = designed_site()
+    expect site.add_stretch(40, 60, "box", "IV").status() == 201
+    expect site.add_stretch(5, 5, "box", "IV").text_at("error") == "no_length"
+    expect site.add_stretch(0, 5, "oval", "IV").text_at("error") == "no_outline"
+    expect site.add_stretch(0, 5, "box", "V").text_at("error") == "no_rock_class"
+    expect rows(site.crew.get("{site.path}/stretches"), "items", ["from", "to", "rock_class"])
+      == ["0.000 40.000 III", "40.000 60.000 IV", "60.000 100.000 III"]
+  })
+}
+
 // ## Every route
 
 // The next two tests find each route by themselves. If one of them can't make a request work, send
@@ -120,6 +156,7 @@ fn set_up_customer(name: Str) -> Customer {
   _ = site.add_outline(box.replace("box", "{name} box"))
   _ = site.add_outline(round.replace("round", "{name} round"))
   _ = site.add_rock_class(class_three.replace("III", "{name} III"))
+  _ = site.add_stretch(0, 100, "{name} box", "{name} III")
   spare = sign_up("{name}-spare")
   _ = engineer.put("{path}/team/{name}-spare", `{"role":"engineer"}`)
   Customer {

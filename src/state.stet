@@ -3,6 +3,7 @@ import json { Json }
 import server/private_rows { Private }
 import server/saved_state { Tx }
 import server/store
+import ./coverage { Coverage }
 import ./outline { Drawing }
 import ./rock_class { RockClass }
 
@@ -28,12 +29,18 @@ pub RoleIndexes is store.Indexes<(Text, Text), Role> {
   }
 }
 
+// An outline and a rock class, by name.
+pub data Design { outline: Name, rock_class: Name }
+pub Design is Json
+
 // Each key begins with a tunnel's id, which is also the owner of each Private row.
 pub type State {
   pub tunnels: store.Table<Text, Private<Tunnel>> = store.Table(),
   pub roles: store.Table<(Text, Text), Role, store.InMemory, RoleIndexes> = store.Table(),
-  pub outlines: store.Table<(Text, Text), Private<Drawing>> = store.Table(),        // by name
+  pub outlines: store.Table<(Text, Text), Private<Drawing>> = store.Table(),  // by name
   pub rock_classes: store.Table<(Text, Text), Private<RockClass>> = store.Table(),  // by name
+  pub stretches: store.Table<(Text, Int), Private<Design>> = store.Table(),  // numbered from 1
+  pub layouts: store.Table<Text, Private<Coverage>> = store.Table(),  // where each stretch applies
 }
 
 pub State is store.Tables
@@ -47,7 +54,7 @@ pub State is saved_state.Stored {
 
   fn rules(before: State, after: State, edit tx: Tx) {
     // A new table won't compile until it's listed here.
-    State { tunnels: _, roles: _, outlines: _, rock_classes: _ } = after
+    State { tunnels: _, roles: _, outlines: _, rock_classes: _, stretches: _, layouts: _ } = after
 
     team_rules(before, after, edit tx)
     design_rules(before, after, edit tx)
@@ -93,7 +100,14 @@ inline fn only_added_by<K: store.SavedKey, V: Copy + Owned + Equal>(
 fn design_rules(before: State, after: State, edit tx: Tx) {
   only_added = only_added_by(:engineer, after.outlines, before.outlines, before, tx.user_id)
     and only_added_by(:engineer, after.rock_classes, before.rock_classes, before, tx.user_id)
+    and only_added_by(:engineer, after.stretches, before.stretches, before, tx.user_id)
   tx.guard_rule("only an engineer adds to the design, and nobody rewrites it", only_added)
+
+  by_engineer = after.layouts.all_changes(before.layouts, (tunnel, _, later) => {
+    later?.owner == tunnel and before.role(tunnel, tx.user_id) == :engineer
+  })
+
+  tx.guard_rule("only an engineer moves the design", by_engineer)
 }
 
 inline fn is_within<K: store.SavedKey, V: Copy + Owned + Equal>(
@@ -107,6 +121,7 @@ inline fn is_within<K: store.SavedKey, V: Copy + Owned + Equal>(
 fn quota_rules(before: State, after: State, edit tx: Tx) {
   within_quotas = is_within(1000, after.outlines, before.outlines)
     and is_within(1000, after.rock_classes, before.rock_classes)
+    and is_within(10_000, after.stretches, before.stretches)
   tx.guard_rule(
     "a tunnel keeps to its quotas",
     within_quotas,

@@ -56,6 +56,11 @@ test "only an engineer adds to the design, and nobody rewrites it" {
   expect not is_allowed("eva", state => state.outlines.put(("t", "wide"), Private("u", circle(9))))
 }
 
+test "only an engineer moves the design" {
+  expect is_allowed("eva", state => state.layouts.put("t", Private("t", Coverage())))
+  expect not is_allowed("cla", state => state.layouts.put("t", Private("t", Coverage())))
+}
+
 test "a tunnel keeps to its quotas" {
   expect is_allowed("eva", state => for i in 1..1000 { add_outline(edit state, "{i}", 9) })
   expect not is_allowed("eva", state => for i in 1..1001 { add_outline(edit state, "{i}", 9) })
