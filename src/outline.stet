@@ -145,3 +145,30 @@ pub fn Outline.distance_to(self, place: Vector) -> F64 {
   for curve in @curves { shortest = min(shortest, curve.distance_to(place)) }
   shortest
 }
+
+// Overlapping polygons that together cover all that's within `width` of the outline, on both sides.
+pub fn Outline.border(self, width: F64) -> List<Polygon> {
+  var polygons = List<Polygon>()
+  for curve in @curves {
+    polygons.push(curve.strip(width))
+    around_corner = along_circle(curve.start(), width, 0, tau)
+    polygons.push(Polygon { corners: around_corner })
+  }
+
+  polygons
+}
+
+// What a line at right angles to the curve passes over, if it reaches `width` to each side.
+fn Curve.strip(self, width: F64) -> Polygon {
+  match self {
+    :line(edge) => {
+      Edge { start, end } = edge
+      aside = (end - start).perpendicular() * (width / edge.length())
+      Polygon { corners: [start - aside, end - aside, end + aside, start + aside] }
+    }
+    :arc(arc) => {
+      inner = arc.places(max(arc.radius - width, 0))
+      Polygon { corners: arc.places(arc.radius + width) + inner.reversed() }
+    }
+  }
+}

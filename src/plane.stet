@@ -46,6 +46,8 @@ fn Edge.doubles_back_on(self, next: Edge) -> Bool {
 // The last corner is joined to the first.
 pub data Polygon { corners: List<Vector> }
 
+pub fn Polygon.through(points: [Point]) -> Polygon { Polygon { corners: points.map(vector) } }
+
 // A corner that's repeated, as the first often is at the end, makes no edge.
 pub fn Polygon.edges(self) -> List<Edge> {
   var edges = List<Edge>()
