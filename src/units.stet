@@ -17,3 +17,6 @@ pub Point is Json
 
 // A position along the tunnel.
 pub type Chainage = Metres where -1_000_000 <= it <= 1_000_000
+
+// No cross-section within `reach` is larger.
+pub type Area = SquareMetres where 0 <= it <= 10_000
