@@ -46,3 +46,18 @@ pub fn sound_rock() -> RockClass {
     price: 200,
   }
 }
+
+// Points along each side of a polygon, at most `spacing` apart in x and in y.
+pub fn measured(corners: [Point], spacing: Int = 500) -> List<Point> {
+  var points = List<Point>()
+  for i, start in corners {
+    end = corners[(i + 1) % corners.size]
+    (across, up) = ((end.x - start.x).units, (end.y - start.y).units)
+    steps = max(across.abs(), up.abs()).ceil_div(spacing)
+    for step in 0..steps {
+      points.push(at(start.x.units + across * step / steps, start.y.units + up * step / steps))
+    }
+  }
+
+  points
+}

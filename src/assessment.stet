@@ -1,0 +1,159 @@
+// Whether a measured section passes, and where it doesn't. The rock is taken to run straight from
+// each measured point to the next, and from the last back to the first.
+import json { Json }
+import ./areas { Quantities, Template }
+import ./outline { max_perimeter }
+import ./plane { Polygon, Vector }
+import ./region { Region }
+import ./rock_class { Gap, RockClass }
+import ./units { Area, Metres, Point }
+
+pub type Points = List<Point> where 3 <= it.size <= 5000, "must have 3 to 5000 points"
+
+// Why points can't be assessed at all.
+pub type Unusable = crosses_itself | too_long
+
+pub type Fault = gap_too_wide | rock_intrudes
+pub Fault is Json
+
+pub data WideGap { from: Point, to: Point }
+
+// A run of the rock's surface that's past a tolerance. `depth` is how far `worst` is from the
+// outline.
+pub data Zone { from: Point, to: Point, worst: Point, depth: Metres }
+
+pub data Findings {
+  wide_gaps: List<WideGap>,
+  rock_to_remove: List<Zone>,
+  over_excavated: List<Zone>,
+  offsets: List<Metres>,  // of each measured point: its distance from the outline, negative inside
+}
+
+pub Findings is Json
+
+// A section passes if it has no faults.
+pub data Assessment { faults: List<Fault>, areas: Quantities<Area>, findings: Findings }
+
+pub fn assess(template: Template, class: RockClass, points: Points) -> Assessment {
+  claim if succeeds {
+    result.faults.has(:gap_too_wide) == not is_dense(points, class.max_gap)
+  }
+
+  // No amount of excess elsewhere makes up for one point that's too far in.
+  claim if succeeds {
+    every offset in result.findings.offsets {
+      if offset < -class.underbreak_tolerance { result.faults.has(:rock_intrudes) }
+    }
+  }
+
+  claim if succeeds { result.findings.offsets.size == points.size }
+
+  surface = Polygon.through(points)
+  if surface.perimeter() > max_perimeter { fail Unusable.too_long }
+  if not surface.is_simple() { fail Unusable.crosses_itself }
+
+  samples = samples_along(surface, template)
+  findings = Findings {
+    wide_gaps: wide_gaps(points, class.max_gap),
+    rock_to_remove: zones(samples, -1, class.underbreak_tolerance),
+    over_excavated: zones(samples, 1, class.overbreak_tolerance),
+    offsets: points.map(point => offset_of(plane.vector(point), template)),
+  }
+
+  // A surface can stay out of the outline without going around it. Only the core shows that.
+  comparison = template.compare(Region.of([surface]))
+  rock_intrudes = findings.offsets.any(offset => offset < -class.underbreak_tolerance)
+    or not findings.rock_to_remove.is_empty()
+    or comparison.has_rock_in_core
+
+  var faults = List<Fault>()
+  if not findings.wide_gaps.is_empty() { faults.push(:gap_too_wide) }
+  if rock_intrudes { faults.push(:rock_intrudes) }
+  Assessment { faults, areas: comparison.areas, findings }
+}
+
+// ## Gaps
+
+// Whether the point after this one, going round the ring, is close enough to it.
+spec fn is_near_next(points: [Point], i: Int, max_gap: Gap) -> Bool {
+  a = points.get(i) else return true
+  b = points[if i == points.size - 1 { 0 } else { i + 1 }]
+  (across, up) = (b.x.units - a.x.units, b.y.units - a.y.units)
+  across * across + up * up <= max_gap.units * max_gap.units
+}
+
+spec fn is_dense(points: [Point], max_gap: Gap) -> Bool {
+  every i in 0..points.size { is_near_next(points, i, max_gap) }
+}
+
+fn wide_gaps(points: Points, max_gap: Gap) -> List<WideGap> {
+  claim result.is_empty() == is_dense(points, max_gap)
+
+  var gaps = List<WideGap>()
+  for i, from in points {
+    invariant gaps.is_empty() == every j in 0..i { is_near_next(points, j, max_gap) }
+
+    to = points.get(i + 1) else points[0]
+    (across, up) = ((to.x - from.x).units, (to.y - from.y).units)
+    if across * across + up * up > max_gap.units * max_gap.units { gaps.push(WideGap { from, to }) }
+    prove is_near_next(points, i, max_gap) or not gaps.is_empty()
+  }
+
+  gaps
+}
+
+// ## Zones
+
+data Sample { place: Point, offset: Metres }
+
+// A place that is very close counts as on the outline, since `has_place` may not know its side.
+fn offset_of(place: Vector, template: Template) -> Metres {
+  distance = template.outline.distance_to(place)
+  if distance < 0.75 { return 0 }
+  Metres.units(plane.nearest(if template.inside.has_place(place) { -distance } else { distance }))
+}
+
+// One for each corner, and at least one for every millimetre between them.
+fn samples_along(surface: Polygon, template: Template) -> List<Sample> {
+  var samples = List<Sample>()
+  for edge in surface.edges() {
+    steps = plane.nearest(edge.length().ceil())
+    for step in 0..steps {
+      place = edge.start.mix(edge.end, F64(step) / F64(steps))
+      samples.push(Sample { place: plane.nearest_point(place), offset: offset_of(place, template) })
+    }
+  }
+
+  samples
+}
+
+// This zone and the one that follows it, as one.
+fn Zone.joined(self, next: Zone) -> Zone {
+  Zone { ..(if next.depth > @depth { next } else { self }), from: @from, to: next.to }
+}
+
+// The runs of samples that are past the tolerance: outward if `direction` is 1, or inward if -1.
+fn zones(samples: [Sample], direction: Int, tolerance: Metres) -> List<Zone> {
+  var found = List<Zone>(), is_in_zone = false
+  for sample in samples {
+    (place, depth) = (sample.place, sample.offset * direction)
+    if depth > tolerance {
+      here = Zone { from: place, to: place, worst: place, depth }
+      if is_in_zone {
+        found[found.size - 1] = found[found.size - 1].joined(here)
+      } else {
+        found.push(here)
+      }
+    }
+
+    is_in_zone = depth > tolerance
+  }
+
+  // The surface is a ring, so its last run may go on into its first.
+  if is_in_zone and found.size > 1 and samples[0].offset * direction > tolerance {
+    last = found.remove(found.size - 1)
+    found[0] = last.joined(found[0])
+  }
+
+  found
+}

@@ -1,0 +1,116 @@
+import math { tau }
+import vectors { vec2 }
+import ./outline { Drawing, Outline }
+import ./shapes { at, circle, measured, rectangle, sound_rock, straight_sided }
+
+fn assessed(drawing: Drawing, points: Points, class: RockClass = sound_rock()) -> Assessment {
+  assess(Template(Outline(drawing), class), class, points)
+}
+
+fn box_corners() -> List<Point> { rectangle(-2000, 0, 2000, 3000) }
+fn in_box(points: Points) -> Assessment { assessed(straight_sided(box_corners()), points) }
+
+// The box, with the middle of its floor at this height.
+fn with_floor_at(height: Int) -> List<Point> {
+  measured(box_corners()).map(point => if point == at(0, 0) { at(0, height) } else { point })
+}
+
+test "a section on the outline passes with no tolerance at all" {
+  strict = RockClass { ..sound_rock(), underbreak_tolerance: 0, overbreak_tolerance: 0 }
+  Assessment { faults, findings, .. } =
+    assessed(straight_sided(box_corners()), measured(box_corners()), strict)
+  expect faults == [] and findings.rock_to_remove == [] and findings.over_excavated == []
+  expect findings.offsets.all(offset => offset == 0)
+}
+
+test "rock may intrude by the tolerance, and not a millimetre more" {
+  expect in_box(with_floor_at(20)).faults == []
+  expect in_box(with_floor_at(21)).faults == [:rock_intrudes]
+}
+
+test "intruding rock is located" {
+  // The floor rises by 1 in 5, so it's 20.5 mm high at 398 mm from the middle.
+  expect in_box(with_floor_at(100)).findings.rock_to_remove is [zone]
+    and zone.from == at(-397, 21)
+    and zone.to == at(397, 21)
+    and zone.depth == 0.1
+    and zone.worst.y == 0.1
+    and zone.worst.x.abs() <= 0.003
+}
+
+test "excess is located, and doesn't fail a section" {
+  expect in_box(with_floor_at(-100)).findings.over_excavated == []
+  deep = in_box(with_floor_at(-700))
+  expect deep.faults == [] and deep.findings.over_excavated is [zone] and zone.depth == 0.7
+}
+
+test "a great deal of excess on one side doesn't make up for rock on the other" {
+  lopsided = in_box(measured(rectangle(-1950, 0, 6000, 3000)))
+  expect lopsided.faults == [:rock_intrudes]
+  expect lopsided.areas.underbreak == 0.15 and lopsided.areas.paid_excess == 0.6
+}
+
+test "it doesn't matter where the surveyor starts, or which way they go" {
+  points = with_floor_at(100)
+  start = each(0, 3, 4, 5)
+  turned = points[start..] + points[..start]
+  assessment = in_box(if each(false, true) { turned.reversed() } else { turned })
+  expect assessment.areas == in_box(points).areas
+  expect assessment.findings.rock_to_remove is [zone]
+    and zone.depth == 0.1
+    and zone.from.x.abs() == 0.397
+    and zone.to.x == -zone.from.x
+}
+
+test "a gap may be as wide as the limit, and not a millimetre more" {
+  var points = measured(box_corners(), 1000)
+  expect in_box(points).faults == []
+  points[1] = at(-999, 0)
+  expect in_box(points).faults == [:gap_too_wide]
+  expect in_box(points).findings.wide_gaps == [WideGap { from: at(-2000, 0), to: at(-999, 0) }]
+}
+
+test "the gap from the last point back to the first counts too" {
+  points = measured(box_corners(), 1000)
+  expect in_box(copy points[..points.size - 1]).faults == [:gap_too_wide]
+}
+
+test "a trench that was never dug fails, though every point is on the outline" {
+  trench: List<Point> = [at(0, 0), at(0, -400), at(500, -400), at(500, 0)]
+  drawing = straight_sided(trench + [at(2000, 0), at(2000, 3000), at(-2000, 3000), at(-2000, 0)])
+  assessment = assessed(drawing, measured(box_corners()))
+  expect assessment.findings.offsets.all(offset => offset == 0)
+  expect assessment.faults == [:rock_intrudes] and assessment.areas.underbreak == 0.2
+  expect assessment.findings.rock_to_remove is [zone] and zone.depth == 0.25
+}
+
+test "points that don't go around the outline fail, though none is inside it" {
+  beside = in_box(measured(rectangle(3000, 0, 4000, 1000)))
+  expect beside.faults == [:rock_intrudes] and beside.areas.underbreak == 12
+}
+
+test "points that are out of order or absurdly far apart are refused" {
+  var points = measured(box_corners())
+  points.swap(2, 15)
+  expect in_box(points) fails Unusable.crosses_itself
+  zigzag = List.filled_by(12, i => at(i, if i % 2 == 0 { -50_000 } else { 50_000 }))
+  expect in_box(zigzag) fails Unusable.too_long
+}
+
+type Radius = Int where 1975 <= it <= 2100
+
+// With a circle, the deepest place between two points is the one that's nearest the centre.
+test "a round section passes just if its surface is clear" (changes: List<(u8, Radius)>) {
+  var radii = [2000; 32]
+  for (i, radius) in changes { radii[i % 32] = radius }
+  points = List.filled_by(32, i => {
+    angle = tau * F64(i) / 32
+    plane.nearest_point(vec2(angle.cos(), angle.sin()) * F64(radii[i]))
+  })
+
+  edges = Polygon.through(points).edges()
+  depth = 2000 - (edges.map(edge => edge.distance_to(vec2(0.0, 0.0))).min() else panic("32 edges"))
+  if (depth - 20.5).abs() > 0.01 {
+    expect assessed(circle(2000), points).faults.is_empty() == (depth < 20.5)
+  }
+}
