@@ -1,6 +1,9 @@
 // Looking up a tunnel's design.
+import json { Json }
 import ./access { Viewer }
 import ./coverage { Coverage }
+import ./outline { Drawing }
+import ./rock_class { RockClass }
 import ./state { Design, State }
 import ./units { Chainage }
 
@@ -14,7 +17,33 @@ pub fn of(state: State, viewer: Viewer) -> Coverage {
 // The stretches that apply to these lengths, in order along the tunnel.
 pub fn stretches(state: State, viewer: Viewer, lengths: Coverage) -> List<Stretch> {
   lengths.pieces.map(piece => {
-    stored = state.stretches.get((viewer.tunnel(), piece.number)) else panic("stretches stay")
-    Stretch { from: piece.from, to: piece.to, design: viewer.open(stored) }
+    Stretch { from: piece.from, to: piece.to, design: design_of(state, viewer, piece.number) }
   })
+}
+
+fn design_of(state: State, viewer: Viewer, stretch: Int) -> Design {
+  viewer.open(state.stretches.get((viewer.tunnel(), stretch)) else panic("stretches stay"))
+}
+
+// Where two stretches meet, which of them is meant.
+pub type Side = before | after
+pub Side is Json
+
+pub fn design_at(state: State, viewer: Viewer, chainage: Chainage, side: Side) -> Design? {
+  touching = of(state, viewer).pieces.filter(piece => piece.from <= chainage <= piece.to)
+  piece = try match side {
+    :before => touching.first()
+    :after => touching.last()
+  }
+
+  design_of(state, viewer, piece.number)
+}
+
+// A design, with what its names stand for.
+pub data Terms { design: Design, drawing: Drawing, class: RockClass }
+
+pub fn terms(state: State, viewer: Viewer, design: Design) -> Terms {
+  drawing = state.outlines.get((viewer.tunnel(), design.outline)) else panic("outlines stay")
+  class = state.rock_classes.get((viewer.tunnel(), design.rock_class)) else panic("classes stay")
+  Terms { design, drawing: viewer.open(drawing), class: viewer.open(class) }
 }

@@ -13,6 +13,7 @@ import server/saved_state
 import ./access
 import ./accounts
 import ./design_routes
+import ./section_routes
 import ./state { admin_role, database }
 import ./tunnel_routes
 
@@ -24,6 +25,7 @@ fn add_routes(edit router: http.Router<Text>) {
   accounts.add_routes(edit router)
   tunnel_routes.add_routes(edit router)
   design_routes.add_routes(edit router)
+  section_routes.add_routes(edit router)
   router.health("/healthz", () => true)
 }
 

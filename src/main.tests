@@ -3,7 +3,9 @@ import json
 import tasks
 import server/access_test { Customer }
 import server/request_search
-import server/scenarios { Reply, TestClient, anonymous, as_user }
+import server/scenarios { Reply, TestClient, anonymous, as_user, kill, start }
+import ./shapes { measured, rectangle }
+import ./units { Point }
 
 fn with_server(scenario: fn()) {
   scenarios.run(main, settings: ["ADMIN_NAME=admin", "ADMIN_PASSWORD=admin password"], scenario)
@@ -146,6 +148,74 @@ test "a stretch takes the place of what it overlaps" with scenarios {
   })
 }
 
+// ## Sections
+
+// The box, with its right wall this many millimetres further out. Each 100 mm is 0.6 m².
+fn wider_by(extra: Int) -> List<Point> { measured(rectangle(-4000, 0, 4000 + extra, 6000), 1000) }
+
+fn Site.add_section(self, chainage: Int, points: List<Point>, side: Str = "after") -> Reply {
+  body = json.object().put("chainage", chainage).put("side", side).put("points", points).finish()
+  @crew.post("{@path}/sections", body)
+}
+
+test "a section is assessed as it arrives, and its report is kept" with scenarios {
+  with_server(() => {
+    site = designed_site()
+    reply = site.add_section(10, measured(rectangle(-3950, 0, 4500, 6000)))
+    expect reply.status() == 201 and reply.json_at("passes") == "false"
+    expect reply.json_at("faults") == `["rock_intrudes"]`
+    expect reply.json_at("areas")
+      == `{"excavated":50.700,"underbreak":0.300,`
+        + `"tolerated_excess":0.600,"paid_excess":1.200,"unpaid_excess":1.200}`
+    expect rows(reply, "rock_to_remove", ["worst.x", "depth"]) == ["-3.950 0.050"]
+    expect rows(reply, "over_excavated", ["worst.x", "depth"]) == ["4.500 0.500"]
+
+    kill()
+    start([])
+    expect site.observer.get("{site.path}/sections/{reply.text_at("id")}").body == reply.body
+  })
+}
+
+test "a section with a wide gap is kept, and fails" with scenarios {
+  with_server(() => {
+    reply = designed_site().add_section(10, rectangle(-4000, 0, 4000, 6000))
+    expect reply.json_at("passes") == "false" and reply.json_at("faults") == `["gap_too_wide"]`
+    expect reply.int_at("wide_gaps.size") == 4
+  })
+}
+
+test "a section needs a design, and points that go around" with scenarios {
+  with_server(() => {
+    site = designed_site()
+    expect site.add_section(101, wider_by(0)).text_at("error") == "no_design"
+    expect site.add_section(10, wider_by(0) + wider_by(0)).text_at("error") == "crosses_itself"
+    expect site.add_section(10, []).status() == 400
+  })
+}
+
+test "where two stretches meet, the crew chooses the side" with scenarios {
+  with_server(() => {
+    site = designed_site()
+    _ = site.add_stretch(40, 100, "box", "IV")
+    expect site.add_section(40, wider_by(0)).text_at("design.rock_class") == "IV"
+    expect site.add_section(40, wider_by(0), "before").text_at("design.rock_class") == "III"
+    expect site.add_section(100, wider_by(0)).text_at("design.rock_class") == "IV"
+  })
+}
+
+test "sections are listed along the tunnel" with scenarios {
+  with_server(() => {
+    site = designed_site()
+    _ = site.add_stretch(-10, 0, "box", "III")
+    for chainage in [30, -5, 20, 10] { _ = site.add_section(chainage, wider_by(0)) }
+    path = "{site.path}/sections?from=-5&to=20&limit=2"
+    first = site.crew.get(path)
+    expect rows(first, "items", ["chainage", "passes"]) == ["-5.000 true", "10.000 true"]
+    second = site.crew.get("{path}&cursor={first.text_at("next")}")
+    expect rows(second, "items", ["chainage"]) == ["20.000"] and second.json_at("next") == "null"
+  })
+}
+
 // ## Every route
 
 // The next two tests find each route by themselves. If one of them can't make a request work, send
@@ -157,6 +227,7 @@ fn set_up_customer(name: Str) -> Customer {
   _ = site.add_outline(round.replace("round", "{name} round"))
   _ = site.add_rock_class(class_three.replace("III", "{name} III"))
   _ = site.add_stretch(0, 100, "{name} box", "{name} III")
+  _ = site.add_section(0, wider_by(300))
   spare = sign_up("{name}-spare")
   _ = engineer.put("{path}/team/{name}-spare", `{"role":"engineer"}`)
   Customer {
@@ -164,7 +235,8 @@ fn set_up_customer(name: Str) -> Customer {
     staff: [log_in("admin")],
     staff_only: ["POST /tunnels"],
     refused: [
-      (crew, "POST PUT DELETE /tunnels/:tunnel/*"),
+      (engineer, "POST /tunnels/:tunnel/sections"),
+      (crew, "POST PUT DELETE /tunnels/:tunnel/* except /tunnels/:tunnel/sections"),
       (observer, "POST PUT DELETE /tunnels/:tunnel/*"),
     ],
     leavers: [(spare, engineer.new_request("DELETE", "{path}/team/{name}-spare", ""))],

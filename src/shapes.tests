@@ -1,7 +1,8 @@
 // Shapes that several modules' tests use. Their arguments are in millimetres.
+import ./areas { Quantities }
 import ./outline { Drawing, Segment }
 import ./rock_class { RockClass }
-import ./units { Metres, Point }
+import ./units { Area, Metres, Point }
 
 pub fn at(x: Int, y: Int) -> Point { Point { x: Metres.units(x), y: Metres.units(y) } }
 
@@ -60,4 +61,9 @@ pub fn measured(corners: [Point], spacing: Int = 500) -> List<Point> {
   }
 
   points
+}
+
+// A section's areas, with this many square metres of paid excess.
+pub fn paying(paid_excess: Area) -> Quantities<Area> {
+  Quantities { excavated: 50, underbreak: 0, tolerated_excess: 2, paid_excess, unpaid_excess: 0 }
 }

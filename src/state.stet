@@ -3,9 +3,12 @@ import json { Json }
 import server/private_rows { Private }
 import server/saved_state { Tx }
 import server/store
+import ./areas { Quantities }
+import ./assessment { Fault, Findings, Points }
 import ./coverage { Coverage }
 import ./outline { Drawing }
 import ./rock_class { RockClass }
+import ./units { Area, Chainage }
 
 pub type Name = Text
   where not it.is_blank() and it.char_count() <= 80, "must have 1 to 80 characters"
@@ -33,6 +36,31 @@ pub RoleIndexes is store.Indexes<(Text, Text), Role> {
 pub data Design { outline: Name, rock_class: Name }
 pub Design is Json
 
+// Who did something, by member id, and when.
+pub data Signature { by: Text, at: Moment }
+
+// A measured section's verdict. It passes if it has no faults.
+pub data Section {
+  chainage: Chainage,
+  design: Design,
+  faults: List<Fault>,
+  areas: Quantities<Area>,
+  submitted: Signature,
+}
+
+pub Section is Json
+
+// The bulk of a section, which lists and surveys don't need.
+pub data Measurement { points: Points, findings: Findings }
+
+pub data SectionIndexes { chainage: store.Index<(Text, Int)> }
+
+pub SectionIndexes is store.Indexes<(Text, Text), Private<Section>> {
+  fn add_keys(edit self, key: (Text, Text), stored: Private<Section>) {
+    @chainage.add((key.0, stored.read_for_index(@chainage).chainage.units))
+  }
+}
+
 // Each key begins with a tunnel's id, which is also the owner of each Private row.
 pub type State {
   pub tunnels: store.Table<Text, Private<Tunnel>> = store.Table(),
@@ -41,6 +69,9 @@ pub type State {
   pub rock_classes: store.Table<(Text, Text), Private<RockClass>> = store.Table(),  // by name
   pub stretches: store.Table<(Text, Int), Private<Design>> = store.Table(),  // numbered from 1
   pub layouts: store.Table<Text, Private<Coverage>> = store.Table(),  // where each stretch applies
+  pub sections: store.Table<(Text, Text), Private<Section>, store.InMemory, SectionIndexes> =
+    store.Table(),
+  pub measurements: store.Table<(Text, Text), Private<Measurement>> = store.Table(),  // by section
 }
 
 pub State is store.Tables
@@ -54,10 +85,20 @@ pub State is saved_state.Stored {
 
   fn rules(before: State, after: State, edit tx: Tx) {
     // A new table won't compile until it's listed here.
-    State { tunnels: _, roles: _, outlines: _, rock_classes: _, stretches: _, layouts: _ } = after
+    State {
+      tunnels: _,
+      roles: _,
+      outlines: _,
+      rock_classes: _,
+      stretches: _,
+      layouts: _,
+      sections: _,
+      measurements: _,
+    } = after
 
     team_rules(before, after, edit tx)
     design_rules(before, after, edit tx)
+    section_rules(before, after, edit tx)
     quota_rules(before, after, edit tx)
   }
 }
@@ -85,10 +126,13 @@ fn team_rules(before: State, after: State, edit tx: Tx) {
 
 // Whether this change only adds rows to a table, each of which belongs to the tunnel in its key,
 // where the user has this role.
-inline fn only_added_by<K: store.SavedKey, V: Copy + Owned + Equal>(
+inline fn only_added_by<K: store.SavedKey, V: Copy + Owned + Equal, By: store.Indexes<(
+  Text,
+  K,
+), Private<V>>>(
   role: Role,
-  rows: store.Table<(Text, K), Private<V>>,
-  earlier_rows: store.Table<(Text, K), Private<V>>,
+  rows: store.Table<(Text, K), Private<V>, store.InMemory, By>,
+  earlier_rows: store.Table<(Text, K), Private<V>, store.InMemory, By>,
   before: State,
   user_id: Str,
 ) -> Bool {
@@ -110,6 +154,12 @@ fn design_rules(before: State, after: State, edit tx: Tx) {
   tx.guard_rule("only an engineer moves the design", by_engineer)
 }
 
+fn section_rules(before: State, after: State, edit tx: Tx) {
+  only_added = only_added_by(:crew, after.sections, before.sections, before, tx.user_id)
+    and only_added_by(:crew, after.measurements, before.measurements, before, tx.user_id)
+  tx.guard_rule("only the crew adds a section, and nobody rewrites it", only_added)
+}
+
 inline fn is_within<K: store.SavedKey, V: Copy + Owned + Equal>(
   quota: Int,
   rows: store.Table<(Text, K), V>,
@@ -122,6 +172,7 @@ fn quota_rules(before: State, after: State, edit tx: Tx) {
   within_quotas = is_within(1000, after.outlines, before.outlines)
     and is_within(1000, after.rock_classes, before.rock_classes)
     and is_within(10_000, after.stretches, before.stretches)
+    and is_within(100_000, after.measurements, before.measurements)
   tx.guard_rule(
     "a tunnel keeps to its quotas",
     within_quotas,

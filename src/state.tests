@@ -1,7 +1,7 @@
 // These tests break each rule in `State.rules` on purpose. The routes never do, so nothing else
 // would notice if a rule were weakened or removed.
 
-import ./shapes { circle, sound_rock }
+import ./shapes { circle, paying, sound_rock }
 
 // A State with one tunnel, whose id is "t". Eva is its engineer, and Cla is on its crew.
 fn sample_state() -> State {
@@ -11,6 +11,7 @@ fn sample_state() -> State {
   state.roles.put(("t", "cla"), :crew)
   add_outline(edit state, "round", 5000)
   state.rock_classes.put(("t", "III"), Private("t", sound_rock()))
+  add_section(edit state, "tight", [:rock_intrudes])
   state
 }
 
@@ -20,6 +21,18 @@ fn add_tunnel(edit state: State, id: Str) {
 
 fn add_outline(edit state: State, name: Str, radius: Int) {
   state.outlines.put(("t", name), Private("t", circle(radius)))
+}
+
+fn add_section(edit state: State, id: Str, faults: [Fault]) {
+  section = Section {
+    chainage: 0,
+    design: Design { outline: "round", rock_class: "III" },
+    faults,
+    areas: paying(1),
+    submitted: Signature { by: "cla", at: Moment.epoch() },
+  }
+
+  state.sections.put(("t", id), Private("t", section))
 }
 
 // Returns whether the rules let `user_id` make this edit to the sample.
@@ -59,6 +72,12 @@ test "only an engineer adds to the design, and nobody rewrites it" {
 test "only an engineer moves the design" {
   expect is_allowed("eva", state => state.layouts.put("t", Private("t", Coverage())))
   expect not is_allowed("cla", state => state.layouts.put("t", Private("t", Coverage())))
+}
+
+test "only the crew adds a section, and nobody rewrites it" {
+  expect is_allowed("cla", state => add_section(edit state, "new", []))
+  expect not is_allowed("eva", state => add_section(edit state, "new", []))
+  expect not is_allowed("cla", state => add_section(edit state, "tight", []))
 }
 
 test "a tunnel keeps to its quotas" {

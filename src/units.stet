@@ -15,8 +15,11 @@ pub type Coordinate = Metres where -reach <= it <= reach
 pub data Point { x: Coordinate, y: Coordinate }
 pub Point is Json
 
+pub const first_chainage: Metres = -1_000_000
+pub const last_chainage: Metres = 1_000_000
+
 // A position along the tunnel.
-pub type Chainage = Metres where -1_000_000 <= it <= 1_000_000
+pub type Chainage = Metres where first_chainage <= it <= last_chainage
 
 // No cross-section within `reach` is larger.
 pub type Area = SquareMetres where 0 <= it <= 10_000
