@@ -1,0 +1,146 @@
+// Volumes between sections, and what the contract pays for them. Each area is taken to change
+// evenly from one section to the next.
+//
+// A length's volume or amount is the difference between two running totals, each of which is
+// rounded. So however a survey is cut up, by later surveys or by a reader, its parts add up
+// exactly.
+import json { Json }
+import ./areas { Quantities }
+import ./rock_class { Price }
+import ./units { Area, Chainage, CubicMetres, Francs }
+
+// One of a survey's sections.
+pub data Station { section: Text, chainage: Chainage, areas: Quantities<Area> }
+pub Station is Json
+
+pub const max_stations = 200
+
+pub type Stations = List<Station>
+  where 2 <= it.size <= max_stations, every i in 1..it.size { it[i - 1].chainage < it[i].chainage }
+
+// One area at one station.
+data Reading { chainage: Chainage, area: Area }
+
+// The volume from `start` up to `place`, but not past `end`, in whole cubic centimetres.
+fn volume_in_span(start: Reading, end: Reading, place: Chainage) -> Int {
+  claim result == exact_span(start, end, place)
+
+  if place <= start.chainage or end.chainage <= start.chainage { return 0 }
+  length = i128((end.chainage - start.chainage).units)
+  done = i128((min(place, end.chainage) - start.chainage).units)
+  weighted = start.area.units * done * (2 * length - done) + end.area.units * done * done
+  Int(weighted / (2 * length))
+}
+
+// The running total from the first station.
+fn volume_up_to(readings: [Reading], place: Chainage) -> CubicMetres {
+  claim result.units == (exact_total(readings, readings.size, place) + 500) / 1000
+
+  var total = 0
+  for i in 1..readings.size {
+    invariant total == exact_total(readings, i, place)
+
+    total += volume_in_span(readings[i - 1], readings[i], place)
+  }
+
+  CubicMetres.units((total + 500) / 1000)
+}
+
+fn readings(stations: Stations, area: fn(Quantities<Area>) -> Area) -> List<Reading> {
+  stations.map(station => Reading { chainage: station.chainage, area: area(station.areas) })
+}
+
+fn volume(
+  stations: Stations,
+  from: Chainage,
+  to: Chainage,
+  area: fn(Quantities<Area>) -> Area,
+) -> CubicMetres {
+  along = readings(stations, area)
+  volume_up_to(along, to) - volume_up_to(along, from)
+}
+
+pub fn volumes(stations: Stations, from: Chainage, to: Chainage) -> Quantities<CubicMetres> {
+  Quantities {
+    excavated: volume(stations, from, to, it => it.excavated),
+    underbreak: volume(stations, from, to, it => it.underbreak),
+    tolerated_excess: volume(stations, from, to, it => it.tolerated_excess),
+    paid_excess: volume(stations, from, to, it => it.paid_excess),
+    unpaid_excess: volume(stations, from, to, it => it.unpaid_excess),
+  }
+}
+
+fn cost(volume: CubicMetres, price: Price) -> Francs {
+  Francs.units(Int((i128(volume.units) * price.units + 500) / 1000))
+}
+
+// What the contract pays for the excess between two places.
+pub fn amount(stations: Stations, price: Price, from: Chainage, to: Chainage) -> Francs {
+  paid = readings(stations, it => it.paid_excess)
+  cost(volume_up_to(paid, to), price) - cost(volume_up_to(paid, from), price)
+}
+
+// ## Proofs
+
+// The integral, over the first `done` of `length`, of an area that goes evenly from `a` to `b`.
+spec fn swept(a: Int, b: Int, length: Int, done: Int) -> Int {
+  if length <= 0 or done <= 0 { return 0 }
+  (a * done * (2 * length - done) + b * done * done) / (2 * length)
+}
+
+spec fn exact_span(start: Reading, end: Reading, place: Chainage) -> Int {
+  length = end.chainage.units - start.chainage.units
+  swept(start.area.units, end.area.units, length, min(place.units - start.chainage.units, length))
+}
+
+// The total of the spans between the first `count` readings.
+spec fn exact_total(readings: [Reading], count: Int, place: Chainage) -> Int {
+  if count < 2 or count > readings.size { return 0 }
+  exact_total(readings, count - 1, place)
+    + exact_span(readings[count - 2], readings[count - 1], place)
+}
+
+// A whole span's volume is its length times the mean of its end areas.
+pub proof fn whole_span(a: Int, b: Int, length: Int) {
+  require a >= 0, b >= 0, length > 0
+  claim swept(a, b, length, length) == length * (a + b) / 2
+
+  prove a * length * (2 * length - length) + b * length * length == length * (length * (a + b))
+}
+
+proof fn swept_grows(a: Int, b: Int, length: Int, less: Int, more: Int) {
+  require a >= 0, b >= 0, less <= more <= length
+  claim 0 <= swept(a, b, length, less) <= swept(a, b, length, more)
+
+  prove (more - less) * (2 * length - more - less) >= 0
+  prove less * (2 * length - less) <= more * (2 * length - more)
+  prove if less > 0 { less * less <= more * more }
+}
+
+proof fn total_grows(readings: [Reading], count: Int, from: Chainage, to: Chainage) {
+  require from <= to
+  claim 0 <= exact_total(readings, count, from) <= exact_total(readings, count, to)
+
+  if 2 <= count <= readings.size {
+    total_grows(readings, count - 1, from, to)
+    (start, end) = (readings[count - 2], readings[count - 1])
+    length = end.chainage.units - start.chainage.units
+    (less, more) = (from.units - start.chainage.units, to.units - start.chainage.units)
+    swept_grows(start.area.units, end.area.units, length, min(less, length), min(more, length))
+  }
+}
+
+// Cutting a length in two neither adds nor loses a centime.
+pub proof fn parts_add_up(stations: Stations, price: Price, a: Chainage, b: Chainage, c: Chainage) {
+  claim amount(stations, price, a, b) + amount(stations, price, b, c)
+    == amount(stations, price, a, c)
+}
+
+// No length has a negative amount, which would take away from what's owed for another.
+pub proof fn is_never_negative(stations: Stations, price: Price, from: Chainage, to: Chainage) {
+  require from <= to
+  claim amount(stations, price, from, to) >= 0
+
+  paid = readings(stations, it => it.paid_excess)
+  total_grows(paid, paid.size, from, to)
+}
