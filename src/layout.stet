@@ -39,6 +39,18 @@ pub fn design_at(state: State, viewer: Viewer, chainage: Chainage, side: Side) -
   design_of(state, viewer, piece.number)
 }
 
+pub fn applies_throughout(
+  state: State,
+  viewer: Viewer,
+  design: Design,
+  from: Chainage,
+  to: Chainage,
+) -> Bool {
+  found = stretches(state, viewer, of(state, viewer).between(from, to))
+  found.all(stretch => stretch.design == design)
+    and found.sum(stretch => stretch.to - stretch.from) == to - from
+}
+
 // A design, with what its names stand for.
 pub data Terms { design: Design, drawing: Drawing, class: RockClass }
 

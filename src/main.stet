@@ -15,6 +15,7 @@ import ./accounts
 import ./design_routes
 import ./section_routes
 import ./state { admin_role, database }
+import ./survey_routes
 import ./tunnel_routes
 
 // A tunnel's rows can only be read for a member of its team. That takes this claim and those in
@@ -26,6 +27,7 @@ fn add_routes(edit router: http.Router<Text>) {
   tunnel_routes.add_routes(edit router)
   design_routes.add_routes(edit router)
   section_routes.add_routes(edit router)
+  survey_routes.add_routes(edit router)
   router.health("/healthz", () => true)
 }
 

@@ -216,6 +216,68 @@ test "sections are listed along the tunnel" with scenarios {
   })
 }
 
+// ## Surveys
+
+fn Site.section_id(self, chainage: Int, extra: Int) -> Text {
+  @add_section(chainage, wider_by(extra)).text_at("id")
+}
+
+fn Site.add_survey(self, sections: List<Text>) -> Reply {
+  @crew.post("{@path}/surveys", json.object().put("sections", sections).finish())
+}
+
+test "a survey has volumes and an amount for each span, and in all" with scenarios {
+  with_server(() => {
+    site = designed_site()
+    ids: List<Text> = [
+      site.section_id(14, 500),
+      site.section_id(10, 200),
+      site.section_id(15, -100),
+    ]
+    reply = site.add_survey(ids)
+    fields = ["from", "to", "volumes.underbreak", "volumes.paid_excess", "amount"]
+    expect rows(reply, "spans", fields)
+      == ["10.000 14.000 0.000 3.600 720.00", "14.000 15.000 0.300 0.600 120.00"]
+    expect reply.json_at("volumes")
+      == `{"excavated":249.600,"underbreak":0.300,`
+        + `"tolerated_excess":2.700,"paid_excess":4.200,"unpaid_excess":3.000}`
+    expect reply.json_at("failing_sections") == `["` + ids[2] + `"]`
+    expect site.observer.get("{site.path}/surveys/1").body == reply.body
+    expect rows(site.observer.get("{site.path}/surveys"), "items", ["number", "amount"])
+      == ["1 840.00"]
+  })
+}
+
+test "a survey needs sections of its own tunnel, at different places" with scenarios {
+  with_server(() => {
+    site = designed_site()
+    id = site.section_id(10, 0)
+    expect site.add_survey([id]).status() == 400
+    expect site.add_survey([id, "nothing"]).text_at("error") == "no_section"
+    expect site.add_survey([id, id]).text_at("error") == "same_chainage"
+    expect site.add_survey([id, site.section_id(10, 100)]).text_at("error") == "same_chainage"
+  })
+}
+
+test "a survey can't cross other terms, or a length with no design" with scenarios {
+  with_server(() => {
+    site = designed_site()
+    _ = site.add_stretch(40, 60, "box", "IV")
+    _ = site.add_stretch(110, 120, "box", "III")
+    _ = site.add_stretch(120, 130, "box", "III")
+    for (from, to, code) in [
+      (30, 50, "mixed_design"),
+      (30, 70, "design_differs"),
+      (90, 115, "design_differs"),
+    ] {
+      expect site.add_survey([site.section_id(from, 0), site.section_id(to, 0)]).text_at("error")
+        == code
+    }
+
+    expect site.add_survey([site.section_id(115, 0), site.section_id(125, 0)]).status() == 201
+  })
+}
+
 // ## Every route
 
 // The next two tests find each route by themselves. If one of them can't make a request work, send
@@ -227,16 +289,17 @@ fn set_up_customer(name: Str) -> Customer {
   _ = site.add_outline(round.replace("round", "{name} round"))
   _ = site.add_rock_class(class_three.replace("III", "{name} III"))
   _ = site.add_stretch(0, 100, "{name} box", "{name} III")
-  _ = site.add_section(0, wider_by(300))
+  _ = site.add_survey([site.section_id(0, 300), site.section_id(10, 200)])
   spare = sign_up("{name}-spare")
   _ = engineer.put("{path}/team/{name}-spare", `{"role":"engineer"}`)
+  submissions = "/tunnels/:tunnel/sections /tunnels/:tunnel/surveys"
   Customer {
     people: [engineer, crew, observer],
     staff: [log_in("admin")],
     staff_only: ["POST /tunnels"],
     refused: [
-      (engineer, "POST /tunnels/:tunnel/sections"),
-      (crew, "POST PUT DELETE /tunnels/:tunnel/* except /tunnels/:tunnel/sections"),
+      (engineer, "POST {submissions}"),
+      (crew, "POST PUT DELETE /tunnels/:tunnel/* except {submissions}"),
       (observer, "POST PUT DELETE /tunnels/:tunnel/*"),
     ],
     leavers: [(spare, engineer.new_request("DELETE", "{path}/team/{name}-spare", ""))],

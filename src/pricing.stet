@@ -60,7 +60,7 @@ fn volume(
   volume_up_to(along, to) - volume_up_to(along, from)
 }
 
-pub fn volumes(stations: Stations, from: Chainage, to: Chainage) -> Quantities<CubicMetres> {
+fn volumes(stations: Stations, from: Chainage, to: Chainage) -> Quantities<CubicMetres> {
   Quantities {
     excavated: volume(stations, from, to, it => it.excavated),
     underbreak: volume(stations, from, to, it => it.underbreak),
@@ -78,6 +78,18 @@ fn cost(volume: CubicMetres, price: Price) -> Francs {
 pub fn amount(stations: Stations, price: Price, from: Chainage, to: Chainage) -> Francs {
   paid = readings(stations, it => it.paid_excess)
   cost(volume_up_to(paid, to), price) - cost(volume_up_to(paid, from), price)
+}
+
+pub data Estimate { from: Chainage, to: Chainage, volumes: Quantities<CubicMetres>, amount: Francs }
+pub Estimate is Json
+
+pub fn estimate(stations: Stations, price: Price, from: Chainage, to: Chainage) -> Estimate {
+  Estimate {
+    from,
+    to,
+    volumes: volumes(stations, from, to),
+    amount: amount(stations, price, from, to),
+  }
 }
 
 // ## Proofs

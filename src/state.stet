@@ -7,7 +7,8 @@ import ./areas { Quantities }
 import ./assessment { Fault, Findings, Points }
 import ./coverage { Coverage }
 import ./outline { Drawing }
-import ./rock_class { RockClass }
+import ./pricing { Stations }
+import ./rock_class { Price, RockClass }
 import ./units { Area, Chainage }
 
 pub type Name = Text
@@ -61,6 +62,17 @@ pub SectionIndexes is store.Indexes<(Text, Text), Private<Section>> {
   }
 }
 
+pub data Survey {
+  design: Design,
+  price: Price,
+  stations: Stations,
+  failing_sections: List<Text>,
+  submitted: Signature,
+}
+
+pub fn Survey.from(self) -> Chainage { @stations[0].chainage }
+pub fn Survey.to(self) -> Chainage { @stations[@stations.size - 1].chainage }
+
 // Each key begins with a tunnel's id, which is also the owner of each Private row.
 pub type State {
   pub tunnels: store.Table<Text, Private<Tunnel>> = store.Table(),
@@ -72,6 +84,7 @@ pub type State {
   pub sections: store.Table<(Text, Text), Private<Section>, store.InMemory, SectionIndexes> =
     store.Table(),
   pub measurements: store.Table<(Text, Text), Private<Measurement>> = store.Table(),  // by section
+  pub surveys: store.Table<(Text, Int), Private<Survey>> = store.Table(),  // numbered from 1
 }
 
 pub State is store.Tables
@@ -94,11 +107,12 @@ pub State is saved_state.Stored {
       layouts: _,
       sections: _,
       measurements: _,
+      surveys: _,
     } = after
 
     team_rules(before, after, edit tx)
     design_rules(before, after, edit tx)
-    section_rules(before, after, edit tx)
+    submission_rules(before, after, edit tx)
     quota_rules(before, after, edit tx)
   }
 }
@@ -154,10 +168,11 @@ fn design_rules(before: State, after: State, edit tx: Tx) {
   tx.guard_rule("only an engineer moves the design", by_engineer)
 }
 
-fn section_rules(before: State, after: State, edit tx: Tx) {
+fn submission_rules(before: State, after: State, edit tx: Tx) {
   only_added = only_added_by(:crew, after.sections, before.sections, before, tx.user_id)
     and only_added_by(:crew, after.measurements, before.measurements, before, tx.user_id)
-  tx.guard_rule("only the crew adds a section, and nobody rewrites it", only_added)
+    and only_added_by(:crew, after.surveys, before.surveys, before, tx.user_id)
+  tx.guard_rule("only the crew submits, and nobody rewrites it", only_added)
 }
 
 inline fn is_within<K: store.SavedKey, V: Copy + Owned + Equal>(
@@ -173,6 +188,7 @@ fn quota_rules(before: State, after: State, edit tx: Tx) {
     and is_within(1000, after.rock_classes, before.rock_classes)
     and is_within(10_000, after.stretches, before.stretches)
     and is_within(100_000, after.measurements, before.measurements)
+    and is_within(50_000, after.surveys, before.surveys)
   tx.guard_rule(
     "a tunnel keeps to its quotas",
     within_quotas,

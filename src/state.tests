@@ -1,6 +1,7 @@
 // These tests break each rule in `State.rules` on purpose. The routes never do, so nothing else
 // would notice if a rule were weakened or removed.
 
+import ./pricing { Station }
 import ./shapes { circle, paying, sound_rock }
 
 // A State with one tunnel, whose id is "t". Eva is its engineer, and Cla is on its crew.
@@ -12,6 +13,8 @@ fn sample_state() -> State {
   add_outline(edit state, "round", 5000)
   state.rock_classes.put(("t", "III"), Private("t", sound_rock()))
   add_section(edit state, "tight", [:rock_intrudes])
+  add_section(edit state, "clear", [])
+  add_survey(edit state, 1, "clear")
   state
 }
 
@@ -33,6 +36,22 @@ fn add_section(edit state: State, id: Str, faults: [Fault]) {
   }
 
   state.sections.put(("t", id), Private("t", section))
+}
+
+// From 0 to 10 m. It says that its sections pass, whether they do or not.
+fn add_survey(edit state: State, number: Int, section: Str) {
+  survey = Survey {
+    design: Design { outline: "round", rock_class: "III" },
+    price: 200,
+    stations: [
+      Station { section: "clear", chainage: 0, areas: paying(1) },
+      Station { section, chainage: 10, areas: paying(1) },
+    ],
+    failing_sections: [],
+    submitted: Signature { by: "cla", at: Moment.epoch() },
+  }
+
+  state.surveys.put(("t", number), Private("t", survey))
 }
 
 // Returns whether the rules let `user_id` make this edit to the sample.
@@ -74,10 +93,13 @@ test "only an engineer moves the design" {
   expect not is_allowed("cla", state => state.layouts.put("t", Private("t", Coverage())))
 }
 
-test "only the crew adds a section, and nobody rewrites it" {
+test "only the crew submits, and nobody rewrites it" {
   expect is_allowed("cla", state => add_section(edit state, "new", []))
   expect not is_allowed("eva", state => add_section(edit state, "new", []))
   expect not is_allowed("cla", state => add_section(edit state, "tight", []))
+  expect is_allowed("cla", state => add_survey(edit state, 2, "clear"))
+  expect not is_allowed("eva", state => add_survey(edit state, 2, "clear"))
+  expect not is_allowed("cla", state => add_survey(edit state, 1, "tight"))
 }
 
 test "a tunnel keeps to its quotas" {

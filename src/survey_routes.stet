@@ -1,0 +1,109 @@
+// A survey is a run of sections that the crew puts forward for acceptance.
+import error
+import format
+import json { Json }
+import server/http { Created, Reply, Request, Response, SignedIn }
+import server/private_rows { Private }
+import server/verbs { Verbs }
+import ./access { Viewer }
+import ./layout
+import ./paging { Listing, Wanted, listing }
+import ./pricing { Estimate, Station, Stations, max_stations }
+import ./rock_class { Price }
+import ./state { database, Design, Signature, State, Survey }
+
+pub fn add_routes(edit router: http.Router<Text>) {
+  router.write("POST /tunnels/:tunnel/surveys", submit)
+  router.read("GET /tunnels/:tunnel/surveys", list)
+  router.read("GET /tunnels/:tunnel/surveys/:number", show)
+}
+
+data Summary is Json {
+  number: Int,
+  design: Design,
+  price: Price,
+  whole: format.Flat<Estimate>,
+  failing_sections: List<Text>,
+  submitted: Signature,
+}
+
+fn summary(number: Int, survey: Survey) -> Summary {
+  Survey { design, price, stations, failing_sections, submitted } = survey
+  whole = format.Flat(pricing.estimate(stations, price, survey.from(), survey.to()))
+  Summary { number, design, price, whole, failing_sections, submitted }
+}
+
+data Report is Json { summary: format.Flat<Summary>, stations: Stations, spans: List<Estimate> }
+
+fn report(number: Int, survey: Survey) -> Report {
+  stations = survey.stations
+  spans = List.filled_by(stations.size - 1, i => {
+    pricing.estimate(stations, survey.price, stations[i].chainage, stations[i + 1].chainage)
+  })
+
+  Report { summary: format.Flat(summary(number, survey)), stations, spans }
+}
+
+type SectionIds = List<Text> where 2 <= it.size <= max_stations, "must have 2 to 200 sections"
+data NewSurvey is Json { sections: SectionIds }
+
+fn submit(caller: SignedIn<Text>, request: Request, tunnel: Str, new: NewSurvey) -> Response {
+  database.write(request, caller, (state, tx) => {
+    viewer = access.writer(state, tx, tunnel, :submit)
+    survey = survey_of(state, viewer, new.sections, Signature { by: tx.user_id, at: tx.now })
+    check_design(state, viewer, survey)
+    number = state.surveys.count_under(tunnel) + 1
+    state.surveys.insert((tunnel, number), Private(tunnel, survey))
+    Created(report(number, survey)).respond()
+  })
+}
+
+fn survey_of(state: State, viewer: Viewer, ids: SectionIds, submitted: Signature) -> Survey {
+  var sections = ids.map(id => {
+    stored = state.sections.get((viewer.tunnel(), id))
+      else fail error.bad_request("a section wasn't found in this tunnel", code: "no_section")
+    (id, viewer.open(stored))
+  })
+
+  sections.sort_by_int(((_, section)) => section.chainage.units)
+  stations = Stations.of(sections.map(((id, section)) => {
+    Station { section: id, chainage: section.chainage, areas: section.areas }
+  })) else fail error.bad_request("two sections have the same chainage", code: "same_chainage")
+
+  design = sections[0].1.design
+  if sections.any(((_, section)) => section.design != design) {
+    fail error.conflict("the sections differ in outline or rock class", code: "mixed_design")
+  }
+
+  failing_sections =
+    sections.filter(((_, section)) => not section.faults.is_empty()).map(it => it.0)
+  price = layout.terms(state, viewer, design).class.price
+  Survey { design, price, stations, failing_sections, submitted }
+}
+
+// Otherwise part of the survey would be judged and priced by terms that don't apply there.
+fn check_design(state: State, viewer: Viewer, survey: Survey) {
+  if not layout.applies_throughout(state, viewer, survey.design, survey.from(), survey.to()) {
+    fail error.conflict(
+      "the sections' outline and rock class don't apply all the way between them",
+      code: "design_differs",
+    )
+  }
+}
+
+fn show(caller: SignedIn<Text>, request: Request, tunnel: Str, number: Int) -> Report {
+  database.read(request, state => {
+    viewer = access.viewer(state, caller, tunnel)
+    report(number, viewer.open(error.found(state.surveys.get((tunnel, number)))))
+  })
+}
+
+fn list(caller: SignedIn<Text>, request: Request, tunnel: Str, wanted: Wanted) -> Listing<Summary> {
+  database.read(request, state => {
+    viewer = access.viewer(state, caller, tunnel)
+    rows = state.surveys.all().under(tunnel)
+    listing(rows.page<Summary>(wanted.cursor, wanted.limit, ((_, number), stored) => {
+      summary(number, viewer.open(stored))
+    }))
+  })
+}
