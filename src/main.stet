@@ -18,9 +18,9 @@ import ./state { admin_role, database }
 import ./survey_routes
 import ./tunnel_routes
 
-// A tunnel's rows can only be read for a member of its team. That takes this claim and those in
-// src/access.stet.
-claim never uses private_rows.read_as except [access.viewer, access.writer]
+// A tunnel's rows can only be read for a member of its team, and by the rules. That takes this
+// claim and those in src/access.stet.
+claim never uses private_rows.read_as except [access.viewer, access.writer, state.State.rules]
 
 fn add_routes(edit router: http.Router<Text>) {
   accounts.add_routes(edit router)

@@ -15,10 +15,11 @@ fn sign_up(name: Str) -> TestClient {
   as_user(name).with_login(anonymous().post("/join", "name={name}&password={name}+password", :form))
 }
 
-fn log_in(name: Str) -> TestClient {
-  as_user(name)
-    .with_login(anonymous().post("/login", "name={name}&password={name}+password", :form))
+fn log_in_reply(name: Str) -> Reply {
+  anonymous().post("/login", "name={name}&password={name}+password", :form)
 }
+
+fn log_in(name: Str) -> TestClient { as_user(name).with_login(log_in_reply(name)) }
 
 // A tunnel's path, and a client for each role on its team.
 data Site { path: Text, engineer: TestClient, crew: TestClient, observer: TestClient }
@@ -278,6 +279,51 @@ test "a survey can't cross other terms, or a length with no design" with scenari
   })
 }
 
+// ## Acceptance
+
+// Submits a survey whose right wall is this many millimetres out, and returns its number.
+fn Site.survey(self, from: Int, to: Int, extra: Int) -> Int {
+  @add_survey([@section_id(from, extra), @section_id(to, extra)]).int_at("number")
+}
+
+fn Site.accept(self, number: Int) -> Reply { @engineer.post("{@path}/surveys/{number}/accept", "") }
+
+test "an engineer accepts a survey, once" with scenarios {
+  with_server(() => {
+    site = designed_site()
+    number = site.survey(0, 10, 200)
+    path = "{site.path}/surveys/{number}"
+    expect site.crew.get(path).json_at("accepted") == "null"
+    expect site.crew.post("{path}/accept", "").status() == 403
+    expect site.accept(number).status() == 200
+    expect site.crew.get(path).text_at("accepted.by")
+      == log_in_reply("albula-engineer").text_at("id")
+    expect site.accept(number).text_at("error") == "already_accepted"
+    expect site.accept(number + 1).status() == 404
+  })
+}
+
+test "a survey with intruding rock or a wide gap can't be accepted" with scenarios {
+  with_server(() => {
+    site = designed_site()
+    for points in [wider_by(-21), rectangle(-4000, 0, 4000, 6000)] {
+      failing = site.add_section(5, points).text_at("id")
+      survey = site.add_survey([site.section_id(0, 300), failing, site.section_id(10, 300)])
+      expect site.accept(survey.int_at("number")).text_at("error") == "failing_sections"
+    }
+  })
+}
+
+test "a survey can't be accepted once its design has been replaced" with scenarios {
+  with_server(() => {
+    site = designed_site()
+    (replaced, beside) = (site.survey(0, 10, 200), site.survey(0, 9, 200))
+    _ = site.add_stretch(9, 100, "box", "IV")
+    expect site.accept(replaced).text_at("error") == "design_differs"
+    expect site.accept(beside).status() == 200
+  })
+}
+
 // ## Every route
 
 // The next two tests find each route by themselves. If one of them can't make a request work, send
@@ -289,7 +335,8 @@ fn set_up_customer(name: Str) -> Customer {
   _ = site.add_outline(round.replace("round", "{name} round"))
   _ = site.add_rock_class(class_three.replace("III", "{name} III"))
   _ = site.add_stretch(0, 100, "{name} box", "{name} III")
-  _ = site.add_survey([site.section_id(0, 300), site.section_id(10, 200)])
+  _ = site.accept(site.survey(0, 10, 300))
+  _ = site.survey(5, 15, 200)
   spare = sign_up("{name}-spare")
   _ = engineer.put("{path}/team/{name}-spare", `{"role":"engineer"}`)
   submissions = "/tunnels/:tunnel/sections /tunnels/:tunnel/surveys"

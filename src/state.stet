@@ -39,6 +39,7 @@ pub Design is Json
 
 // Who did something, by member id, and when.
 pub data Signature { by: Text, at: Moment }
+pub Signature is Json
 
 // A measured section's verdict. It passes if it has no faults.
 pub data Section {
@@ -85,6 +86,7 @@ pub type State {
     store.Table(),
   pub measurements: store.Table<(Text, Text), Private<Measurement>> = store.Table(),  // by section
   pub surveys: store.Table<(Text, Int), Private<Survey>> = store.Table(),  // numbered from 1
+  pub acceptances: store.Table<(Text, Int), Private<Signature>> = store.Table(),  // by survey
 }
 
 pub State is store.Tables
@@ -108,11 +110,13 @@ pub State is saved_state.Stored {
       sections: _,
       measurements: _,
       surveys: _,
+      acceptances: _,
     } = after
 
     team_rules(before, after, edit tx)
     design_rules(before, after, edit tx)
     submission_rules(before, after, edit tx)
+    acceptance_rules(before, after, edit tx)
     quota_rules(before, after, edit tx)
   }
 }
@@ -173,6 +177,28 @@ fn submission_rules(before: State, after: State, edit tx: Tx) {
     and only_added_by(:crew, after.measurements, before.measurements, before, tx.user_id)
     and only_added_by(:crew, after.surveys, before.surveys, before, tx.user_id)
   tx.guard_rule("only the crew submits, and nobody rewrites it", only_added)
+}
+
+// Only the rules may call this, since it reads any tunnel's rows.
+fn unsealed<T: Copy + Owned>(stored: Private<T>?) -> T? {
+  row = try stored
+  row.read(private_rows.read_as(row.owner))
+}
+
+fn acceptance_rules(before: State, after: State, edit tx: Tx) {
+  only_added = only_added_by(:engineer, after.acceptances, before.acceptances, before, tx.user_id)
+  tx.guard_rule("only an engineer accepts, and that's final", only_added)
+
+  // This goes back to the sections' own verdicts, and doesn't trust the survey's list of failures.
+  all_pass = after.acceptances.all_changes(before.acceptances, ((tunnel, number), _, _) => {
+    survey = unsealed(after.surveys.get((tunnel, number))) else return false
+    survey.stations.all(station => {
+      unsealed(after.sections.get((tunnel, station.section))) is some(section)
+        and section.faults.is_empty()
+    })
+  })
+
+  tx.guard_rule("all of an accepted survey's sections pass", all_pass)
 }
 
 inline fn is_within<K: store.SavedKey, V: Copy + Owned + Equal>(

@@ -15,6 +15,7 @@ fn sample_state() -> State {
   add_section(edit state, "tight", [:rock_intrudes])
   add_section(edit state, "clear", [])
   add_survey(edit state, 1, "clear")
+  add_survey(edit state, 2, "tight")
   state
 }
 
@@ -52,6 +53,10 @@ fn add_survey(edit state: State, number: Int, section: Str) {
   }
 
   state.surveys.put(("t", number), Private("t", survey))
+}
+
+fn accept(edit state: State, number: Int) {
+  state.acceptances.put(("t", number), Private("t", Signature { by: "eva", at: Moment.epoch() }))
 }
 
 // Returns whether the rules let `user_id` make this edit to the sample.
@@ -97,9 +102,18 @@ test "only the crew submits, and nobody rewrites it" {
   expect is_allowed("cla", state => add_section(edit state, "new", []))
   expect not is_allowed("eva", state => add_section(edit state, "new", []))
   expect not is_allowed("cla", state => add_section(edit state, "tight", []))
-  expect is_allowed("cla", state => add_survey(edit state, 2, "clear"))
-  expect not is_allowed("eva", state => add_survey(edit state, 2, "clear"))
+  expect is_allowed("cla", state => add_survey(edit state, 3, "clear"))
+  expect not is_allowed("eva", state => add_survey(edit state, 3, "clear"))
   expect not is_allowed("cla", state => add_survey(edit state, 1, "tight"))
+}
+
+test "only an engineer accepts" {
+  expect is_allowed("eva", state => accept(edit state, 1))
+  expect not is_allowed("cla", state => accept(edit state, 1))
+}
+
+test "all of an accepted survey's sections pass" {
+  expect not is_allowed("eva", state => accept(edit state, each(2, 3)))
 }
 
 test "a tunnel keeps to its quotas" {

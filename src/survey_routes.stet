@@ -16,32 +16,38 @@ pub fn add_routes(edit router: http.Router<Text>) {
   router.write("POST /tunnels/:tunnel/surveys", submit)
   router.read("GET /tunnels/:tunnel/surveys", list)
   router.read("GET /tunnels/:tunnel/surveys/:number", show)
+  router.write("POST /tunnels/:tunnel/surveys/:number/accept", accept)
 }
 
-data Summary is Json {
+data Summary {
   number: Int,
   design: Design,
   price: Price,
   whole: format.Flat<Estimate>,
   failing_sections: List<Text>,
   submitted: Signature,
+  accepted: Signature?,
 }
 
-fn summary(number: Int, survey: Survey) -> Summary {
+Summary is Json { writes_null = true }
+
+fn summary(state: State, viewer: Viewer, number: Int, survey: Survey) -> Summary {
   Survey { design, price, stations, failing_sections, submitted } = survey
   whole = format.Flat(pricing.estimate(stations, price, survey.from(), survey.to()))
-  Summary { number, design, price, whole, failing_sections, submitted }
+  accepted = state.acceptances.get((viewer.tunnel(), number)).map(stored => viewer.open(stored))
+  Summary { number, design, price, whole, failing_sections, submitted, accepted }
 }
 
-data Report is Json { summary: format.Flat<Summary>, stations: Stations, spans: List<Estimate> }
+data Report { summary: format.Flat<Summary>, stations: Stations, spans: List<Estimate> }
+Report is Json
 
-fn report(number: Int, survey: Survey) -> Report {
+fn report(state: State, viewer: Viewer, number: Int, survey: Survey) -> Report {
   stations = survey.stations
   spans = List.filled_by(stations.size - 1, i => {
     pricing.estimate(stations, survey.price, stations[i].chainage, stations[i + 1].chainage)
   })
 
-  Report { summary: format.Flat(summary(number, survey)), stations, spans }
+  Report { summary: format.Flat(summary(state, viewer, number, survey)), stations, spans }
 }
 
 type SectionIds = List<Text> where 2 <= it.size <= max_stations, "must have 2 to 200 sections"
@@ -54,7 +60,7 @@ fn submit(caller: SignedIn<Text>, request: Request, tunnel: Str, new: NewSurvey)
     check_design(state, viewer, survey)
     number = state.surveys.count_under(tunnel) + 1
     state.surveys.insert((tunnel, number), Private(tunnel, survey))
-    Created(report(number, survey)).respond()
+    Created(report(state, viewer, number, survey)).respond()
   })
 }
 
@@ -91,10 +97,32 @@ fn check_design(state: State, viewer: Viewer, survey: Survey) {
   }
 }
 
+fn accept(caller: SignedIn<Text>, request: Request, tunnel: Str, number: Int) -> Response {
+  database.write(request, caller, (state, tx) => {
+    viewer = access.writer(state, tx, tunnel, :accept)
+    survey = viewer.open(error.found(state.surveys.get((tunnel, number))))
+    if state.acceptances.has((tunnel, number)) {
+      fail error.conflict("the survey is already accepted", code: "already_accepted")
+    }
+
+    if not survey.failing_sections.is_empty() {
+      fail error.conflict("some of the survey's sections don't pass", code: "failing_sections")
+    }
+
+    check_design(state, viewer, survey)  // It may have moved since the survey was submitted.
+    state.acceptances.insert((tunnel, number), Private(tunnel, Signature {
+      by: tx.user_id,
+      at: tx.now,
+    }))
+
+    http.json_of(200, summary(state, viewer, number, survey))
+  })
+}
+
 fn show(caller: SignedIn<Text>, request: Request, tunnel: Str, number: Int) -> Report {
   database.read(request, state => {
     viewer = access.viewer(state, caller, tunnel)
-    report(number, viewer.open(error.found(state.surveys.get((tunnel, number)))))
+    report(state, viewer, number, viewer.open(error.found(state.surveys.get((tunnel, number)))))
   })
 }
 
@@ -103,7 +131,7 @@ fn list(caller: SignedIn<Text>, request: Request, tunnel: Str, wanted: Wanted) -
     viewer = access.viewer(state, caller, tunnel)
     rows = state.surveys.all().under(tunnel)
     listing(rows.page<Summary>(wanted.cursor, wanted.limit, ((_, number), stored) => {
-      summary(number, viewer.open(stored))
+      summary(state, viewer, number, viewer.open(stored))
     }))
   })
 }
