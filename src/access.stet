@@ -3,6 +3,7 @@ import error
 import server/http { SignedIn }
 import server/private_rows { Private, Reader }
 import server/saved_state { Tx }
+import ./coverage { Coverage }
 import ./state { Role, State }
 
 pub type Action = view | manage_team | design | accept | submit
@@ -48,4 +49,9 @@ pub fn Viewer.tunnel(self) -> Str { @reader.owner }
 // Opens a row that was found under this viewer's tunnel.
 pub fn Viewer.open<T: Copy + Owned>(self, stored: Private<T>) -> T {
   stored.read(@reader) else panic("a row is stored under its owner's id")
+}
+
+// Which accepted survey each length is paid by.
+pub fn Viewer.ledger(self, state: State) -> Coverage {
+  @open(state.ledgers.get(@tunnel()) else return Coverage())
 }

@@ -15,6 +15,7 @@ import ./accounts
 import ./design_routes
 import ./section_routes
 import ./state { admin_role, database }
+import ./statement_routes
 import ./survey_routes
 import ./tunnel_routes
 
@@ -28,6 +29,7 @@ fn add_routes(edit router: http.Router<Text>) {
   design_routes.add_routes(edit router)
   section_routes.add_routes(edit router)
   survey_routes.add_routes(edit router)
+  statement_routes.add_routes(edit router)
   router.health("/healthz", () => true)
 }
 

@@ -324,6 +324,89 @@ test "a survey can't be accepted once its design has been replaced" with scenari
   })
 }
 
+// ## Payment
+
+fn Site.statement(self, query: Str = "") -> Reply { @observer.get("{@path}/statement{query}") }
+
+fn Site.paid_lines(self) -> List<Text> {
+  rows(@statement(), "lines", ["from", "to", "survey", "amount"])
+}
+
+// In class III, a wall that's 200 mm out is paid 120 francs a metre, and one of 300 mm, 240.
+const first_split_by_second: List<Text> = [
+  "0.000 4.000 1 480.00",
+  "4.000 6.000 2 480.00",
+  "6.000 10.000 1 480.00",
+]
+
+test "a length is paid once, by its latest accepted survey" with scenarios {
+  with_server(() => {
+    site = designed_site()
+    (first, second) = (site.survey(0, 10, 200), site.survey(4, 6, 300))
+    _ = site.survey(0, 20, 300)  // This one is never accepted.
+    expect site.statement().json_at("amount") == "0.00"
+    _ = site.accept(first)
+    expect site.paid_lines() == ["0.000 10.000 1 1200.00"]
+    _ = site.accept(second)
+    expect site.paid_lines() == first_split_by_second
+    expect site.statement().json_at("amount") == "1440.00"
+    expect site.statement().json_at("length") == "10.000"
+    expect site.statement().json_at("volumes")
+      == `{"excavated":493.200,"underbreak":0.000,`
+        + `"tolerated_excess":6.000,"paid_excess":7.200,"unpaid_excess":0.000}`
+    expect site.statement("?from=3.5&to=5").json_at("amount") == "300.00"
+    expect site.statement("?from=5&to=3.5").status() == 400
+  })
+}
+
+test "a later survey that finds no excess takes the payment away" with scenarios {
+  with_server(() => {
+    site = designed_site()
+    for extra in [300, 0] { _ = site.accept(site.survey(0, 10, extra)) }
+    expect site.paid_lines() == ["0.000 10.000 2 0.00"]
+  })
+}
+
+test "new terms change a length's price only through a new survey" with scenarios {
+  with_server(() => {
+    site = designed_site()
+    _ = site.accept(site.survey(0, 10, 200))
+    _ = site.add_stretch(5, 100, "box", "IV")
+    expect site.paid_lines() == ["0.000 10.000 1 1200.00"]
+    _ = site.accept(site.survey(5, 10, 200))
+    expect site.paid_lines() == ["0.000 5.000 1 600.00", "5.000 10.000 2 1200.00"]
+  })
+}
+
+test "surveys that are accepted at once, in any order, pay the same" with scenarios {
+  set_time_limit(120s)
+  with_server(() => {
+    site = designed_site()
+    (first, second) = (site.survey(0, 10, 200), site.survey(4, 6, 300))
+    statuses =
+      simulate(only: [], () => tasks.map([second, first, second], it => site.accept(it).status()))
+    expect statuses.sorted() == [200, 200, 409]
+    expect site.paid_lines() == first_split_by_second
+  })
+}
+
+// This runs many times, each with a crash, a power loss or a disk fault at a different moment.
+test "whatever fails, an acknowledged acceptance is kept, and nothing is paid twice"
+    with scenarios {
+  set_time_limit(120s)
+  with_server(() => {
+    site = designed_site()
+    numbers = [site.survey(0, 10, 200), site.survey(4, 6, 300)]
+    replies = simulate(() => tasks.map(numbers, number => site.accept(number)))
+    for i, reply in replies {
+      retried = site.accept(numbers[i])
+      if reply.end is :status(200) { expect retried.text_at("error") == "already_accepted" }
+    }
+
+    expect site.paid_lines() == first_split_by_second
+  })
+}
+
 // ## Every route
 
 // The next two tests find each route by themselves. If one of them can't make a request work, send

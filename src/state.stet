@@ -5,7 +5,7 @@ import server/saved_state { Tx }
 import server/store
 import ./areas { Quantities }
 import ./assessment { Fault, Findings, Points }
-import ./coverage { Coverage }
+import ./coverage { Coverage, Number, Piece }
 import ./outline { Drawing }
 import ./pricing { Stations }
 import ./rock_class { Price, RockClass }
@@ -73,6 +73,7 @@ pub data Survey {
 
 pub fn Survey.from(self) -> Chainage { @stations[0].chainage }
 pub fn Survey.to(self) -> Chainage { @stations[@stations.size - 1].chainage }
+pub fn Survey.piece(self, number: Number) -> Piece { Piece { from: @from(), to: @to(), number } }
 
 // Each key begins with a tunnel's id, which is also the owner of each Private row.
 pub type State {
@@ -87,6 +88,7 @@ pub type State {
   pub measurements: store.Table<(Text, Text), Private<Measurement>> = store.Table(),  // by section
   pub surveys: store.Table<(Text, Int), Private<Survey>> = store.Table(),  // numbered from 1
   pub acceptances: store.Table<(Text, Int), Private<Signature>> = store.Table(),  // by survey
+  pub ledgers: store.Table<Text, Private<Coverage>> = store.Table(),  // where each survey is paid
 }
 
 pub State is store.Tables
@@ -111,12 +113,14 @@ pub State is saved_state.Stored {
       measurements: _,
       surveys: _,
       acceptances: _,
+      ledgers: _,
     } = after
 
     team_rules(before, after, edit tx)
     design_rules(before, after, edit tx)
     submission_rules(before, after, edit tx)
     acceptance_rules(before, after, edit tx)
+    payment_rules(before, after, edit tx)
     quota_rules(before, after, edit tx)
   }
 }
@@ -199,6 +203,24 @@ fn acceptance_rules(before: State, after: State, edit tx: Tx) {
   })
 
   tx.guard_rule("all of an accepted survey's sections pass", all_pass)
+}
+
+// These keep a ledger equal to its tunnel's accepted surveys, laid over each other.
+fn payment_rules(before: State, after: State, edit tx: Tx) {
+  is_laid = after.acceptances.all_changes(before.acceptances, ((tunnel, number), _, _) => {
+    survey = unsealed(after.surveys.get((tunnel, number))) else return false
+    earlier = unsealed(before.ledgers.get(tunnel)) else Coverage()
+    unsealed(after.ledgers.get(tunnel)) == earlier.laid_with(survey.piece(number))
+  })
+
+  tx.guard_rule("an accepted survey is paid wherever it's the latest", is_laid)
+
+  by_acceptance = after.ledgers.all_changes(before.ledgers, (tunnel, _, later) => {
+    later?.owner == tunnel
+      and after.acceptances.count_under(tunnel) > before.acceptances.count_under(tunnel)
+  })
+
+  tx.guard_rule("only an acceptance changes what's paid", by_acceptance)
 }
 
 inline fn is_within<K: store.SavedKey, V: Copy + Owned + Equal>(

@@ -55,7 +55,16 @@ fn add_survey(edit state: State, number: Int, section: Str) {
   state.surveys.put(("t", number), Private("t", survey))
 }
 
-fn accept(edit state: State, number: Int) {
+fn accept(edit state: State, number: Number) {
+  sign_off(edit state, number)
+  pay(edit state, Piece { from: 0, to: 10, number })
+}
+
+fn pay(edit state: State, piece: Piece) {
+  state.ledgers.put("t", Private("t", Coverage().laid_with(piece)))
+}
+
+fn sign_off(edit state: State, number: Int) {
   state.acceptances.put(("t", number), Private("t", Signature { by: "eva", at: Moment.epoch() }))
 }
 
@@ -114,6 +123,15 @@ test "only an engineer accepts" {
 
 test "all of an accepted survey's sections pass" {
   expect not is_allowed("eva", state => accept(edit state, each(2, 3)))
+}
+
+test "an accepted survey is paid wherever it's the latest, and nothing else is" {
+  expect not is_allowed("eva", state => sign_off(edit state, 1))
+  expect not is_allowed("eva", state => pay(edit state, Piece { from: 0, to: 10, number: 1 }))
+  expect not is_allowed("eva", state => {
+    sign_off(edit state, 1)
+    pay(edit state, Piece { from: 0, to: 11, number: 1 })
+  })
 }
 
 test "a tunnel keeps to its quotas" {

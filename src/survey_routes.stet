@@ -115,6 +115,8 @@ fn accept(caller: SignedIn<Text>, request: Request, tunnel: Str, number: Int) ->
       at: tx.now,
     }))
 
+    ledger = viewer.ledger(state).laid_with(survey.piece(number))
+    state.ledgers.put(tunnel, Private(tunnel, ledger))
     http.json_of(200, summary(state, viewer, number, survey))
   })
 }
