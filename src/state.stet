@@ -116,34 +116,84 @@ pub State is saved_state.Stored {
       ledgers: _,
     } = after
 
-    team_rules(before, after, edit tx)
-    design_rules(before, after, edit tx)
-    submission_rules(before, after, edit tx)
-    acceptance_rules(before, after, edit tx)
-    payment_rules(before, after, edit tx)
-    quota_rules(before, after, edit tx)
+    kept_tunnels = tx.keeps_rule(
+      "only an admin creates a tunnel, and it then stays",
+      is_created_by_admin(before, after, tx.role),
+    )
+    proved require kept_tunnels
+
+    kept_teams = tx.keeps_rule(
+      "only its engineers change a tunnel's team",
+      is_team_set_by_engineer(before, after, tx.user_id),
+    )
+    proved require kept_teams
+
+    kept_design = tx.keeps_rule(
+      "only an engineer adds to the design, and nobody rewrites it",
+      is_designed_by_engineer(before, after, tx.user_id),
+    )
+    proved require kept_design
+
+    kept_submissions = tx.keeps_rule(
+      "only the crew submits, and nobody rewrites it",
+      is_submitted_by_crew(before, after, tx.user_id),
+    )
+    proved require kept_submissions
+
+    kept_acceptances = tx.keeps_rule(
+      "only an engineer accepts, and that's final",
+      only_added_by(:engineer, after.acceptances, before.acceptances, before, tx.user_id),
+    )
+    proved require kept_acceptances
+
+    kept_laid = tx.keeps_rule(
+      "an accepted survey is paid wherever it's the latest",
+      is_accepted_survey_laid(before, after),
+    )
+    proved require kept_laid
+
+    kept_ledgers =
+      tx.keeps_rule("only an acceptance changes what's paid", is_paid_by_acceptance(before, after))
+    proved require kept_ledgers
+
+    tx.guard_rule(
+      "all of an accepted survey's sections pass",
+      do_accepted_sections_pass(before, after),
+    )
+
+    // A request may break these two, and then gets 409 with the message.
+    tx.guard_rule(
+      "a tunnel has an engineer",
+      has_engineer(before, after),
+      message: "A tunnel needs an engineer.",
+    )
+    tx.guard_rule(
+      "a tunnel keeps to its quotas",
+      is_within_quotas(before, after),
+      message: "The tunnel is at its quota.",
+    )
   }
 }
 
-fn team_rules(before: State, after: State, edit tx: Tx) {
-  by_admin = after.tunnels.all_changes(before.tunnels, (_, earlier, _) => {
-    earlier is none and tx.role >= admin_role
+// ## Who may change what
+
+fn is_created_by_admin(before: State, after: State, account_role: Int) -> Bool {
+  after.tunnels.all_changes(before.tunnels, (_, earlier, _) => {
+    earlier is none and account_role >= admin_role
   })
+}
 
-  tx.guard_rule("only an admin creates a tunnel, and it then stays", by_admin)
-
-  by_engineer = after.roles.all_changes(before.roles, ((tunnel, _), _, _) => {
+fn is_team_set_by_engineer(before: State, after: State, user_id: Str) -> Bool {
+  after.roles.all_changes(before.roles, ((tunnel, _), _, _) => {
     is_new = after.tunnels.has(tunnel) and not before.tunnels.has(tunnel)
-    is_new or before.role(tunnel, tx.user_id) == :engineer
+    is_new or before.role(tunnel, user_id) == :engineer
   })
+}
 
-  tx.guard_rule("only its engineers change a tunnel's team", by_engineer)
-
-  has_engineer = after.roles.all_changes(before.roles, ((tunnel, _), _, _) => {
+fn has_engineer(before: State, after: State) -> Bool {
+  after.roles.all_changes(before.roles, ((tunnel, _), _, _) => {
     after.roles.count_by(it => it.engineers, tunnel) > 0
   })
-
-  tx.guard_rule("a tunnel has an engineer", has_engineer, message: "A tunnel needs an engineer.")
 }
 
 // Whether this change only adds rows to a table, each of which belongs to the tunnel in its key,
@@ -163,25 +213,22 @@ inline fn only_added_by<K: store.SavedKey, V: Copy + Owned + Equal, By: store.In
   })
 }
 
-fn design_rules(before: State, after: State, edit tx: Tx) {
-  only_added = only_added_by(:engineer, after.outlines, before.outlines, before, tx.user_id)
-    and only_added_by(:engineer, after.rock_classes, before.rock_classes, before, tx.user_id)
-    and only_added_by(:engineer, after.stretches, before.stretches, before, tx.user_id)
-  tx.guard_rule("only an engineer adds to the design, and nobody rewrites it", only_added)
-
-  by_engineer = after.layouts.all_changes(before.layouts, (tunnel, _, later) => {
-    later?.owner == tunnel and before.role(tunnel, tx.user_id) == :engineer
-  })
-
-  tx.guard_rule("only an engineer moves the design", by_engineer)
+fn is_designed_by_engineer(before: State, after: State, user_id: Str) -> Bool {
+  only_added_by(:engineer, after.outlines, before.outlines, before, user_id)
+    and only_added_by(:engineer, after.rock_classes, before.rock_classes, before, user_id)
+    and only_added_by(:engineer, after.stretches, before.stretches, before, user_id)
+    and after.layouts.all_changes(before.layouts, (tunnel, _, later) => {
+      later?.owner == tunnel and before.role(tunnel, user_id) == :engineer
+    })
 }
 
-fn submission_rules(before: State, after: State, edit tx: Tx) {
-  only_added = only_added_by(:crew, after.sections, before.sections, before, tx.user_id)
-    and only_added_by(:crew, after.measurements, before.measurements, before, tx.user_id)
-    and only_added_by(:crew, after.surveys, before.surveys, before, tx.user_id)
-  tx.guard_rule("only the crew submits, and nobody rewrites it", only_added)
+fn is_submitted_by_crew(before: State, after: State, user_id: Str) -> Bool {
+  only_added_by(:crew, after.sections, before.sections, before, user_id)
+    and only_added_by(:crew, after.measurements, before.measurements, before, user_id)
+    and only_added_by(:crew, after.surveys, before.surveys, before, user_id)
 }
+
+// ## Acceptance and payment
 
 // Only the rules may call this, since it reads any tunnel's rows.
 fn unsealed<T: Copy + Owned>(stored: Private<T>?) -> T? {
@@ -189,39 +236,34 @@ fn unsealed<T: Copy + Owned>(stored: Private<T>?) -> T? {
   row.read(private_rows.read_as(row.owner))
 }
 
-fn acceptance_rules(before: State, after: State, edit tx: Tx) {
-  only_added = only_added_by(:engineer, after.acceptances, before.acceptances, before, tx.user_id)
-  tx.guard_rule("only an engineer accepts, and that's final", only_added)
-
-  // This goes back to the sections' own verdicts, and doesn't trust the survey's list of failures.
-  all_pass = after.acceptances.all_changes(before.acceptances, ((tunnel, number), _, _) => {
+// This goes back to the sections' own verdicts, and doesn't trust the survey's list of failures.
+fn do_accepted_sections_pass(before: State, after: State) -> Bool {
+  after.acceptances.all_changes(before.acceptances, ((tunnel, number), _, _) => {
     survey = unsealed(after.surveys.get((tunnel, number))) else return false
     survey.stations.all(station => {
       unsealed(after.sections.get((tunnel, station.section))) is some(section)
         and section.faults.is_empty()
     })
   })
-
-  tx.guard_rule("all of an accepted survey's sections pass", all_pass)
 }
 
-// These keep a ledger equal to its tunnel's accepted surveys, laid over each other.
-fn payment_rules(before: State, after: State, edit tx: Tx) {
-  is_laid = after.acceptances.all_changes(before.acceptances, ((tunnel, number), _, _) => {
+// This and the next keep a ledger equal to its tunnel's accepted surveys, laid over each other.
+fn is_accepted_survey_laid(before: State, after: State) -> Bool {
+  after.acceptances.all_changes(before.acceptances, ((tunnel, number), _, _) => {
     survey = unsealed(after.surveys.get((tunnel, number))) else return false
     earlier = unsealed(before.ledgers.get(tunnel)) else Coverage()
     unsealed(after.ledgers.get(tunnel)) == earlier.laid_with(survey.piece(number))
   })
+}
 
-  tx.guard_rule("an accepted survey is paid wherever it's the latest", is_laid)
-
-  by_acceptance = after.ledgers.all_changes(before.ledgers, (tunnel, _, later) => {
+fn is_paid_by_acceptance(before: State, after: State) -> Bool {
+  after.ledgers.all_changes(before.ledgers, (tunnel, _, later) => {
     later?.owner == tunnel
       and after.acceptances.count_under(tunnel) > before.acceptances.count_under(tunnel)
   })
-
-  tx.guard_rule("only an acceptance changes what's paid", by_acceptance)
 }
+
+// ## Quotas
 
 inline fn is_within<K: store.SavedKey, V: Copy + Owned + Equal>(
   quota: Int,
@@ -231,15 +273,10 @@ inline fn is_within<K: store.SavedKey, V: Copy + Owned + Equal>(
   rows.all_changes(earlier_rows, ((tunnel, _), _, _) => rows.count_under(tunnel) <= quota)
 }
 
-fn quota_rules(before: State, after: State, edit tx: Tx) {
-  within_quotas = is_within(1000, after.outlines, before.outlines)
+fn is_within_quotas(before: State, after: State) -> Bool {
+  is_within(1000, after.outlines, before.outlines)
     and is_within(1000, after.rock_classes, before.rock_classes)
     and is_within(10_000, after.stretches, before.stretches)
     and is_within(100_000, after.measurements, before.measurements)
     and is_within(50_000, after.surveys, before.surveys)
-  tx.guard_rule(
-    "a tunnel keeps to its quotas",
-    within_quotas,
-    message: "The tunnel is at its quota.",
-  )
 }
