@@ -13,6 +13,9 @@ SPEC.md is a brief, so these were decided here. Each is worth the owner's check.
    survey of it is accepted.
 5. **What is the rock like between two measured points?** It's taken to be straight, and judged like
    the points. So a corner that wasn't measured can fail a section.
+6. **May a survey leave out a failed section?** Yes, since a section that's measured again after
+   trimming is a new one, seldom at the very same chainage. So before accepting, the engineer should
+   list that length's sections, and see that each failure was dealt with.
 
 ## Rules that must always hold
 1. Excess excavation on one side never cancels intruding rock on the other.
@@ -26,3 +29,14 @@ SPEC.md is a brief, so these were decided here. Each is worth the owner's check.
 ## Other rules
 - Accounts can't be removed, since the contract's records name who submitted and accepted.
 - A tunnel's last engineer can't leave or take another role (409).
+- Someone outside a tunnel's team gets 404 for it, even the admin who created it.
+- Points whose ring crosses or touches itself are refused (400). Repeating the first at the end is fine.
+- Points that don't go around the outline fail with `rock_intrudes`, and may have no zone to show.
+- Offsets are rounded to whole millimetres before they're judged, and under 0.75 mm counts as 0. A
+  gap or an offset that equals its limit passes.
+- A survey with failing sections can be submitted, to see its volumes. Its `amount` isn't owed.
+- A survey can't be accepted once its design has been replaced anywhere along it (409).
+- Areas are rounded to 0.001 m². Volumes and amounts are differences of running totals, rounded half
+  up to a litre and a centime, so a line's amount can be a centime off its volume times its price.
+- An arc's radius is at most 10 km. A chainage is within 1,000 km of 0, `max_gap` is at most 100 m,
+  and a price at most 100,000 francs.

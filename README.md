@@ -1,3 +1,110 @@
 # Tunnel Profile Acceptance
 
-An HTTP service that compares measured tunnel cross-sections with the design. See SPEC.md.
+An HTTP service that compares measured tunnel cross-sections with the design. It locates rock that's
+still to be removed, and prices excess excavation. An engineer stores the design, the crew submits
+*sections* and groups them into *surveys*, the engineer accepts those, and the *statement* says what
+the contract pays. NOTES.md has the decisions that the brief left open.
+
+## Running it
+
+    stet build    # or, to ship it, stet release
+    ADMIN_NAME=admin ADMIN_PASSWORD='a long password' tmp/main
+
+It listens on `HOST` and `PORT` (127.0.0.1:8080), and keeps its data in the folder `DATA` (data/).
+Set `HOSTS` to the names that it's reached by. Then, in another shell:
+
+```sh
+api() { curl -s "127.0.0.1:8080$2" -H "Authorization: Bearer $1" ${3:+--json "$3"}; echo; }
+field() { sed -E "s/.*\"$1\":\"([^\"]*)\".*/\1/"; }
+account() { curl -s "127.0.0.1:8080/$1" -d "name=$2&password=a long password" | field token; }
+
+admin=$(account login admin); eva=$(account join eva); cla=$(account join cla)
+T=/tunnels/$(api $admin /tunnels '{"name":"Albula","engineer":"eva"}' | field id)
+curl -sX PUT 127.0.0.1:8080$T/team/cla -H "Authorization: Bearer $eva" --json '{"role":"crew"}'
+
+# A floor, two walls and a half circle, for the first 500 m.
+api $eva $T/outlines '{"name":"A","start":{"x":-2,"y":0},"segments":[{"to":{"x":2,"y":0}},
+  {"to":{"x":2,"y":2}},{"via":{"x":0,"y":4},"to":{"x":-2,"y":2}},{"to":{"x":-2,"y":0}}]}'
+api $eva $T/rock-classes '{"name":"III","underbreak_tolerance":0.02,"overbreak_tolerance":0.1,
+  "pay_limit":0.3,"max_gap":2.5,"price":180}'
+api $eva $T/stretches '{"from":0,"to":500,"outline":"A","rock_class":"III"}'
+
+points='[{"x":0,"y":0},{"x":2.1,"y":0},{"x":2.2,"y":2},{"x":1.7,"y":3.7},{"x":0,"y":4.4},
+  {"x":-1.6,"y":3.6},{"x":-2.2,"y":2},{"x":-2.1,"y":0}]'
+a=$(api $cla $T/sections "{\"chainage\":10,\"points\":$points}" | field id)
+b=$(api $cla $T/sections "{\"chainage\":14,\"points\":$points}" | field id)
+api $cla $T/sections/$a
+api $cla $T/surveys "{\"sections\":[\"$a\",\"$b\"]}"
+api $eva $T/surveys/1/accept '{}'
+api $cla $T/statement
+```
+
+## The API
+Lengths are metres, with up to three decimals. Areas are m², volumes m³ and money Swiss francs. A
+point's `x` is to the right of the tunnel's axis and its `y` is above it. A chainage is a position
+along the tunnel.
+
+| Route | Who | What |
+|-|-|-|
+| `POST /join`, `/login` | anyone | Takes `name` and `password`, and returns a bearer `token`. `POST /logout` ends it |
+| `POST /tunnels` | admin | Creates a tunnel from its `name` and its first `engineer` |
+| `GET /tunnels` | signed in | The caller's tunnels |
+| `PUT`, `DELETE …/team/:name` | engineer | Gives an account the `role` `engineer`, `crew` or `observer`, or removes it |
+| `POST …/outlines` | engineer | A closed path, either way round. A segment is a line to `to`, or an arc through `via` |
+| `POST …/rock-classes` | engineer | Tolerances and a price, as below |
+| `POST …/stretches` | engineer | Puts an outline and a class `from` one chainage `to` another, replacing what was there |
+| `POST …/sections` | crew | A `chainage`, and `points` in order all around the rock, floor included. Where two stretches meet, `"side":"before"` chooses the first |
+| `POST …/surveys` | crew | The ids of `sections`, whose one outline and class apply all the way between them |
+| `POST …/surveys/:number/accept` | engineer | Accepts a survey whose sections all pass |
+| `GET …/statement?from=&to=` | team | Each paid length with its survey, volumes and amount, and their totals |
+| `GET …/team`, `/outlines`, `/rock-classes`, `/stretches`, `/sections?from=&to=`, `/sections/:id`, `/surveys`, `/surveys/:number` | team | What's stored |
+
+`…` is `/tunnels/:id`. Lists, apart from stretches, take a `limit`, and the last page's `next` as
+`cursor`. An error is `{"error": code, "message": …}`. Send an `idempotency-key` header to make a
+write safe to retry. Outlines and classes can't be edited, so give a revision a new name.
+
+**A section passes** unless two neighbouring points are more than `max_gap` apart (`wide_gaps`), or
+rock reaches more than `underbreak_tolerance` into the outline (`rock_to_remove`). Excess never fails
+it, but `over_excavated` shows where that's past `overbreak_tolerance`. Each such zone has its ends,
+its `worst` point and its `depth`. `offsets` has each point's distance from the outline, negative
+inside.
+
+| Area or volume | What it is |
+|-|-|
+| `excavated` | All that's inside the measured points |
+| `underbreak` | Rock inside the outline, even within tolerance |
+| `tolerated_excess` | Excess out to `overbreak_tolerance`, which isn't paid separately |
+| `paid_excess` | Excess from there to `pay_limit`, paid at `price` for each m³ |
+| `unpaid_excess` | Excess past `pay_limit` |
+
+Volumes take each area to change evenly from one section to the next. Where accepted surveys overlap,
+the one that was submitted last is paid. Survey on from the previous survey's last section, or the
+length between the two isn't paid.
+
+**Limits.** An outline has up to 100 segments, and a section 5,000 points. Both stay within 50 m of
+the axis in x and y, and are at most 500 m round. Tolerances go up to 5 m, and a survey to 200
+sections. A tunnel holds 1,000 outlines, 1,000 classes, 10,000 stretches, 100,000 sections and 50,000
+surveys, as far as memory allows: the data is held there as well as on disk.
+
+## What's proved, and what's tested
+**Proved,** taking the libraries and the store at their word:
+- An assessed section gets the fault `gap_too_wide` exactly when a gap is too wide, counting the one
+  from its last point to its first.
+- It gets `rock_intrudes` if any point's offset is past the tolerance, whatever the excess elsewhere.
+  Working out the offsets, and finding rock between the points, are only tested.
+- Adding excess to a section's totals never changes its underbreak. Deciding what's rock and which
+  band it's in is only tested.
+- A tunnel's record of paid lengths never has a place twice. Accepting a survey gives it just those
+  parts of its length that no survey with a higher number has, and nothing else changes that record.
+  Numbering the surveys, and turning the record into the statement, are only tested.
+- The amounts for two adjoining parts of a survey add up to that for both, and none is negative.
+- Only an admin creates a tunnel. Only its engineers change its team, design and accept, and only its
+  crew submits. Outlines, classes, sections, surveys and acceptances are never changed or removed.
+- A request can open a tunnel's design, sections and surveys only if its caller is on the team.
+
+**Checked on every change:** all of an accepted survey's sections pass, a tunnel keeps an engineer,
+and it keeps to its quotas.
+
+**Only tested:** the geometry, against formulas and a separate model, to 0.001 m² (it works in rows of
+a millimetre, and doesn't resolve thinner slivers); volumes and prices, against a sum over each
+millimetre; the replies; and that acceptances survive crashes, races and retries.

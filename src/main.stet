@@ -1,5 +1,12 @@
 // An HTTP service that compares measured tunnel cross-sections with the design, and prices the
-// excess excavation. NOTES.md lists the rules that must always hold.
+// excess excavation. NOTES.md lists the rules that must always hold, and README.md what checks
+// each.
+//
+// - plane, outline, region, areas and assessment judge one section.
+// - pricing and coverage work out volumes and amounts, and which survey each length is paid by.
+// - state has the stored data and its rules, access says who may do what, and layout finds the
+//   design.
+// - The rest are routes.
 
 import cores
 import settings
