@@ -73,7 +73,14 @@ pub data Survey {
 
 pub fn Survey.from(self) -> Chainage { @stations[0].chainage }
 pub fn Survey.to(self) -> Chainage { @stations[@stations.size - 1].chainage }
-pub fn Survey.piece(self, number: Number) -> Piece { Piece { from: @from(), to: @to(), number } }
+
+pub fn Survey.piece(self, number: Number) -> Piece {
+  // The rules and the route both call this, so only this claim would notice a mistake in it.
+  claim result.number == number
+  claim result.from == @stations.first()?.chainage and result.to == @stations.last()?.chainage
+
+  Piece { from: @from(), to: @to(), number }
+}
 
 // Each key begins with a tunnel's id, which is also the owner of each Private row.
 pub type State {
