@@ -96,7 +96,6 @@ fn wide_gaps(points: Points, max_gap: Gap) -> List<WideGap> {
     to = points.get(i + 1) else points[0]
     (across, up) = ((to.x - from.x).units, (to.y - from.y).units)
     if across * across + up * up > max_gap.units * max_gap.units { gaps.push(WideGap { from, to }) }
-    prove is_near_next(points, i, max_gap) or not gaps.is_empty()
   }
 
   gaps

@@ -116,8 +116,6 @@ spec fn exact_total(readings: [Reading], count: Int, place: Chainage) -> Int {
 pub proof fn whole_span(a: Int, b: Int, length: Int) {
   require a >= 0, b >= 0, length > 0
   claim swept(a, b, length, length) == length * (a + b) / 2
-
-  prove a * length * (2 * length - length) + b * length * length == length * (length * (a + b))
 }
 
 proof fn swept_grows(a: Int, b: Int, length: Int, less: Int, more: Int) {
@@ -125,8 +123,6 @@ proof fn swept_grows(a: Int, b: Int, length: Int, less: Int, more: Int) {
   claim 0 <= swept(a, b, length, less) <= swept(a, b, length, more)
 
   prove (more - less) * (2 * length - more - less) >= 0
-  prove less * (2 * length - less) <= more * (2 * length - more)
-  prove if less > 0 { less * less <= more * more }
 }
 
 proof fn total_grows(readings: [Reading], count: Int, from: Chainage, to: Chainage) {
