@@ -36,7 +36,8 @@ SPEC.md is a brief, so these were decided here. Each is worth the owner's check.
   gap or an offset that equals its limit passes.
 - A survey with failing sections can be submitted, to see its volumes. Its `amount` isn't owed.
 - A survey can't be accepted once its design has been replaced anywhere along it (409).
-- Areas are rounded to 0.001 m². Volumes and amounts are differences of running totals, rounded half
-  up to a litre and a centime, so a line's amount can be a centime off its volume times its price.
+- Areas are rounded to 0.001 m². Volumes and amounts are differences of running totals. A running
+  volume is the exact one, rounded half up to a litre, and its price is then rounded half up to a
+  centime. So a line's amount can be a centime off its volume times its price.
 - An arc's radius is at most 10 km. A chainage is within 1,000 km of 0, `max_gap` is at most 100 m,
   and a price at most 100,000 francs.

@@ -21,7 +21,9 @@ pub type Stations = List<Station>
 // One area at one station.
 data Reading { chainage: Chainage, area: Area }
 
-// The volume from `start` up to `place`, but not past `end`, in whole cubic centimetres.
+// The volume from `start` up to `place`, but not past `end`, in half cubic centimetres. A whole
+// span is a whole number of those. So only the last part of a running total drops a fraction, and
+// that can't change which litre is nearest (`is_rounded_once`).
 fn volume_in_span(start: Reading, end: Reading, place: Chainage) -> Int {
   claim result == exact_span(start, end, place)
 
@@ -29,12 +31,12 @@ fn volume_in_span(start: Reading, end: Reading, place: Chainage) -> Int {
   length = i128((end.chainage - start.chainage).units)
   done = i128((min(place, end.chainage) - start.chainage).units)
   weighted = start.area.units * done * (2 * length - done) + end.area.units * done * done
-  Int(weighted / (2 * length))
+  Int(weighted / length)
 }
 
 // The running total from the first station.
 fn volume_up_to(readings: [Reading], place: Chainage) -> CubicMetres {
-  claim result.units == (exact_total(readings, readings.size, place) + 500) / 1000
+  claim result.units == (exact_total(readings, readings.size, place) + 1000) / 2000
 
   var total = 0
   for i in 1..readings.size {
@@ -43,7 +45,7 @@ fn volume_up_to(readings: [Reading], place: Chainage) -> CubicMetres {
     total += volume_in_span(readings[i - 1], readings[i], place)
   }
 
-  CubicMetres.units((total + 500) / 1000)
+  CubicMetres.units((total + 1000) / 2000)
 }
 
 fn readings(stations: Stations, area: fn(Quantities<Area>) -> Area) -> List<Reading> {
@@ -94,10 +96,11 @@ pub fn estimate(stations: Stations, price: Price, from: Chainage, to: Chainage) 
 
 // ## Proofs
 
-// The integral, over the first `done` of `length`, of an area that goes evenly from `a` to `b`.
+// Twice the integral, over the first `done` of `length`, of an area that goes evenly from `a` to
+// `b`.
 spec fn swept(a: Int, b: Int, length: Int, done: Int) -> Int {
   if length <= 0 or done <= 0 { return 0 }
-  (a * done * (2 * length - done) + b * done * done) / (2 * length)
+  (a * done * (2 * length - done) + b * done * done) / length
 }
 
 spec fn exact_span(start: Reading, end: Reading, place: Chainage) -> Int {
@@ -115,7 +118,74 @@ spec fn exact_total(readings: [Reading], count: Int, place: Chainage) -> Int {
 // A whole span's volume is its length times the mean of its end areas.
 pub proof fn whole_span(a: Int, b: Int, length: Int) {
   require a >= 0, b >= 0, length > 0
-  claim swept(a, b, length, length) == length * (a + b) / 2
+  claim swept(a, b, length, length) == length * (a + b)
+}
+
+// Twice the volume between the first `count` readings, by the mean of each span's end areas.
+spec fn trapezoids(readings: [Reading], count: Int) -> Int {
+  claim if is_in_order(readings) { result >= 0 }
+
+  if count < 2 or count > readings.size { return 0 }
+  (start, end) = (readings[count - 2], readings[count - 1])
+  trapezoids(readings, count - 1)
+    + (end.chainage.units - start.chainage.units) * (start.area.units + end.area.units)
+}
+
+spec fn is_in_order(readings: [Reading]) -> Bool {
+  every i in 1..readings.size { readings[i - 1].chainage < readings[i].chainage }
+}
+
+// A running total is the true volume, rounded half up to a litre. This claim divides nothing, so it
+// can't share a dropped fraction with the code. `place` is in the span that ends at reading `i`.
+pub proof fn is_rounded_once(readings: [Reading], i: Int, place: Chainage) {
+  require is_in_order(readings), 1 <= i < readings.size
+  require readings[i - 1].chainage <= place <= readings[i].chainage
+
+  spec (a, b) = (readings[i - 1].area.units, readings[i].area.units)
+  spec length = readings[i].chainage.units - readings[i - 1].chainage.units
+  spec done = place.units - readings[i - 1].chainage.units
+
+  // Both of these are in cubic centimetres, times 2 * length.
+  spec truth = trapezoids(readings, i) * length + 2 * a * done * length + (b - a) * done * done
+  spec half_litre = 1000 * length
+  claim if volume_up_to(readings, place) returns total {
+    (2 * total.units - 1) * half_litre <= truth < (2 * total.units + 1) * half_litre
+  }
+
+  spans_before(readings, i, place)
+  spans_after(readings, i + 1, readings.size, place)
+  spec part = a * done * (2 * length - done) + b * done * done
+  prove part >= 0
+  prove exact_total(readings, i + 1, place) == trapezoids(readings, i) + part / length
+  prove truth == trapezoids(readings, i) * length + part
+  spec litres = (exact_total(readings, readings.size, place) + 1000) / 2000
+  fraction_is_harmless(trapezoids(readings, i), part, length, litres)
+}
+
+proof fn fraction_is_harmless(whole: Int, part: Int, length: Int, litres: Int) {
+  require whole >= 0, part >= 0, length > 0, litres == (whole + part / length + 1000) / 2000
+  claim (2 * litres - 1) * (1000 * length) <= whole * length + part
+  claim whole * length + part < (2 * litres + 1) * (1000 * length)
+}
+
+proof fn spans_before(readings: [Reading], count: Int, place: Chainage) {
+  require is_in_order(readings), 1 <= count <= readings.size, readings[count - 1].chainage <= place
+  claim exact_total(readings, count, place) == trapezoids(readings, count)
+
+  if count >= 2 {
+    spans_before(readings, count - 1, place)
+    (start, end) = (readings[count - 2], readings[count - 1])
+    whole_span(start.area.units, end.area.units, end.chainage.units - start.chainage.units)
+  }
+}
+
+proof fn spans_after(readings: [Reading], count: Int, more: Int, place: Chainage) {
+  require is_in_order(readings), 1 <= count <= more <= readings.size
+  require place <= readings[count - 1].chainage
+  claim exact_total(readings, more, place) == exact_total(readings, count, place)
+  decreases more - count
+
+  if count < more { spans_after(readings, count + 1, more, place) }
 }
 
 proof fn swept_grows(a: Int, b: Int, length: Int, less: Int, more: Int) {

@@ -33,6 +33,13 @@ test "half a centime rounds up" {
   expect amount([station(0, 0.001), station(1, 0.001)], 4.99, 0, 1) == 0
 }
 
+test "half a litre rounds up, even if it's made of two spans' half cubic centimetres" {
+  // These hold 499,249.5 and 501,250.5 cm³.
+  stations: Stations = [station(0, 0.499), station(2.001, 0), station(4.002, 0.501)]
+  expect volumes(stations, 0, 4.002).paid_excess == 1.001
+  expect amount(stations, 200, 0, 4.002) == 200.2
+}
+
 test "the largest survey can be priced" {
   stations: Stations = [station(first_chainage, 10_000), station(last_chainage, 10_000)]
   expect amount(stations, 100_000, first_chainage, last_chainage) == 2_000_000_000_000_000
