@@ -4,8 +4,8 @@
 //
 // - plane, outline, region, areas and assessment judge one section.
 // - pricing and coverage work out volumes and amounts, and which survey each length is paid by.
-// - state has the stored data and its rules, access says who may do what, and layout finds the
-//   design.
+// - state has the stored data and its rules, access says who may do what, layout finds the design,
+//   and statement lists what's paid.
 // - The rest are routes.
 
 import cores

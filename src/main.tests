@@ -359,6 +359,22 @@ test "a length is paid once, by its latest accepted survey" with scenarios {
   })
 }
 
+test "each of the statement's totals is that of its own column" with scenarios {
+  with_server(() => {
+    site = designed_site()
+
+    // The left wall is 10 mm in, which passes, and the right one is 650 mm out.
+    points = measured(rectangle(-3990, 0, 4650, 6000), 1000)
+    _ = site.add_survey([0, 10].map(chainage => site.add_section(chainage, points).text_at("id")))
+    _ = site.accept(1)
+    _ = site.accept(site.survey(8, 12, 200))
+    expect site.statement().json_at("volumes")
+      == `{"excavated":611.520,"underbreak":0.480,`
+        + `"tolerated_excess":7.200,"paid_excess":12.000,"unpaid_excess":16.800}`
+    expect site.statement().json_at("amount") == "2400.00"
+  })
+}
+
 test "a later survey that finds no excess takes the payment away" with scenarios {
   with_server(() => {
     site = designed_site()

@@ -36,7 +36,7 @@ fn volume_in_span(start: Reading, end: Reading, place: Chainage) -> Int {
 
 // The running total from the first station.
 fn volume_up_to(readings: [Reading], place: Chainage) -> CubicMetres {
-  claim result.units == (exact_total(readings, readings.size, place) + 1000) / 2000
+  claim result.units == litres_up_to(readings, place)
 
   var total = 0
   for i in 1..readings.size {
@@ -86,6 +86,8 @@ pub data Estimate { from: Chainage, to: Chainage, volumes: Quantities<CubicMetre
 pub Estimate is Json
 
 pub fn estimate(stations: Stations, price: Price, from: Chainage, to: Chainage) -> Estimate {
+  claim result.from == from and result.to == to and is_right(result, stations, price)
+
   Estimate {
     from,
     to,
@@ -95,6 +97,39 @@ pub fn estimate(stations: Stations, price: Price, from: Chainage, to: Chainage) 
 }
 
 // ## Proofs
+
+// Whether each volume comes from the stations' areas of the same name, and the amount from the paid
+// excess alone.
+pub spec fn is_right(found: Estimate, stations: [Station], price: Price) -> Bool {
+  opaque
+  Estimate { from, to, volumes, amount } = found
+  paid = areas_along(stations, it => it.paid_excess)
+  volumes.excavated.units == litres_between(areas_along(stations, it => it.excavated), from, to)
+    and volumes.underbreak.units
+      == litres_between(areas_along(stations, it => it.underbreak), from, to)
+    and volumes.tolerated_excess.units
+      == litres_between(areas_along(stations, it => it.tolerated_excess), from, to)
+    and volumes.paid_excess.units == litres_between(paid, from, to)
+    and volumes.unpaid_excess.units
+      == litres_between(areas_along(stations, it => it.unpaid_excess), from, to)
+    and amount.units == centimes_up_to(paid, to, price) - centimes_up_to(paid, from, price)
+}
+
+spec fn areas_along(stations: [Station], area: fn(Quantities<Area>) -> Area) -> [Reading] {
+  stations.map(station => Reading { chainage: station.chainage, area: area(station.areas) })
+}
+
+spec fn litres_up_to(readings: [Reading], place: Chainage) -> Int {
+  (exact_total(readings, readings.size, place) + 1000) / 2000
+}
+
+spec fn litres_between(readings: [Reading], from: Chainage, to: Chainage) -> Int {
+  litres_up_to(readings, to) - litres_up_to(readings, from)
+}
+
+spec fn centimes_up_to(readings: [Reading], place: Chainage, price: Price) -> Int {
+  (litres_up_to(readings, place) * price.units + 500) / 1000
+}
 
 // Twice the integral, over the first `done` of `length`, of an area that goes evenly from `a` to
 // `b`.
@@ -158,8 +193,7 @@ pub proof fn is_rounded_once(readings: [Reading], i: Int, place: Chainage) {
   prove part >= 0
   prove exact_total(readings, i + 1, place) == trapezoids(readings, i) + part / length
   prove truth == trapezoids(readings, i) * length + part
-  spec litres = (exact_total(readings, readings.size, place) + 1000) / 2000
-  fraction_is_harmless(trapezoids(readings, i), part, length, litres)
+  fraction_is_harmless(trapezoids(readings, i), part, length, litres_up_to(readings, place))
 }
 
 proof fn fraction_is_harmless(whole: Int, part: Int, length: Int, litres: Int) {
