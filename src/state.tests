@@ -2,9 +2,11 @@
 // would notice if a rule were weakened or removed.
 
 import ./pricing { Station }
-import ./shapes { circle, paying, sound_rock }
+import ./shapes { circle, measured, paying, rectangle, sound_rock }
+import ./units { Metres }
 
-// A State with one tunnel, whose id is "t". Eva is its engineer, and Cla is on its crew.
+// A State with one tunnel, whose id is "t". Eva is its engineer, and Cla is on its crew. Of its
+// surveys, 1 could be accepted, 2 has a failing section, and 3 is accepted.
 fn sample_state() -> State {
   var state = State {}
   add_tunnel(edit state, "t")
@@ -12,10 +14,14 @@ fn sample_state() -> State {
   state.roles.put(("t", "cla"), :crew)
   add_outline(edit state, "round", 5000)
   state.rock_classes.put(("t", "III"), Private("t", sound_rock()))
+  add_section(edit state, "start", [], chainage: 0)
+  add_section(edit state, "middle", [], chainage: 5)
   add_section(edit state, "tight", [:rock_intrudes])
   add_section(edit state, "clear", [])
   add_survey(edit state, 1, "clear")
   add_survey(edit state, 2, "tight")
+  add_survey(edit state, 3, "middle")
+  accept(edit state, 3, to: 5)
   state
 }
 
@@ -27,9 +33,9 @@ fn add_outline(edit state: State, name: Str, radius: Int) {
   state.outlines.put(("t", name), Private("t", circle(radius)))
 }
 
-fn add_section(edit state: State, id: Str, faults: [Fault]) {
+fn add_section(edit state: State, id: Str, faults: [Fault], chainage: Chainage = 10) {
   section = Section {
-    chainage: 0,
+    chainage,
     design: Design { outline: "round", rock_class: "III" },
     faults,
     areas: paying(1),
@@ -37,16 +43,24 @@ fn add_section(edit state: State, id: Str, faults: [Fault]) {
   }
 
   state.sections.put(("t", id), Private("t", section))
+  state.measurements.put(("t", id), Private("t", clear_measurement()))
 }
 
-// From 0 to 10 m. It says that its sections pass, whether they do or not.
-fn add_survey(edit state: State, number: Int, section: Str) {
+fn clear_measurement() -> Measurement {
+  points = measured(rectangle(-5000, -5000, 5000, 5000), 1000)
+  offsets = List.filled(points.size, Metres(0))
+  findings = Findings { wide_gaps: [], rock_to_remove: [], over_excavated: [], offsets }
+  Measurement { points, findings }
+}
+
+// From 0 to the section `end`. It says that its sections pass, whether they do or not.
+fn add_survey(edit state: State, number: Int, end: Str) {
   survey = Survey {
     design: Design { outline: "round", rock_class: "III" },
     price: 200,
     stations: [
-      Station { section: "clear", chainage: 0, areas: paying(1) },
-      Station { section, chainage: 10, areas: paying(1) },
+      Station { section: "start", chainage: 0, areas: paying(1) },
+      Station { section: end, chainage: if end == "middle" { 5 } else { 10 }, areas: paying(1) },
     ],
     failing_sections: [],
     submitted: Signature { by: "cla", at: Moment.epoch() },
@@ -55,86 +69,116 @@ fn add_survey(edit state: State, number: Int, section: Str) {
   state.surveys.put(("t", number), Private("t", survey))
 }
 
-fn accept(edit state: State, number: Number) {
+fn accept(edit state: State, number: Number, to: Chainage = 10) {
   sign_off(edit state, number)
-  pay(edit state, Piece { from: 0, to: 10, number })
+  pay(edit state, Piece { from: 0, to, number })
 }
 
 fn pay(edit state: State, piece: Piece) {
-  state.ledgers.put("t", Private("t", Coverage().laid_with(piece)))
+  ledger = unsealed(state.ledgers.get("t")) else Coverage()
+  state.ledgers.put("t", Private("t", ledger.laid_with(piece)))
 }
 
 fn sign_off(edit state: State, number: Int) {
   state.acceptances.put(("t", number), Private("t", Signature { by: "eva", at: Moment.epoch() }))
 }
 
-// Returns whether the rules let `user_id` make this edit to the sample.
-fn is_allowed(user_id: Str, make_edit: fn(edit State)) -> Bool {
+// Returns the first rule that `user_id` would break by making this edit to the sample. The tests
+// name it, so that one rule can't hide the loss of another.
+fn broken_by(user_id: Str, make_edit: fn(edit State)) -> Text? {
   before = sample_state()
   role = if user_id == "admin" { admin_role } else { 0 }
   var after = copy before, tx = saved_state.fake_tx(user_id, Moment.epoch(), role)
   make_edit(edit after)
   saved_state.run_rules(before, after, edit tx)
-  tx.broken_rule is none
+  tx.broken_rule.map(broken => "{broken.text()}")
 }
 
 test "only an admin creates a tunnel, and it then stays" {
-  expect is_allowed("admin", state => add_tunnel(edit state, "u"))
-  expect not is_allowed("eva", state => add_tunnel(edit state, "u"))
-  expect not is_allowed("admin", state => state.tunnels.remove("t"))
+  rule = "only an admin creates a tunnel, and it then stays"
+  expect broken_by("admin", state => add_tunnel(edit state, "u")) is none
+  expect broken_by("eva", state => add_tunnel(edit state, "u")) == rule
+  expect broken_by("admin", state => state.tunnels.remove("t")) == rule
 }
 
 test "only its engineers change a tunnel's team" {
-  expect is_allowed("eva", state => state.roles.put(("t", "cla"), :engineer))
-  expect not is_allowed(each("cla", "admin"), state => state.roles.put(("t", "cla"), :engineer))
+  rule = "only its engineers change a tunnel's team"
+  expect broken_by("eva", state => state.roles.put(("t", "cla"), :engineer)) is none
+  expect broken_by(each("cla", "admin"), state => state.roles.put(("t", "cla"), :engineer)) == rule
 }
 
 test "a tunnel has an engineer" {
-  expect not is_allowed("eva", state => state.roles.remove(("t", "eva")))
-  expect not is_allowed("eva", state => state.roles.put(("t", "eva"), :crew))
+  rule = "A tunnel needs an engineer."
+  expect broken_by("eva", state => state.roles.remove(("t", "eva"))) == rule
+  expect broken_by("eva", state => state.roles.put(("t", "eva"), :crew)) == rule
 }
 
+const design_rule = "only an engineer adds to the design, and nobody rewrites it"
+
 test "only an engineer adds to the design, and nobody rewrites it" {
-  expect is_allowed("eva", state => add_outline(edit state, "wide", 6000))
-  expect not is_allowed("cla", state => add_outline(edit state, "wide", 6000))
-  expect not is_allowed("eva", state => add_outline(edit state, "round", 6000))
-  expect not is_allowed("eva", state => state.rock_classes.remove(("t", "III")))
-  expect not is_allowed("eva", state => state.outlines.put(("t", "wide"), Private("u", circle(9))))
+  expect broken_by("eva", state => add_outline(edit state, "wide", 6000)) is none
+  expect broken_by("cla", state => add_outline(edit state, "wide", 6000)) == design_rule
+  expect broken_by("eva", state => add_outline(edit state, "round", 6000)) == design_rule
+  expect broken_by("eva", state => state.rock_classes.remove(("t", "III"))) == design_rule
+  expect broken_by("eva", state => state.outlines.put(("t", "wide"), Private("u", circle(9))))
+    == design_rule
 }
 
 test "only an engineer moves the design" {
-  expect is_allowed("eva", state => state.layouts.put("t", Private("t", Coverage())))
-  expect not is_allowed("cla", state => state.layouts.put("t", Private("t", Coverage())))
+  stretch = Private("t", Design { outline: "round", rock_class: "III" })
+  expect broken_by("eva", state => state.stretches.put(("t", 1), stretch)) is none
+  expect broken_by("cla", state => state.stretches.put(("t", 1), stretch)) == design_rule
+  expect broken_by("eva", state => state.layouts.put("t", Private("t", Coverage()))) is none
+  expect broken_by("cla", state => state.layouts.put("t", Private("t", Coverage()))) == design_rule
 }
 
 test "only the crew submits, and nobody rewrites it" {
-  expect is_allowed("cla", state => add_section(edit state, "new", []))
-  expect not is_allowed("eva", state => add_section(edit state, "new", []))
-  expect not is_allowed("cla", state => add_section(edit state, "tight", []))
-  expect is_allowed("cla", state => add_survey(edit state, 3, "clear"))
-  expect not is_allowed("eva", state => add_survey(edit state, 3, "clear"))
-  expect not is_allowed("cla", state => add_survey(edit state, 1, "tight"))
+  rule = "only the crew submits, and nobody rewrites it"
+  expect broken_by("cla", state => add_section(edit state, "new", [])) is none
+  expect broken_by("eva", state => add_section(edit state, "new", [])) == rule
+  expect broken_by("cla", state => add_section(edit state, "tight", [])) == rule
+  expect broken_by("cla", state => state.measurements.remove(("t", "tight"))) == rule
+  expect broken_by("cla", state => add_survey(edit state, 4, "clear")) is none
+  expect broken_by("eva", state => add_survey(edit state, 4, "clear")) == rule
+  expect broken_by("cla", state => add_survey(edit state, 1, "tight")) == rule
 }
 
-test "only an engineer accepts" {
-  expect is_allowed("eva", state => accept(edit state, 1))
-  expect not is_allowed("cla", state => accept(edit state, 1))
+test "only an engineer accepts, and that's final" {
+  rule = "only an engineer accepts, and that's final"
+  expect broken_by("eva", state => accept(edit state, 1)) is none
+  expect broken_by("cla", state => accept(edit state, 1)) == rule
+  expect broken_by("eva", state => state.acceptances.remove(("t", 3))) == rule
 }
 
 test "all of an accepted survey's sections pass" {
-  expect not is_allowed("eva", state => accept(edit state, each(2, 3)))
+  expect broken_by("eva", state => accept(edit state, 2))
+    == "all of an accepted survey's sections pass"
 }
 
-test "an accepted survey is paid wherever it's the latest, and nothing else is" {
-  expect not is_allowed("eva", state => sign_off(edit state, 1))
-  expect not is_allowed("eva", state => pay(edit state, Piece { from: 0, to: 10, number: 1 }))
-  expect not is_allowed("eva", state => {
+test "an accepted survey is paid wherever it's the latest" {
+  rule = "an accepted survey is paid wherever it's the latest"
+  expect broken_by("eva", state => sign_off(edit state, 1)) == rule
+  expect broken_by("eva", state => accept(edit state, 4)) == rule  // There's no such survey.
+  expect broken_by("eva", state => {
     sign_off(edit state, 1)
     pay(edit state, Piece { from: 0, to: 11, number: 1 })
-  })
+  }) == rule
+
+  // This pays survey 1 for the length of survey 3, which is later.
+  expect broken_by("eva", state => {
+    state.ledgers.remove("t")
+    accept(edit state, 1)
+  }) == rule
+}
+
+test "only an acceptance changes what's paid" {
+  rule = "only an acceptance changes what's paid"
+  expect broken_by("eva", state => pay(edit state, Piece { from: 0, to: 10, number: 1 })) == rule
+  expect broken_by("eva", state => state.ledgers.remove("t")) == rule
 }
 
 test "a tunnel keeps to its quotas" {
-  expect is_allowed("eva", state => for i in 1..1000 { add_outline(edit state, "{i}", 9) })
-  expect not is_allowed("eva", state => for i in 1..1001 { add_outline(edit state, "{i}", 9) })
+  expect broken_by("eva", state => for i in 1..1000 { add_outline(edit state, "{i}", 9) }) is none
+  expect broken_by("eva", state => for i in 1..1001 { add_outline(edit state, "{i}", 9) })
+    == "The tunnel is at its quota."
 }
