@@ -7,7 +7,7 @@ import ./areas { Quantities }
 import ./assessment { Fault, Findings, Points }
 import ./coverage { Coverage, Number, Piece }
 import ./outline { Drawing }
-import ./pricing { Stations }
+import ./pricing { Station, Stations }
 import ./rock_class { Price, RockClass }
 import ./units { Area, Chainage }
 
@@ -147,6 +147,16 @@ pub State is saved_state.Stored {
     )
     proved require kept_submissions
 
+    kept_surveys = tx.keeps_rule(
+      "a survey has its sections' figures and its rock class's price",
+      are_surveys_faithful(before, after),
+    )
+    proved require kept_surveys
+
+    kept_numbers =
+      tx.keeps_rule("surveys are numbered in order", are_surveys_numbered(before, after))
+    proved require kept_numbers
+
     kept_acceptances = tx.keeps_rule(
       "only an engineer accepts, and that's final",
       only_added_by(:engineer, after.acceptances, before.acceptances, before, tx.user_id),
@@ -235,13 +245,48 @@ fn is_submitted_by_crew(before: State, after: State, user_id: Str) -> Bool {
     and only_added_by(:crew, after.surveys, before.surveys, before, user_id)
 }
 
-// ## Acceptance and payment
+// ## What's submitted
+
+pub type Sections = store.Table<(Text, Text), Private<Section>, store.InMemory, SectionIndexes>
+pub type RockClasses = store.Table<(Text, Text), Private<RockClass>>
 
 // Only the rules may call this, since it reads any tunnel's rows.
 fn unsealed<T: Copy + Owned>(stored: Private<T>?) -> T? {
   row = try stored
   row.read(private_rows.read_as(row.owner))
 }
+
+fn are_surveys_faithful(before: State, after: State) -> Bool {
+  after.surveys.all_changes(before.surveys, ((tunnel, _), _, later) => {
+    unsealed(later) is some(survey)
+      and survey.is_backed_by(after.sections, after.rock_classes, tunnel)
+  })
+}
+
+// Whether all that a survey has copied from its sections and its rock class is as they have it.
+pub fn Survey.is_backed_by(self, sections: Sections, classes: RockClasses, tunnel: Str) -> Bool {
+  class = unsealed(classes.get((tunnel, @design.rock_class))) else return false
+  @price == class.price
+    and @stations.all(station => @is_station_backed(station, sections, tunnel))
+    and @failing_sections.all(id => @stations.any(station => station.section == id))
+}
+
+pub fn Survey.is_station_backed(self, station: Station, sections: Sections, tunnel: Str) -> Bool {
+  section = unsealed(sections.get((tunnel, station.section))) else return false
+  station.chainage == section.chainage
+    and station.areas == section.areas
+    and @design == section.design
+    and @failing_sections.has(station.section) == not section.faults.is_empty()
+}
+
+// The latest survey is the one with the highest number.
+fn are_surveys_numbered(before: State, after: State) -> Bool {
+  after.surveys.all_changes(before.surveys, ((tunnel, number), _, _) => {
+    number == before.surveys.count_under(tunnel) + 1
+  })
+}
+
+// ## Acceptance and payment
 
 // This goes back to the sections' own verdicts, and doesn't trust the survey's list of failures.
 fn do_accepted_sections_pass(before: State, after: State) -> Bool {

@@ -1,7 +1,6 @@
 // These tests break each rule in `State.rules` on purpose. The routes never do, so nothing else
 // would notice if a rule were weakened or removed.
 
-import ./pricing { Station }
 import ./shapes { circle, measured, paying, rectangle, sound_rock }
 import ./units { Metres }
 
@@ -53,20 +52,22 @@ fn clear_measurement() -> Measurement {
   Measurement { points, findings }
 }
 
-// From 0 to the section `end`. It says that its sections pass, whether they do or not.
-fn add_survey(edit state: State, number: Int, end: Str) {
-  survey = Survey {
+// From 0 to the section `end`.
+fn survey_to(end: Str) -> Survey {
+  Survey {
     design: Design { outline: "round", rock_class: "III" },
     price: 200,
     stations: [
       Station { section: "start", chainage: 0, areas: paying(1) },
       Station { section: end, chainage: if end == "middle" { 5 } else { 10 }, areas: paying(1) },
     ],
-    failing_sections: [],
+    failing_sections: if end == "tight" { ["tight"] } else { [] },
     submitted: Signature { by: "cla", at: Moment.epoch() },
   }
+}
 
-  state.surveys.put(("t", number), Private("t", survey))
+fn add_survey(edit state: State, number: Int, end: Str) {
+  state.surveys.put(("t", number), Private("t", survey_to(end)))
 }
 
 fn accept(edit state: State, number: Number, to: Chainage = 10) {
@@ -141,6 +142,32 @@ test "only the crew submits, and nobody rewrites it" {
   expect broken_by("cla", state => add_survey(edit state, 4, "clear")) is none
   expect broken_by("eva", state => add_survey(edit state, 4, "clear")) == rule
   expect broken_by("cla", state => add_survey(edit state, 1, "tight")) == rule
+}
+
+fn broken_by_survey(end: Str, falsify: fn(edit Survey)) -> Text? {
+  var survey = survey_to(end)
+  falsify(edit survey)
+  broken_by("cla", state => state.surveys.put(("t", 4), Private("t", survey)))
+}
+
+test "a survey has its sections' figures and its rock class's price" {
+  rule = "a survey has its sections' figures and its rock class's price"
+  expect broken_by_survey(each("clear", "tight"), _ => {}) is none
+  expect broken_by_survey("missing", _ => {}) == rule
+  expect broken_by_survey("clear", survey => survey.price = 200.01) == rule
+  expect broken_by_survey("clear", survey => survey.design.outline = "wide") == rule
+  expect broken_by_survey("clear", survey => survey.design.rock_class = "IV") == rule
+  expect broken_by_survey("clear", survey => survey.stations[1].chainage = 10.001) == rule
+  expect broken_by_survey("clear", survey => survey.stations[0].areas = paying(1.001)) == rule
+  expect broken_by_survey("tight", survey => survey.failing_sections = []) == rule
+  expect broken_by_survey("clear", survey => survey.failing_sections = ["clear"]) == rule
+  expect broken_by_survey("clear", survey => survey.failing_sections = ["tight"]) == rule
+}
+
+test "surveys are numbered in order" {
+  number = each(-1, 0, 5)
+  expect broken_by("cla", state => add_survey(edit state, number, "clear"))
+    == "surveys are numbered in order"
 }
 
 test "only an engineer accepts, and that's final" {

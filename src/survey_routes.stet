@@ -65,6 +65,10 @@ fn submit(caller: SignedIn<Text>, request: Request, tunnel: Str, new: NewSurvey)
 }
 
 fn survey_of(state: State, viewer: Viewer, ids: SectionIds, submitted: Signature) -> Survey {
+  claim if succeeds {
+    result.is_backed_by(state.sections, state.rock_classes, viewer.tunnel())
+  }
+
   var sections = ids.map(id => {
     stored = state.sections.get((viewer.tunnel(), id))
       else fail error.bad_request("a section wasn't found in this tunnel", code: "no_section")
@@ -84,7 +88,25 @@ fn survey_of(state: State, viewer: Viewer, ids: SectionIds, submitted: Signature
   failing_sections =
     sections.filter(((_, section)) => not section.faults.is_empty()).map(it => it.0)
   price = layout.terms(state, viewer, design).class.price
-  Survey { design, price, stations, failing_sections, submitted }
+  prove every (id, section) in sections {
+    state.sections.row((viewer.tunnel(), id)) is some(stored)
+      and stored.read(private_rows.read_as(stored.owner)) == section
+  }
+
+  prove every (id, section) in sections {
+    failing_sections.has(id) == not section.faults.is_empty()
+  }
+
+  prove every id in failing_sections {
+    any station in stations { station.section == id }
+  }
+
+  survey = Survey { design, price, stations, failing_sections, submitted }
+  prove every station in survey.stations {
+    survey.is_station_backed(station, state.sections, viewer.tunnel())
+  }
+
+  survey
 }
 
 // Otherwise part of the survey would be judged and priced by terms that don't apply there.
