@@ -6,6 +6,7 @@ import server/store
 import ./areas { Quantities }
 import ./assessment { Fault, Findings, Points }
 import ./coverage { Coverage, Number, Piece }
+import ./invariants
 import ./outline { Drawing }
 import ./pricing { Station, Stations }
 import ./rock_class { Price, RockClass }
@@ -173,10 +174,9 @@ pub State is saved_state.Stored {
       tx.keeps_rule("only an acceptance changes what's paid", is_paid_by_acceptance(before, after))
     proved require kept_ledgers
 
-    tx.guard_rule(
-      "all of an accepted survey's sections pass",
-      do_accepted_sections_pass(before, after),
-    )
+    // This is proved below, since that takes the invariants.
+    sections_pass = do_accepted_sections_pass(before, after)
+    tx.guard_rule("all of an accepted survey's sections pass", sections_pass)
 
     // A request may break these two, and then gets 409 with the message.
     tx.guard_rule(
@@ -189,6 +189,12 @@ pub State is saved_state.Stored {
       is_within_quotas(before, after),
       message: "The tunnel is at its quota.",
     )
+
+    if not tx.skips_proof {
+      proved require if invariants.hold(before) { invariants.hold(after) }
+      proved require if invariants.hold(before) { invariants.is_newest_highest(before, after) }
+      proved require if invariants.are_surveys_backed(before) { sections_pass }
+    }
   }
 }
 
