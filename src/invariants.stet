@@ -1,53 +1,65 @@
 // What's true of all the stored rows, and not just of those that one change edits. A new server
 // starts out so, and `State.rules` has every change prove that it stays so. None of this runs.
+//
+// Each invariant is given only the tables that it's about, so a change to others needs no proof.
 import server/private_rows { Private }
-import ./state { State, Survey }
+import server/store
+import ./coverage { Coverage, Number, number_at }
+import ./state { RockClasses, Sections, Signature, State, Survey }
+import ./units { Chainage }
+
+pub type Surveys = store.Table<(Text, Int), Private<Survey>>
+pub type Acceptances = store.Table<(Text, Int), Private<Signature>>
+pub type Ledgers = store.Table<Text, Private<Coverage>>
 
 pub spec fn hold(state: State) -> Bool {
-  are_surveys_backed(state) and are_surveys_counted(state) and do_accepted_surveys_pass(state)
+  are_surveys_backed(state.surveys, state.sections, state.rock_classes)
+    and are_surveys_counted(state.surveys)
+    and do_accepted_surveys_pass(state.surveys, state.acceptances)
+    and are_ledgers_right(state.surveys, state.acceptances, state.ledgers)
 }
 
 pub proof fn hold_at_first() { claim hold(State {}) }
 
-spec fn opened<T: Copy + Owned>(stored: Private<T>?) -> T? {
+pub spec fn opened<T: Copy + Owned>(stored: Private<T>?) -> T? {
   row = try stored
   row.read(private_rows.read_as(row.owner))
 }
 
-pub spec fn survey_at(state: State, tunnel: Str, number: Int) -> Survey? {
-  opened(state.surveys.row((tunnel, number)))
-}
+// ## Surveys
 
 // Every survey still has its sections' figures and verdicts, and its rock class's price.
-pub spec fn are_surveys_backed(state: State) -> Bool {
+pub spec fn are_surveys_backed(surveys: Surveys, sections: Sections, classes: RockClasses) -> Bool {
+  opaque
   every tunnel: Text, number: Int {
-    if survey_at(state, tunnel, number) is some(survey) {
-      survey.is_backed_by(state.sections, state.rock_classes, tunnel)
+    if opened(surveys.row((tunnel, number))) is some(survey) {
+      survey.is_backed_by(sections, classes, tunnel)
     }
   }
 }
 
-spec fn are_surveys_counted(state: State) -> Bool {
+spec fn are_surveys_counted(surveys: Surveys) -> Bool {
+  opaque
   every tunnel: Text, number: Int {
-    if state.surveys.row((tunnel, number)) is not none {
-      1 <= number <= state.surveys.count_in(:under(tunnel))
-    }
+    if surveys.row((tunnel, number)) is not none { 1 <= number <= surveys.count_in(:under(tunnel)) }
   }
 }
 
 // Whether each survey that a change adds has a higher number than all that came before it.
-pub spec fn is_newest_highest(before: State, after: State) -> Bool {
+pub spec fn is_newest_highest(before: Surveys, after: Surveys) -> Bool {
   every tunnel: Text, number: Int, earlier: Int {
-    is_new = before.surveys.row((tunnel, number)) is none
-      and after.surveys.row((tunnel, number)) is not none
-    if is_new and before.surveys.row((tunnel, earlier)) is not none { earlier < number }
+    is_new = before.row((tunnel, number)) is none and after.row((tunnel, number)) is not none
+    if is_new and before.row((tunnel, earlier)) is not none { earlier < number }
   }
 }
 
-spec fn do_accepted_surveys_pass(state: State) -> Bool {
+// ## Acceptances
+
+spec fn do_accepted_surveys_pass(surveys: Surveys, acceptances: Acceptances) -> Bool {
+  opaque
   every tunnel: Text, number: Int {
-    if state.acceptances.row((tunnel, number)) is not none {
-      survey_at(state, tunnel, number) is some(survey) and survey.failing_sections.is_empty()
+    if acceptances.row((tunnel, number)) is not none {
+      opened(surveys.row((tunnel, number))) is some(survey) and survey.failing_sections.is_empty()
     }
   }
 }
@@ -55,8 +67,76 @@ spec fn do_accepted_surveys_pass(state: State) -> Bool {
 // An accepted survey's sections are stored, and each one's own verdict is that it passes.
 pub proof fn accepted_sections_pass(state: State, tunnel: Text, number: Int) {
   require hold(state), state.acceptances.row((tunnel, number)) is not none
-  claim survey_at(state, tunnel, number) is some(survey) and every station in survey.stations {
-    opened(state.sections.row((tunnel, station.section))) is some(section)
-      and section.faults.is_empty()
+  claim opened(state.surveys.row((tunnel, number))) is some(survey)
+    and survey.do_sections_pass(state.sections, tunnel)
+}
+
+// ## Ledgers
+
+// Whether this survey is accepted, and the place is between its first section and its last.
+pub spec fn is_accepted_at(
+  surveys: Surveys,
+  acceptances: Acceptances,
+  tunnel: Str,
+  number: Int,
+  place: Chainage,
+) -> Bool {
+  survey = opened(surveys.row((tunnel, number))) else return false
+  acceptances.row((tunnel, number)) is not none
+    and survey.stations[0].chainage <= place < survey.stations[survey.stations.size - 1].chainage
+}
+
+pub spec fn paid_by(ledgers: Ledgers, tunnel: Str, place: Chainage) -> Int {
+  ledger = opened(ledgers.row(tunnel)) else return 0
+  number_at(ledger.pieces, place)
+}
+
+// A ledger gives each place the latest survey that's accepted there, or 0 if there's none.
+pub spec fn are_ledgers_right(
+  surveys: Surveys,
+  acceptances: Acceptances,
+  ledgers: Ledgers,
+) -> Bool {
+  opaque
+  every tunnel: Text, number: Int, place: Chainage {
+    paid = paid_by(ledgers, tunnel, place)
+    if is_accepted_at(surveys, acceptances, tunnel, number, place) {
+      number <= paid
+    } else {
+      number != paid or paid == 0
+    }
+  }
+}
+
+// Why the ledgers stay right when one survey is accepted and laid over its tunnel's ledger.
+pub proof fn laying_keeps_ledgers(before: State, after: State, tunnel: Text, number: Number) {
+  require are_ledgers_right(before.surveys, before.acceptances, before.ledgers)
+  require after.acceptances.differs_only_at(before.acceptances, (tunnel, number))
+  require after.acceptances.row((tunnel, number)) is not none
+  require after.ledgers.differs_only_at(before.ledgers, tunnel)
+  require every place: Chainage {
+    laid = if is_accepted_at(before.surveys, after.acceptances, tunnel, number, place) {
+      number
+    } else {
+      0
+    }
+
+    paid_by(after.ledgers, tunnel, place) == max(paid_by(before.ledgers, tunnel, place), laid)
+  }
+
+  claim are_ledgers_right(before.surveys, after.acceptances, after.ledgers)
+
+  prove every other: Text, n: Int, place: Chainage {
+    is_accepted_at(before.surveys, after.acceptances, other, n, place)
+      == (is_accepted_at(before.surveys, before.acceptances, other, n, place)
+        or (other == tunnel
+          and n == number
+          and is_accepted_at(before.surveys, after.acceptances, tunnel, number, place)))
+  }
+
+  prove every other: Text, place: Chainage {
+    if other != tunnel {
+      paid_by(after.ledgers, other, place) == paid_by(before.ledgers, other, place)
+    }
   }
 }

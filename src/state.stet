@@ -192,8 +192,11 @@ pub State is saved_state.Stored {
 
     if not tx.skips_proof {
       proved require if invariants.hold(before) { invariants.hold(after) }
-      proved require if invariants.hold(before) { invariants.is_newest_highest(before, after) }
-      proved require if invariants.are_surveys_backed(before) { sections_pass }
+      proved require if invariants.hold(before) {
+        invariants.is_newest_highest(before.surveys, after.surveys)
+      }
+
+      proved require if invariants.hold(before) { sections_pass }
     }
   }
 }
@@ -298,10 +301,13 @@ fn are_surveys_numbered(before: State, after: State) -> Bool {
 fn do_accepted_sections_pass(before: State, after: State) -> Bool {
   after.acceptances.all_changes(before.acceptances, ((tunnel, number), _, _) => {
     survey = unsealed(after.surveys.get((tunnel, number))) else return false
-    survey.stations.all(station => {
-      unsealed(after.sections.get((tunnel, station.section))) is some(section)
-        and section.faults.is_empty()
-    })
+    survey.do_sections_pass(after.sections, tunnel)
+  })
+}
+
+pub fn Survey.do_sections_pass(self, sections: Sections, tunnel: Str) -> Bool {
+  @stations.all(station => {
+    unsealed(sections.get((tunnel, station.section))) is some(section) and section.faults.is_empty()
   })
 }
 

@@ -6,6 +6,8 @@ import server/http { Created, Reply, Request, Response, SignedIn }
 import server/private_rows { Private }
 import server/verbs { Verbs }
 import ./access { Viewer }
+import ./coverage { Number }
+import ./invariants
 import ./layout
 import ./paging { Listing, Wanted, listing }
 import ./pricing { Estimate, Station, Stations, max_stations }
@@ -132,15 +134,38 @@ fn accept(caller: SignedIn<Text>, request: Request, tunnel: Str, number: Int) ->
     }
 
     check_design(state, viewer, survey)  // It may have moved since the survey was submitted.
-    state.acceptances.insert((tunnel, number), Private(tunnel, Signature {
-      by: tx.user_id,
-      at: tx.now,
-    }))
-
-    ledger = viewer.ledger(state).laid_with(survey.piece(number))
-    state.ledgers.put(tunnel, Private(tunnel, ledger))
+    record_acceptance(edit state, viewer, number, survey, Signature { by: tx.user_id, at: tx.now })
     http.json_of(200, summary(state, viewer, number, survey))
   })
+}
+
+fn record_acceptance(
+  edit state: State,
+  viewer: Viewer,
+  number: Number,
+  survey: Survey,
+  signature: Signature,
+) {
+  proved require invariants.opened(state.surveys.row((viewer.tunnel(), number))) == survey
+  proved require survey.failing_sections.is_empty()
+  claim if invariants.hold(old state) { invariants.hold(state) }
+  claim if invariants.hold(old state) { survey.do_sections_pass(state.sections, viewer.tunnel()) }
+
+  tunnel = viewer.tunnel()
+  state.acceptances.insert((tunnel, number), Private(tunnel, signature))
+  ledger = viewer.ledger(state).laid_with(survey.piece(number))
+  state.ledgers.put(tunnel, Private(tunnel, ledger))
+
+  prove if invariants.hold(old state) {
+    invariants.are_ledgers_right(state.surveys, state.acceptances, state.ledgers)
+  } by {
+    invariants.laying_keeps_ledgers(old state, state, tunnel, number)
+  }
+
+  prove if invariants.hold(old state) { invariants.hold(state) }
+  prove if invariants.hold(old state) { survey.do_sections_pass(state.sections, tunnel) } by {
+    invariants.accepted_sections_pass(state, tunnel, number)
+  }
 }
 
 fn show(caller: SignedIn<Text>, request: Request, tunnel: Str, number: Int) -> Report {
