@@ -3,7 +3,8 @@ import format
 import json { Json }
 import ./access { Viewer }
 import ./areas { Quantities }
-import ./coverage { Piece }
+import ./coverage { Coverage, Piece, number_at }
+import ./invariants
 import ./pricing { Estimate }
 import ./rock_class { Price }
 import ./state { Design, State }
@@ -23,12 +24,63 @@ pub Statement is Json
 
 pub fn between(state: State, viewer: Viewer, from: Chainage, to: Chainage) -> Statement {
   claim adds_up(result)
+  claim every line in result.lines { is_priced_by_its_survey(state, viewer.tunnel(), line) }
+
+  // No place is paid for twice, and none that wasn't asked about is paid for at all.
+  claim every place: Chainage {
+    result.lines.count(line => pays_for(line, place)) <= if from <= place < to { 1 } else { 0 }
+  }
+
+  // What's paid for was accepted, in the line's own survey.
+  claim if invariants.hold(state) {
+    every line in result.lines, place: Chainage {
+      if pays_for(line, place) { is_accepted(state, viewer.tunnel(), line.survey, place) }
+    }
+  }
+
+  // What was accepted is paid for, by that survey or a later one.
+  claim if invariants.hold(state) {
+    every number: Int, place: Chainage {
+      if from <= place < to and is_accepted(state, viewer.tunnel(), number, place) {
+        any line in result.lines { pays_for(line, place) and line.survey >= number }
+      }
+    }
+  }
 
   lengths = viewer.ledger(state).between(from, to)
-  with_totals(lengths.pieces.map(piece => line_for(state, viewer, piece)))
+  lines = lengths.pieces.map(piece => line_for(state, viewer, piece))
+  prove every i, line in lines { is_line_of(line, lengths.pieces[i]) }
+  prove every place: Chainage {
+    number_at(lengths.pieces, place)
+      == if from <= place < to {
+        invariants.paid_by(state.ledgers, viewer.tunnel(), place)
+      } else {
+        0
+      }
+  }
+
+  prove every place: Chainage {
+    lines.count(line => pays_for(line, place)) == min(number_at(lengths.pieces, place), 1)
+  } by {
+    lines_follow(lengths, lines, place)
+  }
+
+  prove every place: Chainage {
+    every line in lines {
+      if pays_for(line, place) {
+        line.survey == number_at(lengths.pieces, place) and line.survey >= 1
+      }
+    }
+  } by {
+    lines_follow(lengths, lines, place)
+  }
+
+  with_totals(lines)
 }
 
 fn line_for(state: State, viewer: Viewer, piece: Piece) -> Line {
+  claim is_line_of(result, piece) and is_priced_by_its_survey(state, viewer.tunnel(), result)
+
   stored = state.surveys.get((viewer.tunnel(), piece.number)) else panic("surveys stay")
   survey = viewer.open(stored)
   estimate = format.Flat(pricing.estimate(survey.stations, survey.price, piece.from, piece.to))
@@ -57,6 +109,22 @@ fn with_totals(take lines: List<Line>) -> Statement {
 
 // ## What the claims mean
 
+spec fn pays_for(line: Line, place: Chainage) -> Bool {
+  line.estimate.value.from <= place < line.estimate.value.to
+}
+
+spec fn is_accepted(state: State, tunnel: Str, number: Int, place: Chainage) -> Bool {
+  invariants.is_accepted_at(state.surveys, state.acceptances, tunnel, number, place)
+}
+
+spec fn is_priced_by_its_survey(state: State, tunnel: Str, line: Line) -> Bool {
+  survey = invariants.opened(state.surveys.row((tunnel, line.survey))) else return false
+  line.estimate.value.from < line.estimate.value.to
+    and line.design == survey.design
+    and line.price == survey.price
+    and pricing.is_right(line.estimate.value, survey.stations, survey.price)
+}
+
 // Whether each total is the sum of the lines' figures of the same name.
 spec fn adds_up(statement: Statement) -> Bool {
   Statement { length, volumes, amount, lines } = statement
@@ -71,4 +139,25 @@ spec fn adds_up(statement: Statement) -> Bool {
 
 spec fn total(lines: [Line], figure: fn(Estimate) -> Int) -> Int {
   lines.sum(line => figure(line.estimate.value))
+}
+
+// ## Proofs
+
+spec fn is_line_of(line: Line, piece: Piece) -> Bool {
+  line.survey == piece.number
+    and line.estimate.value.from == piece.from
+    and line.estimate.value.to == piece.to
+}
+
+proof fn lines_follow(lengths: Coverage, lines: [Line], place: Chainage) {
+  require lines.size == lengths.pieces.size,
+    every i, line in lines { is_line_of(line, lengths.pieces[i]) }
+  claim lines.count(line => pays_for(line, place)) == min(number_at(lengths.pieces, place), 1)
+  claim every line in lines {
+    if pays_for(line, place) { line.survey == number_at(lengths.pieces, place) }
+  }
+
+  coverage.covers_once(lengths, place)
+  prove lines.count(line => pays_for(line, place))
+    == lengths.pieces.count(piece => coverage.covers(piece, place))
 }
