@@ -3,9 +3,9 @@
 import json { Json }
 import ./areas { Quantities, Template }
 import ./outline { max_perimeter }
-import ./plane { Polygon, Vector }
+import ./plane { Edge, Polygon, Vector }
 import ./region { Region }
-import ./rock_class { Gap, RockClass }
+import ./rock_class { Gap, Margin, RockClass }
 import ./units { Area, Metres, Point }
 
 pub type Points = List<Point> where 3 <= it.size <= 5000, "must have 3 to 5000 points"
@@ -46,13 +46,37 @@ pub fn assess(template: Template, class: RockClass, points: Points) -> Assessmen
     }
   }
 
-  claim if succeeds { result.findings.offsets.size == points.size }
+  claim if succeeds {
+    result.findings.offsets.size == points.size and every i, point in points {
+      result.findings.offsets[i] == offset_of(plane.vector(point), template)
+    }
+  }
+
+  // Rock between two points is located, and nothing else is.
+  claim if succeeds {
+    result.findings.rock_to_remove.is_empty()
+      == is_surface_clear(Polygon.through(points).edges(), template, class.underbreak_tolerance)
+  }
+
+  // Rock at a point, between two or in the core fails the section. Nothing else does, and excess
+  // has no say in it.
+  claim if succeeds {
+    result.faults.has(:rock_intrudes)
+      == (result.findings.offsets.any(offset => offset < -class.underbreak_tolerance)
+        or not result.findings.rock_to_remove.is_empty()
+        or template.compare(Region.of([Polygon.through(points)])).has_rock_in_core)
+  }
+
+  // Points that go once around are always assessed.
+  claim fails
+    == (Polygon.through(points).perimeter() > max_perimeter
+      or not Polygon.through(points).is_simple())
 
   surface = Polygon.through(points)
   if surface.perimeter() > max_perimeter { fail Unusable.too_long }
   if not surface.is_simple() { fail Unusable.crosses_itself }
 
-  samples = samples_along(surface, template)
+  samples = samples_along(surface.edges(), template)
   findings = Findings {
     wide_gaps: wide_gaps(points, class.max_gap),
     rock_to_remove: zones(samples, -1, class.underbreak_tolerance),
@@ -112,14 +136,43 @@ fn offset_of(place: Vector, template: Template) -> Metres {
   Metres.units(plane.nearest(if template.inside.has_place(place) { -distance } else { distance }))
 }
 
-// One for each corner, and at least one for every millimetre between them.
-fn samples_along(surface: Polygon, template: Template) -> List<Sample> {
+// There's a step for the edge's start, and at least one for every millimetre after it.
+fn steps_along(edge: Edge) -> Int { plane.nearest(edge.length().ceil()) }
+
+fn sample_at(edge: Edge, step: Int, template: Template) -> Sample {
+  place = edge.start.mix(edge.end, F64(step) / F64(steps_along(edge)))
+  Sample { place: plane.nearest_point(place), offset: offset_of(place, template) }
+}
+
+spec fn is_edge_clear(edge: Edge, template: Template, tolerance: Metres) -> Bool {
+  every step in 0..steps_along(edge) { sample_at(edge, step, template).offset >= -tolerance }
+}
+
+spec fn is_surface_clear(edges: [Edge], template: Template, tolerance: Metres) -> Bool {
+  every edge in edges { is_edge_clear(edge, template, tolerance) }
+}
+
+fn samples_along(edges: [Edge], template: Template) -> List<Sample> {
+  claim every tolerance: Margin {
+    result.all(sample => sample.offset >= -tolerance)
+      == is_surface_clear(edges, template, tolerance)
+  }
+
   var samples = List<Sample>()
-  for edge in surface.edges() {
-    steps = plane.nearest(edge.length().ceil())
-    for step in 0..steps {
-      place = edge.start.mix(edge.end, F64(step) / F64(steps))
-      samples.push(Sample { place: plane.nearest_point(place), offset: offset_of(place, template) })
+  for i, edge in edges {
+    invariant every tolerance: Margin {
+      samples.all(sample => sample.offset >= -tolerance)
+        == is_surface_clear(edges[..i], template, tolerance)
+    }
+
+    for step in 0..steps_along(edge) {
+      invariant every tolerance: Margin {
+        samples.all(sample => sample.offset >= -tolerance)
+          == (is_surface_clear(edges[..i], template, tolerance)
+            and every done in 0..step { sample_at(edge, done, template).offset >= -tolerance })
+      }
+
+      samples.push(sample_at(edge, step, template))
     }
   }
 
@@ -133,8 +186,12 @@ fn Zone.joined(self, next: Zone) -> Zone {
 
 // The runs of samples that are past the tolerance: outward if `direction` is 1, or inward if -1.
 fn zones(samples: [Sample], direction: Int, tolerance: Metres) -> List<Zone> {
+  claim result.is_empty() == samples.all(sample => sample.offset * direction <= tolerance)
+
   var found = List<Zone>(), is_in_zone = false
-  for sample in samples {
+  for i, sample in samples {
+    invariant found.is_empty() == samples[..i].all(it => it.offset * direction <= tolerance)
+
     (place, depth) = (sample.place, sample.offset * direction)
     if depth > tolerance {
       here = Zone { from: place, to: place, worst: place, depth }

@@ -50,6 +50,11 @@ pub fn Polygon.through(points: [Point]) -> Polygon { Polygon { corners: points.m
 
 // A corner that's repeated, as the first often is at the end, makes no edge.
 pub fn Polygon.edges(self) -> List<Edge> {
+  claim every i, start in @corners {
+    end = @corners[if i == @corners.size - 1 { 0 } else { i + 1 }]
+    start == end or any edge in result { identical(edge, Edge { start, end }) }
+  }
+
   var edges = List<Edge>()
   for i, start in @corners {
     end = @corners[(i + 1) % @corners.size]
