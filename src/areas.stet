@@ -1,5 +1,7 @@
 // The areas of one cross-section. Each bit of the plane is sorted by where it lies and added to its
 // own total. No area is found by subtracting another, so none can cancel another.
+part proofs/areas
+
 import json { Json }
 import ./outline { Outline }
 import ./region { Region }
@@ -90,23 +92,79 @@ fn Totals.add(edit self, cell: Cell) {
   }
 }
 
+// Cuts a row wherever any of the regions begins or ends, and adds each cell.
+fn Totals.add_row(edit self, template: Template, opening: Region, row: Int, edit cuts: List<Int>) {
+  claim every kind: Kind {
+    @of(kind) == (old self).of(kind) + in_row(kind, template, opening, row)
+  }
+
+  cuts.clear()
+  cuts.extend(opening.boundaries(row))
+  cuts.extend(template.inside.boundaries(row))
+  cuts.extend(template.near_underbreak.boundaries(row))
+  cuts.extend(template.near_overbreak.boundaries(row))
+  cuts.extend(template.near_pay_limit.boundaries(row))
+  cuts.sort()
+  prove has_every_cut(cuts, template, opening, row)
+  for i in 1..cuts.size {
+    invariant every kind: Kind {
+      @of(kind)
+        == (old self).of(kind)
+          + if cuts.is_empty() {
+            0
+          } else {
+            in_part(kind, template, opening, row, cuts[0], cuts[i - 1])
+          }
+    }
+
+    x = cuts[i - 1]
+    prove every kind: Kind {
+      in_part(kind, template, opening, row, cuts[0], cuts[i])
+        == in_part(kind, template, opening, row, cuts[0], x)
+          + if is_kind(kind, template, opening, row, x) { cuts[i] - x } else { 0 }
+    } by {
+      next_cell(kind, template, opening, row, cuts, i)
+    }
+
+    @add(Cell { width: cuts[i] - x, band: template.band_at(row, x), is_open: opening.has(row, x) })
+  }
+
+  prove every kind: Kind {
+    in_row(kind, template, opening, row)
+      == if cuts.is_empty() {
+        0
+      } else {
+        in_part(kind, template, opening, row, cuts[0], cuts[cuts.size - 1])
+      }
+  } by {
+    nothing_beyond_cuts(kind, template, opening, row, cuts)
+  }
+}
+
 pub data Comparison { areas: Quantities<Area>, has_rock_in_core: Bool }
 
 // Compares the opening that was excavated with the design.
 pub fn Template.compare(self, opening: Region) -> Comparison {
+  // Each area is all that's of its kind, and nothing is taken off it.
+  claim result.areas.excavated.units == area_of(:excavated, self, opening)
+  claim result.areas.underbreak.units == area_of(:underbreak, self, opening)
+  claim result.areas.tolerated_excess.units == area_of(:tolerated, self, opening)
+  claim result.areas.paid_excess.units == area_of(:paid, self, opening)
+  claim result.areas.unpaid_excess.units == area_of(:unpaid, self, opening)
+
+  // The least bit of rock in the core is found, however much excess there is elsewhere.
+  claim result.has_rock_in_core == (in_all(:rock_in_core, self, opening) > 0)
+
   var totals = Totals {}, cuts = List<Int>()
-  for row in min(opening.bottom, @inside.bottom)..max(opening.top(), @inside.top()) {
-    cuts.clear()
-    cuts.extend(opening.boundaries(row))
-    cuts.extend(@inside.boundaries(row))
-    cuts.extend(@near_underbreak.boundaries(row))
-    cuts.extend(@near_overbreak.boundaries(row))
-    cuts.extend(@near_pay_limit.boundaries(row))
-    cuts.sort()
-    for i in 1..cuts.size {
-      x = cuts[i - 1]
-      totals.add(Cell { width: cuts[i] - x, band: @band_at(row, x), is_open: opening.has(row, x) })
-    }
+  (bottom, top) = (min(opening.bottom, @inside.bottom), max(opening.top(), @inside.top()))
+  for row in bottom..top {
+    invariant every kind: Kind { totals.of(kind) == in_rows(kind, self, opening, bottom, row) }
+
+    totals.add_row(self, opening, row, edit cuts)
+  }
+
+  prove every kind: Kind { totals.of(kind) == in_all(kind, self, opening) } by {
+    nothing_beyond_rows(kind, self, opening, bottom, top)
   }
 
   areas = Quantities {
@@ -121,3 +179,70 @@ pub fn Template.compare(self, opening: Region) -> Comparison {
 }
 
 fn rounded(cells: Int) -> Area { SquareMetres.units((cells + 500_000) / 1_000_000) }
+
+// ## What the claims mean
+
+type Kind = excavated | underbreak | tolerated | paid | unpaid | rock_in_core
+
+// Whether the micrometre of this row that begins at x counts toward a total.
+spec fn is_kind(kind: Kind, template: Template, opening: Region, row: Int, x: Int) -> Bool {
+  (is_open, is_designed) = (opening.holds(row, x), template.inside.holds(row, x))
+  is_excess = is_open and not is_designed
+  is_tolerated = template.near_overbreak.holds(row, x)
+  match kind {
+    :excavated => is_open
+    :underbreak => is_designed and not is_open
+    :tolerated => is_excess and is_tolerated
+    :paid => is_excess and not is_tolerated and template.near_pay_limit.holds(row, x)
+    :unpaid => is_excess and not is_tolerated and not template.near_pay_limit.holds(row, x)
+    :rock_in_core => is_designed and not is_open and not template.near_underbreak.holds(row, x)
+  }
+}
+
+spec fn in_part(
+  kind: Kind,
+  template: Template,
+  opening: Region,
+  row: Int,
+  from: Int,
+  to: Int,
+) -> Int {
+  opaque
+
+  claim result >= 0
+
+  range_list(from, to).count(x => is_kind(kind, template, opening, row, x))
+}
+
+spec fn in_row(kind: Kind, template: Template, opening: Region, row: Int) -> Int {
+  in_part(kind, template, opening, row, Int.min_value(), Int.max_value())
+}
+
+spec fn in_rows(kind: Kind, template: Template, opening: Region, bottom: Int, top: Int) -> Int {
+  range_list(bottom, top).sum(row => in_row(kind, template, opening, row))
+}
+
+spec fn in_all(kind: Kind, template: Template, opening: Region) -> Int {
+  in_rows(kind, template, opening, Int.min_value(), Int.max_value())
+}
+
+// In thousandths of a square metre, rounded half up.
+spec fn area_of(kind: Kind, template: Template, opening: Region) -> Int {
+  (in_all(kind, template, opening) + 500_000) / 1_000_000
+}
+
+// Two openings that are the same inside the outline have the same underbreak and the same rock in
+// the core, whatever either of them has outside it.
+pub proof fn excess_cancels_nothing(template: Template, one: Region, other: Region) {
+  require every row: Int, x: Int {
+    if template.inside.holds(row, x) { one.holds(row, x) == other.holds(row, x) }
+  }
+
+  claim if template.compare(one) returns first and template.compare(other) returns second {
+    first.areas.underbreak == second.areas.underbreak
+      and first.has_rock_in_core == second.has_rock_in_core
+  }
+
+  same_rock(:underbreak, template, one, other)
+  same_rock(:rock_in_core, template, one, other)
+}

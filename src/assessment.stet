@@ -67,6 +67,10 @@ pub fn assess(template: Template, class: RockClass, points: Points) -> Assessmen
         or template.compare(Region.of([Polygon.through(points)])).has_rock_in_core)
   }
 
+  claim if succeeds {
+    result.areas == template.compare(Region.of([Polygon.through(points)])).areas
+  }
+
   // Points that go once around are always assessed.
   claim fails
     == (Polygon.through(points).perimeter() > max_perimeter

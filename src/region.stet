@@ -3,8 +3,11 @@
 // shapes can share edges and corners here without any special case.
 import ./plane { Edge, Polygon, Vector }
 
-// Each row lists where its middle line enters and leaves the region, in micrometres.
-pub type Region { pub readonly bottom: Int, rows: List<List<Int>> }
+// Where a row's middle line enters and leaves the region, in micrometres.
+type Row = List<Int> where it.size % 2 == 0
+
+pub type Region { pub readonly bottom: Int, rows: List<Row> }
+  claim every row in @rows { row.is_sorted() }
 
 // An edge that crosses the rows from `first_row` up to `end_row`. Going right, `step` is 1 if it
 // enters its polygon there and -1 if it leaves.
@@ -35,7 +38,7 @@ pub fn Region.of(polygons: [Polygon]) -> Region {
   waiting.sort_by_int(side => -side.first_row)
   bottom = waiting.last()?.first_row else 0
 
-  var rows = List<List<Int>>(), active = List<Side>()
+  var rows = List<Row>(), active = List<Side>()
   while not (waiting.is_empty() and active.is_empty()) {
     row = bottom + rows.size
     while waiting.last() is some(side) and side.first_row == row {
@@ -50,7 +53,9 @@ pub fn Region.of(polygons: [Polygon]) -> Region {
   Region { bottom, rows }
 }
 
-fn boundaries(sides: [Side], row: Int) -> List<Int> {
+fn boundaries(sides: [Side], row: Int) -> Row {
+  claim result.is_sorted()
+
   var crossings = sides.map(side => (side.crossing(row), side.step))
   crossings.sort_by_int(((x, _)) => x)
 
@@ -67,15 +72,62 @@ fn boundaries(sides: [Side], row: Int) -> List<Int> {
 pub fn Region.top(self) -> Int { @bottom + @rows.size }
 
 pub fn Region.boundaries(self, row: Int) -> [Int] {
+  claim result == @boundaries_of(row)
+
   if @bottom <= row < @top() { @rows[row - @bottom][..] } else { [] }
 }
 
 // Whether it has the micrometre of this row that begins at x.
 pub fn Region.has(self, row: Int, x: Int) -> Bool {
-  @boundaries(row).partition_point(boundary => boundary <= x) % 2 == 1
+  claim result == @holds(row, x)
+
+  crossed = @boundaries(row).partition_point(boundary => boundary <= x)
+  proof count_up_to(@boundaries_of(row), x, crossed)
+  crossed % 2 == 1
 }
 
 // This may be wrong for a place that's within half a millimetre of the region's edge.
 pub fn Region.has_place(self, place: Vector) -> Bool {
   @has(plane.nearest(place.y.floor()), micrometres(place.x))
+}
+
+// ## What the claims mean
+
+pub spec fn Region.boundaries_of(self, row: Int) -> [Int] {
+  claim result.is_sorted() and result.size % 2 == 0
+
+  if @bottom <= row < @bottom + @rows.size { @rows[row - @bottom] } else { [] }
+}
+
+// A place is inside if the row has crossed an odd number of boundaries to get there.
+pub spec fn Region.holds(self, row: Int, x: Int) -> Bool {
+  opaque
+  @boundaries_of(row).count(boundary => boundary <= x) % 2 == 1
+}
+
+// ## Proofs
+
+// Whether the region has no boundary strictly between two places of a row.
+pub spec fn Region.is_uncut(self, row: Int, from: Int, to: Int) -> Bool {
+  every boundary in @boundaries_of(row) { boundary <= from or to <= boundary }
+}
+
+pub proof fn same_until_cut(region: Region, row: Int, from: Int, to: Int, x: Int) {
+  require region.is_uncut(row, from, to), from <= x < to
+  claim region.holds(row, x) == region.holds(row, from)
+}
+
+pub proof fn ends_are_outside(region: Region, row: Int, x: Int) {
+  require region.boundaries_of(row).all(boundary => x < boundary)
+    or region.boundaries_of(row).all(boundary => boundary <= x)
+  claim not region.holds(row, x)
+}
+
+proof fn count_up_to(sorted: [Int], x: Int, crossed: Int) {
+  require sorted.is_sorted(), 0 <= crossed <= sorted.size
+  require crossed == 0 or sorted[crossed - 1] <= x, crossed == sorted.size or x < sorted[crossed]
+  claim sorted.count(boundary => boundary <= x) == crossed
+
+  prove sorted[..crossed].count(boundary => boundary <= x) == crossed
+  prove sorted[crossed..].count(boundary => boundary <= x) == 0
 }
