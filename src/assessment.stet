@@ -2,7 +2,7 @@
 // each measured point to the next, and from the last back to the first.
 import json { Json }
 import ./areas { Quantities, Template }
-import ./outline { max_perimeter }
+import ./outline { Drawing, Outline, max_perimeter }
 import ./plane { Edge, Polygon, Vector }
 import ./region { Region }
 import ./rock_class { Gap, Margin, RockClass }
@@ -34,7 +34,67 @@ pub Findings is Json
 // A section passes if it has no faults.
 pub data Assessment { faults: List<Fault>, areas: Quantities<Area>, findings: Findings }
 
-pub fn assess(template: Template, class: RockClass, points: Points) -> Assessment {
+// Whether the faults are those that the points and findings call for. This is cheap enough to test
+// on every write. Rock in the core leaves no finding, so `rock_intrudes` needn't have one.
+pub fn do_faults_fit(
+  faults: [Fault],
+  findings: Findings,
+  class: RockClass,
+  points: Points,
+) -> Bool {
+  shows_rock = not findings.rock_to_remove.is_empty()
+    or findings.offsets.any(offset => offset < -class.underbreak_tolerance)
+  findings.wide_gaps == wide_gaps(points, class.max_gap)
+    and faults.has(:gap_too_wide) == not findings.wide_gaps.is_empty()
+    and findings.offsets.size == points.size
+    and (faults.has(:rock_intrudes) or not shows_rock)
+}
+
+// An assessment with all that it was made from, so that the change that saves it can prove it
+// right.
+pub type Assessed {
+  drawing: Drawing,
+  class: RockClass,
+  pub readonly points: Points,
+  assessment: Assessment,
+}
+  claim is_assessment_of(@assessment, @drawing, @class, @points)
+  claim do_faults_fit(@assessment.faults, @assessment.findings, @class, @points)
+
+pub fn Assessed.new(drawing: Drawing, class: RockClass, points: Points) -> Assessed {
+  claim if succeeds { result.points == points }
+
+  Assessed { drawing, class, points, assessment: assess_against(drawing, class, points) }
+}
+
+// Returns the assessment, to a caller who names the terms that it was made under.
+pub fn Assessed.under(self, drawing: Drawing, class: RockClass) -> Assessment {
+  claim is_assessment_of(result, drawing, class, @points)
+  claim do_faults_fit(result.faults, result.findings, class, @points)
+
+  if drawing != @drawing or class != @class { panic("outlines and rock classes never change") }
+  @assessment
+}
+
+pub spec fn is_assessment_of(
+  given: Assessment,
+  drawing: Drawing,
+  class: RockClass,
+  points: Points,
+) -> Bool {
+  opaque
+  assess_against(drawing, class, points) returns _
+    and if assess_against(drawing, class, points) returns found { found == given }
+}
+
+fn assess_against(drawing: Drawing, class: RockClass, points: Points) -> Assessment {
+  claim if succeeds { do_faults_fit(result.faults, result.findings, class, points) }
+
+  outline = Outline(drawing) catch _ { panic("only sound outlines are stored") }
+  assess(Template(outline, class), class, points)
+}
+
+fn assess(template: Template, class: RockClass, points: Points) -> Assessment {
   claim if succeeds {
     result.faults.has(:gap_too_wide) == not is_dense(points, class.max_gap)
   }
@@ -70,6 +130,8 @@ pub fn assess(template: Template, class: RockClass, points: Points) -> Assessmen
   claim if succeeds {
     result.areas == template.compare(Region.of([Polygon.through(points)])).areas
   }
+
+  claim if succeeds { do_faults_fit(result.faults, result.findings, class, points) }
 
   // Points that go once around are always assessed.
   claim fails

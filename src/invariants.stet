@@ -4,6 +4,7 @@
 // Each invariant is given only the tables that it's about, so a change to others needs no proof.
 import server/private_rows { Private }
 import server/store
+import ./assessment { Assessment }
 import ./coverage { Coverage, Number, number_at }
 import ./state { RockClasses, Sections, Signature, State, Survey }
 import ./units { Chainage }
@@ -24,6 +25,32 @@ pub proof fn hold_at_first() { claim hold(State {}) }
 pub spec fn opened<T: Copy + Owned>(stored: Private<T>?) -> T? {
   row = try stored
   row.read(private_rows.read_as(row.owner))
+}
+
+// ## Sections
+
+// Whether each section that a change adds has the faults, areas and findings that its stored points
+// get under its stored terms. Working those out again would be too slow for a rule that runs.
+pub spec fn are_new_sections_assessed(before: State, after: State) -> Bool {
+  every tunnel: Text, id: Text {
+    if before.sections.row((tunnel, id)) is none and after.sections.row((tunnel, id)) is not none {
+      is_assessed(after, tunnel, id)
+    }
+  }
+}
+
+spec fn is_assessed(state: State, tunnel: Str, id: Str) -> Bool {
+  section = opened(state.sections.row((tunnel, id))) else return false
+  measurement = opened(state.measurements.row((tunnel, id))) else return false
+  drawing = opened(state.outlines.row((tunnel, section.design.outline))) else return false
+  class = opened(state.rock_classes.row((tunnel, section.design.rock_class))) else return false
+  given = Assessment {
+    faults: section.faults,
+    areas: section.areas,
+    findings: measurement.findings,
+  }
+
+  assessment.is_assessment_of(given, drawing, class, measurement.points)
 }
 
 // ## Surveys

@@ -6,10 +6,8 @@ import server/http { Created, Reply, Request, Response, SignedIn }
 import server/private_rows { Private }
 import server/verbs { Verbs }
 import ./access
-import ./areas { Template }
-import ./assessment { Assessment, Findings, Points, Unusable }
-import ./layout { Side, Terms }
-import ./outline { Outline }
+import ./assessment { Assessed, Assessment, Findings, Points, Unusable }
+import ./layout { Side }
 import ./paging { Listing, PageSize, listing }
 import ./state { database, Measurement, Section, Signature }
 import ./units { Chainage, first_chainage, last_chainage }
@@ -54,24 +52,22 @@ fn submit(caller: SignedIn<Text>, request: Request, tunnel: Str, new: NewSection
     layout.terms(state, viewer, design)
   })
 
-  Assessment { faults, areas, findings } = request.compute(() => assess(terms, new.points))
-  measurement = Measurement { points: new.points, findings }
+  assessed = request.compute(() => {
+    Assessed(terms.drawing, terms.class, new.points) catch unusable { fail refusal(unusable) }
+  })
+
   database.write(request, caller, (state, tx) => {
-    _ = access.writer(state, tx, tunnel, :submit)
+    viewer = access.writer(state, tx, tunnel, :submit)
+    stored = layout.terms(state, viewer, terms.design)  // A proof can't use the earlier read.
+    Assessment { faults, areas, findings } = assessed.under(stored.drawing, stored.class)
     id = tx.new_id()
     submitted = Signature { by: tx.user_id, at: tx.now }
     section = Section { chainage: new.chainage, design: terms.design, faults, areas, submitted }
+    measurement = Measurement { points: assessed.points, findings }
     state.sections.insert((tunnel, id), Private(tunnel, section))
     state.measurements.insert((tunnel, id), Private(tunnel, measurement))
     Created(report(id, section, measurement)).respond()
   })
-}
-
-fn assess(terms: Terms, points: Points) -> Assessment {
-  outline = Outline(terms.drawing) catch _ { panic("only sound outlines are stored") }
-  assessment.assess(Template(outline, terms.class), terms.class, points) catch unusable {
-    fail refusal(unusable)
-  }
 }
 
 fn refusal(unusable: Unusable) -> error.Error {

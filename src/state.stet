@@ -148,6 +148,12 @@ pub State is saved_state.Stored {
     )
     proved require kept_submissions
 
+    kept_sections = tx.keeps_rule(
+      "a section's faults fit its points and findings",
+      are_sections_consistent(before, after),
+    )
+    proved require kept_sections
+
     kept_surveys = tx.keeps_rule(
       "a survey has its sections' figures and its rock class's price",
       are_surveys_faithful(before, after),
@@ -191,6 +197,7 @@ pub State is saved_state.Stored {
     )
 
     if not tx.skips_proof {
+      proved require invariants.are_new_sections_assessed(before, after)
       proved require if invariants.hold(before) { invariants.hold(after) }
       proved require if invariants.hold(before) {
         invariants.is_newest_highest(before.surveys, after.surveys)
@@ -263,6 +270,17 @@ pub type RockClasses = store.Table<(Text, Text), Private<RockClass>>
 fn unsealed<T: Copy + Owned>(stored: Private<T>?) -> T? {
   row = try stored
   row.read(private_rows.read_as(row.owner))
+}
+
+fn are_sections_consistent(before: State, after: State) -> Bool {
+  after.measurements.all_changes(before.measurements, (key, _, _) => after.sections.has(key))
+    and after.sections.all_changes(before.sections, ((tunnel, id), _, later) => {
+      section = unsealed(later) else return false
+      measurement = unsealed(after.measurements.get((tunnel, id))) else return false
+      class =
+        unsealed(after.rock_classes.get((tunnel, section.design.rock_class))) else return false
+      assessment.do_faults_fit(section.faults, measurement.findings, class, measurement.points)
+    })
 }
 
 fn are_surveys_faithful(before: State, after: State) -> Bool {

@@ -1,7 +1,8 @@
 // These tests break each rule in `State.rules` on purpose. The routes never do, so nothing else
 // would notice if a rule were weakened or removed.
 
-import ./shapes { circle, measured, paying, rectangle, sound_rock }
+import ./assessment { WideGap, Zone }
+import ./shapes { at, circle, measured, paying, rectangle, sound_rock }
 import ./units { Metres }
 
 // A State with one tunnel, whose id is "t". Eva is its engineer, and Cla is on its crew. Of its
@@ -142,6 +143,52 @@ test "only the crew submits, and nobody rewrites it" {
   expect broken_by("cla", state => add_survey(edit state, 4, "clear")) is none
   expect broken_by("eva", state => add_survey(edit state, 4, "clear")) == rule
   expect broken_by("cla", state => add_survey(edit state, 1, "tight")) == rule
+}
+
+fn broken_by_section(faults: [Fault], alter: fn(edit Measurement)) -> Text? {
+  var measurement = clear_measurement()
+  alter(edit measurement)
+  broken_by("cla", state => {
+    add_section(edit state, "new", faults)
+    state.measurements.put(("t", "new"), Private("t", measurement))
+  })
+}
+
+fn skip_point(edit measurement: Measurement) {
+  _ = measurement.points.pop()
+  _ = measurement.findings.offsets.pop()
+}
+
+fn report_gap(edit measurement: Measurement) {
+  skip_point(edit measurement)
+  measurement.findings.wide_gaps = [WideGap { from: at(-5000, -3000), to: at(-5000, -5000) }]
+}
+
+const faults_rule = "a section's faults fit its points and findings"
+
+test "a section's faults fit its gaps" {
+  expect broken_by_section([:gap_too_wide], report_gap) is none
+  expect broken_by_section([], report_gap) == faults_rule
+  expect broken_by_section([], skip_point) == faults_rule
+  expect broken_by_section([:gap_too_wide], _ => {}) == faults_rule
+}
+
+test "a section's faults fit the rock that was found" {
+  zone = Zone { from: at(0, 0), to: at(0, 0), worst: at(0, 0), depth: 5 }
+  expect broken_by_section([:rock_intrudes], it => it.findings.rock_to_remove = [zone]) is none
+  expect broken_by_section([], it => it.findings.rock_to_remove = [zone]) == faults_rule
+  expect broken_by_section([], it => it.findings.offsets[3] = -0.02) is none
+  expect broken_by_section([], it => it.findings.offsets[3] = -0.021) == faults_rule
+  expect broken_by_section([], it => it.findings.offsets = []) == faults_rule
+}
+
+test "a section and its measurement are saved together" {
+  lone = Private("t", clear_measurement())
+  expect broken_by("cla", state => state.measurements.put(("t", "new"), lone)) == faults_rule
+  expect broken_by("cla", state => {
+    add_section(edit state, "new", [])
+    state.measurements.remove(("t", "new"))
+  }) == faults_rule
 }
 
 fn broken_by_survey(end: Str, falsify: fn(edit Survey)) -> Text? {
