@@ -1,6 +1,7 @@
 import math { tau }
 import vectors { vec2 }
 import ./outline { Drawing, Outline }
+import ./profile { Pose, Slips }
 import ./shapes { at, circle, measured, rectangle, sound_rock, straight_sided }
 
 fn assessed(drawing: Drawing, points: Points, class: RockClass = sound_rock()) -> Assessment {
@@ -113,4 +114,81 @@ test "a round section passes just if its surface is clear" (changes: List<(u8, R
   if (depth - 20.5).abs() > 0.01 {
     expect assessed(circle(2000), points).faults.is_empty() == (depth < 20.5)
   }
+}
+
+// ## A real profile
+
+type Tolerance = Int where 0 <= it <= 60
+type BandWidth = Int where 0 <= it <= 600
+
+fn in_profile(ring: [(Int, Int)], class: RockClass, pose: Pose = Pose {}) -> Assessment {
+  assessed(pose.drawing(), ring.map(pair => pose.point(pair)), class)
+}
+
+test "a real profile's areas match a model" (
+  overcut: BandWidth,
+  slips: Slips,
+  tolerated: BandWidth,
+  paid: BandWidth,
+  pose: Pose,
+) {
+  set_time_limit(5m)
+  class = RockClass {
+    ..sound_rock(),
+    overbreak_tolerance: Metres.units(tolerated),
+    pay_limit: Metres.units(tolerated + paid),
+  }
+
+  ring = profile.ring(overcut, slips)
+  areas = in_profile(ring, class, pose).areas
+  [designed, to_tolerance, to_pay_limit, all] = [0, tolerated, tolerated + paid, 9000].map(
+    margin => profile.open_within(ring, F64(margin))
+  ) else panic("there are four")
+  expect F64(areas.excavated).is_near(all, 0.001)
+  expect F64(areas.underbreak).is_near(profile.designed_area() - designed, 0.001)
+  expect F64(areas.tolerated_excess).is_near(to_tolerance - designed, 0.001)
+  expect F64(areas.paid_excess).is_near(to_pay_limit - to_tolerance, 0.001)
+  expect F64(areas.unpaid_excess).is_near(all - to_pay_limit, 0.001)
+}
+
+test "a real profile's verdict, offsets and depths match a model" (
+  overcut: Tolerance,
+  slips: Slips,
+  tolerance: Tolerance,
+  pose: Pose,
+) {
+  set_time_limit(5m)
+  class = RockClass { ..sound_rock(), underbreak_tolerance: Metres.units(tolerance), max_gap: 100 }
+  ring = profile.ring(overcut, slips)
+  Assessment { faults, findings, .. } = in_profile(ring, class, pose)
+  for i, pair in ring {
+    expect F64(findings.offsets[i].units).is_near(profile.offset_at(pair), 0.75)
+  }
+
+  (least, greatest) = profile.extremes(ring)
+  expect_deepest(findings.rock_to_remove, -least, tolerance)
+  expect_deepest(findings.over_excavated, greatest, 100)
+  expect faults == if findings.rock_to_remove.is_empty() { [] } else { [:rock_intrudes] }
+}
+
+// The program looks at each millimetre, so it can be 0.5 short of the deepest place, and it then
+// rounds by up to 0.75. A depth that's just past the tolerance may therefore go either way.
+fn expect_deepest(zones: [Zone], depth: F64, tolerance: Int) {
+  if zones.map(zone => zone.depth.units).max() is some(found) {
+    expect found > tolerance and depth - 1 <= F64(found) <= depth + 0.75
+  } else {
+    expect depth < F64(tolerance) + 1.25
+  }
+}
+
+test "a real profile passes when it's cut to shape, and fails when its niche isn't" {
+  class = RockClass { ..sound_rock(), max_gap: 2 }
+  ring = profile.ring(0, [])
+  expect in_profile(ring, class).faults == []
+
+  // Every point is on the outline, but the wall runs straight across the niche's mouth.
+  Assessment { faults, areas, findings } = in_profile(ring.filter(((x, _)) => x <= 4000), class)
+  expect findings.offsets.all(offset => offset == 0)
+  expect faults == [:rock_intrudes] and findings.rock_to_remove is [zone] and zone.depth == 0.75
+  expect areas.underbreak == in_profile(ring, class).areas.underbreak + 1.5
 }
