@@ -44,6 +44,34 @@ pub fn writer(state: State, tx: Tx, tunnel: Str, action: Action) -> Viewer {
   admit(state, tx.user_id, tunnel, action)
 }
 
+// An outsider gets the very refusal that they would from a server with no tunnels at all. So it
+// can't tell them whether a tunnel exists, or anything about it.
+pub fn refusal_tells_nothing(
+  state: State,
+  caller: SignedIn<Text>,
+  tx: Tx,
+  tunnel: Str,
+  action: Action,
+) -> ProofOnly<Bool> fails nothing {
+  claim result
+
+  if state.roles.has((tunnel, caller.id)) or state.roles.has((tunnel, tx.user_id)) {
+    return proof_only(true)
+  }
+
+  on_read = refusal(() => viewer(state, caller, tunnel, action))
+  on_write = refusal(() => writer(state, tx, tunnel, action))
+  if_empty = refusal(() => viewer(State {}, caller, tunnel, action))
+  proof_only(
+    if_empty is not none and identical(on_read, if_empty) and identical(on_write, if_empty)
+  )
+}
+
+fn refusal(attempt: fn() -> Viewer fails error.Error) -> error.Error? {
+  _ = attempt() catch failure { return failure }
+  none
+}
+
 pub fn Viewer.tunnel(self) -> Str { @reader.owner }
 
 // Opens a row that was found under this viewer's tunnel.

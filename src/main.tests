@@ -4,6 +4,7 @@ import tasks
 import server/access_test { Customer }
 import server/request_search
 import server/scenarios { Reply, TestClient, anonymous, as_user, kill, start }
+import server/two_worlds
 import ./shapes { measured, rectangle, straight_sided }
 import ./units { Point }
 
@@ -622,4 +623,47 @@ test "each route keeps tunnels and roles apart" with scenarios {
 test "no sequence of requests breaks a rule" (seed: request_search.Seed) with scenarios {
   set_time_limit(5m)
   request_search.run(with_server, seed, set_up_customer)
+}
+
+// Designs the site, and accepts a survey of it.
+fn Site.excavate(self) -> Reply {
+  _ = @add_outline(box)
+  _ = @add_rock_class(class_three)
+  _ = @add_stretch(0, 100, "box", "III")
+  @accept(@survey(0, 10, 200))
+}
+
+test "outsiders can't tell what a tunnel holds" with scenarios {
+  set_time_limit(5m)
+  two_worlds.run(with_server, worlds => {
+    (site, rival) = (new_site(), new_site("rival"))
+    outsiders = [rival.engineer, log_in("admin")]
+    expect worlds.secretly(owner: site.engineer, outsiders, () => site.excavate()).status() == 200
+
+    for outsider in outsiders { _ = outsider.delete("{site.path}/team/albula-crew") }
+
+    // These use the same names and numbers as the secret does.
+    expect rival.excavate().status() == 200
+  })
+}
+
+test "outsiders can't tell that a tunnel exists" with scenarios {
+  set_time_limit(5m)
+  two_worlds.run(with_server, worlds => {
+    (eva, bo, admin) = (sign_up("eva"), sign_up("bo"), log_in("admin"))
+    outsiders = [bo, anonymous()]
+    created = worlds.secretly(owner: eva, outsiders, () => {
+      admin.post("/tunnels", `{"name":"Albula","engineer":"eva"}`)
+    })
+
+    // two_worlds can't make up these requests.
+    path = "/tunnels/{created.text_at("id")}"
+    for outsider in outsiders {
+      site = Site { path, engineer: outsider, crew: outsider, observer: outsider }
+      _ = outsider.delete("{path}/team/eva")
+      _ = site.add_outline(box)
+      _ = site.add_stretch(0, 100, "box", "III")
+      _ = site.add_section(0, wider_by(0))
+    }
+  })
 }
