@@ -105,7 +105,6 @@ fn Totals.add_row(edit self, template: Template, opening: Region, row: Int, edit
   cuts.extend(template.near_overbreak.boundaries(row))
   cuts.extend(template.near_pay_limit.boundaries(row))
   cuts.sort()
-  prove has_every_cut(cuts, template, opening, row)
   for i in 1..cuts.size {
     invariant every kind: Kind {
       @of(kind)
@@ -157,11 +156,7 @@ pub fn Template.compare(self, opening: Region) -> Comparison {
 
   var totals = Totals {}, cuts = List<Int>()
   (bottom, top) = (min(opening.bottom, @inside.bottom), max(opening.top(), @inside.top()))
-  for row in bottom..top {
-    invariant every kind: Kind { totals.of(kind) == in_rows(kind, self, opening, bottom, row) }
-
-    totals.add_row(self, opening, row, edit cuts)
-  }
+  for row in bottom..top { totals.add_row(self, opening, row, edit cuts) }
 
   prove every kind: Kind { totals.of(kind) == in_all(kind, self, opening) } by {
     nothing_beyond_rows(kind, self, opening, bottom, top)

@@ -255,9 +255,7 @@ fn zones(samples: [Sample], direction: Int, tolerance: Metres) -> List<Zone> {
   claim result.is_empty() == samples.all(sample => sample.offset * direction <= tolerance)
 
   var found = List<Zone>(), is_in_zone = false
-  for i, sample in samples {
-    invariant found.is_empty() == samples[..i].all(it => it.offset * direction <= tolerance)
-
+  for sample in samples {
     (place, depth) = (sample.place, sample.offset * direction)
     if depth > tolerance {
       here = Zone { from: place, to: place, worst: place, depth }

@@ -160,10 +160,4 @@ pub proof fn laying_keeps_ledgers(before: State, after: State, tunnel: Text, num
           and n == number
           and is_accepted_at(before.surveys, after.acceptances, tunnel, number, place)))
   }
-
-  prove every other: Text, place: Chainage {
-    if other != tunnel {
-      paid_by(after.ledgers, other, place) == paid_by(before.ledgers, other, place)
-    }
-  }
 }

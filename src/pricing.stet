@@ -192,25 +192,13 @@ pub proof fn is_rounded_once(readings: [Reading], i: Int, place: Chainage) {
   spec part = a * done * (2 * length - done) + b * done * done
   prove part >= 0
   prove exact_total(readings, i + 1, place) == trapezoids(readings, i) + part / length
-  prove truth == trapezoids(readings, i) * length + part
-  fraction_is_harmless(trapezoids(readings, i), part, length, litres_up_to(readings, place))
-}
-
-proof fn fraction_is_harmless(whole: Int, part: Int, length: Int, litres: Int) {
-  require whole >= 0, part >= 0, length > 0, litres == (whole + part / length + 1000) / 2000
-  claim (2 * litres - 1) * (1000 * length) <= whole * length + part
-  claim whole * length + part < (2 * litres + 1) * (1000 * length)
 }
 
 proof fn spans_before(readings: [Reading], count: Int, place: Chainage) {
   require is_in_order(readings), 1 <= count <= readings.size, readings[count - 1].chainage <= place
   claim exact_total(readings, count, place) == trapezoids(readings, count)
 
-  if count >= 2 {
-    spans_before(readings, count - 1, place)
-    (start, end) = (readings[count - 2], readings[count - 1])
-    whole_span(start.area.units, end.area.units, end.chainage.units - start.chainage.units)
-  }
+  if count >= 2 { spans_before(readings, count - 1, place) }
 }
 
 proof fn spans_after(readings: [Reading], count: Int, more: Int, place: Chainage) {

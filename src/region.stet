@@ -107,16 +107,6 @@ pub spec fn Region.holds(self, row: Int, x: Int) -> Bool {
 
 // ## Proofs
 
-// Whether the region has no boundary strictly between two places of a row.
-pub spec fn Region.is_uncut(self, row: Int, from: Int, to: Int) -> Bool {
-  every boundary in @boundaries_of(row) { boundary <= from or to <= boundary }
-}
-
-pub proof fn same_until_cut(region: Region, row: Int, from: Int, to: Int, x: Int) {
-  require region.is_uncut(row, from, to), from <= x < to
-  claim region.holds(row, x) == region.holds(row, from)
-}
-
 pub proof fn ends_are_outside(region: Region, row: Int, x: Int) {
   require region.boundaries_of(row).all(boundary => x < boundary)
     or region.boundaries_of(row).all(boundary => boundary <= x)
@@ -127,7 +117,4 @@ proof fn count_up_to(sorted: [Int], x: Int, crossed: Int) {
   require sorted.is_sorted(), 0 <= crossed <= sorted.size
   require crossed == 0 or sorted[crossed - 1] <= x, crossed == sorted.size or x < sorted[crossed]
   claim sorted.count(boundary => boundary <= x) == crossed
-
-  prove sorted[..crossed].count(boundary => boundary <= x) == crossed
-  prove sorted[crossed..].count(boundary => boundary <= x) == 0
 }

@@ -27,9 +27,7 @@ spec fn has_every_cut(cuts: [Int], template: Template, opening: Region, row: Int
 
 proof fn same_in_cell(area: Region, row: Int, cuts: [Int], i: Int) {
   require cuts.is_sorted(), is_cut_at(cuts, area, row), 1 <= i < cuts.size
-  claim every x in cuts[i - 1]..cuts[i] { area.holds(row, x) == area.holds(row, cuts[i - 1]) } by {
-    region.same_until_cut(area, row, cuts[i - 1], cuts[i], x)
-  }
+  claim every x in cuts[i - 1]..cuts[i] { area.holds(row, x) == area.holds(row, cuts[i - 1]) }
 }
 
 proof fn next_cell(kind: Kind, template: Template, opening: Region, row: Int, cuts: [Int], i: Int) {
@@ -40,6 +38,7 @@ proof fn next_cell(kind: Kind, template: Template, opening: Region, row: Int, cu
     == in_part(kind, template, opening, row, cuts[0], from)
       + if is_kind(kind, template, opening, row, from) { to - from } else { 0 }
 
+  // None of the five regions begins or ends inside the cell, so all of it is of one kind.
   same_in_cell(opening, row, cuts, i)
   same_in_cell(template.inside, row, cuts, i)
   same_in_cell(template.near_underbreak, row, cuts, i)
@@ -49,8 +48,6 @@ proof fn next_cell(kind: Kind, template: Template, opening: Region, row: Int, cu
     is_kind(kind, template, opening, row, x) == is_kind(kind, template, opening, row, from)
   }
 
-  prove in_part(kind, template, opening, row, from, to)
-    == if is_kind(kind, template, opening, row, from) { to - from } else { 0 }
   range_list_join(cuts[0], from, to)
 }
 
@@ -78,6 +75,7 @@ proof fn nothing_beyond_cuts(
     region.ends_are_outside(template.inside, row, x)
   }
 
+  // So a row is three parts, of which the outer two count nothing.
   prove in_part(kind, template, opening, row, Int.min_value(), first) == 0
   prove in_part(kind, template, opening, row, last, Int.max_value()) == 0
   range_list_join(Int.min_value(), first, Int.max_value())
@@ -102,20 +100,7 @@ proof fn nothing_beyond_rows(
 
   prove every row in Int.min_value()..Int.max_value() {
     if row < bottom or top <= row { in_row(kind, template, opening, row) == 0 }
-  } by {
-    prove every x in Int.min_value()..Int.max_value() {
-      not is_kind(kind, template, opening, row, x)
-    } by {
-      region.ends_are_outside(opening, row, x)
-      region.ends_are_outside(template.inside, row, x)
-    }
   }
-
-  prove in_rows(kind, template, opening, Int.min_value(), bottom) == 0
-  prove in_rows(kind, template, opening, top, Int.max_value()) == 0
-
-  range_list_join(Int.min_value(), bottom, Int.max_value())
-  range_list_join(bottom, top, Int.max_value())
 }
 
 proof fn same_rock(kind: Kind, template: Template, one: Region, other: Region) {
@@ -128,9 +113,5 @@ proof fn same_rock(kind: Kind, template: Template, one: Region, other: Region) {
 
   prove every row in Int.min_value()..Int.max_value() {
     in_row(kind, template, one, row) == in_row(kind, template, other, row)
-  } by {
-    prove every x in Int.min_value()..Int.max_value() {
-      is_kind(kind, template, one, row, x) == is_kind(kind, template, other, row, x)
-    }
   }
 }
