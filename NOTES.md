@@ -16,6 +16,9 @@ SPEC.md is a brief, so these were decided here. Each is worth the owner's check.
 6. **May a survey leave out a failed section?** Yes, since a section that's measured again after
    trimming is a new one, seldom at the very same chainage. So before accepting, the engineer should
    list that length's sections, and see that each failure was dealt with.
+7. **Should a narrow slot of rock fail a section?** Rock's depth is its distance from the nearest
+   part of the outline. So a slot that's at most twice the tolerance wide passes even if it was never
+   dug, however long it is. It still counts as underbreak.
 
 ## Rules that must always hold
 1. Excess excavation on one side never cancels intruding rock on the other.
@@ -32,6 +35,7 @@ SPEC.md is a brief, so these were decided here. Each is worth the owner's check.
 - Someone outside a tunnel's team gets 404 for it, even the admin who created it.
 - Points whose ring crosses or touches itself are refused (400). Repeating the first at the end is fine.
 - Points that don't go around the outline fail with `rock_intrudes`, and may have no zone to show.
+  The exception is an underbreak tolerance so large that no part of the outline is deeper than it.
 - Offsets are rounded to whole millimetres before they're judged, and under 0.75 mm counts as 0. A
   gap or an offset that equals its limit passes.
 - A survey with failing sections can be submitted, to see its volumes. Its `amount` isn't owed.

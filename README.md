@@ -87,24 +87,55 @@ sections. A tunnel holds 1,000 outlines, 1,000 classes, 10,000 stretches, 100,00
 surveys, as far as memory allows: the data is held there as well as on disk.
 
 ## What's proved, and what's tested
-**Proved,** taking the libraries and the store at their word:
-- An assessed section gets the fault `gap_too_wide` exactly when a gap is too wide, counting the one
-  from its last point to its first.
-- It gets `rock_intrudes` if any point's offset is past the tolerance, whatever the excess elsewhere.
-  Working out the offsets, and finding rock between the points, are only tested.
-- Adding excess to a section's totals never changes its underbreak. Deciding what's rock and which
-  band it's in is only tested.
-- A tunnel's record of paid lengths never has a place twice. Accepting a survey gives it just those
-  parts of its length that no survey with a higher number has, and nothing else changes that record.
-  Numbering the surveys, and turning the record into the statement, are only tested.
-- The amounts for two adjoining parts of a survey add up to that for both, and none is negative.
+The proofs take the libraries and the store at their word. They're about calls that return, so it's
+only tested that a valid request gets an answer.
+
+**Proved of a section**
+- It gets `gap_too_wide` exactly when a gap is too wide, counting the one from its last point to its
+  first.
+- It gets `rock_intrudes` exactly when rock is past the tolerance at a point, at one of the places
+  that are sampled between two points, or anywhere in the core, which is the part of the outline
+  that's deeper than the tolerance. With neither fault, it passes.
+- Each area is the rounded total of all that's of its kind. Excavating more outside the outline
+  changes neither the underbreak nor whether there's rock in the core.
+- *These stop at the geometry.* Tracing the outline, its bands and the opening, a place's distance
+  from the outline, sampling each millimetre, and a zone's ends and depth are only tested.
+- It's stored with the faults, areas and findings that its stored points get under the outline and
+  class that it names. Choosing those for its chainage is only tested.
+
+**Proved of a survey**
+- It's stored with its sections' own chainages, areas, design and failures, and its class's price.
+  Its number is higher than any earlier one's in its tunnel.
+- It's accepted only if all of its sections pass. That its design still applies is only tested.
+- A running volume is the true one, rounded half up to a litre. Each of the five volumes comes from
+  the areas of that name, and the amount from the paid excess and the price.
+- The amounts for two adjoining parts of it add up to that for both, and none is negative.
+
+**Proved of the statement**
+- Each place in the range that has an accepted survey is on exactly one line, which is that of the
+  latest such survey. No other place is on any.
+- Each line has its survey's design and price, and that survey's volumes and amount for its length.
+  Each total is the sum of the lines' figures of that name.
+
+**Proved of access**
 - Only an admin creates a tunnel. Only its engineers change its team, design and accept, and only its
   crew submits. Outlines, classes, sections, surveys and acceptances are never changed or removed.
 - A request can open a tunnel's design, sections and surveys only if its caller is on the team.
+- The check of the caller refuses an outsider just as a server with no tunnels would. That each route
+  makes that check before it gives anything away is only tested.
 
-**Checked on every change:** all of an accepted survey's sections pass, a tunnel keeps an engineer,
-and it keeps to its quotas.
+Some of those proofs rest on facts about all the stored rows (src/invariants.stet). It's proved that
+a new server has them, and that every change keeps them. They aren't tested at startup, so they don't
+cover data that anything else has written.
 
-**Only tested:** the geometry, against formulas and a separate model, to 0.001 m² (it works in rows of
-a millimetre, and doesn't resolve thinner slivers); volumes and prices, against a sum over each
-millimetre; the replies; and that acceptances survive crashes, races and retries.
+**Checked on every change, and not proved:** a tunnel keeps an engineer, and keeps to its quotas.
+
+**Only tested**
+- The geometry, to 0.001 m² and about a millimetre, against formulas and two separate models: a
+  circle, and a profile with arcs of four radii, corners and a niche. It works in rows of a
+  millimetre, and doesn't resolve thinner slivers.
+- Reading requests and writing replies, including a survey's spans. Drawn histories of surveys,
+  acceptances and redesigns are compared with a plain list of metres.
+- That no reply to an outsider depends on whether a tunnel exists, or on what it holds. How long a
+  reply takes isn't compared.
+- That acceptances survive crashes, races and retries.
