@@ -90,6 +90,24 @@ test "points that don't go around the outline fail, though none is inside it" {
   expect beside.faults == [:rock_intrudes] and beside.areas.underbreak == 12
 }
 
+test "rock is located when the points miss the outline" {
+  expect in_box(measured(rectangle(3000, 0, 4000, 1000))).findings.rock_to_remove is [zone]
+    and zone.worst == at(0, 1500)
+    and zone.depth == 1.5
+}
+
+test "a drain that was never dug is located, though its mouth is within the tolerance" {
+  drain: List<Point> = [at(-15, 0), at(-15, -100), at(-200, -100), at(-200, -500)]
+  other_half = drain.reversed().map(point => Point { x: -point.x, y: point.y })
+  walls: List<Point> = [at(2000, 0), at(2000, 3000), at(-2000, 3000), at(-2000, 0)]
+  assessment = assessed(straight_sided(drain + other_half + walls), measured(box_corners()))
+  expect assessment.faults == [:rock_intrudes]
+  expect assessment.findings.rock_to_remove is [zone]
+    and zone.worst.x == 0
+    and (zone.worst.y + 0.3).abs() <= 0.001
+    and zone.depth == 0.2
+}
+
 test "points that are out of order or absurdly far apart are refused" {
   var points = measured(box_corners())
   points.swap(2, 15)
