@@ -35,7 +35,7 @@ pub Findings is Json
 pub data Assessment { faults: List<Fault>, areas: Quantities<Area>, findings: Findings }
 
 // Whether the faults are those that the points and findings call for. This is cheap enough to test
-// on every write. Rock in the core leaves no finding, so `rock_intrudes` needn't have one.
+// on every write.
 pub fn do_faults_fit(
   faults: [Fault],
   findings: Findings,
@@ -47,7 +47,7 @@ pub fn do_faults_fit(
   findings.wide_gaps == wide_gaps(points, class.max_gap)
     and faults.has(:gap_too_wide) == not findings.wide_gaps.is_empty()
     and findings.offsets.size == points.size
-    and (faults.has(:rock_intrudes) or not shows_rock)
+    and faults.has(:rock_intrudes) == shows_rock
 }
 
 // An assessment with all that it was made from, so that the change that saves it can prove it

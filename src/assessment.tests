@@ -108,6 +108,31 @@ test "a drain that was never dug is located, though its mouth is within the tole
     and zone.depth == 0.2
 }
 
+type Shift = Int where -6000 <= it <= 6000
+type Extent = Int where 1 <= it <= 12_000
+
+fn depth_in_box(point: Point) -> Int {
+  min(2000 - point.x.units.abs(), 1500 - (point.y.units - 1500).abs())
+}
+
+test "wherever the opening is, rock that's left is located" (
+  left: Shift,
+  bottom: Shift,
+  width: Extent,
+  height: Extent,
+) {
+  (right, top) = (left + width, bottom + height)
+  found = in_box(measured(rectangle(left, bottom, right, top))).findings.rock_to_remove
+  expect found.is_empty() == (left <= -1980 and bottom <= 20 and right >= 1980 and top >= 2980)
+  for zone in found {
+    expect (depth_in_box(zone.worst) - zone.depth.units).abs() <= 1
+    for point in [zone.from, zone.worst, zone.to] {
+      is_open = left < point.x.units < right and bottom < point.y.units < top
+      expect depth_in_box(point) > 20 and not is_open
+    }
+  }
+}
+
 test "points that are out of order or absurdly far apart are refused" {
   var points = measured(box_corners())
   points.swap(2, 15)

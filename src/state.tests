@@ -42,8 +42,10 @@ fn add_section(edit state: State, id: Str, faults: [Fault], chainage: Chainage =
     submitted: Signature { by: "cla", at: Moment.epoch() },
   }
 
+  var measurement = clear_measurement()
+  if faults.has(:rock_intrudes) { measurement.findings.offsets[0] = -1 }
   state.sections.put(("t", id), Private("t", section))
-  state.measurements.put(("t", id), Private("t", clear_measurement()))
+  state.measurements.put(("t", id), Private("t", measurement))
 }
 
 fn clear_measurement() -> Measurement {
@@ -177,6 +179,7 @@ test "a section's faults fit the rock that was found" {
   zone = Zone { from: at(0, 0), to: at(0, 0), worst: at(0, 0), depth: 5 }
   expect broken_by_section([:rock_intrudes], it => it.findings.rock_to_remove = [zone]) is none
   expect broken_by_section([], it => it.findings.rock_to_remove = [zone]) == faults_rule
+  expect broken_by_section([:rock_intrudes], _ => {}) == faults_rule
   expect broken_by_section([], it => it.findings.offsets[3] = -0.02) is none
   expect broken_by_section([], it => it.findings.offsets[3] = -0.021) == faults_rule
   expect broken_by_section([], it => it.findings.offsets = []) == faults_rule
