@@ -34,8 +34,10 @@ SPEC.md is a brief, so these were decided here. Each is worth the owner's check.
 - A tunnel's last engineer can't leave or take another role (409).
 - Someone outside a tunnel's team gets 404 for it, even the admin who created it.
 - Points whose ring crosses or touches itself are refused (400). Repeating the first at the end is fine.
-- Points that don't go around the outline fail with `rock_intrudes`, and may have no zone to show.
-  The exception is an underbreak tolerance so large that no part of the outline is deeper than it.
+- Points that miss the outline, or close off a recess, fail with `rock_intrudes` if any of the rock
+  behind them is past the tolerance. Where the measured surface shows no rock to remove, all of that
+  rock makes one zone, from its lowest place to its highest. Its `worst` is the deepest of a few
+  places in each row, and so may not be the very deepest.
 - Offsets are rounded to whole millimetres before they're judged, and under 0.75 mm counts as 0. A
   gap or an offset that equals its limit passes.
 - A survey with failing sections can be submitted, to see its volumes. Its `amount` isn't owed.

@@ -3,7 +3,9 @@
 part proofs/areas
 
 import json { Json }
+import vectors { vec2 }
 import ./outline { Outline }
+import ./plane { Vector }
 import ./region { Region }
 import ./rock_class { RockClass }
 import ./units { Area, SquareMetres }
@@ -51,17 +53,21 @@ fn Template.band_at(self, row: Int, x: Int) -> Band {
 }
 
 // Part of a row that's all in one band, and is all rock or all open.
-data Cell { width: Size, band: Band, is_open: Bool }
+data Cell { row: Int, x: Int, width: Size, band: Band, is_open: Bool }
+
+fn Cell.middle(self) -> Vector { vec2((F64(@x) + F64(@width) / 2) / 1000, F64(@row) + 0.5) }
 
 // In cells of one micrometre by one row.
-data Totals {
+type Totals {
   excavated: Int = 0,
   underbreak: Int = 0,
   tolerated: Int = 0,
   paid: Int = 0,
   unpaid: Int = 0,
   rock_in_core: Int = 0,
+  core_rock: List<Vector> = [],  // where that is
 }
+  claim @rock_in_core >= 0 and @core_rock.is_empty() == (@rock_in_core == 0)
 
 fn Totals.add(edit self, cell: Cell) {
   spec is_designed = cell.band is :core | :inner
@@ -88,7 +94,10 @@ fn Totals.add(edit self, cell: Cell) {
     }
   } else if cell.band is :core | :inner {
     @underbreak += cell.width
-    if cell.band is :core { @rock_in_core += cell.width }
+    if cell.band is :core and cell.width > 0 {
+      @rock_in_core += cell.width
+      @core_rock.push(cell.middle())
+    }
   }
 }
 
@@ -125,7 +134,8 @@ fn Totals.add_row(edit self, template: Template, opening: Region, row: Int, edit
       next_cell(kind, template, opening, row, cuts, i)
     }
 
-    @add(Cell { width: cuts[i] - x, band: template.band_at(row, x), is_open: opening.has(row, x) })
+    (band, is_open) = (template.band_at(row, x), opening.has(row, x))
+    @add(Cell { row, x, width: cuts[i] - x, band, is_open })
   }
 
   prove every kind: Kind {
@@ -140,7 +150,8 @@ fn Totals.add_row(edit self, template: Template, opening: Region, row: Int, edit
   }
 }
 
-pub data Comparison { areas: Quantities<Area>, has_rock_in_core: Bool }
+// `core_rock` has a place in each row's pieces of rock in the core, from the bottom up.
+pub data Comparison { areas: Quantities<Area>, core_rock: List<Vector> }
 
 // Compares the opening that was excavated with the design.
 pub fn Template.compare(self, opening: Region) -> Comparison {
@@ -152,7 +163,7 @@ pub fn Template.compare(self, opening: Region) -> Comparison {
   claim result.areas.unpaid_excess.units == area_of(:unpaid, self, opening)
 
   // The least bit of rock in the core is found, however much excess there is elsewhere.
-  claim result.has_rock_in_core == (in_all(:rock_in_core, self, opening) > 0)
+  claim result.core_rock.is_empty() == (in_all(:rock_in_core, self, opening) == 0)
 
   var totals = Totals {}, cuts = List<Int>()
   (bottom, top) = (min(opening.bottom, @inside.bottom), max(opening.top(), @inside.top()))
@@ -170,7 +181,7 @@ pub fn Template.compare(self, opening: Region) -> Comparison {
     unpaid_excess: rounded(totals.unpaid),
   }
 
-  Comparison { areas, has_rock_in_core: totals.rock_in_core > 0 }
+  Comparison { areas, core_rock: totals.core_rock }
 }
 
 fn rounded(cells: Int) -> Area { SquareMetres.units((cells + 500_000) / 1_000_000) }
@@ -235,7 +246,7 @@ pub proof fn excess_cancels_nothing(template: Template, one: Region, other: Regi
 
   claim if template.compare(one) returns first and template.compare(other) returns second {
     first.areas.underbreak == second.areas.underbreak
-      and first.has_rock_in_core == second.has_rock_in_core
+      and first.core_rock.is_empty() == second.core_rock.is_empty()
   }
 
   same_rock(:underbreak, template, one, other)

@@ -112,10 +112,11 @@ fn assess(template: Template, class: RockClass, points: Points) -> Assessment {
     }
   }
 
-  // Rock between two points is located, and nothing else is.
+  // Rock between two points or in the core is located, and nothing else is.
   claim if succeeds {
     result.findings.rock_to_remove.is_empty()
-      == is_surface_clear(Polygon.through(points).edges(), template, class.underbreak_tolerance)
+      == (is_surface_clear(Polygon.through(points).edges(), template, class.underbreak_tolerance)
+        and template.compare(Region.of([Polygon.through(points)])).core_rock.is_empty())
   }
 
   // Rock at a point, between two or in the core fails the section. Nothing else does, and excess
@@ -123,8 +124,7 @@ fn assess(template: Template, class: RockClass, points: Points) -> Assessment {
   claim if succeeds {
     result.faults.has(:rock_intrudes)
       == (result.findings.offsets.any(offset => offset < -class.underbreak_tolerance)
-        or not result.findings.rock_to_remove.is_empty()
-        or template.compare(Region.of([Polygon.through(points)])).has_rock_in_core)
+        or not result.findings.rock_to_remove.is_empty())
   }
 
   claim if succeeds {
@@ -143,18 +143,21 @@ fn assess(template: Template, class: RockClass, points: Points) -> Assessment {
   if not surface.is_simple() { fail Unusable.crosses_itself }
 
   samples = samples_along(surface.edges(), template)
+  comparison = template.compare(Region.of([surface]))
+  along_surface = zones(samples, -1, class.underbreak_tolerance)
   findings = Findings {
     wide_gaps: wide_gaps(points, class.max_gap),
-    rock_to_remove: zones(samples, -1, class.underbreak_tolerance),
+    rock_to_remove: if along_surface.is_empty() {
+      hidden_rock(comparison.core_rock, template)
+    } else {
+      along_surface
+    },
     over_excavated: zones(samples, 1, class.overbreak_tolerance),
     offsets: points.map(point => offset_of(plane.vector(point), template)),
   }
 
-  // A surface can stay out of the outline without going around it. Only the core shows that.
-  comparison = template.compare(Region.of([surface]))
   rock_intrudes = findings.offsets.any(offset => offset < -class.underbreak_tolerance)
     or not findings.rock_to_remove.is_empty()
-    or comparison.has_rock_in_core
 
   var faults = List<Fault>()
   if not findings.wide_gaps.is_empty() { faults.push(:gap_too_wide) }
@@ -245,6 +248,10 @@ fn samples_along(edges: [Edge], template: Template) -> List<Sample> {
   samples
 }
 
+fn Zone.at(place: Point, depth: Metres) -> Zone {
+  Zone { from: place, to: place, worst: place, depth }
+}
+
 // This zone and the one that follows it, as one.
 fn Zone.joined(self, next: Zone) -> Zone {
   Zone { ..(if next.depth > @depth { next } else { self }), from: @from, to: next.to }
@@ -258,7 +265,7 @@ fn zones(samples: [Sample], direction: Int, tolerance: Metres) -> List<Zone> {
   for sample in samples {
     (place, depth) = (sample.place, sample.offset * direction)
     if depth > tolerance {
-      here = Zone { from: place, to: place, worst: place, depth }
+      here = Zone.at(place, depth)
       if is_in_zone {
         found[found.size - 1] = found[found.size - 1].joined(here)
       } else {
@@ -276,4 +283,15 @@ fn zones(samples: [Sample], direction: Int, tolerance: Metres) -> List<Zone> {
   }
 
   found
+}
+
+// A surface can be clear and still have rock behind it, if it misses the outline or closes off a
+// recess with a narrow mouth. This makes one zone of all such rock.
+fn hidden_rock(places: [Vector], template: Template) -> List<Zone> {
+  claim result.is_empty() == places.is_empty()
+
+  spots = places.map(place => Zone.at(plane.nearest_point(place), -offset_of(place, template)))
+  var whole = spots.first() else return []
+  for spot in spots { whole = whole.joined(spot) }
+  [whole]
 }
