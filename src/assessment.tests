@@ -141,6 +141,13 @@ test "points that are out of order or absurdly far apart are refused" {
   expect in_box(zigzag) fails Unusable.too_long
 }
 
+test "a straight wall that's a hair from the tolerance is at most one zone" {
+  corners: List<Point> = [at(-24_690, 40_094), at(-24_690, -40_094), at(24_690, 40_094)]
+  class = RockClass { ..sound_rock(), overbreak_tolerance: 3.074, pay_limit: 5 }
+  points: List<Point> = [corners[0], at(-24_247, -45_238), at(12_788, 14_903)]
+  expect assessed(straight_sided(corners), points, class).findings.over_excavated.size <= 1
+}
+
 type Radius = Int where 1975 <= it <= 2100
 
 // With a circle, the deepest place between two points is the one that's nearest the centre.
