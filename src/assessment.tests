@@ -148,6 +148,59 @@ test "a straight wall that's a hair from the tolerance is at most one zone" {
   expect assessed(straight_sided(corners), points, class).findings.over_excavated.size <= 1
 }
 
+// A wall through the origin, and a place to its right that's very nearly half a millimetre past the
+// tolerance.
+data Tie { run: Int, rise: Int, tolerance: Int, x: Int, y: Int }
+
+// Chance would never draw one, so this searches 2,000 slopes for the closest. A place's distance
+// from the wall is a whole cross product, divided by the length of (run, rise).
+fn closest_tie(run: Int) -> Tie {
+  var best = (0, 0, 0), least_miss = 1.0
+  for rise in 20_000..22_000 {
+    if rise.gcd(run) != 1 { continue }
+    length = F64(run * run + rise * rise).sqrt()
+    for tolerance in 1..5000 {
+      cross = (F64(tolerance) + 0.5) * length
+      miss = (cross - cross.round()).abs()
+      if miss < least_miss {
+        (best, least_miss) = ((rise, tolerance, plane.nearest(cross)), miss)
+      }
+    }
+  }
+
+  (rise, tolerance, cross) = best
+  var x = 0
+  while (x * rise - cross) % run != 0 { x += 1 }
+  Tie { run, rise, tolerance, x, y: (x * rise - cross) / run }
+}
+
+type Run = Int where 20_000 <= it <= 22_000
+
+test "a straight wall is at most one zone, however its distance rounds" (
+  drawn: Run,
+  is_inside: Bool,
+) {
+  set_time_limit(5m)
+  Tie { run, rise, tolerance, x, y } = closest_tie(drawn)
+  side = if is_inside { 1 } else { -1 }
+  corners: List<Point> = [
+    at(-2 * run, -2 * rise),
+    at(2 * run, 2 * rise),
+    at(50_000 * side, -50_000 * side),
+  ]
+  margin = Metres.units(tolerance)
+  class = RockClass {
+    ..sound_rock(),
+    underbreak_tolerance: margin,
+    overbreak_tolerance: margin,
+    pay_limit: 5,
+  }
+
+  points: List<Point> = [at(0, 0), at(x - run, y - rise), at(x, y)]
+  findings = assessed(straight_sided(corners), points, class).findings
+  expect findings.rock_to_remove.size <= 1 and findings.over_excavated.size <= 1
+}
+
 type Radius = Int where 1975 <= it <= 2100
 
 // With a circle, the deepest place between two points is the one that's nearest the centre.
