@@ -196,13 +196,24 @@ fn wide_gaps(points: Points, max_gap: Gap) -> List<WideGap> {
 
 // ## Zones
 
-data Sample { place: Point, offset: Metres }
+// `distance` is the offset before it's rounded, in millimetres.
+data Sample { place: Point, distance: F64, offset: Metres }
+
+// Far more than a distance's float error, in millimetres.
+const float_error = 0.000_001
+
+fn signed_distance(place: Vector, template: Template) -> F64 {
+  distance = template.outline.distance_to(place)
+  if template.inside.has_place(place) { -distance } else { distance }
+}
 
 // A place that is very close counts as on the outline, since `has_place` may not know its side.
+fn rounded(distance: F64) -> Metres {
+  if distance.abs() < 0.75 { 0 } else { Metres.units(plane.nearest(distance)) }
+}
+
 fn offset_of(place: Vector, template: Template) -> Metres {
-  distance = template.outline.distance_to(place)
-  if distance < 0.75 { return 0 }
-  Metres.units(plane.nearest(if template.inside.has_place(place) { -distance } else { distance }))
+  rounded(signed_distance(place, template))
 }
 
 // There's a step for the edge's start, and at least one for every millimetre after it.
@@ -210,7 +221,8 @@ fn steps_along(edge: Edge) -> Int { plane.nearest(edge.length().ceil()) }
 
 fn sample_at(edge: Edge, step: Int, template: Template) -> Sample {
   place = edge.start.mix(edge.end, F64(step) / F64(steps_along(edge)))
-  Sample { place: plane.nearest_point(place), offset: offset_of(place, template) }
+  distance = signed_distance(place, template)
+  Sample { place: plane.nearest_point(place), distance, offset: rounded(distance) }
 }
 
 spec fn is_edge_clear(edge: Edge, template: Template, tolerance: Metres) -> Bool {
@@ -273,7 +285,9 @@ fn zones(samples: [Sample], direction: Int, tolerance: Metres) -> List<Zone> {
       }
     }
 
+    // Float error doesn't end a zone, or a wall that's on a rounding tie would make thousands.
     is_in_zone = depth > tolerance
+      or (is_in_zone and rounded(sample.distance * F64(direction) + float_error) > tolerance)
   }
 
   // The surface is a ring, so its last run may go on into its first.
