@@ -90,6 +90,11 @@ pub spec fn is_assessment_of(
 fn assess_against(drawing: Drawing, class: RockClass, points: Points) -> Assessment {
   claim if succeeds { do_faults_fit(result.faults, result.findings, class, points) }
 
+  // This is what makes the claims of `assess` hold of a stored section.
+  claim if succeeds and Outline(drawing) returns traced {
+    if assess(Template(traced, class), class, points) returns found { result == found }
+  }
+
   outline = Outline(drawing) catch _ { panic("only sound outlines are stored") }
   assess(Template(outline, class), class, points)
 }
