@@ -33,6 +33,15 @@ pub proof fn covers_once(coverage: Coverage, place: Chainage) {
   claim coverage.pieces.count(piece => covers(piece, place)) <= 1
 }
 
+pub proof fn piece_applies(coverage: Coverage, i: Int, place: Chainage) {
+  require 0 <= i < coverage.pieces.size
+  claim if covers(coverage.pieces[i], place) {
+    number_at(coverage.pieces, place) == coverage.pieces[i].number
+  }
+
+  covers_once(coverage, place)
+}
+
 // Adds a piece at the end, unless it would have no length.
 fn Coverage.append(edit self, from: Chainage, to: Chainage, number: Number) {
   proved require from >= to or (@pieces.last()?.to else from) <= from

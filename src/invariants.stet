@@ -6,7 +6,7 @@ import server/private_rows { Private }
 import server/store
 import ./assessment { Assessment }
 import ./coverage { Coverage, Number, number_at }
-import ./state { RockClasses, Sections, Signature, State, Survey }
+import ./state { Design, RockClasses, Sections, Signature, State, Survey }
 import ./units { Chainage }
 
 pub type Surveys = store.Table<(Text, Int), Private<Survey>>
@@ -96,6 +96,40 @@ pub proof fn accepted_sections_pass(state: State, tunnel: Text, number: Int) {
   require hold(state), state.acceptances.row((tunnel, number)) is not none
   claim opened(state.surveys.row((tunnel, number))) is some(survey)
     and survey.do_sections_pass(state.sections, tunnel)
+}
+
+// Whether each survey that a change accepts has the design that applies all along it.
+pub spec fn are_new_acceptances_designed(before: State, after: State) -> Bool {
+  every tunnel: Text, number: Int {
+    if before.acceptances.row((tunnel, number)) is none
+        and after.acceptances.row((tunnel, number)) is not none {
+      opened(before.surveys.row((tunnel, number))) is some(survey)
+        and is_design_current(before, tunnel, survey)
+    }
+  }
+}
+
+pub spec fn is_design_current(state: State, tunnel: Str, survey: Survey) -> Bool {
+  (first, last) = (survey.stations[0], survey.stations[survey.stations.size - 1])
+  is_designed_as(state, tunnel, survey.design, first.chainage, last.chainage)
+}
+
+pub spec fn is_designed_as(
+  state: State,
+  tunnel: Str,
+  design: Design,
+  from: Chainage,
+  to: Chainage,
+) -> Bool {
+  opaque
+  every place: Chainage {
+    if from <= place < to { designed_at(state, tunnel, place) == design }
+  }
+}
+
+spec fn designed_at(state: State, tunnel: Str, place: Chainage) -> Design? {
+  layout = try opened(state.layouts.row(tunnel))
+  opened(state.stretches.row((tunnel, number_at(layout.pieces, place))))
 }
 
 // ## Ledgers

@@ -2,6 +2,7 @@
 import json { Json }
 import ./access { Viewer }
 import ./coverage { Coverage }
+import ./invariants
 import ./outline { Drawing }
 import ./rock_class { RockClass }
 import ./state { Design, State }
@@ -46,9 +47,30 @@ pub fn applies_throughout(
   from: Chainage,
   to: Chainage,
 ) -> Bool {
-  found = stretches(state, viewer, of(state, viewer).between(from, to))
-  found.all(stretch => stretch.design == design)
-    and found.sum(stretch => stretch.to - stretch.from) == to - from
+  claim if result {
+    invariants.is_designed_as(state, viewer.tunnel(), design, from, to)
+  }
+
+  lengths = of(state, viewer)
+  var reached: Chainage = from
+  for i, piece in lengths.pieces {
+    invariant invariants.is_designed_as(state, viewer.tunnel(), design, from, reached)
+
+    if piece.from <= reached < min(piece.to, to)
+        and design_of(state, viewer, piece.number) == design {
+      prove every place: Chainage {
+        if coverage.covers(piece, place) {
+          coverage.number_at(lengths.pieces, place) == piece.number
+        }
+      } by {
+        coverage.piece_applies(lengths, i, place)
+      }
+
+      reached = piece.to
+    }
+  }
+
+  reached >= to
 }
 
 // A design, with what its names stand for.

@@ -319,9 +319,14 @@ test "a survey can't be accepted once its design has been replaced" with scenari
   with_server(() => {
     site = designed_site()
     (replaced, beside) = (site.survey(0, 10, 200), site.survey(0, 9, 200))
-    _ = site.add_stretch(9, 100, "box", "IV")
+    _ = site.add_outline(round)
+    (outline, class) = each(("box", "IV"), ("round", "III"))
+    _ = site.add_stretch(9, 100, outline, class)
     expect site.accept(replaced).text_at("error") == "design_differs"
     expect site.accept(beside).status() == 200
+
+    _ = site.add_stretch(9, 10, "box", "III")
+    expect site.accept(replaced).status() == 200
   })
 }
 

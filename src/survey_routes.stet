@@ -113,6 +113,8 @@ fn survey_of(state: State, viewer: Viewer, ids: SectionIds, submitted: Signature
 
 // Otherwise part of the survey would be judged and priced by terms that don't apply there.
 fn check_design(state: State, viewer: Viewer, survey: Survey) {
+  claim if succeeds { invariants.is_design_current(state, viewer.tunnel(), survey) }
+
   if not layout.applies_throughout(state, viewer, survey.design, survey.from(), survey.to()) {
     fail error.conflict(
       "the sections' outline and rock class don't apply all the way between them",
