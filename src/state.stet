@@ -170,6 +170,12 @@ pub State is saved_state.Stored {
     )
     proved require kept_acceptances
 
+    kept_signatures = tx.keeps_rule(
+      "a record says who made it, and when",
+      are_signed(before, after, Signature { by: tx.user_id, at: tx.now }),
+    )
+    proved require kept_signatures
+
     kept_laid = tx.keeps_rule(
       "an accepted survey is paid wherever it's the latest",
       is_accepted_survey_laid(before, after),
@@ -260,6 +266,15 @@ fn is_submitted_by_crew(before: State, after: State, user_id: Str) -> Bool {
   only_added_by(:crew, after.sections, before.sections, before, user_id)
     and only_added_by(:crew, after.measurements, before.measurements, before, user_id)
     and only_added_by(:crew, after.surveys, before.surveys, before, user_id)
+}
+
+fn are_signed(before: State, after: State, signature: Signature) -> Bool {
+  after.sections.all_changes(before.sections, (_, _, it) => unsealed(it)?.submitted == signature)
+    and after.surveys.all_changes(
+      before.surveys,
+      (_, _, it) => unsealed(it)?.submitted == signature,
+    )
+    and after.acceptances.all_changes(before.acceptances, (_, _, it) => unsealed(it) == signature)
 }
 
 // ## What's submitted

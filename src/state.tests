@@ -254,6 +254,24 @@ test "only an acceptance changes what's paid" {
   expect broken_by("eva", state => state.ledgers.remove("t")) == rule
 }
 
+test "a record says who made it, and when" {
+  rule = "a record says who made it, and when"
+  (other, delay) = each<(Text?, Duration)>(("bo", 0s), (none, 1s))
+  by_crew = Signature { by: other else "cla", at: Moment.epoch() + delay }
+  by_engineer = Signature { ..by_crew, by: other else "eva" }
+  expect broken_by_survey("clear", survey => survey.submitted = by_crew) == rule
+  expect broken_by("cla", state => {
+    add_section(edit state, "new", [])
+    section = unsealed(state.sections.get(("t", "new"))) else panic("it was just added")
+    state.sections.put(("t", "new"), Private("t", Section { ..section, submitted: by_crew }))
+  }) == rule
+
+  expect broken_by("eva", state => {
+    accept(edit state, 1)
+    state.acceptances.put(("t", 1), Private("t", by_engineer))
+  }) == rule
+}
+
 test "a tunnel keeps to its quotas" {
   expect broken_by("eva", state => for i in 1..1000 { add_outline(edit state, "{i}", 9) }) is none
   expect broken_by("eva", state => for i in 1..1001 { add_outline(edit state, "{i}", 9) })

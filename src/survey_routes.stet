@@ -69,6 +69,7 @@ fn submit(caller: SignedIn<Text>, request: Request, tunnel: Str, new: NewSurvey)
 fn survey_of(state: State, viewer: Viewer, ids: SectionIds, submitted: Signature) -> Survey {
   claim if succeeds {
     result.is_backed_by(state.sections, state.rock_classes, viewer.tunnel())
+      and result.submitted == submitted
   }
 
   var sections = ids.map(id => {
