@@ -96,16 +96,27 @@ test "rock is located when the points miss the outline" {
     and zone.depth == 1.5
 }
 
-test "a drain that was never dug is located, though its mouth is within the tolerance" {
+// The box, with a drain under its floor that's 400 mm square, behind a slot of 30 mm.
+fn box_with_drain() -> Drawing {
   drain: List<Point> = [at(-15, 0), at(-15, -100), at(-200, -100), at(-200, -500)]
   other_half = drain.reversed().map(point => Point { x: -point.x, y: point.y })
   walls: List<Point> = [at(2000, 0), at(2000, 3000), at(-2000, 3000), at(-2000, 0)]
-  assessment = assessed(straight_sided(drain + other_half + walls), measured(box_corners()))
+  straight_sided(drain + other_half + walls)
+}
+
+test "a drain that was never dug is located, though its mouth is within the tolerance" {
+  assessment = assessed(box_with_drain(), measured(box_corners()))
   expect assessment.faults == [:rock_intrudes]
   expect assessment.findings.rock_to_remove is [zone]
     and zone.worst.x == 0
     and (zone.worst.y + 0.3).abs() <= 0.001
     and zone.depth == 0.2
+}
+
+test "rock behind the surface is judged by the underbreak tolerance too" {
+  (tolerance, passes) = each((198, false), (200, true))
+  class = RockClass { ..sound_rock(), underbreak_tolerance: Metres.units(tolerance) }
+  expect assessed(box_with_drain(), measured(box_corners()), class).faults.is_empty() == passes
 }
 
 type Shift = Int where -6000 <= it <= 6000

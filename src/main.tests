@@ -280,6 +280,18 @@ test "a survey can't cross other terms, or a length with no design" with scenari
   })
 }
 
+test "a retry gets the first report, but only while its sender is on the team" with scenarios {
+  with_server(() => {
+    site = designed_site()
+    ids: List<Text> = [site.section_id(0, 200), site.section_id(10, 200)]
+    retrying = Site { ..site, crew: site.crew.with_header("idempotency-key", "first") }
+    first = retrying.add_survey(ids)
+    expect first.status() == 201 and retrying.add_survey(ids).body == first.body
+    expect site.engineer.delete("{site.path}/team/albula-crew").status() == 204
+    expect retrying.add_survey(ids).text_at("error") == "already_done"
+  })
+}
+
 // ## Acceptance
 
 // Submits a survey whose right wall is this many millimetres out, and returns its number.

@@ -277,3 +277,22 @@ test "a tunnel keeps to its quotas" {
   expect broken_by("eva", state => for i in 1..1001 { add_outline(edit state, "{i}", 9) })
     == "The tunnel is at its quota."
 }
+
+test "each table's quota is as README.md says" {
+  (name, quota) =
+    each(("classes", 1000), ("stretches", 10_000), ("sections", 100_000), ("surveys", 50_000))
+  survey = survey_to("clear")
+  findings = Findings { wide_gaps: [], rock_to_remove: [], over_excavated: [], offsets: [] }
+  measurement = Measurement { points: rectangle(0, 0, 1, 1), findings }
+  var state = State {}
+  for count in 1..=quota + 1 {
+    match name {
+      "classes" => state.rock_classes.put(("t", "{count}"), Private("t", sound_rock()))
+      "stretches" => state.stretches.put(("t", count), Private("t", survey.design))
+      "sections" => state.measurements.put(("t", "{count}"), Private("t", measurement))
+      else => state.surveys.put(("t", count), Private("t", survey))
+    }
+
+    if count >= quota { expect is_within_quotas(State {}, state) == (count == quota) }
+  }
+}
