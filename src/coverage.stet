@@ -38,8 +38,6 @@ pub proof fn piece_applies(coverage: Coverage, i: Int, place: Chainage) {
   claim if covers(coverage.pieces[i], place) {
     number_at(coverage.pieces, place) == coverage.pieces[i].number
   }
-
-  covers_once(coverage, place)
 }
 
 // Adds a piece at the end, unless it would have no length.
