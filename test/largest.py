@@ -12,8 +12,8 @@ from concurrent.futures import ThreadPoolExecutor
 PASSWORD = "a long password"
 
 
-def start():
-    settings = {**os.environ, "ADMIN_NAME": "admin", "ADMIN_PASSWORD": PASSWORD}
+def start(**more):
+    settings = {**os.environ, "ADMIN_NAME": "admin", "ADMIN_PASSWORD": PASSWORD, **more}
     server = subprocess.Popen([os.environ["PROGRAM"]], env=settings, stdout=subprocess.PIPE)
     assert server.stdout.readline(), "the server didn't start"
     return server
@@ -104,7 +104,23 @@ def longest_survey(tunnel):
     assert tunnel.statement()["amount"] == round(paid_area * 199 * 200, 2)
 
 
-def main():
+def many_scans(tunnel):
+    """Rough rock that's scanned at 5,000 points. Together these are larger than the memory."""
+    scan = [polar(5.1 + 0.003 * (-1) ** i, i / 5000) for i in range(5000)]
+    return [tunnel.section(at, scan)["id"] for at in range(450)]
+
+
+def with_little_memory():
+    server = start(DATA="small", STET_MEMORY="128M")
+    try:
+        tunnel = Tunnel()
+        tunnel.design("round", scallops(5, 0, 2), 0, 1000, [0.02, 0.1, 0.3])
+        many_scans(tunnel)
+    finally:
+        server.kill()
+
+
+def with_largest_inputs():
     server = start()
     try:
         tunnel = Tunnel()
@@ -124,4 +140,5 @@ def main():
 
 
 if __name__ == "__main__":
-    main()
+    with_largest_inputs()
+    with_little_memory()
