@@ -7,6 +7,7 @@ import subprocess
 import time
 import urllib.error
 import urllib.request
+import uuid
 from concurrent.futures import ThreadPoolExecutor
 
 PASSWORD = "a long password"
@@ -20,7 +21,7 @@ def start(**more):
 
 
 def call(token, method, path, body=None, label=None):
-    headers = {"content-type": "application/json"}
+    headers = {"content-type": "application/json", "idempotency-key": str(uuid.uuid4())}
     if token:
         headers["authorization"] = f"Bearer {token}"
     data = None if body is None else json.dumps(body).encode()
@@ -105,17 +106,30 @@ def longest_survey(tunnel):
 
 
 def many_scans(tunnel):
-    """Rough rock that's scanned at 5,000 points. Together these are larger than the memory."""
+    """Rough rock that's scanned at 5,000 points."""
     scan = [polar(5.1 + 0.003 * (-1) ** i, i / 5000) for i in range(5000)]
     return [tunnel.section(at, scan)["id"] for at in range(450)]
 
 
 def with_little_memory():
-    server = start(DATA="small", STET_MEMORY="128M")
+    """The sections, the surveys and the replies that are kept for retries each outgrow it."""
+    settings = {"DATA": "small", "STET_MEMORY": "128M"}
+    server = start(**settings)
     try:
         tunnel = Tunnel()
         tunnel.design("round", scallops(5, 0, 2), 0, 1000, [0.02, 0.1, 0.3])
-        many_scans(tunnel)
+        sections = [tunnel.section(at, ring(5.4, 200))["id"] for at in range(200)]
+        with ThreadPoolExecutor(4) as pool:
+            list(pool.map(lambda _: tunnel.accept(sections), range(4000)))
+        scans = many_scans(tunnel)
+        tunnel.accept(scans[:200])
+        assert [line["survey"] for line in tunnel.statement()["lines"]] == [4001]
+
+        report = call(tunnel.crew, "GET", f"{tunnel.path}/sections/{scans[0]}")
+        server.kill()
+        server.wait()
+        server = start(**settings)
+        assert call(tunnel.crew, "GET", f"{tunnel.path}/sections/{scans[0]}") == report
     finally:
         server.kill()
 
