@@ -11,7 +11,9 @@ the contract pays. NOTES.md has the decisions that the brief left open.
     ADMIN_NAME=admin ADMIN_PASSWORD='a long password' tmp/main
 
 It listens on `HOST` and `PORT` (127.0.0.1:8080), and keeps its data in the folder `DATA` (data/).
-Set `HOSTS` to the names that it's reached by. Then, in another shell:
+It reserves up to 350 MB there. Set `HOSTS` to the names that it's reached by. If the folder is from
+a build that kept all its rows in memory, back it up first, since that build can't open it
+afterward. Then, in another shell:
 
 ```sh
 api() { curl -s "127.0.0.1:8080$2" -H "Authorization: Bearer $1" ${3:+--json "$3"}; echo; }
@@ -84,7 +86,8 @@ length between the two isn't paid.
 **Limits.** An outline has up to 100 segments, and a section 5,000 points. Both stay within 50 m of
 the axis in x and y, and are at most 500 m round. Tolerances go up to 5 m, and a survey to 200
 sections. A tunnel holds 1,000 outlines, 1,000 classes, 10,000 stretches, 100,000 sections and 50,000
-surveys, as far as memory allows: the data is held there as well as on disk.
+surveys, as far as the disk allows. Points, findings and surveys are read from there when they're
+needed, and the rest is held in memory too. Assessing the largest section takes about 50 MB.
 
 ## What's proved, and what's tested
 The proofs take the libraries and the store at their word. They're about calls that return, so it's

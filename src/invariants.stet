@@ -9,7 +9,7 @@ import ./coverage { Coverage, Number, number_at }
 import ./state { Design, RockClasses, Sections, Signature, State, Survey }
 import ./units { Chainage }
 
-pub type Surveys = store.Table<(Text, Int), Private<Survey>>
+pub type Surveys = store.Table<(Text, Int), Private<Survey>, store.OnDisk>
 pub type Acceptances = store.Table<(Text, Int), Private<Signature>>
 pub type Ledgers = store.Table<Text, Private<Coverage>>
 

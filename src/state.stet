@@ -93,8 +93,11 @@ pub type State {
   pub layouts: store.Table<Text, Private<Coverage>> = store.Table(),  // where each stretch applies
   pub sections: store.Table<(Text, Text), Private<Section>, store.InMemory, SectionIndexes> =
     store.Table(),
-  pub measurements: store.Table<(Text, Text), Private<Measurement>> = store.Table(),  // by section
-  pub surveys: store.Table<(Text, Int), Private<Survey>> = store.Table(),  // numbered from 1
+
+  // These two can outgrow memory. The first is by section, and the second is numbered from 1.
+  pub measurements: store.Table<(Text, Text), Private<Measurement>, store.OnDisk> = store.Table(),
+  pub surveys: store.Table<(Text, Int), Private<Survey>, store.OnDisk> = store.Table(),
+
   pub acceptances: store.Table<(Text, Int), Private<Signature>> = store.Table(),  // by survey
   pub ledgers: store.Table<Text, Private<Coverage>> = store.Table(),  // where each survey is paid
 }
@@ -238,13 +241,13 @@ fn has_engineer(before: State, after: State) -> Bool {
 
 // Whether this change only adds rows to a table, each of which belongs to the tunnel in its key,
 // where the user has this role.
-inline fn only_added_by<K: store.SavedKey, V: Copy + Owned + Equal, By: store.Indexes<(
+inline fn only_added_by<K: store.SavedKey, V: Copy + Owned + Equal, Place: store.Place<Private<V>>, By: store.Indexes<(
   Text,
   K,
 ), Private<V>>>(
   role: Role,
-  rows: store.Table<(Text, K), Private<V>, store.InMemory, By>,
-  earlier_rows: store.Table<(Text, K), Private<V>, store.InMemory, By>,
+  rows: store.Table<(Text, K), Private<V>, Place, By>,
+  earlier_rows: store.Table<(Text, K), Private<V>, Place, By>,
   before: State,
   user_id: Str,
 ) -> Bool {
@@ -363,10 +366,10 @@ fn is_paid_by_acceptance(before: State, after: State) -> Bool {
 
 // ## Quotas
 
-inline fn is_within<K: store.SavedKey, V: Copy + Owned + Equal>(
+inline fn is_within<K: store.SavedKey, V: Copy + Owned + Equal, Place: store.Place<V>>(
   quota: Int,
-  rows: store.Table<(Text, K), V>,
-  earlier_rows: store.Table<(Text, K), V>,
+  rows: store.Table<(Text, K), V, Place>,
+  earlier_rows: store.Table<(Text, K), V, Place>,
 ) -> Bool {
   rows.all_changes(earlier_rows, ((tunnel, _), _, _) => rows.count_under(tunnel) <= quota)
 }
