@@ -557,8 +557,7 @@ fn Model.expect_statement(self, site: Site, from: Int, to: Int) {
   }
 }
 
-test "the statement agrees with a plain list of metres" (history: History) with scenarios {
-  set_time_limit(5m)
+fn follow(history: History) {
   with_server(() => {
     site = designed_site()
     drawing = straight_sided(rectangle(0, 0, 1000, 1000))
@@ -597,6 +596,25 @@ test "the statement agrees with a plain list of metres" (history: History) with 
     model.expect_statement(site, 0, duct_length)
     model.expect_statement(site, 2, 5)
   })
+}
+
+test "the statement agrees with a plain list of metres" (history: History) with scenarios {
+  set_time_limit(5m)
+  follow(history)
+}
+
+// A quick run draws so few histories that it may have no survey at all.
+test "a history with every kind of event" with scenarios {
+  follow([
+    :survey(0, [:wide, :caved, :neat, :generous]),
+    :accepted_survey(1, [:generous, :wide]),
+    :crash,
+    :accept(0),
+    :survey(3, [:wide, :wide, :caved]),
+    :reclassify(4),
+    :accepted_survey(4, [:tight, :wide]),
+    :accepted_survey(4, [:caved, :wide]),
+  ])
 }
 
 // ## Every route
