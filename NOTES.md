@@ -8,7 +8,9 @@ SPEC.md is a brief, so these were decided here. Each is worth the owner's check.
    is asked whether the geology or the blasting caused the excess.
 2. **Who accepts?** An engineer does, and only a survey whose sections all pass. It's final, though a
    later survey can take its place. Sections may be any distance apart: the engineer judges that.
-3. **Which survey is the latest?** The one submitted last, whatever the order of acceptance.
+3. **Which survey is the latest?** The one submitted last, whatever the order of acceptance. That's
+   so even if it reuses old sections, so accepting it can bring back figures that had been replaced.
+   The alternative is to refuse sections that are older than those which are paid there.
 4. **What if the design changes after acceptance?** The length keeps its accepted price until a later
    survey of it is accepted.
 5. **What is the rock like between two measured points?** It's taken to be straight, and judged like
@@ -18,7 +20,13 @@ SPEC.md is a brief, so these were decided here. Each is worth the owner's check.
    list that length's sections, and see that each failure was dealt with.
 7. **Should a narrow slot of rock fail a section?** Rock's depth is its distance from the nearest
    part of the outline. So a slot that's at most twice the tolerance wide passes even if it was never
-   dug, however long it is. It still counts as underbreak.
+   dug, however long it is. It still counts as underbreak. Likewise, if the tolerance is half the
+   outline's width or height, as when 2 is typed for 2 cm, a section passes with none of the outline
+   dug, and its excess is paid. The alternatives are to measure depth from the measured surface,
+   which is stricter in corners, or to cap `underbreak_tolerance` far below 5 m.
+8. **Who takes over if a tunnel's only engineer loses their password?** Nobody can: a password can't
+   be changed or reset, and the admin has no say in a team. So give each tunnel two engineers. The
+   alternative is to let the admin appoint one, which would also let the admin into any tunnel.
 
 ## Rules that must always hold
 1. Excess excavation on one side never cancels intruding rock on the other.
@@ -30,7 +38,8 @@ SPEC.md is a brief, so these were decided here. Each is worth the owner's check.
    submits.
 
 ## Other rules
-- Accounts can't be removed, since the contract's records name who submitted and accepted.
+- Accounts can't be removed, since the contract's records name who submitted and accepted. They do so
+  by id, and the API gives the name for an id only while that person is on the team.
 - A tunnel's last engineer can't leave or take another role (409).
 - Someone outside a tunnel's team gets 404 for it, even the admin who created it.
 - Points whose ring crosses or touches itself are refused (400). Repeating the first at the end is fine.

@@ -99,17 +99,20 @@ only tested that a valid request gets an answer.
 - It gets `rock_intrudes` exactly when rock is past the tolerance at a point, at one of the places
   that are sampled between two points, or anywhere in the core, which is the part of the outline
   that's deeper than the tolerance. With neither fault, it passes.
+- If it gets `rock_intrudes`, it has a zone in `rock_to_remove` or an offset past the tolerance.
 - Each area is the rounded total of all that's of its kind. Excavating more outside the outline
   changes neither the underbreak nor whether there's rock in the core.
 - *These stop at the geometry.* Tracing the outline, its bands and the opening, a place's distance
-  from the outline, sampling each millimetre, and a zone's ends and depth are only tested.
+  from the outline, sampling each millimetre, and a zone's ends and depth are only tested. So are
+  `over_excavated`, which gaps `wide_gaps` lists, and whether a ring crosses itself.
 - It's stored with the faults, areas and findings that its stored points get under the outline and
   class that it names. Choosing those for its chainage is only tested.
 
 **Proved of a survey**
 - It's stored with its sections' own chainages, areas, design and failures, and its class's price.
   Its number is higher than any earlier one's in its tunnel.
-- It's accepted only if all of its sections pass. That its design still applies is only tested.
+- It's accepted only if all of its sections pass, and its outline and class apply all along it at
+  that moment.
 - A running volume is the true one, rounded half up to a litre. Each of the five volumes comes from
   the areas of that name, and the amount from the paid excess and the price.
 - The amounts for two adjoining parts of it add up to that for both, and none is negative.
@@ -123,7 +126,9 @@ only tested that a valid request gets an answer.
 **Proved of access**
 - Only an admin creates a tunnel. Only its engineers change its team, design and accept, and only its
   crew submits. Outlines, classes, sections, surveys and acceptances are never changed or removed.
-- A request can open a tunnel's design, sections and surveys only if its caller is on the team.
+- Each section, survey and acceptance is stored with the id of whoever made it, and the time.
+- A request can open a tunnel's design, sections and surveys only if its caller is on the team. That
+  the list of the team, and a stored reply to a retry, are kept from outsiders is only tested.
 - The check of the caller refuses an outsider just as a server with no tunnels would. That each route
   makes that check before it gives anything away is only tested.
 
@@ -141,4 +146,5 @@ cover data that anything else has written.
   acceptances and redesigns are compared with a plain list of metres.
 - That no reply to an outsider depends on whether a tunnel exists, or on what it holds. How long a
   reply takes isn't compared.
+- That a crew can store more scans and surveys than fit in memory.
 - That acceptances survive crashes, races and retries.
