@@ -142,7 +142,7 @@ data Stretches is Json { items: List<StretchBody> }
 fn list_stretches(caller: SignedIn<Text>, request: Request, tunnel: Str) -> Stretches {
   database.read(request, state => {
     viewer = access.viewer(state, caller, tunnel)
-    items = layout.stretches(state, viewer, layout.of(state, viewer)).map(stretch => {
+    items = layout.stretches(state, viewer).map(stretch => {
       Design { outline, rock_class } = stretch.design
       StretchBody { from: stretch.from, to: stretch.to, outline, rock_class }
     })

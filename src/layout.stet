@@ -15,9 +15,9 @@ pub fn of(state: State, viewer: Viewer) -> Coverage {
   viewer.open(state.layouts.get(viewer.tunnel()) else return Coverage())
 }
 
-// The stretches that apply to these lengths, in order along the tunnel.
-pub fn stretches(state: State, viewer: Viewer, lengths: Coverage) -> List<Stretch> {
-  lengths.pieces.map(piece => {
+// The stretches that apply, in order along the tunnel.
+pub fn stretches(state: State, viewer: Viewer) -> List<Stretch> {
+  of(state, viewer).pieces.map(piece => {
     Stretch { from: piece.from, to: piece.to, design: design_of(state, viewer, piece.number) }
   })
 }

@@ -75,6 +75,13 @@ pub fn between(state: State, viewer: Viewer, from: Chainage, to: Chainage) -> St
     lines_follow(lengths, lines, place)
   }
 
+  prove every place: Chainage {
+    paid = invariants.paid_by(state.ledgers, viewer.tunnel(), place)
+    if from <= place < to and paid >= 1 {
+      any line in lines { pays_for(line, place) and line.survey == paid }
+    }
+  }
+
   with_totals(lines)
 }
 
