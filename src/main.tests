@@ -454,7 +454,8 @@ table Cut  | inward: Int | outward: Int | tolerated: Int | paid: Int | unpaid: I
 }
 
 type Start = Int where 0 <= it <= 4
-type Cuts = List<Cut> where 2 <= it.size <= 5  // one at each metre
+type Between = List<Cut> where it.size <= 3
+type Cuts = (Cut, Between, Cut)  // one at each metre
 const duct_length = 8
 
 type Event =
@@ -466,7 +467,7 @@ type Event =
 
 type History = List<Event> where it.size <= 12
 
-data ModelSurvey { from: Int, cuts: Cuts, price: Int, is_accepted: Bool = false }
+data ModelSurvey { from: Int, cuts: List<Cut>, price: Int, is_accepted: Bool = false }
 
 fn ModelSurvey.to(self) -> Int { @from + @cuts.size - 1 }
 
@@ -514,7 +515,8 @@ fn figures(reply: Reply, prefix: Str) -> List<Int> {
   })
 }
 
-fn Model.submit(edit self, site: Site, from: Int, cuts: Cuts) {
+fn Model.submit(edit self, site: Site, from: Int, drawn: Cuts) {
+  cuts: List<Cut> = [drawn.0] + drawn.1 + [drawn.2]
   ids = List.filled_by(cuts.size, i => {
     points = measured(rectangle(cuts[i].inward, 0, 1000 + cuts[i].outward, 1000), 1000)
     site.add_section(from + i, points, if i == 0 { "after" } else { "before" }).text_at("id")
@@ -606,14 +608,14 @@ test "the statement agrees with a plain list of metres" (history: History) with 
 // A quick run draws so few histories that it may have no survey at all.
 test "a history with every kind of event" with scenarios {
   follow([
-    :survey(0, [:wide, :caved, :neat, :generous]),
-    :accepted_survey(1, [:generous, :wide]),
+    :survey(0, (:wide, [:caved, :neat], :generous)),
+    :accepted_survey(1, (:generous, [], :wide)),
     :crash,
     :accept(0),
-    :survey(3, [:wide, :wide, :caved]),
+    :survey(3, (:wide, [:wide], :caved)),
     :reclassify(4),
-    :accepted_survey(4, [:tight, :wide]),
-    :accepted_survey(4, [:caved, :wide]),
+    :accepted_survey(4, (:tight, [], :wide)),
+    :accepted_survey(4, (:caved, [], :wide)),
   ])
 }
 
