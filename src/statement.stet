@@ -49,6 +49,8 @@ pub fn between(state: State, viewer: Viewer, from: Chainage, to: Chainage) -> St
 
   lengths = viewer.ledger(state).between(from, to)
   lines = lengths.pieces.map(piece => line_for(state, viewer, piece))
+
+  // The lines follow the pieces, and the pieces follow the ledger.
   prove every i, line in lines { is_line_of(line, lengths.pieces[i]) }
   prove every place: Chainage {
     number_at(lengths.pieces, place)
