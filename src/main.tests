@@ -138,6 +138,21 @@ test "a design that makes no sense is refused" with scenarios {
   })
 }
 
+test "a new rock class's underbreak tolerance is at most 0.1 m" with scenarios {
+  with_server(() => {
+    site = new_site()
+    for tolerance in ["2", "0.101", "20"] {
+      reply = site.add_rock_class(class_three.replace("0.02", tolerance))
+      expect reply.status() == 400
+      expect reply.text_at("message") == "underbreak_tolerance: must be 0 to 0.1, in metres"
+    }
+
+    expect site.crew.get("{site.path}/rock-classes").int_at("items.size") == 0
+    widest = class_three.replace("0.1", "5").replace("0.3", "5").replace("0.02", "0.1")
+    expect site.add_rock_class(widest).status() == 201
+  })
+}
+
 test "a stretch takes the place of what it overlaps" with scenarios {
   with_server(() => {
     site = designed_site()
