@@ -145,6 +145,12 @@ pub State is saved_state.Stored {
     )
     proved require kept_design
 
+    kept_tolerances = tx.keeps_rule(
+      "a new rock class tolerates at most 0.1 m of rock",
+      are_new_classes_strict(before, after),
+    )
+    proved require kept_tolerances
+
     kept_submissions = tx.keeps_rule(
       "only the crew submits, and nobody rewrites it",
       is_submitted_by_crew(before, after, tx.user_id),
@@ -289,6 +295,13 @@ pub type RockClasses = store.Table<(Text, Text), Private<RockClass>>
 fn unsealed<T: Copy + Owned>(stored: Private<T>?) -> T? {
   row = try stored
   row.read(private_rows.read_as(row.owner))
+}
+
+// Classes from before this rule may tolerate up to 5 m, and stay in use.
+fn are_new_classes_strict(before: State, after: State) -> Bool {
+  after.rock_classes.all_changes(before.rock_classes, (_, _, later) => {
+    unsealed(later) is some(class) and class.underbreak_tolerance <= 0.1
+  })
 }
 
 fn are_sections_consistent(before: State, after: State) -> Bool {

@@ -90,7 +90,10 @@ fn sign_off(edit state: State, number: Int) {
 // Returns the first rule that `user_id` would break by making this edit to the sample. The tests
 // name it, so that one rule can't hide the loss of another.
 fn broken_by(user_id: Str, make_edit: fn(edit State)) -> Text? {
-  before = sample_state()
+  broken_from(sample_state(), user_id, make_edit)
+}
+
+fn broken_from(before: State, user_id: Str, make_edit: fn(edit State)) -> Text? {
   role = if user_id == "admin" { admin_role } else { 0 }
   var after = copy before, tx = saved_state.fake_tx(user_id, Moment.epoch(), role)
   make_edit(edit after)
@@ -134,6 +137,27 @@ test "only an engineer moves the design" {
   expect broken_by("cla", state => state.stretches.put(("t", 1), stretch)) == design_rule
   expect broken_by("eva", state => state.layouts.put("t", Private("t", Coverage()))) is none
   expect broken_by("cla", state => state.layouts.put("t", Private("t", Coverage()))) == design_rule
+}
+
+fn add_class(edit state: State, name: Str, underbreak_tolerance: Metres) {
+  state.rock_classes.put(("t", name), Private("t", RockClass {
+    ..sound_rock(),
+    underbreak_tolerance,
+  }))
+}
+
+test "a new rock class tolerates at most 0.1 m of rock" {
+  expect broken_by("eva", state => add_class(edit state, "IV", 0.1)) is none
+  expect broken_by("eva", state => add_class(edit state, "IV", 0.101))
+    == "a new rock class tolerates at most 0.1 m of rock"
+}
+
+test "a stored rock class that tolerates more stays usable" {
+  var before = sample_state()
+  add_class(edit before, "III", 2)
+  expect broken_from(before, "eva", state => add_class(edit state, "IV", 0.1)) is none
+  expect broken_from(before, "cla", state => add_survey(edit state, 4, "clear")) is none
+  expect broken_from(before, "eva", state => accept(edit state, 1)) is none
 }
 
 test "only the crew submits, and nobody rewrites it" {
