@@ -18,12 +18,9 @@ SPEC.md is a brief, so these were decided here. Each is worth the owner's check.
 6. **May a survey leave out a failed section?** Yes, since a section that's measured again after
    trimming is a new one, seldom at the very same chainage. So before accepting, the engineer should
    list that length's sections, and see that each failure was dealt with.
-7. **Should a narrow slot of rock fail a section?** Rock's depth is its distance from the nearest
-   part of the outline. So a slot that's at most twice the tolerance wide passes even if it was never
-   dug, however long it is. It still counts as underbreak. Likewise, if the tolerance is half the
-   outline's width or height, as when 2 is typed for 2 cm, a section passes with none of the outline
-   dug, and its excess is paid. The alternatives are to measure depth from the measured surface,
-   which is stricter in corners, or to cap `underbreak_tolerance` far below 5 m.
+7. **Should a narrow slot of rock fail a section?** Not if it's at most twice the tolerance wide,
+   though it counts as underbreak. A new class's `underbreak_tolerance` is at most 0.1 m. Stored
+   classes keep theirs.
 8. **Who takes over if a tunnel's only engineer loses their password?** Nobody can: a password can't
    be changed or reset, and the admin has no say in a team. So give each tunnel two engineers. The
    alternative is to let the admin appoint one, which would also let the admin into any tunnel.

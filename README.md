@@ -69,7 +69,8 @@ write safe to retry. Outlines and classes can't be edited, so give a revision a 
 rock reaches more than `underbreak_tolerance` into the outline (`rock_to_remove`). Excess never fails
 it, but `over_excavated` shows where that's past `overbreak_tolerance`. Each such zone has its ends,
 its `worst` point and its `depth`. `offsets` has each point's distance from the outline, negative
-inside.
+inside. Rock's depth is its distance from the nearest part of the outline, so a slot that's up to
+twice the tolerance wide can still pass undug, however long it is.
 
 | Area or volume | What it is |
 |-|-|
@@ -84,14 +85,18 @@ the one that was submitted last is paid. Survey on from the previous survey's la
 length between the two isn't paid.
 
 **Limits.** An outline has up to 100 segments, and a section 5,000 points. Both stay within 50 m of
-the axis in x and y, and are at most 500 m round. Tolerances go up to 5 m, and a survey to 200
-sections. A tunnel holds 1,000 outlines, 1,000 classes, 10,000 stretches, 100,000 sections and 50,000
-surveys, as far as the disk allows. Points, findings and surveys are read from there when they're
-needed, and the rest is held in memory too. Assessing the largest section takes about 50 MB.
+the axis in x and y, and are at most 500 m round. A new class's `underbreak_tolerance` goes up to
+0.1 m, and its `overbreak_tolerance` and `pay_limit` to 5 m. A class that was stored with a larger
+`underbreak_tolerance` keeps it, and can still be used. A survey has up to 200 sections. A tunnel
+holds 1,000 outlines, 1,000 classes, 10,000 stretches, 100,000 sections and 50,000 surveys, as far as
+the disk allows. Points, findings and surveys are read from there when they're needed, and the rest
+is held in memory too. Assessing the largest section takes about 50 MB.
 
 ## What's proved, and what's tested
 The proofs take the libraries and the store at their word. They're about calls that return, so it's
 only tested that a valid request gets an answer.
+
+**Proved of the design:** no class is added whose `underbreak_tolerance` is over 0.1 m.
 
 **Proved of a section**
 - It gets `gap_too_wide` exactly when a gap is too wide, counting the one from its last point to its

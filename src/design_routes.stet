@@ -11,15 +11,13 @@ import ./coverage { Piece }
 import ./layout
 import ./outline { Drawing, Flaw, Outline, Segments }
 import ./paging { Listing, Wanted, listing }
-import ./rock_class { RockClass }
+import ./rock_class { Gap, Margin, Price, RockClass, UnderbreakTolerance }
 import ./state { database, Design, Name }
 import ./units { Chainage, Point }
 
 pub fn add_routes(edit router: http.Router<Text>) {
   router.write("POST /tunnels/:tunnel/outlines", add_outline)
   router.read("GET /tunnels/:tunnel/outlines", list_outlines)
-
-  // allow(mass-assignment): every field of a rock class is the engineer's to set
   router.write("POST /tunnels/:tunnel/rock-classes", add_rock_class)
   router.read("GET /tunnels/:tunnel/rock-classes", list_rock_classes)
   router.write("POST /tunnels/:tunnel/stretches", add_stretch)
@@ -83,16 +81,28 @@ fn list_outlines(
 
 data NamedRockClass is Json { name: Name, terms: format.Flat<RockClass> }
 
+// This is stricter than RockClass, which still has to read the classes that are already stored.
+data NewRockClass is Json {
+  name: Name,
+  underbreak_tolerance: UnderbreakTolerance,
+  overbreak_tolerance: Margin,
+  pay_limit: Margin,
+  max_gap: Gap,
+  price: Price,
+} where overbreak_tolerance <= pay_limit, "pay_limit can't be less than overbreak_tolerance"
+
 fn add_rock_class(
   caller: SignedIn<Text>,
   request: Request,
   tunnel: Str,
-  new: NamedRockClass,
+  new: NewRockClass,
 ) -> Response {
+  NewRockClass { name, underbreak_tolerance, overbreak_tolerance, pay_limit, max_gap, price } = new
+  class = RockClass { underbreak_tolerance, overbreak_tolerance, pay_limit, max_gap, price }
   database.write(request, caller, (state, tx) => {
     _ = access.writer(state, tx, tunnel, :design)
-    if state.rock_classes.has((tunnel, new.name)) { fail name_taken() }
-    state.rock_classes.insert((tunnel, new.name), Private(tunnel, new.terms.value))
+    if state.rock_classes.has((tunnel, name)) { fail name_taken() }
+    state.rock_classes.insert((tunnel, name), Private(tunnel, class))
     Created(new).respond()
   })
 }

@@ -5,6 +5,9 @@ import ./units { Francs, Metres }
 // A distance from the outline.
 pub type Margin = Metres where 0 <= it <= 5
 
+// What a new class may tolerate. With much more, an outline could pass without being dug.
+pub type UnderbreakTolerance = Metres where 0 <= it <= 0.1, "must be 0 to 0.1, in metres"
+
 pub type Gap = Metres where 0 < it <= 100
 pub type Price = Francs where 0 <= it <= 100_000
 

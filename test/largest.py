@@ -87,7 +87,7 @@ class Tunnel:
 
 def largest_section(tunnel):
     """100 arcs and 5,000 points, each nearly 100 m across and 500 m round, with the widest bands."""
-    tunnel.design("largest", scallops(48, 1.45, 100), -20, -10, [5, 5, 5])
+    tunnel.design("largest", scallops(48, 1.45, 100), -20, -10, [0.1, 5, 5])
     star = [polar(49.9 + 0.038 * (-1) ** i, i / 5000) for i in range(5000)]
     report = tunnel.section(-15, star, "largest section")
     assert report["passes"] and len(report["offsets"]) == 5000
