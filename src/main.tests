@@ -3,10 +3,10 @@ import json
 import tasks
 import server/access_test { Customer }
 import server/request_search
-import server/scenarios { Reply, TestClient, anonymous, as_user, kill, start }
+import server/scenarios { Reply, TestClient, anonymous, as_user, kill, move_clock, start }
 import server/two_worlds
 import ./shapes { measured, rectangle, straight_sided }
-import ./units { Point }
+import ./units { Metres, Point }
 
 fn with_server(scenario: fn()) {
   scenarios.run(main, settings: ["ADMIN_NAME=admin", "ADMIN_PASSWORD=admin password"], scenario)
@@ -453,6 +453,132 @@ test "whatever fails, an acknowledged acceptance is kept, and nothing is paid tw
     }
 
     expect site.paid_lines() == first_split_by_second
+  })
+}
+
+// ## Failures that a survey leaves out
+
+const gallery = `{"name":"gallery","start":{"x":-2,"y":0},"segments":[{"to":{"x":2,"y":0}},`
+  + `{"to":{"x":2,"y":3}},{"to":{"x":-2,"y":3}},{"to":{"x":-2,"y":0}}]}`
+
+const class_a = `{"name":"A","underbreak_tolerance":0.02,"overbreak_tolerance":0,`
+  + `"pay_limit":0.5,"max_gap":5,"price":100}`
+
+// A tunnel whose first 100 m are a gallery in class A. Class B has the same figures.
+fn gallery_site() -> Site {
+  site = new_site()
+  expect site.add_outline(gallery).status() == 201
+  expect site.add_rock_class(class_a).status() == 201
+  expect site.add_rock_class(class_a.replace("A", "B")).status() == 201
+  expect site.add_stretch(0, 100, "gallery", "A").status() == 201
+  site
+}
+
+// A high roof is paid 100 francs a metre, and a low one 40. A tight one fails.
+table Roof | height: Int {
+  high     | 3250
+  low      | 3100
+  tight    | 2900
+}
+
+// Sends a section of the gallery, and returns its id.
+fn Site.send(self, roof: Roof, chainage: Metres, side: Str = "after") -> Text {
+  points = rectangle(-2000, 0, 2000, roof.height)
+  body = json.object().put("chainage", chainage).put("side", side).put("points", points).finish()
+  @crew.post("{@path}/sections", body).text_at("id")
+}
+
+// Submits a survey, and tries to accept it.
+fn Site.put_forward(self, sections: List<Text>) -> Reply {
+  @accept(@add_survey(sections).int_at("number"))
+}
+
+fn Site.read_survey(self, number: Int) -> Reply { @observer.get("{@path}/surveys/{number}") }
+fn Site.amount(self) -> Text { @statement().json_at("amount") }
+
+// The code of a 409.
+fn conflict(reply: Reply) -> Text? {
+  if reply.status() == 409 { reply.text_at("error") } else { none }
+}
+
+fn listed(reply: Reply, list: Str) -> List<Text> {
+  List.filled_by(reply.int_at("{list}.size"), i => reply.text_at("{list}.{i}"))
+}
+
+test "a failed section has to be measured again, within half a metre" with scenarios {
+  with_server(() => {
+    site = gallery_site()
+    (first, tight, last) = (site.send(:high, 0), site.send(:tight, 2), site.send(:high, 4))
+    submitted = site.add_survey([first, last])
+    expect conflict(site.accept(1)) == "unresolved_failures"
+    expect submitted.status() == 201 and listed(submitted, "unresolved_failures") == [tight]
+    expect site.paid_lines().is_empty() and site.read_survey(1).body == submitted.body
+
+    expect conflict(site.put_forward([first, site.send(:high, 2.501), last]))
+      == "unresolved_failures"
+    expect site.put_forward([first, site.send(:high, 2.5), last]).status() == 200
+    expect site.amount() == "400.00"
+  })
+}
+
+test "a failure counts even if it's at an end, and came after the survey" with scenarios {
+  with_server(() => {
+    site = gallery_site()
+    _ = site.add_survey([site.send(:high, 0), site.send(:high, 4)])
+    _ = site.send(:tight, each<Metres>(0, 4))
+    expect conflict(site.accept(1)) == "unresolved_failures"
+  })
+}
+
+test "a failure after acceptance is listed, and changes no pay" with scenarios {
+  with_server(() => {
+    site = gallery_site()
+    _ = site.add_survey([site.send(:high, 0), site.send(:high, 4)])
+    _ = site.send(:tight, 4.001)
+    expect site.accept(1).status() == 200 and site.amount() == "400.00"
+    later = site.send(:tight, 3)
+    expect listed(site.read_survey(1), "unresolved_failures") == [later]
+    expect site.amount() == "400.00" and conflict(site.accept(1)) == "already_accepted"
+  })
+}
+
+test "a failure under another design counts, except at an end" with scenarios {
+  with_server(() => {
+    site = gallery_site()
+    _ = site.add_stretch(4, 100, "gallery", "B")
+    highs: List<Text> = [site.send(:high, 0), site.send(:high, 4, "before")]
+    _ = site.send(:tight, 4)
+    expect site.put_forward(highs).status() == 200 and site.amount() == "400.00"
+
+    _ = site.send(:tight, 12)
+    _ = site.add_stretch(10, 20, "gallery", "A")
+    expect conflict(site.put_forward([site.send(:high, 10), site.send(:high, 14)]))
+      == "unresolved_failures"
+  })
+}
+
+test "failures are listed by chainage and age, and a refusal names the first" with scenarios {
+  with_server(() => {
+    site = gallery_site()
+    _ = site.add_survey([site.send(:high, 0), site.send(:high, 4)])
+    (far, older) = (site.send(:tight, 3), site.send(:tight, 1.25))
+    (newer, gappy) = (site.send(:tight, 1.25), site.add_section(2, rectangle(-3000, 0, 3000, 3000)))
+    expect gappy.json_at("faults") == `["gap_too_wide"]`
+    expect listed(site.read_survey(1), "unresolved_failures")
+      == [older, newer, gappy.text_at("id"), far]
+    expect site.accept(1).text_at("message").contains("1.250 m")
+  })
+}
+
+test "a section is newer if it came later, whatever the clock says" with scenarios {
+  with_server(() => {
+    site = gallery_site()
+    _ = site.add_survey([site.send(:high, 0), site.send(:high, 4)])
+    kill()
+    move_clock(-1h)
+    start([])
+    _ = site.send(:tight, 4)
+    expect conflict(site.accept(1)) == "unresolved_failures"
   })
 }
 
