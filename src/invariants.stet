@@ -6,7 +6,7 @@ import server/private_rows { Private }
 import server/store
 import ./assessment { Assessment }
 import ./coverage { Coverage, Number, number_at }
-import ./state { Design, RockClasses, Sections, Signature, State, Survey }
+import ./state { Design, RockClasses, Section, Sections, Signature, State, Survey }
 import ./units { Chainage }
 
 pub type Surveys = store.Table<(Text, Int), Private<Survey>, store.OnDisk>
@@ -98,6 +98,13 @@ pub proof fn accepted_sections_pass(state: State, tunnel: Text, number: Int) {
     and survey.do_sections_pass(state.sections, tunnel)
 }
 
+// The survey with this number, if the change accepts it.
+spec fn newly_accepted(before: State, after: State, tunnel: Str, number: Int) -> Survey? {
+  is_new = before.acceptances.row((tunnel, number)) is none
+    and after.acceptances.row((tunnel, number)) is not none
+  if is_new { opened(before.surveys.row((tunnel, number))) } else { none }
+}
+
 // Whether each survey that a change accepts has the design that applies all along it.
 pub spec fn are_new_acceptances_designed(before: State, after: State) -> Bool {
   every tunnel: Text, number: Int {
@@ -130,6 +137,31 @@ pub spec fn is_designed_as(
 spec fn designed_at(state: State, tunnel: Str, place: Chainage) -> Design? {
   layout = try opened(state.layouts.row(tunnel))
   opened(state.stretches.row((tunnel, number_at(layout.pieces, place))))
+}
+
+// Whether no survey that a change accepts goes past a failed section that wasn't measured again.
+pub spec fn are_failures_measured_again(before: State, after: State) -> Bool {
+  every tunnel: Text, number: Int, id: Text {
+    if newly_accepted(before, after, tunnel, number) is some(survey)
+        and opened(before.sections.row((tunnel, id))) is some(section)
+        and is_failure_along(survey, section) {
+      is_measured_again(survey, id, section.chainage)
+    }
+  }
+}
+
+pub spec fn is_failure_along(survey: Survey, section: Section) -> Bool {
+  (first, last) = (survey.stations[0], survey.stations[survey.stations.size - 1])
+  is_at_end = section.chainage == first.chainage or section.chainage == last.chainage
+  not section.faults.is_empty()
+    and (first.chainage < section.chainage < last.chainage
+      or (is_at_end and section.design == survey.design))
+}
+
+pub spec fn is_measured_again(survey: Survey, id: Str, chainage: Chainage) -> Bool {
+  any station in survey.stations {
+    station.section > id and -500 <= station.chainage.units - chainage.units <= 500
+  }
 }
 
 // ## Ledgers

@@ -220,6 +220,9 @@ pub State is saved_state.Stored {
       }
 
       proved require if invariants.hold(before) { sections_pass }
+      proved require if invariants.hold(before) {
+        invariants.are_failures_measured_again(before, after)
+      }
     }
   }
 }
