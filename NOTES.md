@@ -15,9 +15,8 @@ SPEC.md is a brief, so these were decided here. Each is worth the owner's check.
    survey of it is accepted.
 5. **What is the rock like between two measured points?** It's taken to be straight, and judged like
    the points. So a corner that wasn't measured can fail a section.
-6. **May a survey leave out a failed section?** Yes, since a section that's measured again after
-   trimming is a new one, seldom at the very same chainage. So before accepting, the engineer should
-   list that length's sections, and see that each failure was dealt with.
+6. **May a survey leave out a failed section?** Only if it has a newer one within 0.5 m. Otherwise it
+   can't be accepted (`unresolved_failures`).
 7. **Should a narrow slot of rock fail a section?** Not if it's at most twice the tolerance wide,
    though it counts as underbreak. A new class's `underbreak_tolerance` is at most 0.1 m. Stored
    classes keep theirs.
@@ -33,6 +32,7 @@ SPEC.md is a brief, so these were decided here. Each is worth the owner's check.
 5. What was measured or accepted, and the terms that it was judged by, are never rewritten.
 6. Only a tunnel's team sees its data. Only its engineers design and accept, and only its crew
    submits.
+7. No survey is accepted past a failed section that wasn't measured again.
 
 ## Other rules
 - Accounts can't be removed, since the contract's records name who submitted and accepted. They do so

@@ -57,7 +57,7 @@ along the tunnel.
 | `POST …/stretches` | engineer | Puts an outline and a class `from` one chainage `to` another, replacing what was there |
 | `POST …/sections` | crew | A `chainage`, and `points` in order all around the rock, floor included. Where two stretches meet, `"side":"before"` chooses the first |
 | `POST …/surveys` | crew | The ids of `sections`, whose one outline and class apply all the way between them |
-| `POST …/surveys/:number/accept` | engineer | Accepts a survey whose sections all pass |
+| `POST …/surveys/:number/accept` | engineer | Accepts a survey whose sections all pass, and that leaves out none that it needs, as below |
 | `GET …/statement?from=&to=` | team | Each paid length with its survey, volumes and amount, and their totals |
 | `GET …/team`, `/outlines`, `/rock-classes`, `/stretches`, `/sections?from=&to=`, `/sections/:id`, `/surveys`, `/surveys/:number` | team | What's stored |
 
@@ -83,6 +83,17 @@ twice the tolerance wide can still pass undug, however long it is.
 Volumes take each area to change evenly from one section to the next. Where accepted surveys overlap,
 the one that was submitted last is paid. Survey on from the previous survey's last section, or the
 length between the two isn't paid.
+
+**A survey can't leave out a failure.** A section is *newer* than another if the service took it
+later. A failed section that isn't in a survey is one of its `unresolved_failures` if it's in the
+survey's length, ends included, and the survey has no newer section within 0.5 m of it. It may have
+come before or after the survey, and under any design, but one that's exactly at an end counts only
+if it has the survey's outline and class.
+
+Such a survey can be submitted. That reply, and reading one survey, list the ids of the sections at
+fault as things stand, by chainage and then oldest first. Accepting it gets 409 with the list's name,
+and a message with the lowest chainage at fault. Other refusals come first. Acceptance is final, so a
+later failure shows in an accepted survey's list, and doesn't change its pay.
 
 **Limits.** An outline has up to 100 segments, and a section 5,000 points. Both stay within 50 m of
 the axis in x and y, and are at most 500 m round. A new class's `underbreak_tolerance` goes up to
@@ -118,6 +129,8 @@ only tested that a valid request gets an answer.
   Its number is higher than any earlier one's in its tunnel.
 - It's accepted only if all of its sections pass, and its outline and class apply all along it at
   that moment.
+- It's accepted only if each failed section along it has a newer one of the survey's within 0.5 m.
+  The sections that are found for `unresolved_failures` are exactly those described above.
 - A running volume is the true one, rounded half up to a litre. Each of the five volumes comes from
   the areas of that name, and the amount from the paid excess and the price.
 - The amounts for two adjoining parts of it add up to that for both, and none is negative.

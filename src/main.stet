@@ -5,7 +5,8 @@
 // - plane, outline, region, areas and assessment judge one section.
 // - pricing and coverage work out volumes and amounts, and which survey each length is paid by.
 // - state has the stored data and its rules, access says who may do what, layout finds the design,
-//   and statement lists what's paid. invariants says what's always true of the stored data.
+//   omissions finds what a survey may not leave out, and statement lists what's paid. invariants
+//   says what's always true of the stored data.
 // - The rest are routes.
 
 import cores

@@ -608,9 +608,24 @@ type Event =
 
 type History = List<Event> where it.size <= 12
 
-data ModelSurvey { from: Int, cuts: List<Cut>, price: Int, is_accepted: Bool = false }
+// A tight section, with the price of the class that it was judged by.
+data Failure { metre: Int, price: Int }
+
+data ModelSurvey {
+  from: Int,
+  cuts: List<Cut>,
+  price: Int,
+  is_accepted: Bool = false,
+  later_failures: List<Failure> = [],  // It measures all the earlier ones again.
+}
 
 fn ModelSurvey.to(self) -> Int { @from + @cuts.size - 1 }
+
+fn ModelSurvey.skips_failure(self) -> Bool {
+  @later_failures.any(it => {
+    @from < it.metre < @to() or (@from <= it.metre <= @to() and it.price == @price)
+  })
+}
 
 data Model { prices: List<Int> = List.filled(duct_length, 200), surveys: List<ModelSurvey> = [] }
 
@@ -663,6 +678,13 @@ fn Model.submit(edit self, site: Site, from: Int, drawn: Cuts) {
     site.add_section(from + i, points, if i == 0 { "after" } else { "before" }).text_at("id")
   })
 
+  for i, cut in cuts {
+    failure = Failure { metre: from + i, price: @prices[from + max(i - 1, 0)] }
+    if cut is :tight {
+      for edit earlier in @surveys { earlier.later_failures.push(failure) }
+    }
+  }
+
   survey = ModelSurvey { from, cuts, price: @prices[from] }
   reply = site.add_survey(ids.reversed())
   if @is_design_current(survey) {
@@ -680,7 +702,10 @@ fn Model.accept(edit self, site: Site, number: Int) {
     return
   }
 
-  is_allowed = not survey.is_accepted and not survey.cuts.has(:tight) and @is_design_current(survey)
+  is_allowed = not survey.is_accepted
+    and not survey.cuts.has(:tight)
+    and @is_design_current(survey)
+    and not survey.skips_failure()
   expect status == if is_allowed { 200 } else { 409 }
   if is_allowed { @surveys[number - 1].is_accepted = true }
 }

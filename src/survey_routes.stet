@@ -9,6 +9,7 @@ import ./access { Viewer }
 import ./coverage { Number }
 import ./invariants
 import ./layout
+import ./omissions
 import ./paging { Listing, Wanted, listing }
 import ./pricing { Estimate, Station, Stations, max_stations }
 import ./rock_class { Price }
@@ -40,7 +41,13 @@ fn summary(state: State, viewer: Viewer, number: Int, survey: Survey) -> Summary
   Summary { number, design, price, whole, failing_sections, submitted, accepted }
 }
 
-data Report { summary: format.Flat<Summary>, stations: Stations, spans: List<Estimate> }
+data Report {
+  summary: format.Flat<Summary>,
+  unresolved_failures: List<Text>,
+  stations: Stations,
+  spans: List<Estimate>,
+}
+
 Report is Json
 
 fn report(state: State, viewer: Viewer, number: Int, survey: Survey) -> Report {
@@ -49,7 +56,12 @@ fn report(state: State, viewer: Viewer, number: Int, survey: Survey) -> Report {
     pricing.estimate(stations, survey.price, stations[i].chainage, stations[i + 1].chainage)
   })
 
-  Report { summary: format.Flat(summary(state, viewer, number, survey)), stations, spans }
+  Report {
+    summary: format.Flat(summary(state, viewer, number, survey)),
+    unresolved_failures: omissions.unresolved_failures(state, viewer, survey).map(it => it.section),
+    stations,
+    spans,
+  }
 }
 
 type SectionIds = List<Text> where 2 <= it.size <= max_stations, "must have 2 to 200 sections"
@@ -124,6 +136,19 @@ fn check_design(state: State, viewer: Viewer, survey: Survey) {
   }
 }
 
+fn check_failures(state: State, viewer: Viewer, survey: Survey) {
+  claim succeeds == every id: Text {
+    not omissions.is_unresolved_failure(state, viewer.tunnel(), survey, id)
+  }
+
+  if omissions.unresolved_failures(state, viewer, survey).first() is some(failure) {
+    fail error.conflict(
+      "a section at {failure.chainage} m failed, and the survey doesn't measure it again",
+      code: "unresolved_failures",
+    )
+  }
+}
+
 fn accept(caller: SignedIn<Text>, request: Request, tunnel: Str, number: Int) -> Response {
   database.write(request, caller, (state, tx) => {
     viewer = access.writer(state, tx, tunnel, :accept)
@@ -137,6 +162,7 @@ fn accept(caller: SignedIn<Text>, request: Request, tunnel: Str, number: Int) ->
     }
 
     check_design(state, viewer, survey)  // It may have moved since the survey was submitted.
+    check_failures(state, viewer, survey)
     record_acceptance(edit state, viewer, number, survey, Signature { by: tx.user_id, at: tx.now })
     http.json_of(200, summary(state, viewer, number, survey))
   })
