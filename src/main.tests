@@ -582,6 +582,107 @@ test "a section is newer if it came later, whatever the clock says" with scenari
   })
 }
 
+// ## Paid sections that a survey leaves out
+
+fn Site.send_pair(self, roof: Roof, from: Metres, to: Metres) -> List<Text> {
+  [@send(roof, from), @send(roof, to)]
+}
+
+// Submits a survey that can't be accepted, and returns the sections that it drops.
+fn Site.dropped_by(self, sections: List<Text>) -> List<Text> {
+  (owed, submitted) = (@statement().body, @add_survey(sections))
+  number = submitted.int_at("number")
+  expect conflict(@accept(number)) == "dropped_sections"
+  expect @statement().body == owed and @read_survey(number).body == submitted.body
+  listed(submitted, "dropped_sections")
+}
+
+test "figures that were replaced don't come back" with scenarios {
+  with_server(() => {
+    site = gallery_site()
+    highs = site.send_pair(:high, 0, 4)
+    expect site.put_forward(highs).status() == 200 and site.amount() == "400.00"
+    lows = site.send_pair(:low, 0, 4)
+    expect site.put_forward(lows).status() == 200 and site.amount() == "160.00"
+    expect site.dropped_by(highs) == lows
+
+    again = site.send(:high, 4)
+    expect site.dropped_by([highs[0], again]) == [lows[0]]
+    expect site.put_forward([lows[0], again]).status() == 200 and site.amount() == "280.00"
+    for accepted in [1, 2, 5] {
+      expect listed(site.read_survey(accepted), "dropped_sections").is_empty()
+    }
+  })
+}
+
+test "old figures don't come back over a shorter or a longer survey" with scenarios {
+  with_server(() => {
+    site = gallery_site()
+    is_shorter = each(true, false)
+    highs = if is_shorter { site.send_pair(:high, 0, 4) } else { site.send_pair(:high, 1, 3) }
+    _ = site.put_forward(highs)
+    lows = if is_shorter { site.send_pair(:low, 1, 3) } else { site.send_pair(:low, 0, 4) }
+    _ = site.put_forward(lows)
+    expect site.amount() == if is_shorter { "280.00" } else { "160.00" }
+    expect site.dropped_by(highs) == lows
+  })
+}
+
+test "a paid section is replaced only by a newer one that's nearest to it" with scenarios {
+  with_server(() => {
+    site = gallery_site()
+    (first, low, last) = (site.send(:high, 0), site.send(:low, 2), site.send(:high, 4))
+    expect site.put_forward([first, last]).status() == 200 and site.amount() == "400.00"
+    expect site.put_forward([first, low, last]).status() == 200 and site.amount() == "280.00"
+    expect site.dropped_by([first, last]) == [low]
+    expect site.put_forward([first, site.send(:high, 4)]).status() == 200
+    expect site.amount() == "400.00"
+  })
+}
+
+test "a survey that takes over no length drops nothing" with scenarios {
+  with_server(() => {
+    site = gallery_site()
+    (highs, lows) = (site.send_pair(:high, 0, 4), site.send_pair(:low, 0, 4))
+    for sections in [highs, lows] { _ = site.add_survey(sections) }
+    for number in [2, 1] { expect site.accept(number).status() == 200 }
+    expect site.amount() == "160.00"
+    expect site.put_forward([highs[1], site.send(:high, 8)]).status() == 200
+    expect site.amount() == "560.00"
+  })
+}
+
+test "the older refusals come first, then failures, then dropped sections" with scenarios {
+  with_server(() => {
+    site = gallery_site()
+    highs = site.send_pair(:high, 0, 4)
+    _ = site.put_forward(site.send_pair(:low, 1.5, 3))
+    refused = site.put_forward(highs)
+    expect conflict(refused) == "dropped_sections"
+      and refused.text_at("message").contains("1.500 m")
+
+    _ = site.send(:tight, 2)
+    expect conflict(site.accept(2)) == "unresolved_failures"
+    expect conflict(site.put_forward(highs + [site.send(:tight, 1)])) == "failing_sections"
+    _ = site.add_stretch(3, 100, "gallery", "B")
+    expect conflict(site.accept(2)) == "design_differs"
+  })
+}
+
+test "of two acceptances at once, the second is judged by what the first left" with scenarios {
+  set_time_limit(120s)
+  with_server(() => {
+    site = gallery_site()
+    (highs, lows) = (site.send_pair(:high, 0, 4), site.send_pair(:low, 0, 4))
+    for sections in [lows, highs] { _ = site.add_survey(sections) }
+    statuses = simulate(only: [], () => tasks.map([1, 2], it => site.accept(it).status()))
+    expect statuses == [200, 409] or statuses == [200, 200]
+    expect site.amount() == if statuses[1] == 200 { "400.00" } else { "160.00" }
+    expect listed(site.read_survey(2), "dropped_sections")
+      == if statuses[1] == 200 { [] } else { lows }
+  })
+}
+
 // ## Any history, against a plain list of metres
 
 // How far the left wall is in and the right wall is out, in a duct that's 1 m wide and 1 m high. So
