@@ -6,6 +6,7 @@ import server/private_rows { Private }
 import server/store
 import ./assessment { Assessment }
 import ./coverage { Coverage, Number, number_at }
+import ./pricing { Station }
 import ./state { Design, RockClasses, Section, Sections, Signature, State, Survey }
 import ./units { Chainage }
 
@@ -198,6 +199,51 @@ pub spec fn are_ledgers_right(
     } else {
       number != paid or paid == 0
     }
+  }
+}
+
+// Whether, wherever a change has another survey paid, that survey has or replaces the sections on
+// either side that were paid there before.
+pub spec fn are_paid_sections_kept(before: State, after: State) -> Bool {
+  every tunnel: Text, earlier: Number, place: Chainage, station: Station {
+    later = paid_by(after.ledgers, tunnel, place)
+    if paid_by(before.ledgers, tunnel, place) == earlier
+        and later != earlier
+        and opened(before.surveys.row((tunnel, earlier))) is some(paid)
+        and bounds_span_at(paid.stations, station, place) {
+      any number: Int {
+        number == later
+          and opened(before.surveys.row((tunnel, number))) is some(survey)
+          and is_kept(station, paid.stations, survey.stations)
+      }
+    }
+  }
+}
+
+// Whether this is one of the two stations whose span has the place.
+pub spec fn bounds_span_at(stations: [Station], station: Station, place: Chainage) -> Bool {
+  any i in 1..stations.size {
+    stations[i - 1].chainage <= place < stations[i].chainage
+      and (station == stations[i - 1] or station == stations[i])
+  }
+}
+
+// Whether one of the `paid` stations is among the `new` ones, or is replaced by the nearest of
+// them.
+pub spec fn is_kept(station: Station, paid: [Station], new: [Station]) -> Bool {
+  (any same in new { same.section == station.section }) or any nearest in new {
+    is_nearest(nearest, new, station.chainage)
+      and nearest.section > station.section
+      and every other in paid { other.section != nearest.section }
+  }
+}
+
+// Of two that are as near, that's the newer.
+pub spec fn is_nearest(nearest: Station, stations: [Station], place: Chainage) -> Bool {
+  distance = (nearest.chainage.units - place.units).abs()
+  every other in stations {
+    other_distance = (other.chainage.units - place.units).abs()
+    distance < other_distance or (distance == other_distance and nearest.section >= other.section)
   }
 }
 

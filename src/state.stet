@@ -214,6 +214,7 @@ pub State is saved_state.Stored {
     if not tx.skips_proof {
       proved require invariants.are_new_sections_assessed(before, after)
       proved require invariants.are_new_acceptances_designed(before, after)
+      proved require invariants.are_paid_sections_kept(before, after)
       proved require if invariants.hold(before) { invariants.hold(after) }
       proved require if invariants.hold(before) {
         invariants.is_newest_highest(before.surveys, after.surveys)
