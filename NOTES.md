@@ -8,9 +8,8 @@ SPEC.md is a brief, so these were decided here. Each is worth the owner's check.
    is asked whether the geology or the blasting caused the excess.
 2. **Who accepts?** An engineer does, and only a survey whose sections all pass. It's final, though a
    later survey can take its place. Sections may be any distance apart: the engineer judges that.
-3. **Which survey is the latest?** The one submitted last, whatever the order of acceptance. That's
-   so even if it reuses old sections, so accepting it can bring back figures that had been replaced.
-   The alternative is to refuse sections that are older than those which are paid there.
+3. **Which survey is the latest?** The one submitted last, whatever the order of acceptance. It may
+   reuse old sections, but can't be accepted if it drops one that's being paid (`dropped_sections`).
 4. **What if the design changes after acceptance?** The length keeps its accepted price until a later
    survey of it is accepted.
 5. **What is the rock like between two measured points?** It's taken to be straight, and judged like
@@ -33,6 +32,7 @@ SPEC.md is a brief, so these were decided here. Each is worth the owner's check.
 6. Only a tunnel's team sees its data. Only its engineers design and accept, and only its crew
    submits.
 7. No survey is accepted past a failed section that wasn't measured again.
+8. Accepting a survey never discards a section that's being paid, unless a newer one replaces it.
 
 ## Other rules
 - Accounts can't be removed, since the contract's records name who submitted and accepted. They do so

@@ -90,10 +90,17 @@ survey's length, ends included, and the survey has no newer section within 0.5 m
 come before or after the survey, and under any design, but one that's exactly at an end counts only
 if it has the survey's outline and class.
 
-Such a survey can be submitted. That reply, and reading one survey, list the ids of the sections at
-fault as things stand, by chainage and then oldest first. Accepting it gets 409 with the list's name,
-and a message with the lowest chainage at fault. Other refusals come first. Acceptance is final, so a
-later failure shows in an accepted survey's list, and doesn't change its pay.
+**Nor can it drop a section that's being paid.** A *span* is the length between two neighbouring
+sections. Where a survey would take over some length of another's span, it has to have or replace
+both of that span's sections, or they're its `dropped_sections`. One is replaced if the survey's
+nearest section to it is newer, and isn't in the other survey too. Of two as near, the newer counts.
+The service knows only when a section was sent, so old points that are sent again count as new.
+
+A survey with either fault can be submitted. That reply, and reading one survey, have both lists, with
+each section's id once, by chainage and then oldest first. They're as things stand at that moment.
+Accepting it gets 409 with the list's name, and a message with the lowest chainage at fault. All other
+refusals come first, and then `unresolved_failures`. Acceptance is final, so a later failure shows in
+an accepted survey's list and doesn't change its pay, and its `dropped_sections` is empty.
 
 **Limits.** An outline has up to 100 segments, and a section 5,000 points. Both stay within 50 m of
 the axis in x and y, and are at most 500 m round. A new class's `underbreak_tolerance` goes up to
@@ -131,6 +138,8 @@ only tested that a valid request gets an answer.
   that moment.
 - It's accepted only if each failed section along it has a newer one of the survey's within 0.5 m.
   The sections that are found for `unresolved_failures` are exactly those described above.
+- Wherever it takes over the payment, it has or replaces the sections on either side that were paid
+  there.
 - A running volume is the true one, rounded half up to a litre. Each of the five volumes comes from
   the areas of that name, and the amount from the paid excess and the price.
 - The amounts for two adjoining parts of it add up to that for both, and none is negative.

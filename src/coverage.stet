@@ -40,6 +40,20 @@ pub proof fn piece_applies(coverage: Coverage, i: Int, place: Chainage) {
   }
 }
 
+pub proof fn has_piece(coverage: Coverage, place: Chainage) {
+  claim if number_at(coverage.pieces, place) >= 1 {
+    any piece in coverage.pieces {
+      covers(piece, place) and piece.number == number_at(coverage.pieces, place)
+    }
+  }
+
+  prove every i, piece in coverage.pieces {
+    if covers(piece, place) { number_at(coverage.pieces, place) == piece.number }
+  } by {
+    piece_applies(coverage, i, place)
+  }
+}
+
 // Adds a piece at the end, unless it would have no length.
 fn Coverage.append(edit self, from: Chainage, to: Chainage, number: Number) {
   proved require from >= to or (@pieces.last()?.to else from) <= from

@@ -5,11 +5,14 @@
 import server/private_rows { Private }
 import server/store
 import ./access { Viewer }
+import ./coverage { Number, Piece }
 import ./invariants
+import ./pricing { Station, Stations }
 import ./state { Section, Sections, State, Survey }
 import ./units { Chainage, Metres }
 
 pub data Omission { chainage: Chainage, section: Text }
+pub Omission is Ordered
 
 // ## Unresolved failures
 
@@ -76,4 +79,131 @@ pub spec fn is_unresolved_failure(state: State, tunnel: Str, survey: Survey, id:
   invariants.is_failure_along(survey, section)
     and not survey.failing_sections.has(id)
     and not invariants.is_measured_again(survey, id, section.chainage)
+}
+
+// ## Dropped sections
+
+// The paid sections that accepting this survey would discard, with no newer one to replace them.
+// Each comes once, by chainage and then oldest first.
+pub fn dropped_sections(
+  state: State,
+  viewer: Viewer,
+  number: Int,
+  survey: Survey,
+) -> List<Omission> {
+  claim every earlier: Number, place: Chainage, station: Station {
+    if is_dropped_at(state, viewer.tunnel(), number, survey, earlier, place, station) {
+      result.has(Omission { chainage: station.chainage, section: station.section })
+    }
+  }
+
+  lengths = viewer.ledger(state).between(survey.from(), survey.to())
+  var dropped = List<Omission>()
+  for done, piece in lengths.pieces {
+    invariant every i in 0..done, place: Chainage, station: Station {
+      if coverage.covers(lengths.pieces[i], place)
+          and is_dropped_at(
+            state,
+            viewer.tunnel(),
+            number,
+            survey,
+            lengths.pieces[i].number,
+            place,
+            station,
+          ) {
+        dropped.has(Omission { chainage: station.chainage, section: station.section })
+      }
+    }
+
+    if piece.number >= number { continue }
+    stored = state.surveys.get((viewer.tunnel(), piece.number)) else panic("surveys stay")
+    dropped.append(dropped_along(piece, viewer.open(stored).stations, survey.stations))
+  }
+
+  prove every place: Chainage {
+    if coverage.number_at(lengths.pieces, place) >= 1 {
+      any i in 0..lengths.pieces.size {
+        coverage.covers(lengths.pieces[i], place)
+          and lengths.pieces[i].number == coverage.number_at(lengths.pieces, place)
+      }
+    }
+  } by {
+    coverage.has_piece(lengths, place)
+  }
+
+  dropped.sort()
+  dropped.dedup()
+  dropped
+}
+
+fn dropped_along(piece: Piece, paid: Stations, new: Stations) -> List<Omission> {
+  claim every place: Chainage, station: Station {
+    if coverage.covers(piece, place)
+        and invariants.bounds_span_at(paid, station, place)
+        and not invariants.is_kept(station, paid, new) {
+      result.has(Omission { chainage: station.chainage, section: station.section })
+    }
+  }
+
+  var dropped = List<Omission>()
+  for i, station in paid {
+    invariant every j in 0..i {
+      if paid[max(j - 1, 0)].chainage < piece.to
+          and piece.from < paid[min(j + 1, paid.size - 1)].chainage
+          and not invariants.is_kept(paid[j], paid, new) {
+        dropped.has(Omission { chainage: paid[j].chainage, section: paid[j].section })
+      }
+    }
+
+    // The spans on either side of it.
+    (from, to) = (paid[max(i - 1, 0)].chainage, paid[min(i + 1, paid.size - 1)].chainage)
+    if from < piece.to and piece.from < to and is_dropped(station, paid, new) {
+      dropped.push(Omission { chainage: station.chainage, section: station.section })
+    }
+  }
+
+  dropped
+}
+
+fn is_dropped(station: Station, paid: Stations, new: Stations) -> Bool {
+  claim result == not invariants.is_kept(station, paid, new)
+
+  if has_section(new, station.section) { return false }
+  replacement = nearest(new, station.chainage).section
+  replacement <= station.section or has_section(paid, replacement)
+}
+
+fn has_section(stations: Stations, id: Str) -> Bool { stations.any(it => it.section == id) }
+
+// Of two that are as near, this is the newer.
+fn nearest(stations: Stations, place: Chainage) -> read Station {
+  claim stations.has(result) and invariants.is_nearest(result, stations, place)
+
+  stations.max_by(it => (-(it.chainage - place).abs(), it.section[..]))
+    else panic("there are at least two")
+}
+
+// Whether survey `number` would take a place over from an `earlier` one, and drop a station that's
+// paid there.
+pub spec fn is_dropped_at(
+  state: State,
+  tunnel: Str,
+  number: Int,
+  survey: Survey,
+  earlier: Number,
+  place: Chainage,
+  station: Station,
+) -> Bool {
+  paid = invariants.opened(state.surveys.row((tunnel, earlier))) else return false
+  survey.stations[0].chainage <= place < survey.stations[survey.stations.size - 1].chainage
+    and earlier == invariants.paid_by(state.ledgers, tunnel, place)
+    and earlier < number
+    and invariants.bounds_span_at(paid.stations, station, place)
+    and not invariants.is_kept(station, paid.stations, survey.stations)
+}
+
+pub spec fn drops_nothing(state: State, tunnel: Str, number: Int, survey: Survey) -> Bool {
+  every earlier: Number, place: Chainage, station: Station {
+    not is_dropped_at(state, tunnel, number, survey, earlier, place, station)
+  }
 }

@@ -14,6 +14,7 @@ import ./paging { Listing, Wanted, listing }
 import ./pricing { Estimate, Station, Stations, max_stations }
 import ./rock_class { Price }
 import ./state { database, Design, Signature, State, Survey }
+import ./units { Chainage }
 
 pub fn add_routes(edit router: http.Router<Text>) {
   router.write("POST /tunnels/:tunnel/surveys", submit)
@@ -44,6 +45,7 @@ fn summary(state: State, viewer: Viewer, number: Int, survey: Survey) -> Summary
 data Report {
   summary: format.Flat<Summary>,
   unresolved_failures: List<Text>,
+  dropped_sections: List<Text>,
   stations: Stations,
   spans: List<Estimate>,
 }
@@ -59,6 +61,8 @@ fn report(state: State, viewer: Viewer, number: Int, survey: Survey) -> Report {
   Report {
     summary: format.Flat(summary(state, viewer, number, survey)),
     unresolved_failures: omissions.unresolved_failures(state, viewer, survey).map(it => it.section),
+    dropped_sections: omissions.dropped_sections(state, viewer, number, survey)
+      .map(it => it.section),
     stations,
     spans,
   }
@@ -149,6 +153,19 @@ fn check_failures(state: State, viewer: Viewer, survey: Survey) {
   }
 }
 
+fn check_paid_sections(state: State, viewer: Viewer, number: Int, survey: Survey) {
+  claim if succeeds {
+    omissions.drops_nothing(state, viewer.tunnel(), number, survey)
+  }
+
+  if omissions.dropped_sections(state, viewer, number, survey).first() is some(dropped) {
+    fail error.conflict(
+      "the survey drops a paid section at {dropped.chainage} m, and has no newer one in its place",
+      code: "dropped_sections",
+    )
+  }
+}
+
 fn accept(caller: SignedIn<Text>, request: Request, tunnel: Str, number: Int) -> Response {
   database.write(request, caller, (state, tx) => {
     viewer = access.writer(state, tx, tunnel, :accept)
@@ -163,6 +180,7 @@ fn accept(caller: SignedIn<Text>, request: Request, tunnel: Str, number: Int) ->
 
     check_design(state, viewer, survey)  // It may have moved since the survey was submitted.
     check_failures(state, viewer, survey)
+    check_paid_sections(state, viewer, number, survey)
     record_acceptance(edit state, viewer, number, survey, Signature { by: tx.user_id, at: tx.now })
     http.json_of(200, summary(state, viewer, number, survey))
   })
@@ -177,6 +195,8 @@ fn record_acceptance(
 ) {
   proved require invariants.opened(state.surveys.row((viewer.tunnel(), number))) == survey
   proved require survey.failing_sections.is_empty()
+  proved require omissions.drops_nothing(state, viewer.tunnel(), number, survey)
+  claim invariants.are_paid_sections_kept(old state, state)
   claim if invariants.hold(old state) { invariants.hold(state) }
   claim if invariants.hold(old state) { survey.do_sections_pass(state.sections, viewer.tunnel()) }
 
@@ -184,6 +204,13 @@ fn record_acceptance(
   state.acceptances.insert((tunnel, number), Private(tunnel, signature))
   ledger = viewer.ledger(state).laid_with(survey.piece(number))
   state.ledgers.put(tunnel, Private(tunnel, ledger))
+
+  prove every place: Chainage {
+    invariants.paid_by(state.ledgers, tunnel, place) == max(
+      invariants.paid_by((old state).ledgers, tunnel, place),
+      if survey.from() <= place < survey.to() { number } else { 0 },
+    )
+  }
 
   prove if invariants.hold(old state) {
     invariants.are_ledgers_right(state.surveys, state.acceptances, state.ledgers)
