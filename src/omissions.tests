@@ -1,0 +1,170 @@
+// These compare both lists with the words of README.md, on drawn histories of a short tunnel. The
+// model knows a section's age by its place in a list, and counts lengths in steps of 0.25 m.
+import random
+import server/saved_state
+import ./access
+import ./coverage { Coverage }
+import ./shapes { paying }
+import ./state { Design, Signature }
+
+const last_step = 8
+
+type Terms = usual | other_outline | other_class
+data Sent { step: Int, is_failed: Bool, terms: Terms }
+
+// Sections are by their place in `World.sent`, in order along the tunnel.
+data Run { sections: List<Int>, is_accepted: Bool }
+
+data World { sent: List<Sent>, runs: List<Run> }
+
+fn World.step(self, section: Int) -> Int { @sent[section].step }
+
+fn World.covers(self, run: Run, step: Int) -> Bool {
+  @step(run.sections[0]) <= step < @step(run.sections[run.sections.size - 1])
+}
+
+fn World.in_order(self, is_listed: fn(Int) -> Bool) -> List<Int> {
+  List.filled_by(@sent.size, i => i).filter(is_listed).sorted_by(it => @step(it))
+}
+
+fn World.unresolved_failures(self, run: Run) -> List<Int> {
+  (from, to) = (@step(run.sections[0]), @step(run.sections[run.sections.size - 1]))
+  @in_order(section => {
+    Sent { step, is_failed, terms } = @sent[section]
+    is_excepted = (step == from or step == to) and terms is not :usual
+    is_measured_again = run.sections.any(it => it > section and (@step(it) - step).abs() <= 2)
+    is_failed
+      and not run.sections.has(section)
+      and from <= step <= to
+      and not is_excepted
+      and not is_measured_again
+  })
+}
+
+fn World.is_replaced(self, section: Int, run: Run, other: Run) -> Bool {
+  for distance in 0..=last_step {
+    as_near = run.sections.filter(it => (@step(it) - @step(section)).abs() == distance)
+    if as_near.max() is some(newest) { return newest > section and not other.sections.has(newest) }
+  }
+
+  panic("a run has sections")
+}
+
+fn World.dropped_sections(self, index: Int) -> List<Int> {
+  run = @runs[index]
+  var dropped = Set<Int>()
+  for step in 0..last_step {
+    payer = @runs.find_last_where(it => it.is_accepted and @covers(it, step)) else continue
+    if payer >= index or not @covers(run, step) { continue }
+    other = @runs[payer]
+    end = other.sections.count(it => @step(it) <= step)
+    for section in other.sections[end - 1..end + 1] {
+      if not run.sections.has(section) and not @is_replaced(section, run, other) {
+        dropped.add(section)
+      }
+    }
+  }
+
+  @in_order(it => dropped.has(it))
+}
+
+// Its surveys are accepted whatever they leave out, as they may be in older data.
+fn World.drawn(seed: Int) -> World {
+  var rng = random.new(seed)
+  sent = List.filled_by(16, _ => {
+    terms: Terms = match rng.below(8) {
+      0 => :other_outline
+      1 => :other_class
+      else => :usual
+    }
+
+    Sent { step: rng.below(last_step + 1), is_failed: rng.below(3) == 0, terms }
+  })
+
+  var runs = List<Run>()
+  for _ in 0..8 {
+    var sections = List.filled_by(2 + rng.below(4), _ => rng.below(sent.size))
+    sections.retain(it => sent[it].terms is :usual)
+    sections.sort_by(it => sent[it].step)
+    sections.dedup_by(it => sent[it].step)
+    if sections.size >= 2 { runs.push(Run { sections, is_accepted: rng.below(2) == 0 }) }
+  }
+
+  World { sent, runs }
+}
+
+// ## The same world, as it's stored
+
+fn id_of(section: Int) -> Text { section.zero_pad(32) }
+fn World.chainage(self, section: Int) -> Chainage { Metres.units(250 * @step(section) - 1000) }
+
+table design_of(terms: Terms) -> Design {
+  :usual         => Design { outline: "round", rock_class: "III" }
+  :other_outline => Design { outline: "box", rock_class: "III" }
+  :other_class   => Design { outline: "round", rock_class: "IV" }
+}
+
+const signature = Signature { by: "cla", at: Moment.epoch() }
+
+fn World.survey(self, run: Run) -> Survey {
+  Survey {
+    design: design_of(:usual),
+    price: 200,
+    stations: run.sections.map(it => Station {
+      section: id_of(it),
+      chainage: @chainage(it),
+      areas: paying(1),
+    }),
+    failing_sections: run.sections.filter(it => @sent[it].is_failed).map(id_of),
+    submitted: signature,
+  }
+}
+
+fn World.stored(self) -> State {
+  var stored = State {}, ledger = Coverage()
+  stored.roles.put(("t", "cla"), :crew)
+  for i, sent in @sent {
+    section = Section {
+      chainage: @chainage(i),
+      design: design_of(sent.terms),
+      faults: if sent.is_failed { [:rock_intrudes] } else { [] },
+      areas: paying(1),
+      submitted: signature,
+    }
+
+    // The tunnels on either side of it in the index have a failure at the same place.
+    stored.sections.put(("t", id_of(i)), Private("t", section))
+    for tunnel in ["s", "u"] {
+      stored.sections.put((tunnel, "other {i}"), Private(tunnel, Section {
+        ..section,
+        faults: [:gap_too_wide],
+      }))
+    }
+  }
+
+  for i, run in @runs {
+    survey = @survey(run)
+    stored.surveys.put(("t", i + 1), Private("t", survey))
+    if run.is_accepted { ledger = ledger.laid_with(survey.piece(i + 1)) }
+  }
+
+  stored.ledgers.put("t", Private("t", ledger))
+  stored
+}
+
+fn World.omissions(self, sections: [Int]) -> List<Omission> {
+  sections.map(it => Omission { chainage: @chainage(it), section: id_of(it) })
+}
+
+test "both lists agree with a plain model" (seed: Int) {
+  world = World.drawn(seed)
+  stored = world.stored()
+  viewer = access.writer(stored, saved_state.fake_tx("cla", Moment.epoch(), 0), "t", :view)
+  for i, run in world.runs {
+    survey = world.survey(run)
+    expect unresolved_failures(stored, viewer, survey)
+      == world.omissions(world.unresolved_failures(run))
+    expect dropped_sections(stored, viewer, i + 1, survey)
+      == world.omissions(world.dropped_sections(i))
+  }
+}
