@@ -105,6 +105,20 @@ def longest_survey(tunnel):
     assert tunnel.statement()["amount"] == round(paid_area * 199 * 200, 2)
 
 
+def many_omissions(tunnel):
+    """200 old sections, over 199 newer surveys and ten failures in each of their spans."""
+    tunnel.design("small", scallops(0.2, 0, 2), 2000, 3000, [0.02, 0.1, 0.3])
+    old, new = ([tunnel.section(2000 + at, ring(0.3, 8))["id"] for at in range(200)] for _ in "12")
+    for at in range(199):
+        tunnel.accept(new[at : at + 2])
+    failures = [tunnel.section(2000 + at / 10, ring(0.1, 8))["id"] for at in range(1990)]
+    survey = call(tunnel.crew, "POST", f"{tunnel.path}/surveys", {"sections": old}, "omissions")
+    assert survey["unresolved_failures"] == failures and survey["dropped_sections"] == new
+
+    # Each failure is within 0.5 m of one of these.
+    tunnel.accept([tunnel.section(2000 + at, ring(0.3, 8))["id"] for at in range(200)])
+
+
 def many_scans(tunnel):
     """Rough rock that's scanned at 5,000 points."""
     scan = [polar(5.1 + 0.003 * (-1) ** i, i / 5000) for i in range(5000)]
@@ -140,6 +154,7 @@ def with_largest_inputs():
         tunnel = Tunnel()
         largest_section(tunnel)
         longest_survey(tunnel)
+        many_omissions(tunnel)
 
         statement = tunnel.statement()
         server.kill()
