@@ -1,7 +1,13 @@
 # Notes
 
 ## Open questions
-SPEC.md is a brief, so these were decided here. Each is worth the owner's check.
+9. **Should old sections be refused while a new measurement waits for acceptance?** They aren't, since
+   only sections that are being paid can be dropped. So if the crew submits the new sections and then
+   the old ones again, and the engineer accepts the old ones first, both are accepted and the old
+   figures are paid. That lasts until the crew submits the new sections again. The engineer avoids it
+   by accepting surveys in the order that they came.
+
+## Decided by the owner
 1. **Which excess does the contract pay for?** Each rock class has an overbreak tolerance and a pay
    limit, both measured outward from the outline. Only the excess between the two is paid, at the
    class's price. A tolerance of 0 gives a contract that pays from the outline to a pay line. Nobody

@@ -108,7 +108,9 @@ the axis in x and y, and are at most 500 m round. A new class's `underbreak_tole
 `underbreak_tolerance` keeps it, and can still be used. A survey has up to 200 sections. A tunnel
 holds 1,000 outlines, 1,000 classes, 10,000 stretches, 100,000 sections and 50,000 surveys, as far as
 the disk allows. Points, findings and surveys are read from there when they're needed, and the rest
-is held in memory too. Assessing the largest section takes about 50 MB.
+is held in memory too. Assessing the largest section takes about 50 MB. A survey that would take
+over from 50,000 others takes about 0.7 s to submit, read or accept, and a write that takes over a
+second gets 422. If its lists are too long for the reply to be kept, a retry gets 409 `already_done`.
 
 ## What's proved, and what's tested
 The proofs take the libraries and the store at their word. They're about calls that return, so it's
@@ -136,10 +138,13 @@ only tested that a valid request gets an answer.
   Its number is higher than any earlier one's in its tunnel.
 - It's accepted only if all of its sections pass, and its outline and class apply all along it at
   that moment.
-- It's accepted only if each failed section along it has a newer one of the survey's within 0.5 m.
-  The sections that are found for `unresolved_failures` are exactly those described above.
-- Wherever it takes over the payment, it has or replaces the sections on either side that were paid
-  there.
+- It's accepted only if it has a newer section within 0.5 m of each failed one in its length, apart
+  from one at an end that has another design. Just the sections described above are found to be its
+  unresolved failures.
+- Wherever it takes over the payment, it has or replaces both sections of the span that was paid
+  there. That a survey is never wrongly refused for dropping one is only tested.
+- *Those two go by the order of sections' ids.* That this is the order of arrival, even if the clock
+  goes back, is only tested. They don't cover surveys that were accepted before these rules.
 - A running volume is the true one, rounded half up to a litre. Each of the five volumes comes from
   the areas of that name, and the amount from the paid excess and the price.
 - The amounts for two adjoining parts of it add up to that for both, and none is negative.
@@ -171,6 +176,8 @@ cover data that anything else has written.
   millimetre, and doesn't resolve thinner slivers.
 - Reading requests and writing replies, including a survey's spans. Drawn histories of surveys,
   acceptances and redesigns are compared with a plain list of metres.
+- The order of `unresolved_failures` and `dropped_sections`, and of the refusals. Both lists are
+  compared with a plain model, on drawn histories.
 - That no reply to an outsider depends on whether a tunnel exists, or on what it holds. How long a
   reply takes isn't compared.
 - That a crew can store more scans and surveys than fit in memory.
