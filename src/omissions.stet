@@ -120,6 +120,7 @@ pub fn dropped_sections(
     dropped.append(dropped_along(piece, viewer.open(stored).stations, survey.stations))
   }
 
+  // Each place that's paid is in one of those pieces.
   prove every place: Chainage {
     if coverage.number_at(lengths.pieces, place) >= 1 {
       any i in 0..lengths.pieces.size {

@@ -275,6 +275,13 @@ fn is_designed_by_engineer(before: State, after: State, user_id: Str) -> Bool {
     })
 }
 
+// Classes from before this rule may tolerate up to 5 m, and stay in use.
+fn are_new_classes_strict(before: State, after: State) -> Bool {
+  after.rock_classes.all_changes(before.rock_classes, (_, _, later) => {
+    unsealed(later) is some(class) and class.underbreak_tolerance <= 0.1
+  })
+}
+
 fn is_submitted_by_crew(before: State, after: State, user_id: Str) -> Bool {
   only_added_by(:crew, after.sections, before.sections, before, user_id)
     and only_added_by(:crew, after.measurements, before.measurements, before, user_id)
@@ -299,13 +306,6 @@ pub type RockClasses = store.Table<(Text, Text), Private<RockClass>>
 fn unsealed<T: Copy + Owned>(stored: Private<T>?) -> T? {
   row = try stored
   row.read(private_rows.read_as(row.owner))
-}
-
-// Classes from before this rule may tolerate up to 5 m, and stay in use.
-fn are_new_classes_strict(before: State, after: State) -> Bool {
-  after.rock_classes.all_changes(before.rock_classes, (_, _, later) => {
-    unsealed(later) is some(class) and class.underbreak_tolerance <= 0.1
-  })
 }
 
 fn are_sections_consistent(before: State, after: State) -> Bool {
