@@ -26,8 +26,7 @@
    though it counts as underbreak. A new class's `underbreak_tolerance` is at most 0.1 m. Stored
    classes keep theirs.
 8. **Who takes over if a tunnel's only engineer loses their password?** Nobody can: a password can't
-   be changed or reset, and the admin has no say in a team. So give each tunnel two engineers. The
-   alternative is to let the admin appoint one, which would also let the admin into any tunnel.
+   be changed or reset, and the admin has no say in a team. So give each tunnel two engineers.
 
 ## Rules that must always hold
 1. Excess excavation on one side never cancels intruding rock on the other.
