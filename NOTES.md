@@ -1,11 +1,11 @@
 # Notes
 
 ## Open questions
-9. **Should old sections be refused while a new measurement waits for acceptance?** They aren't, since
-   only sections that are being paid can be dropped. So if the crew submits the new sections and then
-   the old ones again, and the engineer accepts the old ones first, both are accepted and the old
-   figures are paid. That lasts until the crew submits the new sections again. The engineer avoids it
-   by accepting surveys in the order that they came.
+10. **Should a failure still hold a line once a neighbouring survey has measured it again?** It does,
+    since a line goes by its own survey's `unresolved_failures`, ends included. Say that 4 to 8 m is
+    accepted, a section at 6 fails, and a new survey of 6 to 8 is accepted. Then 4 to 6 stays held. A
+    survey that reaches past the failure on both sides frees it, and so does a range that stops short
+    of the failure, for all but that last part.
 
 ## Decided by the owner
 1. **Which excess does the contract pay for?** Each rock class has an overbreak tolerance and a pay
@@ -27,6 +27,11 @@
    classes keep theirs.
 8. **Who takes over if a tunnel's only engineer loses their password?** Nobody can: a password can't
    be changed or reset, and the admin has no say in a team. So give each tunnel two engineers.
+9. **Should old sections be refused while a new measurement waits for acceptance?** They aren't, since
+   only sections that are being paid can be dropped. So if the crew submits the new sections and then
+   the old ones again, and the engineer accepts the old ones first, both are accepted and the old
+   figures are paid. That lasts until the crew submits the new sections again. The engineer avoids it
+   by accepting surveys in the order that they came.
 
 ## Rules that must always hold
 1. Excess excavation on one side never cancels intruding rock on the other.
@@ -38,6 +43,11 @@
    submits.
 7. No survey is accepted past a failed section that wasn't measured again.
 8. Accepting a survey never discards a section that's being paid, unless a newer one replaces it.
+9. No length is billed twice. Over all certificates, each place is in `lines` at most once more than
+   in `taken_back`, and only what was certified there is taken back.
+10. Right after a certificate for the whole tunnel with nothing held, all the dues so far plus its
+    `retained` equal the statement's amount, to the centime.
+11. Only an engineer issues a certificate, and it then never changes.
 
 ## Other rules
 - Accounts can't be removed, since the contract's records name who submitted and accepted. They do so
@@ -58,3 +68,6 @@
   centime. So a line's amount can be a centime off its volume times its price.
 - An arc's radius is at most 10 km. A chainage is within 1,000 km of 0, `max_gap` is at most 100 m,
   and a price at most 100,000 francs.
+- A certificate past the tunnel's quota gets 409, after `nothing_to_certify` and `due_differs`. The
+  draft is still given.
+- A `retention` or an `expected_due` that's null counts as left out.
