@@ -2,7 +2,7 @@
 // the place of a lower one. That's how stretches of design replace each other, and accepted
 // surveys.
 import server/store
-import ./units { Chainage }
+import ./units { Chainage, first_chainage, last_chainage }
 
 pub type Number = Int where it >= 1
 
@@ -101,4 +101,108 @@ pub fn Coverage.between(self, from: Chainage, to: Chainage) -> Coverage {
   }
 
   part
+}
+
+// ## Comparing two coverages
+
+// Whether adjoining lengths with the same number are always one piece.
+pub spec fn is_joined(pieces: [Piece]) -> Bool {
+  every i in 1..pieces.size {
+    pieces[i - 1].to < pieces[i].from or pieces[i - 1].number != pieces[i].number
+  }
+}
+
+// The lengths where `other` has another number, or none.
+pub fn Coverage.unlike(self, other: Coverage) -> Coverage {
+  claim is_joined(result.pieces)
+  claim every place: Chainage {
+    own = number_at(@pieces, place)
+    number_at(result.pieces, place) == if own == number_at(other.pieces, place) { 0 } else { own }
+  }
+
+  @combined_with(other, (own, others) => if own == others { 0 } else { own })
+}
+
+// Gives each length that `new` covers its number from there, whether that's higher or lower.
+pub fn Coverage.updated_by(self, new: Coverage) -> Coverage {
+  claim every place: Chainage {
+    update = number_at(new.pieces, place)
+    number_at(result.pieces, place) == if update == 0 { number_at(@pieces, place) } else { update }
+  }
+
+  @combined_with(new, (own, update) => if update == 0 { own } else { update })
+}
+
+// Goes once along the tunnel, and chooses each length's number from the two that apply there. For
+// `choose`, 0 stands for none.
+fn Coverage.combined_with(self, other: Coverage, choose: pure fn(Int, Int) -> Int) -> Coverage {
+  claim is_joined(result.pieces)
+  claim every place: Chainage {
+    number = number_at(result.pieces, place)
+    if place < last_chainage { is_chosen(number, self, other, place, choose) } else { number == 0 }
+  }
+
+  var combined = Coverage(), from: Chainage = first_chainage, own_next = 0, other_next = 0
+  while from < last_chainage {
+    invariant is_next(self, own_next, from) and is_next(other, other_next, from)
+    invariant is_joined(combined.pieces) and (combined.pieces.last()?.to else from) <= from
+    invariant every place: Chainage {
+      number = number_at(combined.pieces, place)
+      if place < from { is_chosen(number, self, other, place, choose) } else { number == 0 }
+    }
+
+    (own, own_end) = @run_from(from, own_next)
+    (others, other_end) = other.run_from(from, other_next)
+    to: Chainage = min(own_end, other_end)
+    if Number.of(choose(own, others)) is some(number) { combined.join(Piece { from, to, number }) }
+    if @pieces.get(own_next)?.to == to { own_next += 1 }
+    if other.pieces.get(other_next)?.to == to { other_next += 1 }
+    from = to
+  }
+
+  combined
+}
+
+spec fn is_chosen(
+  number: Int,
+  first: Coverage,
+  second: Coverage,
+  place: Chainage,
+  choose: pure fn(Int, Int) -> Int,
+) -> Bool {
+  (a, b) = (number_at(first.pieces, place), number_at(second.pieces, place))
+  0 <= a <= Int.max_value() and 0 <= b <= Int.max_value() and number == max(choose(a, b), 0)
+}
+
+// Whether `next` is the position of the first piece that ends after a place.
+spec fn is_next(coverage: Coverage, next: Int, place: Chainage) -> Bool {
+  0 <= next <= coverage.pieces.size
+    and (next == 0 or coverage.pieces[next - 1].to <= place)
+    and (next == coverage.pieces.size or place < coverage.pieces[next].to)
+}
+
+// The number that applies at `from`, or 0, and where that piece or gap ends.
+fn Coverage.run_from(self, from: Chainage, next: Int) -> (Int, Chainage) {
+  proved require is_next(self, next, from)
+  claim every place: Chainage {
+    if from <= place < result.1 { number_at(@pieces, place) == result.0 }
+  }
+
+  piece = @pieces.get(next) else return (0, last_chainage)
+  if from < piece.from { (0, piece.from) } else { (piece.number, piece.to) }
+}
+
+// Adds a piece at the end, as part of the last one if it carries that on.
+fn Coverage.join(edit self, new: Piece) {
+  proved require is_joined(@pieces) and (@pieces.last()?.to else new.from) <= new.from
+  claim is_joined(@pieces) and @pieces.last()?.to == new.to
+  claim every place: Chainage {
+    number_at(@pieces, place) == number_at(old @pieces, place) + number_at([new], place)
+  }
+
+  if @pieces.last() is some(last) and last.to == new.from and last.number == new.number {
+    @pieces[@pieces.size - 1] = Piece { ..new, from: last.from }
+  } else {
+    @pieces.push(new)
+  }
 }

@@ -25,3 +25,37 @@ test "it matches painting each metre" (strokes: List<(Place, Place, u8)>, from: 
     expect found == if from <= metre < to and painted[metre] > 0 { [painted[metre]] } else { [] }
   }
 }
+
+type Colour = Int where 0 <= it <= 2
+
+// One piece for each metre whose colour isn't 0.
+fn by_metre(colours: [Colour; 6]) -> Coverage {
+  var coverage = Coverage()
+  for metre, colour in colours {
+    if colour > 0 {
+      coverage = coverage.laid_with(piece(metre, metre + 1, colour))
+    }
+  }
+
+  coverage
+}
+
+// One piece for each run of a colour other than 0.
+fn runs(colour: fn(Int) -> Int) -> List<Piece> {
+  metres = List.filled_by(6, metre => metre)
+  metres.chunks_by(metre => colour(metre)).filter_map(run => {
+    piece(run[0], run[0] + run.size, try Number.of(colour(run[0])))
+  })
+}
+
+test "comparing and updating match each metre" (own: [Colour; 6], other: [Colour; 6]) {
+  expect by_metre(own).unlike(by_metre(other)).pieces
+    == runs(at => if own[at] != other[at] { own[at] } else { 0 })
+  expect by_metre(own).updated_by(by_metre(other)).pieces
+    == runs(at => if other[at] > 0 { other[at] } else { own[at] })
+}
+
+test "comparing reaches both ends of the longest tunnel" {
+  whole = Coverage().laid_with(piece(-1_000_000, 1_000_000, 1))
+  expect whole.unlike(Coverage()) == whole and Coverage().updated_by(whole) == whole
+}
