@@ -5,12 +5,14 @@ import server/saved_state { Tx }
 import server/store
 import ./areas { Quantities }
 import ./assessment { Fault, Findings, Points }
+import ./billing { Figures }
 import ./coverage { Coverage, Number, Piece }
 import ./invariants
 import ./outline { Drawing }
 import ./pricing { Station, Stations }
 import ./rock_class { Price, RockClass }
-import ./units { Area, Chainage }
+import ./statement { Line }
+import ./units { Area, Chainage, Francs }
 
 pub type Name = Text
   where not it.is_blank() and it.char_count() <= 80, "must have 1 to 80 characters"
@@ -83,6 +85,16 @@ pub fn Survey.piece(self, number: Number) -> Piece {
   Piece { from: @from(), to: @to(), number }
 }
 
+pub data Certificate { figures: Figures, issued: Signature }
+
+// The bulk of a certificate. It's stored as it was priced, so that no later release can change it.
+pub data Entries { lines: List<Line>, taken_back: List<Line>, held: List<Line> }
+pub Entries is Json
+
+pub fn Entries.amount(self) -> Francs {
+  @lines.sum(it => it.estimate.value.amount) - @taken_back.sum(it => it.estimate.value.amount)
+}
+
 // Each key begins with a tunnel's id, which is also the owner of each Private row.
 pub type State {
   pub tunnels: store.Table<Text, Private<Tunnel>> = store.Table(),
@@ -100,6 +112,12 @@ pub type State {
 
   pub acceptances: store.Table<(Text, Int), Private<Signature>> = store.Table(),  // by survey
   pub ledgers: store.Table<Text, Private<Coverage>> = store.Table(),  // where each survey is paid
+
+  // Certificates are numbered from 1, and their entries can outgrow memory. `certified` has the
+  // survey that each length stands certified from.
+  pub certificates: store.Table<(Text, Int), Private<Certificate>> = store.Table(),
+  pub entries: store.Table<(Text, Int), Private<Entries>, store.OnDisk> = store.Table(),
+  pub certified: store.Table<Text, Private<Coverage>> = store.Table(),
 }
 
 pub State is store.Tables
@@ -125,6 +143,9 @@ pub State is saved_state.Stored {
       surveys: _,
       acceptances: _,
       ledgers: _,
+      certificates: _,
+      entries: _,
+      certified: _,
     } = after
 
     kept_tunnels = tx.keeps_rule(
@@ -179,6 +200,12 @@ pub State is saved_state.Stored {
     )
     proved require kept_acceptances
 
+    kept_certificates = tx.keeps_rule(
+      "only an engineer issues a certificate, and that's final",
+      is_issued_by_engineer(before, after, tx.user_id),
+    )
+    proved require kept_certificates
+
     kept_signatures = tx.keeps_rule(
       "a record says who made it, and when",
       are_signed(before, after, Signature { by: tx.user_id, at: tx.now }),
@@ -194,6 +221,18 @@ pub State is saved_state.Stored {
     kept_ledgers =
       tx.keeps_rule("only an acceptance changes what's paid", is_paid_by_acceptance(before, after))
     proved require kept_ledgers
+
+    kept_sequence = tx.keeps_rule(
+      "a certificate's number and figures carry on from the last one's",
+      do_certificates_carry_on(before, after),
+    )
+    proved require kept_sequence
+
+    kept_billed = tx.keeps_rule(
+      "what's billed and taken back is the change in what's certified",
+      is_billed_as_certified(before, after),
+    )
+    proved require kept_billed
 
     // This is proved below, since that takes the invariants.
     sections_pass = do_accepted_sections_pass(before, after)
@@ -288,6 +327,11 @@ fn is_submitted_by_crew(before: State, after: State, user_id: Str) -> Bool {
     and only_added_by(:crew, after.surveys, before.surveys, before, user_id)
 }
 
+fn is_issued_by_engineer(before: State, after: State, user_id: Str) -> Bool {
+  only_added_by(:engineer, after.certificates, before.certificates, before, user_id)
+    and only_added_by(:engineer, after.entries, before.entries, before, user_id)
+}
+
 fn are_signed(before: State, after: State, signature: Signature) -> Bool {
   after.sections.all_changes(before.sections, (_, _, it) => unsealed(it)?.submitted == signature)
     and after.surveys.all_changes(
@@ -295,6 +339,10 @@ fn are_signed(before: State, after: State, signature: Signature) -> Bool {
       (_, _, it) => unsealed(it)?.submitted == signature,
     )
     and after.acceptances.all_changes(before.acceptances, (_, _, it) => unsealed(it) == signature)
+    and after.certificates.all_changes(
+      before.certificates,
+      (_, _, it) => unsealed(it)?.issued == signature,
+    )
 }
 
 // ## What's submitted
@@ -381,6 +429,33 @@ fn is_paid_by_acceptance(before: State, after: State) -> Bool {
   })
 }
 
+// ## Certificates
+
+fn do_certificates_carry_on(before: State, after: State) -> Bool {
+  after.certificates.all_changes(before.certificates, ((tunnel, number), _, later) => {
+    figures = unsealed(later)?.figures else return false
+    entries = unsealed(after.entries.get((tunnel, number))) else return false
+    count = before.certificates.count_under(tunnel)
+    previous = unsealed(before.certificates.get((tunnel, count)))?.figures else billing.nothing_yet
+    number == count + 1 and figures.amount == entries.amount() and figures.follows(previous)
+  })
+}
+
+fn is_billed_as_certified(before: State, after: State) -> Bool {
+  after.entries.all_changes(before.entries, ((tunnel, number), _, stored) => {
+    entries = unsealed(stored) else return false
+    earlier = unsealed(before.certified.get(tunnel)) else Coverage()
+    later = unsealed(after.certified.get(tunnel)) else Coverage()
+    after.certificates.has((tunnel, number))
+      and statement.are_lines_of(entries.lines, later.unlike(earlier))
+      and statement.are_lines_of(entries.taken_back, earlier.unlike(later))
+  })
+    and after.certified.all_changes(before.certified, (tunnel, _, later) => {
+      later?.owner == tunnel
+        and after.certificates.count_under(tunnel) > before.certificates.count_under(tunnel)
+    })
+}
+
 // ## Quotas
 
 inline fn is_within<K: store.SavedKey, V: Copy + Owned + Equal, Place: store.Place<V>>(
@@ -397,4 +472,5 @@ fn is_within_quotas(before: State, after: State) -> Bool {
     and is_within(10_000, after.stretches, before.stretches)
     and is_within(100_000, after.measurements, before.measurements)
     and is_within(50_000, after.surveys, before.surveys)
+    and is_within(1000, after.certificates, before.certificates)
 }

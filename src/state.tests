@@ -1,6 +1,7 @@
 // These tests break each rule in `State.rules` on purpose. The routes never do, so nothing else
 // would notice if a rule were weakened or removed.
 
+import format
 import ./assessment { WideGap, Zone }
 import ./shapes { at, circle, measured, paying, rectangle, sound_rock }
 import ./units { Metres }
@@ -278,6 +279,89 @@ test "only an acceptance changes what's paid" {
   expect broken_by("eva", state => state.ledgers.remove("t")) == rule
 }
 
+// A certificate's rows, for a test to alter before they're saved.
+data Issue { number: Int, certificate: Certificate, entries: Entries, certified: Coverage }
+
+fn save(edit state: State, issue: Issue) {
+  state.certificates.put(("t", issue.number), Private("t", issue.certificate))
+  state.entries.put(("t", issue.number), Private("t", issue.entries))
+  state.certified.put("t", Private("t", issue.certified))
+}
+
+// Each metre is worth 200 francs.
+fn line(from: Chainage, to: Chainage, survey: Int) -> Line {
+  Survey { design, price, stations, .. } = survey_to("clear")
+  Line { survey, design, price, estimate: format.Flat(pricing.estimate(stations, price, from, to)) }
+}
+
+const by_eva = Signature { by: "eva", at: Moment.epoch() }
+
+fn first_issue() -> Issue {
+  Issue {
+    number: 1,
+    certificate: Certificate { figures: billing.nothing_yet.followed_by(2000, 10), issued: by_eva },
+    entries: Entries { lines: [line(0, 10, 1)], taken_back: [], held: [] },
+    certified: Coverage().laid_with(Piece { from: 0, to: 10, number: 1 }),
+  }
+}
+
+// The sample, as if survey 1 had been accepted and certified before survey 3 was accepted.
+fn certified_state() -> State {
+  var state = sample_state()
+  accept(edit state, 1)
+  save(edit state, first_issue())
+  state
+}
+
+fn second_issue() -> Issue {
+  Issue { certificate, certified, .. } = first_issue()
+  Issue {
+    number: 2,
+    certificate: Certificate { figures: certificate.figures.followed_by(0, 5), issued: by_eva },
+    entries: Entries { lines: [line(0, 5, 3)], taken_back: [line(0, 5, 1)], held: [] },
+    certified: certified.laid_with(Piece { from: 0, to: 5, number: 3 }),
+  }
+}
+
+fn broken_by_issue(falsify: fn(edit Issue)) -> Text? {
+  var issue = second_issue()
+  falsify(edit issue)
+  broken_from(certified_state(), "eva", state => save(edit state, issue))
+}
+
+test "only an engineer issues a certificate, and that's final" {
+  rule = "only an engineer issues a certificate, and that's final"
+  expect broken_by_issue(_ => {}) is none
+  expect broken_from(certified_state(), "cla", state => save(edit state, second_issue())) == rule
+  expect broken_by_issue(it => it.number = 1) == rule
+  expect broken_from(certified_state(), "eva", it => it.certificates.remove(("t", 1))) == rule
+  expect broken_from(certified_state(), "eva", it => it.entries.remove(("t", 1))) == rule
+}
+
+test "a certificate's number and figures carry on from the last one's" {
+  rule = "a certificate's number and figures carry on from the last one's"
+  expect broken_by_issue(it => it.number = 3) == rule
+  expect broken_by_issue(it => it.certificate.figures.total += 0.01) == rule
+  expect broken_by_issue(it => it.certificate.figures.due += 0.01) == rule
+  expect broken_by_issue(it => it.entries.taken_back = []) == rule
+  expect broken_by("eva", state => {
+    state.certificates.put(("t", 1), Private("t", first_issue().certificate))
+  }) == rule
+}
+
+test "what's billed and taken back is the change in what's certified" {
+  rule = "what's billed and taken back is the change in what's certified"
+  expect broken_by_issue(it => it.certified = first_issue().certified) == rule
+  expect broken_by_issue(it => it.entries.lines = [line(1, 6, 3)]) == rule
+  expect broken_by_issue(it => it.entries.taken_back = [line(0, 5, 2)]) == rule
+  expect broken_by_issue(it => it.entries.taken_back = [line(0, 2, 1), line(2, 5, 1)]) == rule
+  expect broken_from(certified_state(), "eva", state => state.certified.remove("t")) == rule
+  expect broken_by("eva", state => state.certified.put("t", Private("t", Coverage()))) == rule
+  expect broken_by("eva", state => {
+    state.entries.put(("t", 1), Private("t", Entries { lines: [], taken_back: [], held: [] }))
+  }) == rule
+}
+
 test "a record says who made it, and when" {
   rule = "a record says who made it, and when"
   (other, delay) = each<(Text?, Duration)>(("bo", 0s), (none, 1s))
@@ -294,6 +378,8 @@ test "a record says who made it, and when" {
     accept(edit state, 1)
     state.acceptances.put(("t", 1), Private("t", by_engineer))
   }) == rule
+
+  expect broken_by_issue(it => it.certificate.issued = by_engineer) == rule
 }
 
 test "a tunnel keeps to its quotas" {
@@ -303,9 +389,14 @@ test "a tunnel keeps to its quotas" {
 }
 
 test "each table's quota is as README.md says" {
-  (name, quota) =
-    each(("classes", 1000), ("stretches", 10_000), ("sections", 100_000), ("surveys", 50_000))
-  survey = survey_to("clear")
+  (name, quota) = each(
+    ("classes", 1000),
+    ("stretches", 10_000),
+    ("sections", 100_000),
+    ("surveys", 50_000),
+    ("certificates", 1000),
+  )
+  (survey, certificate) = (survey_to("clear"), first_issue().certificate)
   findings = Findings { wide_gaps: [], rock_to_remove: [], over_excavated: [], offsets: [] }
   measurement = Measurement { points: rectangle(0, 0, 1, 1), findings }
   var state = State {}
@@ -314,6 +405,7 @@ test "each table's quota is as README.md says" {
       "classes" => state.rock_classes.put(("t", "{count}"), Private("t", sound_rock()))
       "stretches" => state.stretches.put(("t", count), Private("t", survey.design))
       "sections" => state.measurements.put(("t", "{count}"), Private("t", measurement))
+      "certificates" => state.certificates.put(("t", count), Private("t", certificate))
       else => state.surveys.put(("t", count), Private("t", survey))
     }
 

@@ -96,6 +96,21 @@ fn line_for(state: State, viewer: Viewer, piece: Piece) -> Line {
   Line { survey: piece.number, design: survey.design, price: survey.price, estimate }
 }
 
+// Whether there's one line for each piece, with its ends and its survey.
+pub fn are_lines_of(lines: [Line], lengths: Coverage) -> Bool {
+  claim result
+    == (lines.size == lengths.pieces.size
+      and every i, line in lines { is_line_of(line, lengths.pieces[i]) })
+
+  if lines.size != lengths.pieces.size { return false }
+  for i, piece in lengths.pieces {
+    Estimate { from, to, .. } = lines[i].estimate.value
+    if lines[i].survey != piece.number or from != piece.from or to != piece.to { return false }
+  }
+
+  true
+}
+
 fn with_totals(take lines: List<Line>) -> Statement {
   claim result.lines == old lines and adds_up(result)
 
