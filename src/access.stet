@@ -6,13 +6,13 @@ import server/saved_state { Tx }
 import ./coverage { Coverage }
 import ./state { Role, State }
 
-pub type Action = view | manage_team | design | accept | submit
+pub type Action = view | manage_team | design | accept | certify | submit
 
 table may(role: Role, action: Action) -> Bool {
-  _         | :view                              => true
-  :engineer | :manage_team or :design or :accept => true
-  :crew     | :submit                            => true
-  _         | _                                  => false
+  _         | :view   => true
+  :engineer | :manage_team or :design or :accept or :certify => true
+  :crew     | :submit => true
+  _         | _       => false
 }
 
 // A member of one tunnel's team.

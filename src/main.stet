@@ -4,9 +4,10 @@
 //
 // - plane, outline, region, areas and assessment judge one section.
 // - pricing and coverage work out volumes and amounts, and which survey each length is paid by.
+//   billing works out a certificate's sums.
 // - state has the stored data and its rules, access says who may do what, layout finds the design,
-//   omissions finds what a survey may not leave out, and statement lists what's paid. invariants
-//   says what's always true of the stored data.
+//   omissions finds what a survey may not leave out, statement lists what's paid, and certification
+//   what's still to be billed. invariants says what's always true of the stored data.
 // - The rest are routes.
 
 import cores
@@ -21,6 +22,7 @@ import server/saved_state
 import server/saved_state_disk
 import ./access
 import ./accounts
+import ./certificate_routes
 import ./design_routes
 import ./section_routes
 import ./state { admin_role, database }
@@ -39,6 +41,7 @@ fn add_routes(edit router: http.Router<Text>) {
   section_routes.add_routes(edit router)
   survey_routes.add_routes(edit router)
   statement_routes.add_routes(edit router)
+  certificate_routes.add_routes(edit router)
   router.health("/healthz", () => true)
 }
 

@@ -465,8 +465,8 @@ const class_a = `{"name":"A","underbreak_tolerance":0.02,"overbreak_tolerance":0
   + `"pay_limit":0.5,"max_gap":5,"price":100}`
 
 // A tunnel whose first 100 m are a gallery in class A. Class B has the same figures.
-fn gallery_site() -> Site {
-  site = new_site()
+fn gallery_site(name: Str = "albula") -> Site {
+  site = new_site(name)
   expect site.add_outline(gallery).status() == 201
   expect site.add_rock_class(class_a).status() == 201
   expect site.add_rock_class(class_a.replace("A", "B")).status() == 201
@@ -680,6 +680,184 @@ test "of two acceptances at once, the second is judged by what the first left" w
     expect site.amount() == if statuses[1] == 200 { "400.00" } else { "160.00" }
     expect listed(site.read_survey(2), "dropped_sections")
       == if statuses[1] == 200 { [] } else { lows }
+  })
+}
+
+// ## Certificates
+
+fn Site.dig(self, roof: Roof, from: Metres, to: Metres) {
+  expect @put_forward(@send_pair(roof, from, to)).status() == 200
+}
+
+fn Site.issue(self, body: Str = `{}`) -> Reply { @engineer.post("{@path}/certificates", body) }
+fn Site.draft(self, query: Str = "") -> Reply { @crew.get("{@path}/certificates/draft{query}") }
+fn Site.certificate(self, number: Int) -> Reply { @observer.get("{@path}/certificates/{number}") }
+
+fn Site.certificates(self, query: Str = "") -> Reply {
+  @observer.get("{@path}/certificates{query}")
+}
+
+// All three lists of a certificate, with each entry as in "taken_back 0-4 of 1 (400.00)".
+fn entries(reply: Reply) -> List<Text> {
+  ["lines", "taken_back", "held"].flat_map(list => {
+    rows(reply, list, ["from", "to", "survey", "amount"]).map(row => {
+      [from, to, survey, amount] = row.words().list() else panic("four fields were asked for")
+      "{list} {from.without_trailing_zeros()}-{to.without_trailing_zeros()} of {survey} ({amount})"
+    })
+  })
+}
+
+fn sums(reply: Reply) -> Text {
+  ["amount", "total", "retained", "due"].map(name => "{name} {reply.json_at(name)}").join(", ")
+}
+
+test "an engineer certifies what's accepted, once" with scenarios {
+  with_server(() => {
+    site = gallery_site()
+    expect site.draft().status() == 200
+    expect site.draft().body
+      == `{"number":null,"issued":null,"amount":0.00,"total":0.00,"retention":0.00,`
+        + `"retained":0.00,"due":0.00,"lines":[],"taken_back":[],"held":[]}`
+    expect conflict(site.issue()) == "nothing_to_certify"
+
+    site.dig(:high, 0, 4)
+    expect entries(site.draft()) == ["lines 0-4 of 1 (400.00)"]
+    expect site.crew.post("{site.path}/certificates", `{}`).status() == 403
+    expect sign_up("bo").get("{site.path}/certificates/draft").status() == 404
+    for retention in ["100.01", "-0.01", "5.001"] {
+      expect site.issue(`{"retention":` + retention + "}").status() == 400
+      expect site.draft("?retention={retention}").status() == 400
+    }
+
+    expect site.issue(`{"from":4,"to":4}`).status() == 400
+    expect site.draft("?from=4&to=4").status() == 400
+
+    first = site.issue()
+    expect first.status() == 201 and first.int_at("number") == 1
+    expect first.text_at("issued.by") == log_in_reply("albula-engineer").text_at("id")
+    expect entries(first) == ["lines 0-4 of 1 (400.00)"]
+    expect first.json_at("lines") == site.statement().json_at("lines")
+    expect sums(first) == "amount 400.00, total 400.00, retained 0.00, due 400.00"
+    expect conflict(site.issue()) == "nothing_to_certify" and site.certificate(2).status() == 404
+  })
+}
+
+test "a length that's measured again is taken back, and retention is released" with scenarios {
+  with_server(() => {
+    site = gallery_site()
+    site.dig(:high, 0, 4)
+    expect site.draft("?retention=10").json_at("due") == "360.00"
+    first = site.issue(`{"retention":10}`)
+    expect entries(first) == ["lines 0-4 of 1 (400.00)"]
+    expect sums(first) == "amount 400.00, total 400.00, retained 40.00, due 360.00"
+
+    site.dig(:low, 1, 3)
+    site.dig(:high, 4, 8)
+    second = site.issue()
+    expect entries(second)
+      == ["lines 1-3 of 2 (80.00)", "lines 4-8 of 3 (400.00)", "taken_back 1-3 of 1 (200.00)"]
+    expect sums(second) == "amount 280.00, total 680.00, retained 68.00, due 252.00"
+
+    third = site.issue(`{"retention":0}`)
+    expect entries(third).is_empty()
+    expect sums(third) == "amount 0.00, total 680.00, retained 0.00, due 68.00"
+
+    kill()
+    start([])
+    for i, issued in [first, second, third] { expect site.certificate(i + 1).body == issued.body }
+
+    page = site.certificates("?limit=2")
+    expect rows(page, "items", ["number", "retention", "due"])
+      == ["1 10.00 360.00", "2 10.00 252.00"]
+    rest = site.certificates("?cursor={page.text_at("next")}")
+    expect rest.json_at("next") == "null"
+    expect rest.json_at("items")
+      == "[" + third.body.replace(`,"lines":[],"taken_back":[],"held":[]`, "") + "]"
+  })
+}
+
+test "what's taken back has the price that it was certified at" with scenarios {
+  with_server(() => {
+    site = gallery_site()
+    site.dig(:high, 0, 4)
+    _ = site.issue()
+    site.dig(:low, 0, 4)
+    _ = site.add_rock_class(class_a.replace("A", "C").replace("100", "50"))
+    _ = site.add_stretch(0, 4, "gallery", "C")
+    _ = site.put_forward([site.send(:low, 0), site.send(:low, 4, "before")])
+    reply = site.issue(each(`{}`, `{"expected_due":-320}`))
+    expect entries(reply) == ["lines 0-4 of 3 (80.00)", "taken_back 0-4 of 1 (400.00)"]
+    expect rows(reply, "taken_back", ["design.rock_class", "price"]) == ["A 100.00"]
+    expect sums(reply) == "amount -320.00, total 80.00, retained 0.00, due -320.00"
+  })
+}
+
+test "ranges bill only what's left, and are taken back as one entry" with scenarios {
+  with_server(() => {
+    site = gallery_site()
+    site.dig(:high, 0, 10)
+    expect entries(site.issue(`{"to":4}`)) == ["lines 0-4 of 1 (400.00)"]
+    expect entries(site.issue(`{"from":6,"to":8}`)) == ["lines 6-8 of 1 (200.00)"]
+    third = site.issue(`{"from":2,"to":9}`)
+    expect entries(third) == ["lines 4-6 of 1 (200.00)", "lines 8-9 of 1 (100.00)"]
+    expect third.json_at("total") == "900.00"
+
+    site.dig(:low, 0, 10)
+    fourth = site.issue()
+    expect entries(fourth) == ["lines 0-10 of 2 (400.00)", "taken_back 0-9 of 1 (900.00)"]
+    expect fourth.json_at("due") == "-500.00"
+  })
+}
+
+test "certificates that split a span add up to the centime" with scenarios {
+  with_server(() => {
+    site = gallery_site()
+    _ = site.put_forward([site.send(:high, 0), site.send(:low, 3)])
+    expect site.amount() == "210.00"
+    first = site.issue(`{"to":0.005,"retention":5}`)
+    expect entries(first) == ["lines 0-0.005 of 1 (0.50)"]
+    expect sums(first) == "amount 0.50, total 0.50, retained 0.03, due 0.47"
+    second = site.issue()
+    expect entries(second) == ["lines 0.005-3 of 1 (209.50)"]
+    expect sums(second) == "amount 209.50, total 210.00, retained 10.50, due 199.03"
+  })
+}
+
+test "a sum that has changed since the draft isn't signed" with scenarios {
+  with_server(() => {
+    site = gallery_site()
+    _ = site.add_survey(site.send_pair(:high, 0, 8))
+    site.dig(:low, 0, 4)
+    expect entries(site.draft()) == ["lines 0-4 of 2 (160.00)"]
+    _ = site.accept(1)
+    refused = site.issue(`{"expected_due":160}`)
+    expect conflict(refused) == "due_differs" and refused.text_at("message").contains("560.00")
+    reply = site.issue(`{"expected_due":560}`)
+    expect reply.int_at("number") == 1
+    expect entries(reply) == ["lines 0-4 of 2 (160.00)", "lines 4-8 of 1 (400.00)"]
+  })
+}
+
+test "a length is certified even if nothing is due for it" with scenarios {
+  with_server(() => {
+    site = gallery_site()
+    site.dig(:high, 0, 4)
+    expect sums(site.issue(`{"retention":100}`))
+      == "amount 400.00, total 400.00, retained 400.00, due 0.00"
+    expect conflict(site.issue(`{"retention":null,"expected_due":null}`)) == "nothing_to_certify"
+  })
+}
+
+test "each tunnel has its own certificates, which only its engineers issue" with scenarios {
+  with_server(() => {
+    (site, rival) = (gallery_site(), gallery_site("rival"))
+    site.dig(:high, 0, 4)
+    rival.dig(:low, 0, 4)
+    expect rival.engineer.post("{site.path}/certificates", `{}`).status() == 404
+    expect site.observer.post("{site.path}/certificates", `{}`).status() == 403
+    expect site.issue(`{"retention":10}`).int_at("number") == 1
+    expect sums(rival.issue()) == "amount 160.00, total 160.00, retained 0.00, due 160.00"
+    expect rows(rival.certificates(), "items", ["number", "due"]) == ["1 160.00"]
   })
 }
 
@@ -899,6 +1077,7 @@ fn set_up_customer(name: Str) -> Customer {
   _ = site.add_stretch(0, 100, "{name} box", "{name} III")
   _ = site.accept(site.survey(0, 10, 300))
   _ = site.survey(5, 15, 200)
+  _ = site.issue(`{"from":1,"to":8,"retention":10,"expected_due":1512}`)
   spare = sign_up("{name}-spare")
   _ = engineer.put("{path}/team/{name}-spare", `{"role":"engineer"}`)
   submissions = "/tunnels/:tunnel/sections /tunnels/:tunnel/surveys"
@@ -929,25 +1108,29 @@ test "no sequence of requests breaks a rule" (seed: request_search.Seed) with sc
   request_search.run(with_server, seed, set_up_customer)
 }
 
-// Designs the site, and accepts a survey of it.
+// Designs the site, and accepts and certifies a survey of it.
 fn Site.excavate(self) -> Reply {
   _ = @add_outline(box)
   _ = @add_rock_class(class_three)
   _ = @add_stretch(0, 100, "box", "III")
-  @accept(@survey(0, 10, 200))
+  _ = @accept(@survey(0, 10, 200))
+  @issue(`{"to":8,"retention":10}`)
 }
 
 test "outsiders can't tell what a tunnel holds" with scenarios {
-  set_time_limit(5m)
+  set_time_limit(10m)
   two_worlds.run(with_server, worlds => {
     (site, rival) = (new_site(), new_site("rival"))
     outsiders = [rival.engineer, log_in("admin")]
-    expect worlds.secretly(owner: site.engineer, outsiders, () => site.excavate()).status() == 200
+    expect worlds.secretly(owner: site.engineer, outsiders, () => site.excavate()).status() == 201
 
-    for outsider in outsiders { _ = outsider.delete("{site.path}/team/albula-crew") }
+    for outsider in outsiders {
+      _ = outsider.delete("{site.path}/team/albula-crew")
+      _ = outsider.post("{site.path}/certificates", `{"expected_due":1}`)
+    }
 
     // These use the same names and numbers as the secret does.
-    expect rival.excavate().status() == 200
+    expect rival.excavate().status() == 201
   })
 }
 
@@ -968,6 +1151,7 @@ test "outsiders can't tell that a tunnel exists" with scenarios {
       _ = site.add_outline(box)
       _ = site.add_stretch(0, 100, "box", "III")
       _ = site.add_section(0, wider_by(0))
+      _ = site.issue()
     }
   })
 }

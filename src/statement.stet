@@ -87,7 +87,7 @@ pub fn between(state: State, viewer: Viewer, from: Chainage, to: Chainage) -> St
   with_totals(lines)
 }
 
-fn line_for(state: State, viewer: Viewer, piece: Piece) -> Line {
+pub fn line_for(state: State, viewer: Viewer, piece: Piece) -> Line {
   claim is_line_of(result, piece) and is_priced_by_its_survey(state, viewer.tunnel(), result)
 
   stored = state.surveys.get((viewer.tunnel(), piece.number)) else panic("surveys stay")
