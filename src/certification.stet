@@ -1,7 +1,8 @@
 // What a certificate would bill, if it were issued now.
 import ./access { Viewer }
 import ./billing { Figures, Retention }
-import ./coverage { Coverage }
+import ./coverage { Coverage, Piece }
+import ./omissions
 import ./state { Entries, State }
 import ./statement { Line }
 import ./units { Chainage }
@@ -17,11 +18,14 @@ pub fn draft(
   retention: Retention?,
 ) -> Draft {
   (paid, earlier) = (viewer.ledger(state).between(from, to), certified(state, viewer))
-  later = earlier.updated_by(paid)
+
+  // Most of the statement is already certified, and there it makes no difference what's held.
+  free = paid.filter(piece => not earlier.includes(piece) and not is_held(state, viewer, piece))
+  later = earlier.updated_by(free)
   entries = Entries {
     lines: priced(state, viewer, later.unlike(earlier)),
     taken_back: priced(state, viewer, earlier.unlike(later)),
-    held: [],
+    held: priced(state, viewer, paid.unlike(later)),
   }
 
   figures = last_figures(state, viewer).followed_by(entries.amount(), retention)
@@ -35,6 +39,11 @@ fn certified(state: State, viewer: Viewer) -> Coverage {
 fn last_figures(state: State, viewer: Viewer) -> Figures {
   last = state.certificates.get((viewer.tunnel(), state.certificates.count_under(viewer.tunnel())))
   viewer.open(last else return billing.nothing_yet).figures
+}
+
+fn is_held(state: State, viewer: Viewer, piece: Piece) -> Bool {
+  failures = omissions.failures_on(state, viewer, piece)
+  omissions.is_any_unresolved(state, viewer, piece.number, failures)
 }
 
 fn priced(state: State, viewer: Viewer, lengths: Coverage) -> List<Line> {

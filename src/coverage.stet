@@ -103,6 +103,24 @@ pub fn Coverage.between(self, from: Chainage, to: Chainage) -> Coverage {
   part
 }
 
+// The pieces that pass a test.
+pub fn Coverage.filter(self, keeps: fn(Piece) -> Bool) -> Coverage {
+  Coverage { pieces: @pieces.filter(keeps) }
+}
+
+// Whether one of its pieces has this one's number, and all of its length.
+pub fn Coverage.includes(self, part: Piece) -> Bool {
+  claim if result {
+    every place: Chainage {
+      if covers(part, place) { number_at(@pieces, place) == part.number }
+    }
+  }
+
+  at = @pieces.partition_point(it => it.to < part.to)
+  piece = @pieces.get(at) else return false
+  piece.number == part.number and piece.from <= part.from and part.to <= piece.to
+}
+
 // ## Comparing two coverages
 
 // Whether adjoining lengths with the same number are always one piece.

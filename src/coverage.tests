@@ -55,6 +55,15 @@ test "comparing and updating match each metre" (own: [Colour; 6], other: [Colour
     == runs(at => if other[at] > 0 { other[at] } else { own[at] })
 }
 
+test "a length is included if each of its metres has its number" (colours: [Colour; 6]) {
+  coverage = Coverage().updated_by(by_metre(colours))
+  for from in 0..6 {
+    for to in from + 1..=6 {
+      expect coverage.includes(piece(from, to, 1)) == colours[from..to].all(it => it == 1)
+    }
+  }
+}
+
 test "comparing reaches both ends of the longest tunnel" {
   whole = Coverage().laid_with(piece(-1_000_000, 1_000_000, 1))
   expect whole.unlike(Coverage()) == whole and Coverage().updated_by(whole) == whole

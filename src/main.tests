@@ -861,6 +861,61 @@ test "each tunnel has its own certificates, which only its engineers issue" with
   })
 }
 
+test "a line with an unresolved failure is held until that's measured again" with scenarios {
+  with_server(() => {
+    site = gallery_site()
+    site.dig(:high, 0, 4)
+    site.dig(:high, 4, 8)
+    _ = site.send(:tight, 6)
+    expect entries(site.draft("?to=6")) == ["lines 0-4 of 1 (400.00)", "held 4-6 of 2 (200.00)"]
+    expect entries(site.draft("?to=5")) == ["lines 0-4 of 1 (400.00)", "lines 4-5 of 2 (100.00)"]
+    expect entries(site.draft("?from=6")) == ["held 6-8 of 2 (200.00)"]
+    first = site.issue()
+    expect entries(first) == ["lines 0-4 of 1 (400.00)", "held 4-8 of 2 (400.00)"]
+    expect first.json_at("due") == "400.00" and site.amount() == "800.00"
+
+    site.dig(:low, 5.5, 6.5)
+    second = site.issue()
+    expect entries(second)
+      == ["lines 4-5.5 of 2 (150.00)", "lines 5.5-6.5 of 3 (40.00)", "lines 6.5-8 of 2 (150.00)"]
+    expect second.json_at("total") == "740.00" and site.certificate(1).body == first.body
+  })
+}
+
+test "a held length stays certified as it was" with scenarios {
+  with_server(() => {
+    site = gallery_site()
+    site.dig(:high, 0, 4)
+    _ = site.issue()
+    site.dig(:low, 0, 2)
+    _ = site.send_pair(:tight, 1, 3)
+    expect entries(site.draft()) == ["held 0-2 of 2 (80.00)"]
+    expect sums(site.draft()) == "amount 0.00, total 400.00, retained 0.00, due 0.00"
+    expect conflict(site.issue(`{"expected_due":5}`)) == "nothing_to_certify"
+  })
+}
+
+test "a failure on the certified part of a line holds the rest of it" with scenarios {
+  with_server(() => {
+    site = gallery_site()
+    site.dig(:high, 0, 8)
+    _ = site.issue(`{"from":2,"to":4}`)
+    _ = site.send(:tight, 3)
+    expect entries(site.draft()) == ["held 0-2 of 1 (200.00)", "held 4-8 of 1 (400.00)"]
+  })
+}
+
+test "a failure where two lines meet holds only the one that didn't measure it again"
+    with scenarios {
+  with_server(() => {
+    site = gallery_site()
+    site.dig(:high, 4, 8)
+    _ = site.send(:tight, 6)
+    site.dig(:low, 6, 8)
+    expect entries(site.draft()) == ["lines 6-8 of 2 (80.00)", "held 4-6 of 1 (200.00)"]
+  })
+}
+
 // ## Any history, against a plain list of metres
 
 // How far the left wall is in and the right wall is out, in a duct that's 1 m wide and 1 m high. So

@@ -38,6 +38,43 @@ pub fn unresolved_failures(state: State, viewer: Viewer, survey: Survey) -> List
     })
 }
 
+// The ids of the failed sections on a length, ends included.
+pub fn failures_on(state: State, viewer: Viewer, piece: Piece) -> List<Text> {
+  claim every id: Text {
+    result.has(id) == is_failure_on(state, viewer.tunnel(), piece, id)
+  }
+
+  keys_between(state.sections, viewer.tunnel(), piece.from, piece.to)
+    .map(key => key.1)
+    .filter(id => {
+      section =
+        viewer.open(state.sections.get((viewer.tunnel(), id)) else panic("it was just listed"))
+      not section.faults.is_empty()
+    })
+}
+
+pub spec fn is_failure_on(state: State, tunnel: Str, piece: Piece, id: Str) -> Bool {
+  section = invariants.opened(state.sections.row((tunnel, id))) else return false
+  not section.faults.is_empty() and piece.from <= section.chainage <= piece.to
+}
+
+// Whether any of these sections is among the unresolved failures of the survey with this number.
+pub fn is_any_unresolved(state: State, viewer: Viewer, number: Int, ids: [Text]) -> Bool {
+  claim result == has_unresolved(state, viewer.tunnel(), number, ids)
+
+  if ids.is_empty() { return false }  // That saves reading the survey from the disk.
+  survey = viewer.open(state.surveys.get((viewer.tunnel(), number)) else panic("surveys stay"))
+  ids.any(id => {
+    stored = state.sections.get((viewer.tunnel(), id)) else panic("sections stay")
+    is_unresolved(survey, id, viewer.open(stored))
+  })
+}
+
+pub spec fn has_unresolved(state: State, tunnel: Str, number: Int, ids: [Text]) -> Bool {
+  survey = invariants.opened(state.surveys.row((tunnel, number))) else return false
+  any id in ids { is_unresolved_failure(state, tunnel, survey, id) }
+}
+
 fn keys_between(
   sections: Sections,
   tunnel: Str,
