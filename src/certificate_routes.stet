@@ -3,7 +3,6 @@ import error
 import format
 import json { Json }
 import server/http { Created, Reply, Request, Response, SignedIn }
-import server/private_rows { Private }
 import server/verbs { Verbs }
 import ./access
 import ./billing { Figures, Retention }
@@ -23,8 +22,8 @@ pub fn add_routes(edit router: http.Router<Text>) {
 data Summary { number: Int?, issued: Signature?, figures: format.Flat<Figures> }
 Summary is Json { writes_null = true }
 
-fn summary(number: Int, certificate: Certificate) -> Summary {
-  Summary { number, issued: certificate.issued, figures: format.Flat(certificate.figures) }
+fn summary(number: Int?, issued: Signature?, figures: Figures) -> Summary {
+  Summary { number, issued, figures: format.Flat(figures) }
 }
 
 data Report is Json { summary: format.Flat<Summary>, entries: format.Flat<Entries> }
@@ -53,10 +52,7 @@ fn show_draft(
     viewer = access.viewer(state, caller, tunnel)
     check_range(wanted.from, wanted.to)
     draft = certification.draft(state, viewer, wanted.from, wanted.to, wanted.retention)
-    report(
-      Summary { number: none, issued: none, figures: format.Flat(draft.figures) },
-      draft.entries,
-    )
+    report(summary(none, none, draft.figures), draft.entries)
   })
 }
 
@@ -73,13 +69,9 @@ fn issue(caller: SignedIn<Text>, request: Request, tunnel: Str, new: NewCertific
     check_range(new.from, new.to)
     draft = certification.draft(state, viewer, new.from, new.to, new.retention)
     check_due(draft, new.expected_due)
-    number = state.certificates.count_under(tunnel) + 1
     issued = Signature { by: tx.user_id, at: tx.now }
-    certificate = Certificate { figures: draft.figures, issued }
-    state.certificates.insert((tunnel, number), Private(tunnel, certificate))
-    state.entries.insert((tunnel, number), Private(tunnel, draft.entries))
-    state.certified.put(tunnel, Private(tunnel, draft.certified))
-    Created(report(summary(number, certificate), draft.entries)).respond()
+    number = certification.record(edit state, viewer, draft, issued)
+    Created(report(summary(number, issued, draft.figures), draft.entries)).respond()
   })
 }
 
@@ -99,7 +91,7 @@ fn show(caller: SignedIn<Text>, request: Request, tunnel: Str, number: Int) -> R
     viewer = access.viewer(state, caller, tunnel)
     certificate = viewer.open(error.found(state.certificates.get((tunnel, number))))
     entries = state.entries.get((tunnel, number)) else panic("they're saved with their certificate")
-    report(summary(number, certificate), viewer.open(entries))
+    report(summary(number, certificate.issued, certificate.figures), viewer.open(entries))
   })
 }
 
@@ -108,7 +100,8 @@ fn list(caller: SignedIn<Text>, request: Request, tunnel: Str, wanted: Wanted) -
     viewer = access.viewer(state, caller, tunnel)
     rows = state.certificates.all().under(tunnel)
     listing(rows.page<Summary>(wanted.cursor, wanted.limit, ((_, number), stored) => {
-      summary(number, viewer.open(stored))
+      Certificate { figures, issued } = viewer.open(stored)
+      summary(number, issued, figures)
     }))
   })
 }

@@ -1,9 +1,10 @@
 // What a certificate would bill, if it were issued now.
+import server/private_rows { Private }
 import ./access { Viewer }
 import ./billing { Figures, Retention }
 import ./coverage { Coverage, Piece }
 import ./omissions
-import ./state { Entries, State }
+import ./state { Certificate, Entries, Signature, State }
 import ./statement { Line }
 import ./units { Chainage }
 
@@ -30,6 +31,17 @@ pub fn draft(
 
   figures = last_figures(state, viewer).followed_by(entries.amount(), retention)
   Draft { figures, entries, certified: later }
+}
+
+// Stores a draft as the tunnel's next certificate, and returns its number.
+pub fn record(edit state: State, viewer: Viewer, drafted: Draft, issued: Signature) -> Int {
+  tunnel = viewer.tunnel()
+  number = state.certificates.count_under(tunnel) + 1
+  certificate = Certificate { figures: drafted.figures, issued }
+  state.certificates.insert((tunnel, number), Private(tunnel, certificate))
+  state.entries.insert((tunnel, number), Private(tunnel, drafted.entries))
+  state.certified.put(tunnel, Private(tunnel, drafted.certified))
+  number
 }
 
 fn certified(state: State, viewer: Viewer) -> Coverage {

@@ -916,6 +916,62 @@ test "a failure where two lines meet holds only the one that didn't measure it a
   })
 }
 
+test "a retry gets the first certificate, and doesn't bill what has come since" with scenarios {
+  with_server(() => {
+    site = gallery_site()
+    site.dig(:high, 0, 4)
+    retrying = Site { ..site, engineer: site.engineer.with_header("idempotency-key", "March") }
+    first = retrying.issue()
+    expect first.status() == 201 and retrying.issue().body == first.body
+    site.dig(:high, 4, 8)
+    expect retrying.issue().body == first.body and site.certificates().int_at("items.size") == 1
+  })
+}
+
+test "two engineers who issue at once, during an acceptance, bill nothing twice" with scenarios {
+  set_time_limit(120s)
+  with_server(() => {
+    site = gallery_site()
+    _ = site.engineer.put("{site.path}/team/albula-observer", `{"role":"engineer"}`)
+    site.dig(:high, 0, 4)
+    _ = site.add_survey(site.send_pair(:low, 1, 3))
+    calls: List<(TestClient, Text)> = [
+      (site.engineer, "certificates"),
+      (site.engineer, "surveys/2/accept"),
+      (site.observer, "certificates"),
+    ]
+    replies = simulate(only: [], () => tasks.map(calls, ((client, route)) => {
+      client.post("{site.path}/{route}", `{}`)
+    }))
+
+    expect replies[1].status() == 200
+    billed = [replies[0], replies[2], site.issue()]
+      .filter(reply => conflict(reply) != "nothing_to_certify")
+      .sorted_by(reply => reply.int_at("number"))
+      .map(reply => "{reply.int_at("number")} {reply.json_at("due")}")
+    expect billed == ["1 400.00", "2 -120.00"] or billed == ["1 280.00"]
+    expect rows(site.certificates(), "items", ["number", "due"]) == billed
+  })
+}
+
+test "whatever fails, an issued certificate is kept, and nothing is billed twice" with scenarios {
+  set_time_limit(120s)
+  with_server(() => {
+    site = gallery_site()
+    site.dig(:high, 0, 4)
+    first = site.issue()
+    site.dig(:low, 1, 3)
+    replies = simulate(() => tasks.map([1, 2], _ => site.issue())) + [site.issue()]
+
+    second = site.certificate(2)
+    expect entries(second) == ["lines 1-3 of 2 (80.00)", "taken_back 1-3 of 1 (200.00)"]
+    acknowledged = replies.filter(it => it.end is :status(201))
+    expect acknowledged.size <= 1 and acknowledged.all(it => it.body == second.body)
+    expect site.certificate(1).body == first.body
+    expect rows(site.certificates(), "items", ["due"]) == ["400.00", "-120.00"]
+  })
+}
+
 // ## Any history, against a plain list of metres
 
 // How far the left wall is in and the right wall is out, in a duct that's 1 m wide and 1 m high. So
