@@ -12,10 +12,15 @@ import ./state { database, Certificate, Entries, Signature }
 import ./units { Chainage, Francs, first_chainage, last_chainage }
 
 pub fn add_routes(edit router: http.Router<Text>) {
-  router.write("POST /tunnels/:tunnel/certificates", issue)
   router.read("GET /tunnels/:tunnel/certificates", list)
   router.read("GET /tunnels/:tunnel/certificates/draft", show_draft)
   router.read("GET /tunnels/:tunnel/certificates/:number", show)
+
+  // Pricing 10,000 entries by the longest surveys takes most of the second that a change usually
+  // gets.
+  router.with(http.Options { cpu: 10s }, group => {
+    group.write("POST /tunnels/:tunnel/certificates", issue)
+  })
 }
 
 // A draft has neither `number` nor `issued`.

@@ -11,6 +11,7 @@ import uuid
 from concurrent.futures import ThreadPoolExecutor
 
 PASSWORD = "a long password"
+LONGEST_NAME = "\N{ROCK}" * 80
 
 
 def start(**more):
@@ -83,6 +84,12 @@ class Tunnel:
 
     def statement(self, label=None):
         return call(self.engineer, "GET", f"{self.path}/statement", label=label)
+
+    def certify(self, body, label=None):
+        return call(self.engineer, "POST", f"{self.path}/certificates", body, label)
+
+    def certificate(self, number, label=None):
+        return call(self.crew, "GET", f"{self.path}/certificates/{number}", label=label)
 
 
 def largest_section(tunnel):
