@@ -7,6 +7,7 @@ import ./billing { Percent }
 import ./pricing { Station }
 import ./shapes { paying }
 import ./state { Design, Section, Survey }
+import ./statement { Line }
 import ./units { Francs, Metres, SquareMetres }
 
 const steps = 16

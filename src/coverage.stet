@@ -110,15 +110,29 @@ pub fn Coverage.filter(self, keeps: fn(Piece) -> Bool) -> Coverage {
 
 // Whether one of its pieces has this one's number, and all of its length.
 pub fn Coverage.includes(self, part: Piece) -> Bool {
-  claim if result {
-    every place: Chainage {
-      if covers(part, place) { number_at(@pieces, place) == part.number }
-    }
-  }
+  claim if result { is_included(part, self) }
 
   at = @pieces.partition_point(it => it.to < part.to)
   piece = @pieces.get(at) else return false
   piece.number == part.number and piece.from <= part.from and part.to <= piece.to
+}
+
+pub spec fn is_included(part: Piece, whole: Coverage) -> Bool {
+  every place: Chainage {
+    if covers(part, place) { number_at(whole.pieces, place) == part.number }
+  }
+}
+
+pub proof fn pieces_apply(coverage: Coverage) {
+  claim every piece in coverage.pieces { is_included(piece, coverage) }
+
+  prove every i in 0..coverage.pieces.size, place: Chainage {
+    if covers(coverage.pieces[i], place) {
+      number_at(coverage.pieces, place) == coverage.pieces[i].number
+    }
+  } by {
+    piece_applies(coverage, i, place)
+  }
 }
 
 // ## Comparing two coverages
@@ -132,13 +146,16 @@ pub spec fn is_joined(pieces: [Piece]) -> Bool {
 
 // The lengths where `other` has another number, or none.
 pub fn Coverage.unlike(self, other: Coverage) -> Coverage {
-  claim is_joined(result.pieces)
-  claim every place: Chainage {
-    own = number_at(@pieces, place)
-    number_at(result.pieces, place) == if own == number_at(other.pieces, place) { 0 } else { own }
-  }
+  claim is_unlike(result, self, other) and is_joined(result.pieces)
 
   @combined_with(other, (own, others) => if own == others { 0 } else { own })
+}
+
+pub spec fn is_unlike(part: Coverage, whole: Coverage, other: Coverage) -> Bool {
+  every place: Chainage {
+    own = number_at(whole.pieces, place)
+    number_at(part.pieces, place) == if own == number_at(other.pieces, place) { 0 } else { own }
+  }
 }
 
 // Gives each length that `new` covers its number from there, whether that's higher or lower.

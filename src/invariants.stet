@@ -5,6 +5,7 @@
 import server/private_rows { Private }
 import server/store
 import ./assessment { Assessment }
+import ./books
 import ./coverage { Coverage, Number, number_at }
 import ./pricing { Station }
 import ./state { Design, RockClasses, Section, Sections, Signature, State, Survey }
@@ -19,6 +20,7 @@ pub spec fn hold(state: State) -> Bool {
     and are_surveys_counted(state.surveys)
     and do_accepted_surveys_pass(state.surveys, state.acceptances)
     and are_ledgers_right(state.surveys, state.acceptances, state.ledgers)
+    and books.is_billed_once(state.certificates, state.entries, state.certified)
 }
 
 pub proof fn hold_at_first() { claim hold(State {}) }

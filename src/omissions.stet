@@ -49,7 +49,7 @@ pub fn failures_on(state: State, viewer: Viewer, piece: Piece) -> List<Text> {
     .filter(id => {
       section =
         viewer.open(state.sections.get((viewer.tunnel(), id)) else panic("it was just listed"))
-      not section.faults.is_empty()
+      not section.faults.is_empty() and piece.from <= section.chainage <= piece.to
     })
 }
 

@@ -13,6 +13,7 @@ import ./pricing { Station, Stations }
 import ./rock_class { Price, RockClass }
 import ./statement { Line }
 import ./units { Area, Chainage, Francs }
+import ./books
 
 pub type Name = Text
   where not it.is_blank() and it.char_count() <= 80, "must have 1 to 80 characters"
@@ -234,6 +235,12 @@ pub State is saved_state.Stored {
     )
     proved require kept_billed
 
+    kept_certified = tx.keeps_rule(
+      "only a certificate changes what's certified",
+      is_certified_by_certificate(before, after),
+    )
+    proved require kept_certified
+
     // This is proved below, since that takes the invariants.
     sections_pass = do_accepted_sections_pass(before, after)
     tx.guard_rule("all of an accepted survey's sections pass", sections_pass)
@@ -442,18 +449,33 @@ fn do_certificates_carry_on(before: State, after: State) -> Bool {
 }
 
 fn is_billed_as_certified(before: State, after: State) -> Bool {
-  after.entries.all_changes(before.entries, ((tunnel, number), _, stored) => {
-    entries = unsealed(stored) else return false
-    earlier = unsealed(before.certified.get(tunnel)) else Coverage()
-    later = unsealed(after.certified.get(tunnel)) else Coverage()
+  after.entries.all_changes(before.entries, ((tunnel, number), _, later) => {
+    entries = unsealed(later) else return false
     after.certificates.has((tunnel, number))
-      and statement.are_lines_of(entries.lines, later.unlike(earlier))
-      and statement.are_lines_of(entries.taken_back, earlier.unlike(later))
+      and entries.list_changes(before.certified, after.certified, tunnel)
   })
-    and after.certified.all_changes(before.certified, (tunnel, _, later) => {
-      later?.owner == tunnel
-        and after.certificates.count_under(tunnel) > before.certificates.count_under(tunnel)
-    })
+}
+
+fn Entries.list_changes(
+  self,
+  before: invariants.Ledgers,
+  after: invariants.Ledgers,
+  tunnel: Str,
+) -> Bool {
+  claim result
+    == books.list_changes(self, books.coverage_of(before, tunnel), books.coverage_of(after, tunnel))
+
+  earlier = unsealed(before.get(tunnel)) else Coverage()
+  later = unsealed(after.get(tunnel)) else Coverage()
+  statement.are_lines_of(@lines, later.unlike(earlier))
+    and statement.are_lines_of(@taken_back, earlier.unlike(later))
+}
+
+fn is_certified_by_certificate(before: State, after: State) -> Bool {
+  after.certified.all_changes(before.certified, (tunnel, _, later) => {
+    later?.owner == tunnel
+      and after.certificates.count_under(tunnel) > before.certificates.count_under(tunnel)
+  })
 }
 
 // ## Quotas

@@ -355,11 +355,15 @@ test "what's billed and taken back is the change in what's certified" {
   expect broken_by_issue(it => it.entries.lines = [line(1, 6, 3)]) == rule
   expect broken_by_issue(it => it.entries.taken_back = [line(0, 5, 2)]) == rule
   expect broken_by_issue(it => it.entries.taken_back = [line(0, 2, 1), line(2, 5, 1)]) == rule
-  expect broken_from(certified_state(), "eva", state => state.certified.remove("t")) == rule
-  expect broken_by("eva", state => state.certified.put("t", Private("t", Coverage()))) == rule
   expect broken_by("eva", state => {
     state.entries.put(("t", 1), Private("t", Entries { lines: [], taken_back: [], held: [] }))
   }) == rule
+}
+
+test "only a certificate changes what's certified" {
+  rule = "only a certificate changes what's certified"
+  expect broken_from(certified_state(), "eva", state => state.certified.remove("t")) == rule
+  expect broken_by("eva", state => state.certified.put("t", Private("t", Coverage()))) == rule
 }
 
 test "a record says who made it, and when" {

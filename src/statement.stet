@@ -48,7 +48,7 @@ pub fn between(state: State, viewer: Viewer, from: Chainage, to: Chainage) -> St
   }
 
   lengths = viewer.ledger(state).between(from, to)
-  lines = lengths.pieces.map(piece => line_for(state, viewer, piece))
+  lines = lines_for(state, viewer, lengths)
 
   // The lines follow the pieces, and the pieces follow the ledger.
   prove every i, line in lines { is_line_of(line, lengths.pieces[i]) }
@@ -87,7 +87,14 @@ pub fn between(state: State, viewer: Viewer, from: Chainage, to: Chainage) -> St
   with_totals(lines)
 }
 
-pub fn line_for(state: State, viewer: Viewer, piece: Piece) -> Line {
+pub fn lines_for(state: State, viewer: Viewer, lengths: Coverage) -> List<Line> {
+  claim follow(result, lengths)
+  claim every line in result { is_priced_by_its_survey(state, viewer.tunnel(), line) }
+
+  lengths.pieces.map(piece => line_for(state, viewer, piece))
+}
+
+fn line_for(state: State, viewer: Viewer, piece: Piece) -> Line {
   claim is_line_of(result, piece) and is_priced_by_its_survey(state, viewer.tunnel(), result)
 
   stored = state.surveys.get((viewer.tunnel(), piece.number)) else panic("surveys stay")
@@ -98,9 +105,7 @@ pub fn line_for(state: State, viewer: Viewer, piece: Piece) -> Line {
 
 // Whether there's one line for each piece, with its ends and its survey.
 pub fn are_lines_of(lines: [Line], lengths: Coverage) -> Bool {
-  claim result
-    == (lines.size == lengths.pieces.size
-      and every i, line in lines { is_line_of(line, lengths.pieces[i]) })
+  claim result == follow(lines, lengths)
 
   if lines.size != lengths.pieces.size { return false }
   for i, piece in lengths.pieces {
@@ -133,7 +138,7 @@ fn with_totals(take lines: List<Line>) -> Statement {
 
 // ## What the claims mean
 
-spec fn pays_for(line: Line, place: Chainage) -> Bool {
+pub spec fn pays_for(line: Line, place: Chainage) -> Bool {
   line.estimate.value.from <= place < line.estimate.value.to
 }
 
@@ -141,7 +146,7 @@ spec fn is_accepted(state: State, tunnel: Str, number: Int, place: Chainage) -> 
   invariants.is_accepted_at(state.surveys, state.acceptances, tunnel, number, place)
 }
 
-spec fn is_priced_by_its_survey(state: State, tunnel: Str, line: Line) -> Bool {
+pub spec fn is_priced_by_its_survey(state: State, tunnel: Str, line: Line) -> Bool {
   survey = invariants.opened(state.surveys.row((tunnel, line.survey))) else return false
   line.estimate.value.from < line.estimate.value.to
     and line.design == survey.design
@@ -173,9 +178,13 @@ spec fn is_line_of(line: Line, piece: Piece) -> Bool {
     and line.estimate.value.to == piece.to
 }
 
-proof fn lines_follow(lengths: Coverage, lines: [Line], place: Chainage) {
-  require lines.size == lengths.pieces.size,
-    every i, line in lines { is_line_of(line, lengths.pieces[i]) }
+pub spec fn follow(lines: [Line], lengths: Coverage) -> Bool {
+  lines.size == lengths.pieces.size
+    and every i, line in lines { is_line_of(line, lengths.pieces[i]) }
+}
+
+pub proof fn lines_follow(lengths: Coverage, lines: [Line], place: Chainage) {
+  require follow(lines, lengths)
   claim lines.count(line => pays_for(line, place)) == min(number_at(lengths.pieces, place), 1)
   claim every line in lines {
     if pays_for(line, place) { line.survey == number_at(lengths.pieces, place) }
