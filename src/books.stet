@@ -1,12 +1,16 @@
 // What's true of all of a tunnel's certificates together. It's part of `invariants.hold`, so every
 // change is proved to keep it true. None of this runs.
+part proofs/books
+
 import server/private_rows { Private }
 import server/store
+import ./billing { Figures }
 import ./coverage { Coverage, Number, number_at }
-import ./invariants { Ledgers, opened, paid_by }
+import ./invariants { Acceptances, Ledgers, Surveys, opened, paid_by }
 import ./state { Certificate, Entries, State }
 import ./statement { Line }
 import ./units { Chainage }
+import ./worth
 
 pub type Certificates = store.Table<(Text, Int), Private<Certificate>>
 pub type AllEntries = store.Table<(Text, Int), Private<Entries>, store.OnDisk>
@@ -63,95 +67,71 @@ pub spec fn is_change(entries: Entries, earlier: Coverage, later: Coverage) -> B
   }
 }
 
-proof fn times_follow(lines: [Line], lengths: Coverage, survey: Number, place: Chainage) {
-  require statement.follow(lines, lengths)
-  claim times(lines, survey, place)
-    == if number_at(lengths.pieces, place) == survey { 1 } else { 0 }
+// ## Only what's accepted is certified
 
-  statement.lines_follow(lengths, lines, place)
-}
-
-pub proof fn differences_are_change(
-  entries: Entries,
-  earlier: Coverage,
-  later: Coverage,
-  added: Coverage,
-  removed: Coverage,
-) {
-  require statement.follow(entries.lines, added), statement.follow(entries.taken_back, removed)
-  require coverage.is_unlike(added, later, earlier), coverage.is_unlike(removed, earlier, later)
-  claim is_change(entries, earlier, later)
-
-  prove every survey: Number, place: Chainage {
-    times(entries.lines, survey, place)
-        == (if number_at(added.pieces, place) == survey { 1 } else { 0 })
-      and times(entries.taken_back, survey, place)
-        == (if number_at(removed.pieces, place) == survey { 1 } else { 0 })
-  } by {
-    times_follow(entries.lines, added, survey, place)
-    times_follow(entries.taken_back, removed, survey, place)
-  }
-}
-
-proof fn balance_stays(
-  before: AllEntries,
-  after: AllEntries,
-  tunnel: Text,
-  count: Int,
-  survey: Int,
-  place: Chainage,
-) {
-  require every number in 1..=count { after.row((tunnel, number)) == before.row((tunnel, number)) }
-  claim balance(after, tunnel, count, survey, place)
-    == balance(before, tunnel, count, survey, place)
-
-  if count >= 1 {
-    balance_stays(before, after, tunnel, count - 1, survey, place)
-  }
-}
-
-// Whether the only change to the certificates is that this tunnel has one more.
-pub spec fn adds_one(before: State, after: State, tunnel: Text, number: Int) -> Bool {
-  number == before.certificates.count_in(:under(tunnel)) + 1
-    and number <= Int.max_value()
-    and after.certificates.differs_only_at(before.certificates, (tunnel, number))
-    and after.entries.differs_only_at(before.entries, (tunnel, number))
-    and after.certified.differs_only_at(before.certified, tunnel)
-    and every other: Text {
-      after.certificates.count_in(:under(other))
-        == if other == tunnel { number } else { before.certificates.count_in(:under(other)) }
+pub spec fn is_accepted(certified: Ledgers, surveys: Surveys, acceptances: Acceptances) -> Bool {
+  opaque
+  every tunnel: Text, survey: Number, place: Chainage {
+    if paid_by(certified, tunnel, place) == survey {
+      invariants.is_accepted_at(surveys, acceptances, tunnel, survey, place)
     }
+  }
 }
 
-pub proof fn issuing_bills_once(
-  before: State,
-  after: State,
-  tunnel: Text,
-  number: Int,
-  entries: Entries,
-) {
-  require is_billed_once(before.certificates, before.entries, before.certified)
-  require adds_one(before, after, tunnel, number)
-  require opened(after.entries.row((tunnel, number))) == entries
-  require is_change(
-    entries,
-    coverage_of(before.certified, tunnel),
-    coverage_of(after.certified, tunnel),
-  )
-  claim is_billed_once(after.certificates, after.entries, after.certified)
+// Whether each place stays as it stands, or gets the survey that's paid there.
+pub spec fn keeps_to_ledger(state: State, tunnel: Str, later: Coverage) -> Bool {
+  opaque
+  every place: Chainage {
+    survey = number_at(later.pieces, place)
+    survey == paid_by(state.certified, tunnel, place)
+      or survey == paid_by(state.ledgers, tunnel, place)
+  }
+}
 
-  prove every other: Text, survey: Number, place: Chainage {
-    count = before.certificates.count_in(:under(other))
-    balance(after.entries, other, count, survey, place)
-      == balance(before.entries, other, count, survey, place)
-  } by {
-    balance_stays(
-      before.entries,
-      after.entries,
-      other,
-      before.certificates.count_in(:under(other)),
-      survey,
-      place,
-    )
+// ## The money adds up
+
+spec fn figures_of(certificates: Certificates, tunnel: Str, number: Int) -> Figures {
+  if not (0 <= number <= Int.max_value()) { return billing.nothing_yet }
+  opened(certificates.row((tunnel, number)))?.figures else billing.nothing_yet
+}
+
+pub spec fn last_figures(certificates: Certificates, tunnel: Str) -> Figures {
+  figures_of(certificates, tunnel, certificates.count_in(:under(tunnel)))
+}
+
+// In centimes.
+pub spec data Sums { amounts: Int, dues: Int }
+
+spec fn sums_of_first(certificates: Certificates, tunnel: Str, count: Int) -> Sums {
+  if count < 1 { return Sums { amounts: 0, dues: 0 } }
+  earlier = sums_of_first(certificates, tunnel, count - 1)
+  last = figures_of(certificates, tunnel, count)
+  Sums { amounts: earlier.amounts + last.amount.units, dues: earlier.dues + last.due.units }
+}
+
+pub spec fn sums(certificates: Certificates, tunnel: Str) -> Sums {
+  sums_of_first(certificates, tunnel, certificates.count_in(:under(tunnel)))
+}
+
+// The last certificate's total is the sum of all the amounts. What it doesn't keep back has been
+// due.
+pub spec fn do_figures_add_up(certificates: Certificates) -> Bool {
+  opaque
+  every tunnel: Text {
+    (last, all) = (last_figures(certificates, tunnel), sums(certificates, tunnel))
+    all.amounts == last.total.units and all.dues + last.retained.units == last.total.units
+  }
+}
+
+// The last certificate's total is also what the lengths that stand certified come to.
+pub spec fn are_totals_right(
+  certificates: Certificates,
+  certified: Ledgers,
+  surveys: Surveys,
+) -> Bool {
+  opaque
+  every tunnel: Text {
+    last_figures(certificates, tunnel).total.units
+      == worth.of(surveys, tunnel, coverage_of(certified, tunnel))
   }
 }

@@ -8,7 +8,8 @@ import ./invariants
 import ./omissions
 import ./state { Certificate, Entries, Signature, State }
 import ./statement
-import ./units { Chainage }
+import ./units { Chainage, first_chainage, last_chainage }
+import ./worth
 
 // `certified` has the survey that each length would stand certified from afterward.
 pub data Draft { figures: Figures, entries: Entries, certified: Coverage }
@@ -22,19 +23,66 @@ pub fn draft(
 ) -> Draft {
   spec stated = viewer.ledger(state).between(from, to)
   spec standing = books.coverage_of(state.certified, viewer.tunnel())
+  spec so_far = books.sums(state.certificates, viewer.tunnel())
   claim is_certified_unless_held(state, viewer.tunnel(), stated, standing, result.certified)
-  claim books.list_changes(result.entries, standing, result.certified)
+  claim carries_on(result, state, viewer.tunnel())
   claim statement.follow(result.entries.held, stated.unlike(result.certified))
   claim every line in result.entries.lines + result.entries.taken_back + result.entries.held {
     statement.is_priced_by_its_survey(state, viewer.tunnel(), line)
   }
 
-  claim books.is_change(result.entries, standing, result.certified)
-  claim result.figures
-    == last_figures(state, viewer).followed_by(result.entries.amount(), retention)
+  claim result.figures == books.last_figures(state.certificates, viewer.tunnel())
+    .followed_by(result.entries.amount(), retention)
+
+  // For the whole tunnel with nothing held, all that's due or kept back is the statement's amount.
+  claim if invariants.hold(state)
+      and from == first_chainage
+      and to == last_chainage
+      and result.entries.held.is_empty() {
+    so_far.dues + result.figures.due.units + result.figures.retained.units
+      == worth.of(state.surveys, viewer.tunnel(), stated)
+  }
 
   (paid, earlier) = (viewer.ledger(state).between(from, to), certified(state, viewer))
   later = certified_unless_held(state, viewer, paid, earlier)
+  entries = entries_for(state, viewer, paid, earlier, later)
+  figures = last_figures(state, viewer).followed_by(entries.amount(), retention)
+
+  prove books.keeps_to_ledger(state, viewer.tunnel(), later)
+  prove if invariants.hold(state) {
+    figures.total.units == worth.of(state.surveys, viewer.tunnel(), later)
+  }
+
+  prove if invariants.hold(state)
+      and from == first_chainage
+      and to == last_chainage
+      and entries.held.is_empty() {
+    worth.of(state.surveys, viewer.tunnel(), later)
+      == worth.of(state.surveys, viewer.tunnel(), paid)
+  } by {
+    books.all_is_certified(state, viewer.tunnel(), paid, later)
+  }
+
+  Draft { figures, entries, certified: later }
+}
+
+fn entries_for(
+  state: State,
+  viewer: Viewer,
+  paid: Coverage,
+  earlier: Coverage,
+  later: Coverage,
+) -> Entries {
+  claim books.list_changes(result, earlier, later) and books.is_change(result, earlier, later)
+  claim statement.follow(result.held, paid.unlike(later))
+  claim every line in result.lines + result.taken_back + result.held {
+    statement.is_priced_by_its_survey(state, viewer.tunnel(), line)
+  }
+
+  claim statement.amount_of(result.lines) - statement.amount_of(result.taken_back)
+    == worth.of(state.surveys, viewer.tunnel(), later)
+      - worth.of(state.surveys, viewer.tunnel(), earlier)
+
   (added, removed) = (later.unlike(earlier), earlier.unlike(later))
   entries = Entries {
     lines: statement.lines_for(state, viewer, added),
@@ -43,18 +91,16 @@ pub fn draft(
   }
 
   proof books.differences_are_change(entries, earlier, later, added, removed)
-  figures = last_figures(state, viewer).followed_by(entries.amount(), retention)
-  Draft { figures, entries, certified: later }
+  proof worth.alike_are_equal(state.surveys, viewer.tunnel(), earlier, added, later, removed)
+  entries
 }
 
 // Stores a draft as the tunnel's next certificate, and returns its number.
 pub fn record(edit state: State, viewer: Viewer, drafted: Draft, issued: Signature) -> Int {
-  spec standing = books.coverage_of((old state).certified, viewer.tunnel())
-  proved require books.list_changes(drafted.entries, standing, drafted.certified)
-  proved require books.is_change(drafted.entries, standing, drafted.certified)
+  proved require carries_on(drafted, state, viewer.tunnel())
   claim books.list_changes(
     drafted.entries,
-    standing,
+    books.coverage_of((old state).certified, viewer.tunnel()),
     books.coverage_of(state.certified, viewer.tunnel()),
   )
   claim if invariants.hold(old state) { invariants.hold(state) }
@@ -67,10 +113,13 @@ pub fn record(edit state: State, viewer: Viewer, drafted: Draft, issued: Signatu
   state.certified.put(tunnel, Private(tunnel, drafted.certified))
 
   prove books.adds_one(old state, state, tunnel, number)
-  prove if invariants.hold(old state) {
-    books.is_billed_once(state.certificates, state.entries, state.certified)
-  } by {
+  prove books.last_figures(state.certificates, tunnel) == drafted.figures
+  prove identical(books.coverage_of(state.certified, tunnel), drafted.certified)
+  prove if invariants.hold(old state) { invariants.hold(state) } by {
     books.issuing_bills_once(old state, state, tunnel, number, drafted.entries)
+    books.issuing_certifies_accepted(old state, state, tunnel)
+    books.issuing_adds_up(old state, state, tunnel, number)
+    books.issuing_keeps_totals(old state, state, tunnel, number)
   }
 
   number
@@ -83,6 +132,8 @@ fn certified(state: State, viewer: Viewer) -> Coverage {
 }
 
 fn last_figures(state: State, viewer: Viewer) -> Figures {
+  claim result == books.last_figures(state.certificates, viewer.tunnel())
+
   last = state.certificates.get((viewer.tunnel(), state.certificates.count_under(viewer.tunnel())))
   viewer.open(last else return billing.nothing_yet).figures
 }
@@ -94,6 +145,11 @@ fn certified_unless_held(
   earlier: Coverage,
 ) -> Coverage {
   claim is_certified_unless_held(state, viewer.tunnel(), paid, earlier, result)
+  claim every place: Chainage {
+    survey = number_at(result.pieces, place)
+    survey == number_at(earlier.pieces, place)
+      or (survey != 0 and survey == number_at(paid.pieces, place))
+  }
 
   // Most of the statement is already certified, and there it makes no difference what's held.
   free = paid.filter(piece => not earlier.includes(piece) and not is_held(state, viewer, piece))
@@ -110,6 +166,17 @@ fn is_held(state: State, viewer: Viewer, piece: Piece) -> Bool {
 }
 
 // ## What the claims mean
+
+// Whether a draft goes on from the tunnel's certificates as they stand.
+spec fn carries_on(drafted: Draft, state: State, tunnel: Str) -> Bool {
+  standing = books.coverage_of(state.certified, tunnel)
+  books.list_changes(drafted.entries, standing, drafted.certified)
+    and books.is_change(drafted.entries, standing, drafted.certified)
+    and books.keeps_to_ledger(state, tunnel, drafted.certified)
+    and drafted.figures.follows(books.last_figures(state.certificates, tunnel))
+    and (not invariants.hold(state)
+      or drafted.figures.total.units == worth.of(state.surveys, tunnel, drafted.certified))
+}
 
 // Whether any of its survey's unresolved failures lies on a line of the statement.
 spec fn has_failure(state: State, tunnel: Str, line: Piece) -> Bool {

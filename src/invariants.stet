@@ -21,6 +21,9 @@ pub spec fn hold(state: State) -> Bool {
     and do_accepted_surveys_pass(state.surveys, state.acceptances)
     and are_ledgers_right(state.surveys, state.acceptances, state.ledgers)
     and books.is_billed_once(state.certificates, state.entries, state.certified)
+    and books.is_accepted(state.certified, state.surveys, state.acceptances)
+    and books.do_figures_add_up(state.certificates)
+    and books.are_totals_right(state.certificates, state.certified, state.surveys)
 }
 
 pub proof fn hold_at_first() { claim hold(State {}) }

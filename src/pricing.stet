@@ -87,6 +87,8 @@ pub Estimate is Json
 
 pub fn estimate(stations: Stations, price: Price, from: Chainage, to: Chainage) -> Estimate {
   claim result.from == from and result.to == to and is_right(result, stations, price)
+  claim result.amount.units
+    == running_amount(stations, price, to) - running_amount(stations, price, from)
 
   Estimate {
     from,
@@ -113,6 +115,12 @@ pub spec fn is_right(found: Estimate, stations: [Station], price: Price) -> Bool
     and volumes.unpaid_excess.units
       == litres_between(areas_along(stations, it => it.unpaid_excess), from, to)
     and amount.units == centimes_up_to(paid, to, price) - centimes_up_to(paid, from, price)
+}
+
+// What a survey pays from its first station up to a place, in centimes.
+pub spec fn running_amount(stations: [Station], price: Price, place: Chainage) -> Int {
+  opaque
+  centimes_up_to(areas_along(stations, it => it.paid_excess), place, price)
 }
 
 spec fn areas_along(stations: [Station], area: fn(Quantities<Area>) -> Area) -> [Reading] {

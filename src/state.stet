@@ -93,6 +93,8 @@ pub data Entries { lines: List<Line>, taken_back: List<Line>, held: List<Line> }
 pub Entries is Json
 
 pub fn Entries.amount(self) -> Francs {
+  claim result.units == statement.amount_of(@lines) - statement.amount_of(@taken_back)
+
   @lines.sum(it => it.estimate.value.amount) - @taken_back.sum(it => it.estimate.value.amount)
 }
 

@@ -9,6 +9,7 @@ import ./pricing { Estimate }
 import ./rock_class { Price }
 import ./state { Design, State }
 import ./units { Chainage, CubicMetres, Francs, Metres }
+import ./worth
 
 pub data Line { survey: Int, design: Design, price: Price, estimate: format.Flat<Estimate> }
 pub Line is Json
@@ -24,6 +25,8 @@ pub Statement is Json
 
 pub fn between(state: State, viewer: Viewer, from: Chainage, to: Chainage) -> Statement {
   claim adds_up(result)
+  claim result.amount.units
+    == worth.of(state.surveys, viewer.tunnel(), viewer.ledger(state).between(from, to))
   claim every line in result.lines { is_priced_by_its_survey(state, viewer.tunnel(), line) }
 
   // No place is paid for twice, and none that wasn't asked about is paid for at all.
@@ -89,6 +92,7 @@ pub fn between(state: State, viewer: Viewer, from: Chainage, to: Chainage) -> St
 
 pub fn lines_for(state: State, viewer: Viewer, lengths: Coverage) -> List<Line> {
   claim follow(result, lengths)
+  claim amount_of(result) == worth.of(state.surveys, viewer.tunnel(), lengths)
   claim every line in result { is_priced_by_its_survey(state, viewer.tunnel(), line) }
 
   lengths.pieces.map(piece => line_for(state, viewer, piece))
@@ -96,6 +100,7 @@ pub fn lines_for(state: State, viewer: Viewer, lengths: Coverage) -> List<Line> 
 
 fn line_for(state: State, viewer: Viewer, piece: Piece) -> Line {
   claim is_line_of(result, piece) and is_priced_by_its_survey(state, viewer.tunnel(), result)
+  claim result.estimate.value.amount.units == worth.of_piece(state.surveys, viewer.tunnel(), piece)
 
   stored = state.surveys.get((viewer.tunnel(), piece.number)) else panic("surveys stay")
   survey = viewer.open(stored)
@@ -158,13 +163,15 @@ pub spec fn is_priced_by_its_survey(state: State, tunnel: Str, line: Line) -> Bo
 spec fn adds_up(statement: Statement) -> Bool {
   Statement { length, volumes, amount, lines } = statement
   length.units == total(lines, it => it.to.units - it.from.units)
-    and amount.units == total(lines, it => it.amount.units)
+    and amount.units == amount_of(lines)
     and volumes.excavated.units == total(lines, it => it.volumes.excavated.units)
     and volumes.underbreak.units == total(lines, it => it.volumes.underbreak.units)
     and volumes.tolerated_excess.units == total(lines, it => it.volumes.tolerated_excess.units)
     and volumes.paid_excess.units == total(lines, it => it.volumes.paid_excess.units)
     and volumes.unpaid_excess.units == total(lines, it => it.volumes.unpaid_excess.units)
 }
+
+pub spec fn amount_of(lines: [Line]) -> Int { total(lines, it => it.amount.units) }
 
 spec fn total(lines: [Line], figure: fn(Estimate) -> Int) -> Int {
   lines.sum(line => figure(line.estimate.value))

@@ -6,6 +6,7 @@ import server/http { Created, Reply, Request, Response, SignedIn }
 import server/private_rows { Private }
 import server/verbs { Verbs }
 import ./access { Viewer }
+import ./books
 import ./coverage { Number }
 import ./invariants
 import ./layout
@@ -76,10 +77,31 @@ fn submit(caller: SignedIn<Text>, request: Request, tunnel: Str, new: NewSurvey)
     viewer = access.writer(state, tx, tunnel, :submit)
     survey = survey_of(state, viewer, new.sections, Signature { by: tx.user_id, at: tx.now })
     check_design(state, viewer, survey)
-    number = state.surveys.count_under(tunnel) + 1
-    state.surveys.insert((tunnel, number), Private(tunnel, survey))
+    number = record_survey(edit state, tunnel, survey)
     Created(report(state, viewer, number, survey)).respond()
   })
+}
+
+// Stores the tunnel's next survey, and returns its number.
+fn record_survey(edit state: State, tunnel: Str, survey: Survey) -> Int {
+  proved require survey.is_backed_by(state.sections, state.rock_classes, tunnel)
+  claim if invariants.hold(old state) { invariants.hold(state) }
+
+  number = state.surveys.count_under(tunnel) + 1
+  state.surveys.insert((tunnel, number), Private(tunnel, survey))
+
+  prove if invariants.hold(old state) {
+    books.is_accepted(state.certified, state.surveys, state.acceptances)
+      and books.are_totals_right(state.certificates, state.certified, state.surveys)
+  } by {
+    books.submitting_changes_nothing(old state, state.surveys, (tunnel, number))
+  }
+
+  prove if invariants.hold(old state) {
+    invariants.are_ledgers_right(state.surveys, state.acceptances, state.ledgers)
+  }
+
+  number
 }
 
 fn survey_of(state: State, viewer: Viewer, ids: SectionIds, submitted: Signature) -> Survey {
