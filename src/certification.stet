@@ -234,10 +234,7 @@ proof fn free_lines_are_certified(
   claim is_certified_unless_held(state, tunnel, paid, earlier, later)
 
   coverage.pieces_apply(paid)
-  coverage.pieces_apply(free)
   prove every place: Chainage {
     number_at(free.pieces, place) == 0 or any line in free.pieces { covers(line, place) }
-  } by {
-    coverage.has_piece(free, place)
   }
 }

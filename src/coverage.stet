@@ -125,14 +125,6 @@ pub spec fn is_included(part: Piece, whole: Coverage) -> Bool {
 
 pub proof fn pieces_apply(coverage: Coverage) {
   claim every piece in coverage.pieces { is_included(piece, coverage) }
-
-  prove every i in 0..coverage.pieces.size, place: Chainage {
-    if covers(coverage.pieces[i], place) {
-      number_at(coverage.pieces, place) == coverage.pieces[i].number
-    }
-  } by {
-    piece_applies(coverage, i, place)
-  }
 }
 
 // ## Comparing two coverages
@@ -179,8 +171,6 @@ fn Coverage.combined_with(self, other: Coverage, choose: pure fn(Int, Int) -> In
 
   var combined = Coverage(), from: Chainage = first_chainage, own_next = 0, other_next = 0
   while from < last_chainage {
-    invariant is_next(self, own_next, from) and is_next(other, other_next, from)
-    invariant is_joined(combined.pieces) and (combined.pieces.last()?.to else from) <= from
     invariant every place: Chainage {
       number = number_at(combined.pieces, place)
       if place < from { is_chosen(number, self, other, place, choose) } else { number == 0 }

@@ -81,6 +81,7 @@ proof fn alike_up_to(
     == up_to(surveys, tunnel, c.pieces, end) + up_to(surveys, tunnel, d.pieces, end)
   decreases end.units - first_chainage.units
 
+  // Both sides start from nothing, and each millimetre adds the same to both.
   if end == first_chainage {
     at_the_ends(surveys, tunnel, a.pieces)
     at_the_ends(surveys, tunnel, b.pieces)
@@ -125,6 +126,7 @@ pub proof fn alike_are_equal(
   claim of(surveys, tunnel, a) + of(surveys, tunnel, b)
     == of(surveys, tunnel, c) + of(surveys, tunnel, d)
 
+  // Each of the four comes to what it does up to the last chainage.
   alike_up_to(surveys, tunnel, a, b, c, d, last_chainage)
   at_the_ends(surveys, tunnel, a.pieces)
   at_the_ends(surveys, tunnel, b.pieces)

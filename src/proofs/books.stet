@@ -20,6 +20,7 @@ pub proof fn differences_are_change(
   require coverage.is_unlike(added, later, earlier), coverage.is_unlike(removed, earlier, later)
   claim is_change(entries, earlier, later)
 
+  // Each list has a place once if its lengths do, and from the same survey.
   prove every survey: Number, place: Chainage {
     times(entries.lines, survey, place)
         == (if number_at(added.pieces, place) == survey { 1 } else { 0 })
