@@ -9,10 +9,11 @@ import ./state { Role, State }
 pub type Action = view | manage_team | design | accept | certify | submit
 
 table may(role: Role, action: Action) -> Bool {
-  _         | :view   => true
-  :engineer | :manage_team or :design or :accept or :certify => true
-  :crew     | :submit => true
-  _         | _       => false
+  _         | :view                   => true
+  :engineer | :manage_team or :design => true
+  :engineer | :accept or :certify     => true
+  :crew     | :submit                 => true
+  _         | _                       => false
 }
 
 // A member of one tunnel's team.

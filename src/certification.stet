@@ -98,6 +98,9 @@ fn entries_for(
 // Stores a draft as the tunnel's next certificate, and returns its number.
 pub fn record(edit state: State, viewer: Viewer, drafted: Draft, issued: Signature) -> Int {
   proved require carries_on(drafted, state, viewer.tunnel())
+  claim invariants.opened(state.certificates.row((viewer.tunnel(), result)))?.figures
+    == drafted.figures
+  claim invariants.opened(state.entries.row((viewer.tunnel(), result))) == drafted.entries
   claim books.list_changes(
     drafted.entries,
     books.coverage_of((old state).certified, viewer.tunnel()),
