@@ -3,7 +3,8 @@
 An HTTP service that compares measured tunnel cross-sections with the design. It locates rock that's
 still to be removed, and prices excess excavation. An engineer stores the design, the crew submits
 *sections* and groups them into *surveys*, the engineer accepts those, and the *statement* says what
-the contract pays. NOTES.md has the decisions that the brief left open.
+the contract pays. A *certificate* bills what has changed in it since the earlier ones. NOTES.md has
+the decisions that the brief left open.
 
 ## Running it
 
@@ -12,8 +13,8 @@ the contract pays. NOTES.md has the decisions that the brief left open.
 
 It listens on `HOST` and `PORT` (127.0.0.1:8080), and keeps its data in the folder `DATA` (data/).
 It reserves up to 350 MB there. Set `HOSTS` to the names that it's reached by. If the folder is from
-a build that kept all its rows in memory, back it up first, since that build can't open it
-afterward. Then, in another shell:
+a build that had no certificates, back it up first, since that build can't open it once it has one,
+or at all if it kept its rows in memory. Then, in another shell:
 
 ```sh
 api() { curl -s "127.0.0.1:8080$2" -H "Authorization: Bearer $1" ${3:+--json "$3"}; echo; }
@@ -39,6 +40,8 @@ api $cla $T/sections/$a
 api $cla $T/surveys "{\"sections\":[\"$a\",\"$b\"]}"
 api $eva $T/surveys/1/accept '{}'
 api $cla $T/statement
+api $cla "$T/certificates/draft?retention=10"
+api $eva $T/certificates '{"retention":10}'
 ```
 
 ## The API
@@ -59,6 +62,9 @@ along the tunnel.
 | `POST …/surveys` | crew | The ids of `sections`, whose one outline and class apply all the way between them |
 | `POST …/surveys/:number/accept` | engineer | Accepts a survey whose sections all pass, and that leaves out none that it needs, as below |
 | `GET …/statement?from=&to=` | team | Each paid length with its survey, volumes and amount, and their totals |
+| `POST …/certificates` | engineer | Issues the next certificate, as below. `from`, `to`, `retention` and `expected_due` are optional |
+| `GET …/certificates/draft?from=&to=&retention=` | team | What would be issued now, even if it's empty, with `number` and `issued` null |
+| `GET …/certificates`, `/certificates/:number` | team | Certificates as they were issued. The list is oldest first, and leaves out their entries |
 | `GET …/team`, `/outlines`, `/rock-classes`, `/stretches`, `/sections?from=&to=`, `/sections/:id`, `/surveys`, `/surveys/:number` | team | What's stored |
 
 `…` is `/tunnels/:id`. Lists, apart from stretches, take a `limit`, and the last page's `next` as
@@ -102,6 +108,28 @@ Accepting it gets 409 with the list's name, and a message with the lowest chaina
 refusals come first, and then `unresolved_failures`. Acceptance is final, so a later failure shows in
 an accepted survey's list and doesn't change its pay, and its `dropped_sections` is empty.
 
+**A certificate bills what isn't certified yet.** Each place stands certified from one survey, or
+from none. A line of the statement for the certificate's range is *held* if one of its survey's
+present `unresolved_failures` lies on it, ends included. On the other lines, the line's survey becomes
+the certified one. Entries are like the statement's lines. They go by chainage, and adjoining lengths
+of one survey make one. Certificates don't affect the statement, or what can be accepted.
+
+| Field | What it is |
+|-|-|
+| `number`, `issued` | Its number in the tunnel, from 1, and who issued it and when |
+| `lines` | The lengths whose certified survey changes, priced by the new one |
+| `taken_back` | The parts of those that stood certified from another survey, priced by that one |
+| `held` | The lengths that would be in `lines` too if nothing were held. They count in no figure |
+| `amount` | `lines` less `taken_back`. It may be negative |
+| `total` | The `amount` of this and all earlier certificates, whatever their ranges |
+| `retention` | The percentage that's kept back, from 0 to 100, with up to two decimals. Unless it's given, it's the last certificate's, or 0 |
+| `retained` | That percentage of `total`, rounded half up to a centime |
+| `due` | `total`, less `retained` and every earlier `due`. It may be negative |
+
+Issuing gets 409 `nothing_to_certify` if there are no `lines` and `due` is 0. Otherwise it gets 409
+`due_differs` if `expected_due` is given and isn't `due`, which the message gives. A refusal changes
+nothing, and uses no number.
+
 **Limits.** An outline has up to 100 segments, and a section 5,000 points. Both stay within 50 m of
 the axis in x and y, and are at most 500 m round. A new class's `underbreak_tolerance` goes up to
 0.1 m, and its `overbreak_tolerance` and `pay_limit` to 5 m. A class that was stored with a larger
@@ -111,6 +139,14 @@ the disk allows. Points, findings and surveys are read from there when they're n
 is held in memory too. Assessing the largest section takes about 50 MB. A survey that would take
 over from 50,000 others takes about 0.7 s to submit, read or accept, and a write that takes over a
 second gets 422. If its lists are too long for the reply to be kept, a retry gets 409 `already_done`.
+
+A tunnel holds 1,000 certificates, whose entries are kept on disk. One with 5,000 entries in each of
+`lines` and `taken_back` takes 0.1 s to issue, or 0.7 s if each has its own survey of 200 sections.
+One with 100,000 lines takes 1 s. Other writes wait meanwhile. Entries aren't limited in number, but
+issuing gets 422 past 10 s, and 413 past 256 MiB of memory. With the longest names for an outline and
+a class, 50,000 entries fit in that and 80,000 don't. Nothing is saved then, so certify shorter
+ranges. A reply of over 1 MiB, which is about 4,000 entries with short names, isn't kept. A retry then
+gets 409 `already_done`, so look for the certificate in the list.
 
 ## What's proved, and what's tested
 The proofs take the libraries and the store at their word. They're about calls that return, so it's
@@ -155,12 +191,27 @@ only tested that a valid request gets an answer.
 - Each line has its survey's design and price, and that survey's volumes and amount for its length.
   Each total is the sum of the lines' figures of that name.
 
+**Proved of certificates**
+- No length is billed twice. Over all of them, a place is in `lines` once more than in `taken_back`
+  for the one survey that it stands certified from, and equally often for any other. That survey is
+  accepted there.
+- Each line of the statement that isn't held becomes certified, and no other place changes. The three
+  lists have just the lengths described above, in order and joined, each priced by its own survey.
+- `amount`, `total` and `due` are the sums described above, and a `retention` that's left out is the
+  last one. `retained` is rounded half up if `total` isn't negative. That it never is, is only tested.
+- After one for the whole tunnel with nothing held, all the dues so far plus its `retained` equal the
+  statement's amount.
+- They're numbered in order, and never changed or removed.
+
 **Proved of access**
-- Only an admin creates a tunnel. Only its engineers change its team, design and accept, and only its
-  crew submits. Outlines, classes, sections, surveys and acceptances are never changed or removed.
-- Each section, survey and acceptance is stored with the id of whoever made it, and the time.
-- A request can open a tunnel's design, sections and surveys only if its caller is on the team. That
-  the list of the team, and a stored reply to a retry, are kept from outsiders is only tested.
+- Only an admin creates a tunnel. Only its engineers change its team, design, accept and certify, and
+  only its crew submits. Outlines, classes, sections, surveys and acceptances are never changed or
+  removed.
+- Each section, survey, acceptance and certificate is stored with the id of whoever made it, and the
+  time.
+- A request can open a tunnel's design, sections, surveys and certificates only if its caller is on
+  the team. That the list of the team, and a stored reply to a retry, are kept from outsiders is only
+  tested.
 - The check of the caller refuses an outsider just as a server with no tunnels would. That each route
   makes that check before it gives anything away is only tested.
 
@@ -180,5 +231,6 @@ cover data that anything else has written.
   compared with a plain model, on drawn histories.
 - That no reply to an outsider depends on whether a tunnel exists, or on what it holds. How long a
   reply takes isn't compared.
-- That a crew can store more scans and surveys than fit in memory.
-- That acceptances survive crashes, races and retries.
+- A certificate's two refusals. Drawn histories of certificates are compared with a plain model too.
+- That a team can store more scans, surveys and certificates than fit in memory.
+- That acceptances and certificates survive crashes, races and retries.

@@ -7,7 +7,8 @@
 //   billing works out a certificate's sums.
 // - state has the stored data and its rules, access says who may do what, layout finds the design,
 //   omissions finds what a survey may not leave out, statement lists what's paid, and certification
-//   what's still to be billed. invariants says what's always true of the stored data.
+//   what's still to be billed. invariants, books and worth say what's always true of the stored
+//   data.
 // - The rest are routes.
 
 import cores
