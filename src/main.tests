@@ -1229,7 +1229,7 @@ fn Site.excavate(self) -> Reply {
 }
 
 test "outsiders can't tell what a tunnel holds" with scenarios {
-  set_time_limit(10m)
+  set_time_limit(5m)
   two_worlds.run(with_server, worlds => {
     (site, rival) = (new_site(), new_site("rival"))
     outsiders = [rival.engineer, log_in("admin")]
