@@ -1,11 +1,17 @@
 # Notes
 
 ## Open questions
-10. **Should a failure still hold a line once a neighbouring survey has measured it again?** It does,
-    since a line goes by its own survey's `unresolved_failures`, ends included. Say that 4 to 8 m is
-    accepted, a section at 6 fails, and a new survey of 6 to 8 is accepted. Then 4 to 6 stays held. A
-    survey that reaches past the failure on both sides frees it, and so does a range that stops short
-    of the failure, for all but that last part.
+11. **Does a reassessed section count as a new measurement?** It doesn't. The ticket has it go in a
+    survey like any other, and any other would be newer than all before it. But then old points could
+    clear a later failure, or bring back figures that were replaced, against rules 7 and 8. So it
+    stands in for the sections that it was made from, and for another only if its points were first
+    sent no earlier than that one's. Failed points that pass under the new design do clear their own
+    failure.
+12. **Does a change of design clear a failure at a survey's end?** Not for a reassessed section there,
+    if the failure came after its points were sent and before they were reassessed. Otherwise the
+    exception for another design at an end would let old points past it, against rule 7. A section
+    doesn't record its side, so this holds even if the failure was the neighbouring length's. The
+    crew can reassess that later scan instead.
 
 ## Decided by the owner
 1. **Which excess does the contract pay for?** Each rock class has an overbreak tolerance and a pay
@@ -32,6 +38,11 @@
    the old ones again, and the engineer accepts the old ones first, both are accepted and the old
    figures are paid. That lasts until the crew submits the new sections again. The engineer avoids it
    by accepting surveys in the order that they came.
+10. **Should a failure still hold a line once a neighbouring survey has measured it again?** It does,
+    since a line goes by its own survey's `unresolved_failures`, ends included. Say that 4 to 8 m is
+    accepted, a section at 6 fails, and a new survey of 6 to 8 is accepted. Then 4 to 6 stays held.
+    The crew can free it by a survey of it that ends on the newer section. A range that stops short
+    of the failure is certified too.
 
 ## Rules that must always hold
 1. Excess excavation on one side never cancels intruding rock on the other.
@@ -48,6 +59,9 @@
 10. Right after a certificate for the whole tunnel with nothing held, all the dues so far plus its
     `retained` equal the statement's amount, to the centime.
 11. Only an engineer issues a certificate, and it then never changes.
+12. A reassessed section has exactly the faults, areas and findings that its points would get if they
+    were sent now.
+13. Reassessing alone never changes the statement.
 
 ## Other rules
 - Accounts can't be removed, since the contract's records name who submitted and accepted. They do so
@@ -71,3 +85,7 @@
 - A certificate past the tunnel's quota gets 409, after `nothing_to_certify` and `due_differs`. The
   draft is still given.
 - A `retention` or an `expected_due` that's null counts as left out.
+- `same_design` goes by the names of the outline and the class, and not by their figures. It comes
+  before the refusal for the quota.
+- A reassessed section that fails is a new failure, as if it had been sent. So it can hold a line
+  that was accepted under the old design.
