@@ -193,6 +193,15 @@ test "a section is assessed as it arrives, and its report is kept" with scenario
   })
 }
 
+test "a section that was sent is reassessed from nothing" with scenarios {
+  with_server(() => {
+    site = designed_site()
+    reply = site.add_section(10, wider_by(0))
+    expect reply.json_at("reassessed_from") == "null" and not reply.contains("original")
+    expect rows(site.crew.get("{site.path}/sections"), "items", ["reassessed_from"]) == ["null"]
+  })
+}
+
 test "a section with a wide gap is kept, and fails" with scenarios {
   with_server(() => {
     reply = designed_site().add_section(10, rectangle(-4000, 0, 4000, 6000))

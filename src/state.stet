@@ -52,9 +52,18 @@ pub data Section {
   faults: List<Fault>,
   areas: Quantities<Area>,
   submitted: Signature,
+
+  // Both are none for a section that was sent. They differ once one is reassessed a second time.
+  reassessed_from: Text? = none,
+  original: Text? = none,  // the section that its points were sent as
 }
 
-pub Section is Json
+pub Section is Json {
+  writes_null = true
+  skip original
+}
+
+pub Section is store.Row
 
 // The bulk of a section, which lists and surveys don't need.
 pub data Measurement { points: Points, findings: Findings }
@@ -186,6 +195,12 @@ pub State is saved_state.Stored {
       are_sections_consistent(before, after),
     )
     proved require kept_sections
+
+    kept_sources = tx.keeps_rule(
+      "a reassessed section has its source's chainage and points, and another design",
+      are_reassessments_faithful(before, after),
+    )
+    proved require kept_sources
 
     kept_surveys = tx.keeps_rule(
       "a survey has its sections' figures and its rock class's price",
@@ -374,6 +389,19 @@ fn are_sections_consistent(before: State, after: State) -> Bool {
         unsealed(after.rock_classes.get((tunnel, section.design.rock_class))) else return false
       assessment.do_faults_fit(section.faults, measurement.findings, class, measurement.points)
     })
+}
+
+fn are_reassessments_faithful(before: State, after: State) -> Bool {
+  after.sections.all_changes(before.sections, ((tunnel, id), _, later) => {
+    section = unsealed(later) else return false
+    source_id = section.reassessed_from else return section.original is none
+    source = unsealed(before.sections.get((tunnel, source_id))) else return false
+    measured = unsealed(before.measurements.get((tunnel, source_id))) else return false
+    section.chainage == source.chainage
+      and unsealed(after.measurements.get((tunnel, id)))?.points == measured.points
+      and section.design != source.design
+      and section.original == (source.original else source_id)
+  })
 }
 
 fn are_surveys_faithful(before: State, after: State) -> Bool {

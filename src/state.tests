@@ -219,6 +219,41 @@ test "a section and its measurement are saved together" {
   }) == faults_rule
 }
 
+// Stores the points of `source`, which were sent as "clear", as a section under another outline.
+fn reassess(edit state: State, source: Str, id: Str, falsify: fn(edit Section)) {
+  var section = unsealed(state.sections.get(("t", source))) else panic("the sample has it")
+  section.design.outline = id
+  section.reassessed_from = source
+  section.original = "clear"
+  falsify(edit section)
+  state.sections.put(("t", id), Private("t", section))
+  state.measurements.put(("t", id), Private("t", clear_measurement()))
+}
+
+fn broken_by_reassessment(source: Str, falsify: fn(edit Section)) -> Text? {
+  var before = sample_state()
+  reassess(edit before, "clear", "second", _ => {})
+  broken_from(before, "cla", state => reassess(edit state, source, "third", falsify))
+}
+
+test "a reassessed section has its source's chainage and points, and another design" {
+  rule = "a reassessed section has its source's chainage and points, and another design"
+  expect broken_by_reassessment(each("clear", "second"), _ => {}) is none
+  expect broken_by_reassessment("clear", it => it.chainage = 10.001) == rule
+  expect broken_by_reassessment("clear", it => it.design.outline = "round") == rule
+  expect broken_by_reassessment("clear", it => it.reassessed_from = "missing") == rule
+  expect broken_by_reassessment("clear", it => it.reassessed_from = none) == rule
+  expect broken_by_reassessment("clear", it => it.original = none) == rule
+  expect broken_by_reassessment("second", it => it.original = "second") == rule
+
+  var other = clear_measurement()
+  other.points.reverse()
+  expect broken_by("cla", state => {
+    reassess(edit state, "clear", "second", _ => {})
+    state.measurements.put(("t", "second"), Private("t", other))
+  }) == rule
+}
+
 fn broken_by_survey(end: Str, falsify: fn(edit Survey)) -> Text? {
   var survey = survey_to(end)
   falsify(edit survey)
