@@ -3,7 +3,7 @@ import json
 import tasks
 import server/access_test { Customer }
 import server/request_search
-import server/scenarios { Reply, TestClient, anonymous, as_user, kill, move_clock, start }
+import server/scenarios { Reply, TestClient, anonymous, as_user, kill, move_clock, start, wait }
 import server/two_worlds
 import ./shapes { measured, rectangle, straight_sided }
 import ./units { Metres, Point }
@@ -981,6 +981,191 @@ test "whatever fails, an issued certificate is kept, and nothing is billed twice
   })
 }
 
+// ## Reassessing
+
+const class_q = `{"name":"Q","underbreak_tolerance":0.02,"overbreak_tolerance":0.05,`
+  + `"pay_limit":0.2,"max_gap":5,"price":150}`
+
+// In class Q, a high roof is paid 90 francs a metre, and a low one 30.
+fn Site.lay_q(self, to: Int = 100) {
+  expect @add_rock_class(class_q).status() == 201
+  expect @add_stretch(0, to, "gallery", "Q").status() == 201
+}
+
+// Lays a gallery of another height, in class A.
+fn Site.lay_roof(self, height: Str) {
+  outline = gallery.replace("gallery", height).replace(`"y":3`, `"y":` + height)
+  expect @add_outline(outline).status() == 201
+  expect @add_stretch(0, 100, height, "A").status() == 201
+}
+
+fn Site.reassess(self, id: Str, body: Str = `{}`) -> Reply {
+  @crew.post("{@path}/sections/{id}/reassess", body)
+}
+
+// Returns the new sections' ids.
+fn Site.reassess_all(self, ids: List<Text>) -> List<Text> {
+  ids.map(id => @reassess(id).text_at("id"))
+}
+
+fn Site.section(self, id: Str) -> Reply { @observer.get("{@path}/sections/{id}") }
+fn Site.sections(self) -> Reply { @observer.get("{@path}/sections") }
+
+test "a stored section is judged again, as a new one" with scenarios {
+  with_server(() => {
+    site = gallery_site()
+    id = site.send(:high, 0)
+    first = site.section(id)
+    expect first.json_at("areas.paid_excess") == "1.000"
+    expect first.json_at("reassessed_from") == "null"
+
+    site.lay_q()
+    _ = site.engineer.put("{site.path}/team/albula-observer", `{"role":"crew"}`)
+    wait(1m)
+    second = Site { ..site, crew: site.observer }.reassess(id)
+    new_id = second.text_at("id")
+    expect second.status() == 201 and new_id != id and second.text_at("reassessed_from") == id
+    for field in ["chainage", "points"] { expect second.json_at(field) == first.json_at(field) }
+    expect second.text_at("design.rock_class") == "Q" and second.json_at("passes") == "true"
+    expect second.json_at("areas")
+      == `{"excavated":13.000,"underbreak":0.000,`
+        + `"tolerated_excess":0.200,"paid_excess":0.600,"unpaid_excess":0.200}`
+    expect second.text_at("submitted.by") == log_in_reply("albula-observer").text_at("id")
+    expect second.text_at("submitted.at") > first.text_at("submitted.at")
+    expect rows(site.sections(), "items", ["id", "reassessed_from"])
+      == ["{id} null", "{new_id} {id}"]
+    expect site.section(id).body == first.body
+
+    kill()
+    start([])
+    expect site.section(id).body == first.body and site.section(new_id).body == second.body
+  })
+}
+
+test "only the crew reassesses, and only under another design" with scenarios {
+  with_server(() => {
+    (site, rival) = (gallery_site(), gallery_site("rival"))
+    id = site.send(:high, 0)
+    for (client, status) in [(site.engineer, 403), (site.observer, 403), (rival.crew, 404)] {
+      expect Site { ..site, crew: client }.reassess(id).status() == status
+    }
+
+    expect site.reassess(rival.send(:high, 0)).status() == 404
+    for body in [`{"side":"left"}`, `{"side":null}`, `{"chainage":1}`, ""] {
+      expect site.reassess(id, body).status() == 400
+    }
+
+    expect conflict(site.reassess(id)) == "same_design"
+    _ = site.add_stretch(0, 100, "gallery", "A")
+    expect conflict(site.reassess(id)) == "same_design"
+    expect site.sections().int_at("items.size") == 1
+
+    _ = site.add_stretch(0, 100, "gallery", "B")
+    expect site.reassess(id).status() == 201
+  })
+}
+
+test "a survey whose design was replaced is made again from its stored sections" with scenarios {
+  with_server(() => {
+    site = gallery_site()
+    highs = site.send_pair(:high, 0, 4)
+    _ = site.add_survey(highs)
+    site.lay_q()
+    expect conflict(site.accept(1)) == "design_differs"
+    expect site.put_forward(site.reassess_all(highs)).int_at("number") == 2
+    expect site.amount() == "360.00"
+  })
+}
+
+test "a certified length is priced again only once its new survey is accepted" with scenarios {
+  with_server(() => {
+    site = gallery_site()
+    highs = site.send_pair(:high, 0, 4)
+    _ = site.put_forward(highs)
+    expect site.issue().json_at("due") == "400.00"
+    owed = site.statement().body
+
+    site.lay_q(to: 4)
+    first = site.reassess(highs[0])
+    expect conflict(site.reassess(highs[1])) == "same_design"
+    last = site.reassess(highs[1], `{"side":"before"}`)
+    expect last.status() == 201 and last.text_at("design.rock_class") == "Q"
+    expect site.statement().body == owed and site.amount() == "400.00"
+
+    expect site.put_forward([first.text_at("id"), last.text_at("id")]).status() == 200
+    reply = site.issue()
+    expect entries(reply) == ["lines 0-4 of 2 (360.00)", "taken_back 0-4 of 1 (400.00)"]
+    expect reply.json_at("due") == "-40.00"
+  })
+}
+
+test "points that passed can fail under a higher outline" with scenarios {
+  with_server(() => {
+    site = gallery_site()
+    id = site.send(:low, 2)
+    expect site.section(id).json_at("passes") == "true"
+    site.lay_roof("3.2")
+    reply = site.reassess(id)
+    expect reply.status() == 201 and reply.json_at("faults") == `["rock_intrudes"]`
+    expect reply.json_at("areas")
+      == `{"excavated":12.400,"underbreak":0.400,`
+        + `"tolerated_excess":0.000,"paid_excess":0.000,"unpaid_excess":0.000}`
+  })
+}
+
+test "points that passed can be too far apart for another class" with scenarios {
+  with_server(() => {
+    site = gallery_site()
+    id = site.send(:high, 2)
+    expect site.section(id).json_at("passes") == "true"
+    _ = site.add_rock_class(class_a.replace("A", "C").replace(`"max_gap":5`, `"max_gap":3.5`))
+    _ = site.add_stretch(0, 100, "gallery", "C")
+    reply = site.reassess(id)
+    expect reply.status() == 201 and reply.json_at("faults") == `["gap_too_wide"]`
+    expect rows(reply, "wide_gaps", ["from.y", "to.y"]) == ["0.000 0.000", "3.250 3.250"]
+  })
+}
+
+test "a reassessed section reads as its points would if they were sent now" with scenarios {
+  with_server(() => {
+    site = gallery_site()
+    ids = Roof.all.map(roof => site.send(roof, 2))
+    site.lay_q()
+    if each(true, false) { site.lay_roof(each("2.8", "3.2")) }
+    for i, roof in Roof.all {
+      (reassessed, sent) = (site.reassess(ids[i]), site.section(site.send(roof, 2)))
+      var expected = sent.body
+      for field in ["id", "submitted", "reassessed_from"] {
+        expected = expected.replace(sent.json_at(field), reassessed.json_at(field))
+      }
+
+      expect reassessed.body == expected
+    }
+  })
+}
+
+test "a retry gets the first reassessment, even once the design has gone back" with scenarios {
+  with_server(() => {
+    site = gallery_site()
+    id = site.send(:high, 0)
+    site.lay_q()
+    retrying = Site { ..site, crew: site.crew.with_header("idempotency-key", "again") }
+    second = retrying.reassess(id)
+    expect second.status() == 201 and retrying.reassess(id).body == second.body
+
+    _ = site.add_stretch(0, 100, "gallery", "A")
+    expect retrying.reassess(id).body == second.body
+    third = site.reassess(second.text_at("id"))
+    expect third.text_at("design.rock_class") == "A"
+    expect third.json_at("areas.paid_excess") == "1.000"
+    expect third.text_at("reassessed_from") == second.text_at("id")
+    expect site.sections().int_at("items.size") == 3
+
+    _ = site.engineer.delete("{site.path}/team/albula-crew")
+    expect retrying.reassess(id).status() == 404
+  })
+}
+
 // ## Any history, against a plain list of metres
 
 // How far the left wall is in and the right wall is out, in a duct that's 1 m wide and 1 m high. So
@@ -1197,10 +1382,14 @@ fn set_up_customer(name: Str) -> Customer {
   _ = site.add_stretch(0, 100, "{name} box", "{name} III")
   _ = site.accept(site.survey(0, 10, 300))
   _ = site.survey(5, 15, 200)
+  outdated = site.section_id(50, 200)
+  _ = site.add_stretch(40, 60, "{name} round", "{name} III")
+  _ = site.reassess(outdated)
   _ = site.issue(`{"from":1,"to":8,"retention":10,"expected_due":1512}`)
   spare = sign_up("{name}-spare")
   _ = engineer.put("{path}/team/{name}-spare", `{"role":"engineer"}`)
-  submissions = "/tunnels/:tunnel/sections /tunnels/:tunnel/surveys"
+  submissions =
+    "/tunnels/:tunnel/sections /tunnels/:tunnel/sections/:id/reassess" + " /tunnels/:tunnel/surveys"
   Customer {
     people: [engineer, crew, observer],
     staff: [log_in("admin")],

@@ -1,15 +1,17 @@
 // The crew's measured sections. Each is assessed once, as it arrives, and never changes.
+// Reassessing one makes another, with the same points.
 import error
 import format
 import json { Json }
 import server/http { Created, Reply, Request, Response, SignedIn }
 import server/private_rows { Private }
+import server/saved_state { Tx }
 import server/verbs { Verbs }
-import ./access
+import ./access { Viewer }
 import ./assessment { Assessed, Assessment, Findings, Points, Unusable }
-import ./layout { Side }
+import ./layout { Side, Terms }
 import ./paging { Listing, PageSize, listing }
-import ./state { database, Measurement, Section, Signature }
+import ./state { database, Design, Measurement, Section, Signature, State }
 import ./units { Chainage, first_chainage, last_chainage }
 
 pub fn add_routes(edit router: http.Router<Text>) {
@@ -17,6 +19,7 @@ pub fn add_routes(edit router: http.Router<Text>) {
   router.read("GET /tunnels/:tunnel/sections/:id", show)
   router.with(http.Options { max_body: 1 << 20 }, group => {
     group.write("POST /tunnels/:tunnel/sections", submit)
+    group.write("POST /tunnels/:tunnel/sections/:id/reassess", reassess)
   })
 }
 
@@ -43,31 +46,92 @@ fn report(id: Str, section: Section, measurement: Measurement) -> Report {
 data NewSection is Json { chainage: Chainage, side: Side = :after, points: Points }
 
 fn submit(caller: SignedIn<Text>, request: Request, tunnel: Str, new: NewSection) -> Response {
-  // The design may move before the section is saved. That does no harm: the section names the terms
-  // that it was judged by, and a survey checks that they still apply.
   terms = database.read(request, state => {
-    viewer = access.viewer(state, caller, tunnel, :submit)
-    design = layout.design_at(state, viewer, new.chainage, new.side)
-      else fail error.conflict("no stretch has that chainage", code: "no_design")
-    layout.terms(state, viewer, design)
+    terms_at(state, access.viewer(state, caller, tunnel, :submit), new.chainage, new.side)
   })
 
-  assessed = request.compute(() => {
-    Assessed(terms.drawing, terms.class, new.points) catch unusable { fail refusal(unusable) }
-  })
-
+  assessed = assess(request, terms, new.points)
   database.write(request, caller, (state, tx) => {
     viewer = access.writer(state, tx, tunnel, :submit)
-    stored = layout.terms(state, viewer, terms.design)  // A proof can't use the earlier read.
-    Assessment { faults, areas, findings } = assessed.under(stored.drawing, stored.class)
-    id = tx.new_id()
-    submitted = Signature { by: tx.user_id, at: tx.now }
-    section = Section { chainage: new.chainage, design: terms.design, faults, areas, submitted }
-    measurement = Measurement { points: assessed.points, findings }
-    state.sections.insert((tunnel, id), Private(tunnel, section))
-    state.measurements.insert((tunnel, id), Private(tunnel, measurement))
-    Created(report(id, section, measurement)).respond()
+    (section, measurement) = rows_for(state, tx, viewer, new.chainage, terms.design, assessed)
+    save(edit state, tunnel, tx.new_id(), section, measurement)
   })
+}
+
+data Reassessment is Json { side: Side = :after }
+
+fn reassess(
+  caller: SignedIn<Text>,
+  request: Request,
+  tunnel: Str,
+  id: Str,
+  wanted: Reassessment,
+) -> Response {
+  (terms, points) = database.read(request, state => {
+    viewer = access.viewer(state, caller, tunnel, :submit)
+    (source, measured) = find(state, viewer, id)
+    (terms_at(state, viewer, source.chainage, wanted.side), measured.points)
+  })
+
+  assessed = assess(request, terms, points)
+  database.write(request, caller, (state, tx) => {
+    viewer = access.writer(state, tx, tunnel, :submit)
+    (source, measured) = find(state, viewer, id)
+    if measured.points != assessed.points { panic("a section's points never change") }
+
+    // Refusing this any earlier would keep a retry from its first reply, if the design went back.
+    if terms.design == source.design {
+      fail error.conflict(
+        "the section already has the outline and rock class that apply",
+        code: "same_design",
+      )
+    }
+
+    (judged, measurement) = rows_for(state, tx, viewer, source.chainage, terms.design, assessed)
+    section = Section { ..judged, reassessed_from: id, original: source.original else id }
+    save(edit state, tunnel, tx.new_id(), section, measurement)
+  })
+}
+
+// The design may move before the section is saved. That does no harm: the section names the terms
+// that it was judged by, and a survey checks that they still apply.
+fn terms_at(state: State, viewer: Viewer, chainage: Chainage, side: Side) -> Terms {
+  design = layout.design_at(state, viewer, chainage, side)
+    else fail error.conflict("no stretch has that chainage", code: "no_design")
+  layout.terms(state, viewer, design)
+}
+
+fn assess(request: Request, terms: Terms, points: Points) -> Assessed {
+  request.compute(() => {
+    Assessed(terms.drawing, terms.class, points) catch unusable { fail refusal(unusable) }
+  })
+}
+
+fn rows_for(
+  state: State,
+  tx: Tx,
+  viewer: Viewer,
+  chainage: Chainage,
+  design: Design,
+  assessed: Assessed,
+) -> (Section, Measurement) {
+  stored = layout.terms(state, viewer, design)  // A proof can't use the earlier read.
+  Assessment { faults, areas, findings } = assessed.under(stored.drawing, stored.class)
+  submitted = Signature { by: tx.user_id, at: tx.now }
+  section = Section { chainage, design, faults, areas, submitted }
+  (section, Measurement { points: assessed.points, findings })
+}
+
+fn save(
+  edit state: State,
+  tunnel: Str,
+  id: Str,
+  section: Section,
+  measurement: Measurement,
+) -> Response {
+  state.sections.insert((tunnel, id), Private(tunnel, section))
+  state.measurements.insert((tunnel, id), Private(tunnel, measurement))
+  Created(report(id, section, measurement)).respond()
 }
 
 fn refusal(unusable: Unusable) -> error.Error {
@@ -79,12 +143,16 @@ fn refusal(unusable: Unusable) -> error.Error {
   error.bad_request(reason, code: "{unusable}")
 }
 
+fn find(state: State, viewer: Viewer, id: Str) -> (Section, Measurement) {
+  key = (viewer.tunnel(), id)
+  section = viewer.open(error.found(state.sections.get(key)))
+  (section, viewer.open(state.measurements.get(key) else panic("it's saved with its section")))
+}
+
 fn show(caller: SignedIn<Text>, request: Request, tunnel: Str, id: Str) -> Report {
   database.read(request, state => {
-    viewer = access.viewer(state, caller, tunnel)
-    section = viewer.open(error.found(state.sections.get((tunnel, id))))
-    measurement = state.measurements.get((tunnel, id)) else panic("it's saved with its section")
-    report(id, section, viewer.open(measurement))
+    (section, measurement) = find(state, access.viewer(state, caller, tunnel), id)
+    report(id, section, measurement)
   })
 }
 
