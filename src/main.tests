@@ -922,6 +922,11 @@ test "a failure where two lines meet holds only the one that didn't measure it a
     _ = site.send(:tight, 6)
     site.dig(:low, 6, 8)
     expect entries(site.draft()) == ["lines 6-8 of 2 (80.00)", "held 4-6 of 1 (200.00)"]
+
+    // A survey of the held line that ends on the newer section frees it.
+    ends = [1, 2].map(number => site.read_survey(number).text_at("stations.0.section"))
+    expect site.put_forward(ends).status() == 200
+    expect entries(site.draft()) == ["lines 4-6 of 3 (140.00)", "lines 6-8 of 2 (80.00)"]
   })
 }
 
@@ -1163,6 +1168,83 @@ test "a retry gets the first reassessment, even once the design has gone back" w
 
     _ = site.engineer.delete("{site.path}/team/albula-crew")
     expect retrying.reassess(id).status() == 404
+  })
+}
+
+test "old points don't clear a later failure, however often they're reassessed" with scenarios {
+  with_server(() => {
+    site = gallery_site()
+    var highs = site.send_pair(:high, 0, 4) + [site.send(:high, each<Metres>(2, 2.5))]
+    tight = site.send(:tight, 2)
+    for class in ["B", "A"] {
+      _ = site.add_stretch(0, 100, "gallery", class)
+      highs = site.reassess_all(highs)
+      submitted = site.add_survey(highs)
+      expect conflict(site.accept(submitted.int_at("number"))) == "unresolved_failures"
+      expect listed(submitted, "unresolved_failures") == [tight]
+      expect not submitted.contains("original")
+    }
+  })
+}
+
+test "a failure stays cleared when the points that cleared it are reassessed" with scenarios {
+  with_server(() => {
+    site = gallery_site()
+    tight = site.send(:tight, each<Metres>(2, 4))
+    highs: List<Text> = [site.send(:high, 0), site.send(:high, 2), site.send(:high, 4)]
+    site.lay_q()
+    if each(true, false) { expect site.reassess(tight).json_at("passes") == "false" }
+    expect site.put_forward(site.reassess_all(highs)).status() == 200
+  })
+}
+
+test "failed points that pass under the new design clear their own failure" with scenarios {
+  with_server(() => {
+    site = gallery_site()
+    highs = site.send_pair(:high, 0, 4)
+    tight = site.send(:tight, 2)
+    site.lay_roof("2.8")
+    ends = site.reassess_all(highs)
+    expect conflict(site.put_forward(ends)) == "unresolved_failures"
+    expect site.put_forward(ends + site.reassess_all([tight])).status() == 200
+  })
+}
+
+test "a change of design doesn't take old points past a failure at their end" with scenarios {
+  with_server(() => {
+    site = gallery_site()
+    highs = site.send_pair(:high, 0, 4)
+    tight = site.send(:tight, each<Metres>(0, 4))
+    site.lay_q(to: each(4, 100))
+    _ = site.add_survey(highs.map(id => site.reassess(id, `{"side":"before"}`).text_at("id")))
+    expect conflict(site.accept(1)) == "unresolved_failures"
+    expect listed(site.read_survey(1), "unresolved_failures") == [tight]
+  })
+}
+
+test "a neighbour's later failure doesn't count against a reassessed end" with scenarios {
+  with_server(() => {
+    site = gallery_site()
+    highs = site.send_pair(:high, 0, 4)
+    site.lay_q(to: 4)
+    ends = highs.map(id => site.reassess(id, `{"side":"before"}`).text_at("id"))
+    _ = site.send(:tight, 4)
+    expect site.put_forward(ends).status() == 200
+  })
+}
+
+test "a failure that reassessing finds holds a line, and old points don't free it" with scenarios {
+  with_server(() => {
+    site = gallery_site()
+    older = site.send(:high, 2.2)
+    (first, low, last) = (site.send(:high, 0), site.send(:low, 2), site.send(:high, 4))
+    _ = site.put_forward([first, low, last])
+    owed = site.statement().body
+    site.lay_roof("3.2")
+    failure = site.reassess(low).text_at("id")
+    expect site.statement().body == owed and entries(site.draft()) == ["held 0-4 of 1 (280.00)"]
+    submitted = site.add_survey(site.reassess_all([first, older, last]))
+    expect listed(submitted, "unresolved_failures") == [failure]
   })
 }
 

@@ -1,7 +1,8 @@
 // The sections that a survey leaves out, and that keep it from being accepted.
 //
 // One section is newer than another if its id is greater. `tx.new_id` keeps that order even if the
-// clock goes back, which a section's time doesn't.
+// clock goes back, which a section's time doesn't. A reassessed section is new but its points
+// aren't, so the ids that points were sent as are compared too.
 import server/private_rows { Private }
 import server/store
 import ./access { Viewer }
@@ -104,18 +105,28 @@ fn is_unresolved(survey: Survey, id: Str, section: Section) -> Bool {
     survey.from() <= section.chainage <= survey.to()
   } else {
     survey.from() < section.chainage < survey.to()
+      or was_reassessed_past(survey.stations[0], id, section)
+      or was_reassessed_past(survey.stations[survey.stations.size - 1], id, section)
   }
 
   is_along and not survey.stations.any(station => {
-    (station.chainage - section.chainage).abs() <= remeasuring_distance and station.section > id
+    (station.chainage - section.chainage).abs() <= remeasuring_distance
+      and station.section > id
+      and station.sent_as() >= (section.original else id)
   })
+}
+
+// If a section came between the sending of an end's points and their reassessing, its design may
+// differ only because the design has changed since.
+fn was_reassessed_past(end: Station, id: Str, section: Section) -> Bool {
+  end.chainage == section.chainage and end.sent_as() < id < end.section
 }
 
 pub spec fn is_unresolved_failure(state: State, tunnel: Str, survey: Survey, id: Str) -> Bool {
   section = invariants.opened(state.sections.row((tunnel, id))) else return false
-  invariants.is_failure_along(survey, section)
+  invariants.is_failure_along(survey, id, section)
     and not survey.failing_sections.has(id)
-    and not invariants.is_measured_again(survey, id, section.chainage)
+    and not invariants.is_measured_again(survey, id, section)
 }
 
 // ## Dropped sections

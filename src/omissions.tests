@@ -10,7 +10,9 @@ import ./state { Design, Signature }
 const last_step = 8
 
 type Terms = usual | other_outline | other_class
-data Sent { step: Int, is_failed: Bool, terms: Terms }
+
+// One that was reassessed has the place of its `source`.
+data Sent { step: Int, is_failed: Bool, terms: Terms, source: Int? = none }
 
 // Sections are by their place in `World.sent`, in order along the tunnel.
 data Run { sections: List<Int>, is_accepted: Bool }
@@ -18,6 +20,11 @@ data Run { sections: List<Int>, is_accepted: Bool }
 data World { sent: List<Sent>, runs: List<Run> }
 
 fn World.step(self, section: Int) -> Int { @sent[section].step }
+
+// The section that its points came with.
+fn World.original(self, section: Int) -> Int {
+  @original(@sent[section].source else return section)
+}
 
 fn World.covers(self, run: Run, step: Int) -> Bool {
   @step(run.sections[0]) <= step < @step(run.sections[run.sections.size - 1])
@@ -30,9 +37,13 @@ fn World.in_order(self, is_listed: fn(Int) -> Bool) -> List<Int> {
 fn World.unresolved_failures(self, run: Run) -> List<Int> {
   (from, to) = (@step(run.sections[0]), @step(run.sections[run.sections.size - 1]))
   @in_order(section => {
-    Sent { step, is_failed, terms } = @sent[section]
-    is_excepted = (step == from or step == to) and terms is not :usual
-    is_measured_again = run.sections.any(it => it > section and (@step(it) - step).abs() <= 2)
+    Sent { step, is_failed, terms, .. } = @sent[section]
+    came_between = run.sections.any(it => @step(it) == step and @original(it) < section < it)
+    is_excepted = (step == from or step == to) and terms is not :usual and not came_between
+    is_measured_again = run.sections.any(it => {
+      it > section and @original(it) >= @original(section) and (@step(it) - step).abs() <= 2
+    })
+
     is_failed
       and not run.sections.has(section)
       and from <= step <= to
@@ -71,7 +82,7 @@ fn World.dropped_sections(self, index: Int) -> List<Int> {
 // Its surveys are accepted whatever they leave out, as they may be in older data.
 fn World.drawn(seed: Int) -> World {
   var rng = random.new(seed)
-  sent = List.filled_by(16, _ => {
+  var sent = List.filled_by(16, _ => {
     terms: Terms = match rng.below(8) {
       0 => :other_outline
       1 => :other_class
@@ -80,6 +91,14 @@ fn World.drawn(seed: Int) -> World {
 
     Sent { step: rng.below(last_step + 1), is_failed: rng.below(3) == 0, terms }
   })
+
+  // From none of them to about half are reassessed.
+  for _ in 0..rng.below(12) {
+    later = 1 + rng.below(sent.size - 1)
+    sent[later].source = rng.below(later)
+  }
+
+  for i in 0..sent.size { sent[i].step = sent[sent[i].source else continue].step }
 
   var runs = List<Run>()
   for _ in 0..8 {
@@ -98,6 +117,10 @@ fn World.drawn(seed: Int) -> World {
 fn id_of(section: Int) -> Text { section.zero_pad(32) }
 fn World.chainage(self, section: Int) -> Chainage { Metres.units(250 * @step(section) - 1000) }
 
+fn World.original_id(self, section: Int) -> Text? {
+  @sent[section].source.map(source => id_of(@original(source)))
+}
+
 table design_of(terms: Terms) -> Design {
   :usual         => Design { outline: "round", rock_class: "III" }
   :other_outline => Design { outline: "box", rock_class: "III" }
@@ -114,6 +137,7 @@ fn World.survey(self, run: Run) -> Survey {
       section: id_of(it),
       chainage: @chainage(it),
       areas: paying(1),
+      original: @original_id(it),
     }),
     failing_sections: run.sections.filter(it => @sent[it].is_failed).map(id_of),
     submitted: signature,
@@ -130,6 +154,8 @@ fn World.stored(self) -> State {
       faults: if sent.is_failed { [:rock_intrudes] } else { [] },
       areas: paying(1),
       submitted: signature,
+      reassessed_from: sent.source.map(id_of),
+      original: @original_id(i),
     }
 
     // The tunnels on either side of it in the index have a failure at the same place.

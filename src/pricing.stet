@@ -4,14 +4,24 @@
 // A length's volume or amount is the difference between two running totals, each of which is
 // rounded. So however a survey is cut up, by later surveys or by a reader, its parts add up
 // exactly.
+import bytes { Bytes }
 import json { Json }
 import ./areas { Quantities }
 import ./rock_class { Price }
 import ./units { Area, Chainage, CubicMetres, Francs }
 
-// One of a survey's sections.
-pub data Station { section: Text, chainage: Chainage, areas: Quantities<Area> }
-pub Station is Json
+// One of a survey's sections. If it was reassessed, its points were first sent as `original`.
+pub data Station {
+  section: Text,
+  chainage: Chainage,
+  areas: Quantities<Area>,
+  original: Text? = none,
+}
+
+pub Station is Json { skip original }
+pub Station is Bytes
+
+pub fn Station.sent_as(self) -> Str { @original else @section }
 
 pub const max_stations = 200
 

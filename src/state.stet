@@ -423,6 +423,7 @@ pub fn Survey.is_station_backed(self, station: Station, sections: Sections, tunn
   section = unsealed(sections.get((tunnel, station.section))) else return false
   station.chainage == section.chainage
     and station.areas == section.areas
+    and station.original == section.original
     and @design == section.design
     and @failing_sections.has(station.section) == not section.faults.is_empty()
 }

@@ -269,6 +269,7 @@ test "a survey has its sections' figures and its rock class's price" {
   expect broken_by_survey("clear", survey => survey.design.rock_class = "IV") == rule
   expect broken_by_survey("clear", survey => survey.stations[1].chainage = 10.001) == rule
   expect broken_by_survey("clear", survey => survey.stations[0].areas = paying(1.001)) == rule
+  expect broken_by_survey("clear", survey => survey.stations[1].original = "start") == rule
   expect broken_by_survey("tight", survey => survey.failing_sections = []) == rule
   expect broken_by_survey("clear", survey => survey.failing_sections = ["clear"]) == rule
   expect broken_by_survey("clear", survey => survey.failing_sections = ["tight"]) == rule

@@ -118,7 +118,12 @@ fn survey_of(state: State, viewer: Viewer, ids: SectionIds, submitted: Signature
 
   sections.sort_by_int(((_, section)) => section.chainage.units)
   stations = Stations.of(sections.map(((id, section)) => {
-    Station { section: id, chainage: section.chainage, areas: section.areas }
+    Station {
+      section: id,
+      chainage: section.chainage,
+      areas: section.areas,
+      original: section.original,
+    }
   })) else fail error.bad_request("two sections have the same chainage", code: "same_chainage")
 
   design = sections[0].1.design
