@@ -241,21 +241,25 @@ pub spec fn bounds_span_at(stations: [Station], station: Station, place: Chainag
 }
 
 // Whether one of the `paid` stations is among the `new` ones, or is replaced by the nearest of
-// them.
+// them. That has to be newer, and have either its points or newer ones that weren't paid.
 pub spec fn is_kept(station: Station, paid: [Station], new: [Station]) -> Bool {
   (any same in new { same.section == station.section }) or any nearest in new {
     is_nearest(nearest, new, station.chainage)
       and nearest.section > station.section
-      and every other in paid { other.section != nearest.section }
+      and (sent_as(nearest) == sent_as(station)
+        or (sent_as(nearest) > sent_as(station)
+          and every other in paid { sent_as(other) != sent_as(nearest) }))
   }
 }
 
-// Of two that are as near, that's the newer.
+// Of two that are as near, that's the one with the newer points.
 pub spec fn is_nearest(nearest: Station, stations: [Station], place: Chainage) -> Bool {
   distance = (nearest.chainage.units - place.units).abs()
   every other in stations {
     other_distance = (other.chainage.units - place.units).abs()
-    distance < other_distance or (distance == other_distance and nearest.section >= other.section)
+    is_newer = sent_as(nearest) > sent_as(other)
+      or (sent_as(nearest) == sent_as(other) and nearest.section >= other.section)
+    distance < other_distance or (distance == other_distance and is_newer)
   }
 }
 

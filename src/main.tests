@@ -1248,6 +1248,54 @@ test "a failure that reassessing finds holds a line, and old points don't free i
   })
 }
 
+test "figures that were replaced don't come back by being reassessed" with scenarios {
+  with_server(() => {
+    site = gallery_site()
+    var highs = site.send_pair(:high, 0, 4)
+    _ = site.put_forward(highs)
+    lows = site.send_pair(:low, 0, 4)
+    _ = site.put_forward(lows)
+    for class in ["B", "A"] {
+      _ = site.add_stretch(0, 100, "gallery", class)
+      highs = site.reassess_all(highs)
+      expect site.dropped_by(highs) == lows
+    }
+
+    // Nor once the paid sections are reassessed ones too.
+    site.lay_q()
+    paid = site.reassess_all(lows)
+    expect site.put_forward(paid).status() == 200 and site.amount() == "120.00"
+    expect site.dropped_by(site.reassess_all(highs)) == paid
+  })
+}
+
+test "a paid section isn't replaced by reassessing its neighbours" with scenarios {
+  with_server(() => {
+    site = gallery_site()
+    low = site.send(:low, 2)
+    highs = site.send_pair(:high, 0, 4)
+    _ = site.put_forward(highs + [low])
+    site.lay_q()
+    ends = site.reassess_all(highs)
+    expect site.dropped_by(ends) == [low]
+    expect site.put_forward(ends + site.reassess_all([low])).status() == 200
+    expect site.amount() == "240.00"
+  })
+}
+
+test "newer points replace a paid section, whenever they or their neighbours are reassessed"
+    with scenarios {
+  with_server(() => {
+    site = gallery_site()
+    (first, low, last) = (site.send(:high, 0), site.send(:low, 2), site.send(:high, 4))
+    _ = site.put_forward([first, low, last])
+    newer = site.send(:high, 4)
+    site.lay_q()
+    expect site.put_forward(site.reassess_all([newer, first])).status() == 200
+    expect site.amount() == "360.00"
+  })
+}
+
 // ## Any history, against a plain list of metres
 
 // How far the left wall is in and the right wall is out, in a duct that's 1 m wide and 1 m high. So

@@ -217,18 +217,20 @@ fn dropped_along(piece: Piece, paid: Stations, new: Stations) -> List<Omission> 
 fn is_dropped(station: Station, paid: Stations, new: Stations) -> Bool {
   claim result == not invariants.is_kept(station, paid, new)
 
-  if has_section(new, station.section) { return false }
-  replacement = nearest(new, station.chainage).section
-  replacement <= station.section or has_section(paid, replacement)
+  if new.any(it => it.section == station.section) { return false }
+  replacement = nearest(new, station.chainage)
+  if replacement.section <= station.section { return true }
+
+  points = replacement.sent_as()
+  if points == station.sent_as() { return false }  // It's the same section, reassessed.
+  points < station.sent_as() or paid.any(it => it.sent_as() == points)
 }
 
-fn has_section(stations: Stations, id: Str) -> Bool { stations.any(it => it.section == id) }
-
-// Of two that are as near, this is the newer.
+// Of two that are as near, this is the one with the newer points.
 fn nearest(stations: Stations, place: Chainage) -> read Station {
   claim stations.has(result) and invariants.is_nearest(result, stations, place)
 
-  stations.max_by(it => (-(it.chainage - place).abs(), it.section[..]))
+  stations.max_by(it => (-(it.chainage - place).abs(), it.sent_as(), it.section[..]))
     else panic("there are at least two")
 }
 

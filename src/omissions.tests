@@ -55,7 +55,10 @@ fn World.unresolved_failures(self, run: Run) -> List<Int> {
 fn World.is_replaced(self, section: Int, run: Run, other: Run) -> Bool {
   for distance in 0..=last_step {
     as_near = run.sections.filter(it => (@step(it) - @step(section)).abs() == distance)
-    if as_near.max() is some(newest) { return newest > section and not other.sections.has(newest) }
+    newest = as_near.max_by(it => @original(it)) else continue
+    (points, replaced) = (@original(newest), @original(section))
+    is_in_other = other.sections.any(it => @original(it) == points)
+    return newest > section and (points == replaced or (points > replaced and not is_in_other))
   }
 
   panic("a run has sections")
