@@ -1171,6 +1171,39 @@ test "a retry gets the first reassessment, even once the design has gone back" w
   })
 }
 
+test "a section that's reassessed as the design moves is judged by the class it names"
+    with scenarios {
+  set_time_limit(120s)
+  with_server(() => {
+    site = gallery_site()
+    id = site.send(:high, 0)
+    site.lay_q()
+    replies = simulate(only: [], () => tasks.map([true, false, true], is_crew => {
+      if is_crew { site.reassess(id) } else { site.add_stretch(0, 100, "gallery", "B") }
+    }))
+
+    expect replies.all(it => it.status() == 201)
+    judged = rows(site.sections(), "items", ["design.rock_class", "areas.paid_excess"])
+    expect judged.size == 3 and judged[1..].all(it => it == "Q 0.600" or it == "B 1.000")
+  })
+}
+
+test "whatever fails, a reassessment that's retried is stored once" with scenarios {
+  set_time_limit(120s)
+  with_server(() => {
+    site = gallery_site()
+    id = site.send(:high, 0)
+    site.lay_q()
+    retrying = Site { ..site, crew: site.crew.with_header("idempotency-key", "again") }
+    replies = simulate(() => tasks.map([1, 2], _ => retrying.reassess(id)))
+
+    last = retrying.reassess(id)
+    expect replies.filter(it => it.end is :status(201)).all(it => it.body == last.body)
+    expect site.section(last.text_at("id")).body == last.body
+    expect rows(site.sections(), "items", ["reassessed_from"]) == ["null", id]
+  })
+}
+
 test "old points don't clear a later failure, however often they're reassessed" with scenarios {
   with_server(() => {
     site = gallery_site()

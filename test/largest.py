@@ -78,6 +78,9 @@ class Tunnel:
         body = {"chainage": chainage, "points": points}
         return call(self.crew, "POST", f"{self.path}/sections", body, label)
 
+    def reassess(self, section, label=None):
+        return call(self.crew, "POST", f"{self.path}/sections/{section}/reassess", {}, label)
+
     def accept(self, sections, label=None):
         survey = call(self.crew, "POST", f"{self.path}/surveys", {"sections": sections}, label)
         call(self.engineer, "POST", f"{self.path}/surveys/{survey['number']}/accept")
@@ -99,6 +102,12 @@ def largest_section(tunnel):
     report = tunnel.section(-15, star, "largest section")
     assert report["passes"] and len(report["offsets"]) == 5000
     assert abs(report["areas"]["excavated"] - math.pi * 49.9**2) < 0.1
+
+    tunnel.design("wider", scallops(48.5, 1.45, 100), -20, -10, [0.1, 5, 5])
+    reassessed = tunnel.reassess(report["id"], "largest reassessment")
+    sent = tunnel.section(-15, star)
+    assert reassessed["reassessed_from"] == report["id"] and reassessed["areas"] != report["areas"]
+    assert {**reassessed, **{key: sent[key] for key in ("id", "submitted", "reassessed_from")}} == sent
 
 
 def longest_survey(tunnel):
@@ -123,7 +132,15 @@ def many_omissions(tunnel):
     assert survey["unresolved_failures"] == failures and survey["dropped_sections"] == new
 
     # Each failure is within 0.5 m of one of these.
-    tunnel.accept([tunnel.section(2000 + at, ring(0.3, 8))["id"] for at in range(200)])
+    newest = [tunnel.section(2000 + at, ring(0.3, 8))["id"] for at in range(200)]
+    tunnel.accept(newest)
+
+    # Reassessing doesn't make the old sections new, or the newest ones old.
+    tunnel.design("revised", scallops(0.2, 0, 2), 2000, 3000, [0.02, 0.05, 0.3])
+    old = [tunnel.reassess(section)["id"] for section in old]
+    survey = call(tunnel.crew, "POST", f"{tunnel.path}/surveys", {"sections": old}, "reassessed")
+    assert survey["unresolved_failures"] == failures and survey["dropped_sections"] == newest
+    tunnel.accept([tunnel.reassess(section)["id"] for section in newest])
 
 
 def with_largest_inputs():
