@@ -59,6 +59,17 @@ spec fn is_assessed(state: State, tunnel: Str, id: Str) -> Bool {
   assessment.is_assessment_of(given, drawing, class, measurement.points)
 }
 
+// Whether a change that adds a section leaves alone all that the statement is made from.
+pub spec fn is_pay_kept_by_new_sections(before: State, after: State) -> Bool {
+  every tunnel: Text, id: Text {
+    if before.sections.row((tunnel, id)) is none and after.sections.row((tunnel, id)) is not none {
+      identical(after.surveys, before.surveys)
+        and identical(after.acceptances, before.acceptances)
+        and identical(after.ledgers, before.ledgers)
+    }
+  }
+}
+
 // ## Surveys
 
 // Every survey still has its sections' figures and verdicts, and its rock class's price.

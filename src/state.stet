@@ -276,6 +276,7 @@ pub State is saved_state.Stored {
 
     if not tx.skips_proof {
       proved require invariants.are_new_sections_assessed(before, after)
+      proved require invariants.is_pay_kept_by_new_sections(before, after)
       proved require invariants.are_new_acceptances_designed(before, after)
       proved require invariants.are_paid_sections_kept(before, after)
       proved require if invariants.hold(before) { invariants.hold(after) }
