@@ -13,8 +13,8 @@ the decisions that the brief left open.
 
 It listens on `HOST` and `PORT` (127.0.0.1:8080), and keeps its data in the folder `DATA` (data/).
 It reserves up to 350 MB there. Set `HOSTS` to the names that it's reached by. If the folder is from
-a build that had no certificates, back it up first, since that build can't open it once it has one,
-or at all if it kept its rows in memory. Then, in another shell:
+an earlier build, back it up first. That build can't open it once it has something new to it, such as
+a reassessed section, or at all if it kept its rows in memory. Then, in another shell:
 
 ```sh
 api() { curl -s "127.0.0.1:8080$2" -H "Authorization: Bearer $1" ${3:+--json "$3"}; echo; }
@@ -59,6 +59,7 @@ along the tunnel.
 | `POST …/rock-classes` | engineer | Tolerances and a price, as below |
 | `POST …/stretches` | engineer | Puts an outline and a class `from` one chainage `to` another, replacing what was there |
 | `POST …/sections` | crew | A `chainage`, and `points` in order all around the rock, floor included. Where two stretches meet, `"side":"before"` chooses the first |
+| `POST …/sections/:id/reassess` | crew | Makes a new section from a stored one's chainage and points, judged by the design that applies now. The body is `{}`, or has `side` |
 | `POST …/surveys` | crew | The ids of `sections`, whose one outline and class apply all the way between them |
 | `POST …/surveys/:number/accept` | engineer | Accepts a survey whose sections all pass, and that leaves out none that it needs, as below |
 | `GET …/statement?from=&to=` | team | Each paid length with its survey, volumes and amount, and their totals |
@@ -108,6 +109,24 @@ Accepting it gets 409 with the list's name, and a message with the lowest chaina
 refusals come first, and then `unresolved_failures`. Acceptance is final, so a later failure shows in
 an accepted survey's list and doesn't change its pay, and its `dropped_sections` is empty.
 
+**Reassessing doesn't make points new.** Their age is that of the section that they were first sent
+as. To clear a failure or replace a paid section, a section has to be newer, and have either that
+one's own points or newer ones. For a replacement, newer points can't be in the other survey too, and
+of two sections as near, the one with the newer points counts. A failure at an end counts under any
+design if it came between the sending and the reassessing of the survey's section there.
+
+**After a change of design,** no scan has to be sent again.
+1. The engineer lays the new stretch. What's accepted keeps its price, and a survey that's still
+   waiting there gets 409 `design_differs`.
+2. The crew reassesses the latest scan at each place along it, with `"side":"before"` at the stretch's
+   far end. Each new section has the stored one's id in `reassessed_from`, which is null for one that
+   was sent. The stored one doesn't change. If it already has the outline and class that apply, the
+   request gets 409 `same_design`, and it can be used as it is.
+3. A new section that fails is a failure like any other, so the crew trims or measures there again.
+   For that reason, don't reassess a failure that a later scan has already cleared.
+4. The crew submits a survey of the new sections, and the engineer accepts it. Only then does the
+   statement change. The next certificate bills the length anew, and takes back what it had billed.
+
 **A certificate bills what isn't certified yet.** Each place stands certified from one survey, or
 from none. A line of the statement for the certificate's range is *held* if one of its survey's
 present `unresolved_failures` lies on it, ends included. On the other lines, the line's survey becomes
@@ -134,11 +153,12 @@ nothing, and uses no number.
 the axis in x and y, and are at most 500 m round. A new class's `underbreak_tolerance` goes up to
 0.1 m, and its `overbreak_tolerance` and `pay_limit` to 5 m. A class that was stored with a larger
 `underbreak_tolerance` keeps it, and can still be used. A survey has up to 200 sections. A tunnel
-holds 1,000 outlines, 1,000 classes, 10,000 stretches, 100,000 sections and 50,000 surveys, as far as
-the disk allows. Points, findings and surveys are read from there when they're needed, and the rest
-is held in memory too. Assessing the largest section takes about 50 MB. A survey that would take
-over from 50,000 others takes about 0.7 s to submit, read or accept, and a write that takes over a
-second gets 422. If its lists are too long for the reply to be kept, a retry gets 409 `already_done`.
+holds 1,000 outlines, 1,000 classes, 10,000 stretches, 100,000 sections (sent or reassessed) and 50,000
+surveys, as far as the disk allows. Points, findings and surveys are read from there when they're
+needed, and the rest is held in memory too. Assessing or reassessing the largest section takes about
+1 s and 50 MB. A survey that would take over from 50,000 others takes about 0.7 s to submit, read or
+accept, and a write that takes over a second gets 422. If its lists are too long for the reply to be
+kept, a retry gets 409 `already_done`.
 
 A tunnel holds 1,000 certificates, whose entries are kept on disk. One with 5,000 entries in each of
 `lines` and `taken_back` takes 0.1 s to issue, or 0.7 s if each has its own survey of 200 sections.
@@ -168,17 +188,22 @@ only tested that a valid request gets an answer.
   `over_excavated`, which gaps `wide_gaps` lists, and whether a ring crosses itself.
 - It's stored with the faults, areas and findings that its stored points get under the outline and
   class that it names. Choosing those for its chainage is only tested.
+- If it names one in `reassessed_from`, it has that one's chainage and points, and another design.
+  That this is the one that was asked for, and the refusals, are only tested.
+- Sending or reassessing it changes none of the surveys, acceptances or paid lengths that the
+  statement is made from.
 
 **Proved of a survey**
 - It's stored with its sections' own chainages, areas, design and failures, and its class's price.
   Its number is higher than any earlier one's in its tunnel.
 - It's accepted only if all of its sections pass, and its outline and class apply all along it at
   that moment.
-- It's accepted only if it has a newer section within 0.5 m of each failed one in its length, apart
-  from one at an end that has another design. Just the sections described above are found to be its
-  unresolved failures.
+- It's accepted only if it has a newer section within 0.5 m of each failed one in its length, with
+  points that are no older, apart from one that's excepted at an end. Just the sections described
+  above are found to be its unresolved failures.
 - Wherever it takes over the payment, it has or replaces both sections of the span that was paid
-  there. That a survey is never wrongly refused for dropping one is only tested.
+  there, and never by older points. That a survey is never wrongly refused for dropping one is only
+  tested.
 - *Those two go by the order of sections' ids.* That this is the order of arrival, even if the clock
   goes back, is only tested. They don't cover surveys that were accepted before these rules.
 - A running volume is the true one, rounded half up to a litre. Each of the five volumes comes from
@@ -233,4 +258,4 @@ cover data that anything else has written.
   reply takes isn't compared.
 - A certificate's two refusals. Drawn histories of certificates are compared with a plain model too.
 - That a team can store more scans, surveys and certificates than fit in memory.
-- That acceptances and certificates survive crashes, races and retries.
+- That reassessments, acceptances and certificates survive crashes, races and retries.
