@@ -181,15 +181,16 @@ only tested that a valid request gets an answer.
   that are sampled between two points, or anywhere in the core, which is the part of the outline
   that's deeper than the tolerance. With neither fault, it passes.
 - If it gets `rock_intrudes`, it has a zone in `rock_to_remove` or an offset past the tolerance.
-- Each area is the rounded total of all that's of its kind. Excavating more outside the outline
-  changes neither the underbreak nor whether there's rock in the core.
-- *These stop at the geometry.* Tracing the outline, its bands and the opening, a place's distance
-  from the outline, sampling each millimetre, and a zone's ends and depth are only tested. So are
-  `over_excavated`, which gaps `wide_gaps` lists, and whether a ring crosses itself.
+- Each of the five areas is added up separately, and nothing is taken off it. Excavating more outside
+  the outline changes neither the underbreak nor whether there's rock in the core.
+- *The geometry that these rely on is only tested:* where the outline, the tolerances, the pay limit
+  and the measured surface lie, how far a place is from the outline, and that each millimetre is
+  sampled. So are a zone's ends and depth, `over_excavated`, which gaps `wide_gaps` lists, and whether
+  the points cross their own path.
 - It's stored with the faults, areas and findings that its stored points get under the outline and
   class that it names. Choosing those for its chainage is only tested.
 - If it names one in `reassessed_from`, it has that one's chainage and points, and another design.
-  That this is the one that was asked for, and the refusals, are only tested.
+  Finding the section that the crew asked for, and refusing to reassess it, are only tested.
 - Sending or reassessing it changes none of the surveys, acceptances or paid lengths that the
   statement is made from.
 
@@ -198,16 +199,21 @@ only tested that a valid request gets an answer.
   Its number is higher than any earlier one's in its tunnel.
 - It's accepted only if all of its sections pass, and its outline and class apply all along it at
   that moment.
-- It's accepted only if it has a newer section within 0.5 m of each failed one in its length, with
-  points that are no older, apart from one that's excepted at an end. Just the sections described
-  above are found to be its unresolved failures.
+- It's accepted only if each failed section in its length is cleared: the survey has a newer section
+  within 0.5 m, whose points are no older. That may be a reassessed one, so it doesn't show that
+  anyone measured again. Its `unresolved_failures` are just those described above.
+- *A failure exactly at an end, under another design, needn't be cleared,* unless it came between
+  the sending and the reassessing of the section there. So two surveys that meet at such a failure
+  can both be accepted and certified.
 - Wherever it takes over the payment, it has or replaces both sections of the span that was paid
-  there, and never by older points. That a survey is never wrongly refused for dropping one is only
-  tested.
-- *Those two go by the order of sections' ids.* That this is the order of arrival, even if the clock
-  goes back, is only tested. They don't cover surveys that were accepted before these rules.
-- A running volume is the true one, rounded half up to a litre. Each of the five volumes comes from
-  the areas of that name, and the amount from the paid excess and the price.
+  there. Older points never replace one, though they can be added between newer ones, and are then
+  paid. It isn't proved that `dropped_sections` lists only sections that it should.
+- *The proofs on failures and replacements tell age by sections' ids.* That ids follow the order of
+  arrival, even if the clock goes back, is only tested. Surveys that were accepted before these
+  rules aren't covered.
+- The volume from its first section to any place is exact for areas that change evenly between
+  sections, and is then rounded half up to a litre. Each of the five volumes comes from the areas of
+  that name, and the amount from the paid excess and the price.
 - The amounts for two adjoining parts of it add up to that for both, and none is negative.
 
 **Proved of the statement**
@@ -217,13 +223,13 @@ only tested that a valid request gets an answer.
   Each total is the sum of the lines' figures of that name.
 
 **Proved of certificates**
-- No length is billed twice. Over all of them, a place is in `lines` once more than in `taken_back`
-  for the one survey that it stands certified from, and equally often for any other. That survey is
-  accepted there.
+- No length is billed twice. Counting what was taken back, each certified place is billed exactly
+  once, from a survey that's accepted there, and no other place is billed.
 - Each line of the statement that isn't held becomes certified, and no other place changes. The three
   lists have just the lengths described above, in order and joined, each priced by its own survey.
 - `amount`, `total` and `due` are the sums described above, and a `retention` that's left out is the
-  last one. `retained` is rounded half up if `total` isn't negative. That it never is, is only tested.
+  last one. `retained` is rounded half up if `total` isn't negative. It's only tested that `total`
+  is never negative.
 - After one for the whole tunnel with nothing held, all the dues so far plus its `retained` equal the
   statement's amount.
 - They're numbered in order, and never changed or removed.
@@ -234,11 +240,11 @@ only tested that a valid request gets an answer.
   removed.
 - Each section, survey, acceptance and certificate is stored with the id of whoever made it, and the
   time.
-- A request can open a tunnel's design, sections, surveys and certificates only if its caller is on
-  the team. That the list of the team, and a stored reply to a retry, are kept from outsiders is only
-  tested.
-- The check of the caller refuses an outsider just as a server with no tunnels would. That each route
-  makes that check before it gives anything away is only tested.
+- Only a tunnel's team can read what's in its design, sections, surveys and certificates. It's only
+  tested that outsiders can't learn their names, ids or number, list the team, or get a stored reply
+  by a retry.
+- The check of who is on a team refuses an outsider just as a server with no tunnels would. It's only
+  tested that each route makes that check before it gives anything away.
 
 Some of those proofs rest on facts about all the stored rows (src/invariants.stet). It's proved that
 a new server has them, and that every change keeps them. They aren't tested at startup, so they don't
