@@ -76,3 +76,67 @@ README.md or NOTES.md allows each of these, but each can hurt.
 I also saw these, which the owner has already settled. Old points that are sent again clear a later
 failure. Two certificates that stop 1 mm either side of a failure bill 399.80 of a held 400.00. A
 slot 0.2 m wide and 1 m deep passes undug at a tolerance of 0.1 m.
+
+## 2027-01-08, a second review, at cfdb7aa
+
+The code is the same, so I looked where the review above didn't, and didn't repeat its cases. I found
+two more bugs. The cases begin as above, and the numbers carry on from there.
+
+**Tried on the built server, and found right**
+- The quotas for outlines, classes, stretches, sections and surveys, each filled and then exceeded.
+  With 100,000 sections and 50,000 accepted surveys, the statement, a certificate and a restart after
+  a kill each took under a second.
+- Certificates with the longest names: 60,000 entries are issued and read back, and 70,000 get 413
+  and save nothing. One from 20,000 surveys of 200 sections took 1 s.
+- Data files that are missing, cut short or overwritten: it refuses to start, or answers as before,
+  apart from one case at the end. A write past a file size limit gets 507, and loses nothing. A second
+  server on the same folder is refused, and a link to the folder works.
+- 127 drawn outlines, some far smaller than their pay limit, each also mirrored, turned and moved.
+  Faults and offsets are the same, and areas within 0.001 m². Arcs that retrace themselves, a blade of
+  rock 1 mm thick, rock exactly at the tolerance, noisy scans, and a section with 60,000 zones.
+- Odd forms of numbers, paging over negative chainages, a sum of 15 digits, one idempotency key in two
+  tunnels, a logout through a kill, `ADMIN_NAME` set to a member's name, and README.md's example.
+
+### Bugs
+
+**4. An account that's named by an e-mail address can never be put on a team.**
+- *Input:* `POST /join` with the name `anna.meier@example.ch`. It gets 200, and so does logging in.
+  The engineer sends `PUT …/team/anna.meier@example.ch` with `{"role":"crew"}`. Or the admin sends
+  `POST /tunnels` with that name as `engineer`.
+- *Right:* 204 and 201, since README.md lets any account have a role. If such names aren't wanted,
+  joining should refuse them and say why.
+- *Seen:* Both get 404 `no_member`, "nobody has that name", while joining again gets 409 `taken`. It's
+  the same with `%40`, after a restart, and for `anna@albula` and `crew@3`. The reply to joining has
+  `"unconfirmed":true`, but no route confirms an account. The person has to join under another name,
+  and nothing tells them so.
+
+**5. Minor: a scan can clear a failure that arrived just after it.**
+- *Input:* Lay a circle of radius 5 m with P. A *rough* scan has 5,000 points around it, at 5.23 and
+  5.17 m in turn, and passes. Send roughs at 0 and 4. Send a rough at 2, and 20 ms after its last byte,
+  on another connection, 50 points at a radius of 4.9 m at 2, which fail. Accept a survey of the roughs.
+- *Right:* 409 `unresolved_failures`, by rule 7. The failure was sent last, and README.md says that
+  age goes by "when a section was sent", and that "ids follow the order of arrival".
+- *Seen:* In 10 tries of 10, the rough counted as the newer. The survey was accepted, and 2,562.40 was
+  certified with nothing held. With 200 ms between the two, it was always refused. So it takes
+  requests that overlap, as when a crew uploads a day's scans in order, several at a time.
+
+### For the owner to decide
+
+6. **Should issuing a certificate ignore its query?** Accept highs at 0 and 4. The draft for
+   `?from=0&to=1&retention=10` has 90.00 due. `POST …/certificates` with that same query and the body
+   `{}` bills the whole tunnel, for 400.00 with nothing retained, and that's final. An unknown field
+   in the body gets 400, but these get no warning. `expected_due` guards against it, but is optional.
+7. **Should `rock_to_remove` show all the rock that fails a section?** Give A a drain 1 m wide and
+   0.8 m deep, under a neck 0.2 m wide and deep, at a tolerance of 0.1 m. Left undug, it's a zone 0.406 m
+   deep. If the roof also sags 0.15 m, only the roof is listed, as NOTES.md allows. The crew trims
+   that, measures again, and only then is shown the drain.
+8. **Should a zone's `depth` be that of its deepest rock?** It's that of the measured surface. With
+   only the top 0.5 m of A dug, it's 0.5 m, though the bench is 2.5 m high and its middle is 1.5 m from
+   the outline. The `underbreak` of 10 m² is right.
+
+I also saw these, and don't count them as bugs.
+- A killed server's journal that's then cut in half, as by a copy that didn't finish, starts with 4
+  of its 29 accepted metres. The log mentions only 143 torn bytes. After a clean stop, it's refused.
+- An outline whose arc just touches its floor is accepted, though the refusal for crossing says
+  "crosses or touches itself".
+- Once someone is taken off one tunnel's team, their retry in another gets 409 `already_done`.
