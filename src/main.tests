@@ -1329,6 +1329,60 @@ test "newer points replace a paid section, whenever they or their neighbours are
   })
 }
 
+// ## Failures at a survey's end, as the design changes
+
+const tall = gallery.replace("gallery", "tall").replace(`"y":3`, `"y":4`)
+
+test "a failure where two designs met stops the surveys on its own side" with scenarios {
+  with_server(() => {
+    site = gallery_site()
+    site.lay_q(to: 4)
+    (first, middle) = (site.send(:high, 0), site.send(:high, 4, "before"))
+    tight = site.send(:tight, 4)
+    _ = site.add_stretch(4, 100, "gallery", "Q")
+    last = site.send(:high, 8)
+    expect site.put_forward([first, middle]).status() == 200 and site.amount() == "360.00"
+    expect conflict(site.put_forward([middle, last])) == "unresolved_failures"
+
+    kill()
+    start([])
+    expect conflict(site.accept(2)) == "unresolved_failures"
+    expect listed(site.read_survey(2), "unresolved_failures") == [tight]
+
+    expect site.put_forward([site.send(:high, 4), last]).status() == 200
+    expect entries(site.draft()) == ["lines 0-4 of 1 (360.00)", "lines 4-8 of 3 (360.00)"]
+    expect site.draft().json_at("due") == "720.00"
+  })
+}
+
+test "a failure where no designs met counts at an end, under any design" with scenarios {
+  with_server(() => {
+    site = gallery_site()
+    highs = site.send_pair(:high, 0, 4)
+    site.lay_q()
+    ends = site.reassess_all(highs)
+    _ = site.add_stretch(0, 100, "gallery", "A")
+    _ = site.send(:tight, 4)
+    _ = site.add_stretch(0, 100, "gallery", "Q")
+    expect conflict(site.put_forward(ends)) == "unresolved_failures"
+  })
+}
+
+test "a neighbour's failure doesn't count against an end that's reassessed after it"
+    with scenarios {
+  with_server(() => {
+    site = gallery_site()
+    _ = site.add_outline(tall)
+    _ = site.add_stretch(4, 100, "tall", "A")
+    lows: List<Text> = [site.send(:low, 0), site.send(:low, 4, "before")]
+    expect site.put_forward(lows).status() == 200 and site.amount() == "160.00"
+    expect site.add_section(4, rectangle(-2000, 0, 2000, 3900)).json_at("passes") == "false"
+    site.lay_q(to: 4)
+    ends = lows.map(id => site.reassess(id, `{"side":"before"}`).text_at("id"))
+    expect site.put_forward(ends).status() == 200 and site.amount() == "120.00"
+  })
+}
+
 // ## Any history, against a plain list of metres
 
 // How far the left wall is in and the right wall is out, in a duct that's 1 m wide and 1 m high. So
