@@ -1383,6 +1383,55 @@ test "a neighbour's failure doesn't count against an end that's reassessed after
   })
 }
 
+test "a failure spares only the other side of a meeting, under another design" with scenarios {
+  with_server(() => {
+    site = gallery_site()
+
+    // Each class has a survey that ends at 4, one that begins there, and one across it.
+    var surveys = List<(Int, Text, Text)>()
+    for class in ["A", "B"] {
+      _ = site.add_stretch(0, 100, "gallery", class)
+      highs = site.send_pair(:high, 0, 4) + [site.send(:high, 8)]
+      for (lies, ids) in [("before", highs[..2]), ("after", highs[1..]), ("across", highs[..])] {
+        surveys.push((site.add_survey(ids).int_at("number"), class, lies))
+      }
+    }
+
+    site.lay_roof("2.8")
+    passed = site.send(:tight, 4)
+    (first, second, side) = (each("A", "B"), each("A", "B"), each("before", "after"))
+    _ = site.add_stretch(0, 4, "gallery", first)
+    _ = site.add_stretch(4, 100, "gallery", second)
+    failure = if each(true, false) {
+      site.send(:tight, 4, side)
+    } else {
+      site.reassess(passed, json.object().put("side", side).finish()).text_at("id")
+    }
+
+    judged_by = if side == "before" { first } else { second }
+    for (number, class, lies) in surveys {
+      _ = site.add_stretch(0, 100, "gallery", class)
+      if first != second and lies != side and lies != "across" and class != judged_by {
+        expect site.accept(number).status() == 200
+      } else {
+        expect conflict(site.accept(number)) == "unresolved_failures"
+        expect listed(site.read_survey(number), "unresolved_failures") == [failure]
+      }
+    }
+  })
+}
+
+test "a failure at the end of the design stops a survey of what's laid beyond it" with scenarios {
+  with_server(() => {
+    site = gallery_site()
+    high = site.send(:high, 100)
+    _ = site.send(:tight, 100, each("before", "after"))
+    _ = site.add_stretch(100, 200, "gallery", "B")
+    expect conflict(site.put_forward(site.reassess_all([high]) + [site.send(:high, 104)]))
+      == "unresolved_failures"
+  })
+}
+
 // ## Any history, against a plain list of metres
 
 // How far the left wall is in and the right wall is out, in a duct that's 1 m wide and 1 m high. So

@@ -129,6 +129,19 @@ pub spec fn is_unresolved_failure(state: State, tunnel: Str, survey: Survey, id:
     and not invariants.is_measured_again(survey, id, section)
 }
 
+// Whatever their designs, a failure that isn't cleared stops one of any two surveys that lead up to
+// it and on from it. One that goes across it is both of those.
+pub proof fn failure_stops_a_side(up_to: Survey, on_from: Survey, id: Text, failure: Section) {
+  require not failure.faults.is_empty()
+  require up_to.from() < failure.chainage <= up_to.to()
+  require on_from.from() <= failure.chainage < on_from.to()
+  require every survey in [up_to, on_from] {
+    not survey.failing_sections.has(id) and not invariants.is_measured_again(survey, id, failure)
+  }
+
+  claim is_unresolved(up_to, id, failure) or is_unresolved(on_from, id, failure)
+}
+
 // ## Dropped sections
 
 // The paid sections that accepting this survey would discard, with no newer one to replace them.
