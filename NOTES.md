@@ -7,11 +7,6 @@
     stands in for the sections that it was made from, and for another only if its points were first
     sent no earlier than that one's. Failed points that pass under the new design do clear their own
     failure.
-12. **Does a change of design clear a failure at a survey's end?** Not for a reassessed section there,
-    if the failure came after its points were sent and before they were reassessed. Otherwise the
-    exception for another design at an end would let old points past it, against rule 7. A section
-    doesn't record its side, so this holds even if the failure was the neighbouring length's. The
-    crew can reassess that later scan instead.
 
 ## Decided by the owner
 1. **Which excess does the contract pay for?** Each rock class has an overbreak tolerance and a pay
@@ -43,6 +38,9 @@
     accepted, a section at 6 fails, and a new survey of 6 to 8 is accepted. Then 4 to 6 stays held.
     The crew can free it by a survey of it that ends on the newer section. A range that stops short
     of the failure is certified too.
+12. **Does a change of design clear a failure at a survey's end?** It doesn't. A failure belongs to
+    one side only if two different designs met at its chainage when it was sent or reassessed. It
+    counts at an end, unless it belongs to the side away from the survey and also has another design.
 
 ## Rules that must always hold
 1. Excess excavation on one side never cancels intruding rock on the other.
@@ -62,6 +60,8 @@
 12. A reassessed section has exactly the faults, areas and findings that its points would get if they
     were sent now.
 13. Reassessing alone never changes the statement.
+14. However the design changes, an uncleared failure stops every survey across it, and those on at
+    least one side.
 
 ## Other rules
 - Accounts can't be removed, since the contract's records name who submitted and accepted. They do so

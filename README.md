@@ -94,8 +94,16 @@ length between the two isn't paid.
 **A survey can't leave out a failure.** A section is *newer* than another if the service took it
 later. A failed section that isn't in a survey is one of its `unresolved_failures` if it's in the
 survey's length, ends included, and the survey has no newer section within 0.5 m of it. It may have
-come before or after the survey, and under any design, but one that's exactly at an end counts only
-if it has the survey's outline and class.
+come before or after the survey, and under any design.
+
+There's one exception. A failure *belongs to a side* if two different designs met at its chainage when
+it was sent or reassessed. That's the side whose design judged it, and later stretches don't change
+it. One that's exactly at a survey's end doesn't count if it belongs to the side away from the survey,
+and also has another outline or class than the survey's.
+
+**Failures that an earlier build stored belong to neither side.** So one at a survey's end now counts
+under any design, and can hold a line that's already accepted. Read a draft certificate after
+upgrading. To free such a line, accept a survey of it that has a newer scan within 0.5 m of the failure.
 
 **Nor can it drop a section that's being paid.** A *span* is the length between two neighbouring
 sections. Where a survey would take over some length of another's span, it has to have or replace
@@ -112,8 +120,7 @@ an accepted survey's list and doesn't change its pay, and its `dropped_sections`
 **Reassessing doesn't make points new.** Their age is that of the section that they were first sent
 as. To clear a failure or replace a paid section, a section has to be newer, and have either that
 one's own points or newer ones. For a replacement, newer points can't be in the other survey too, and
-of two sections as near, the one with the newer points counts. A failure at an end counts under any
-design if it came between the sending and the reassessing of the survey's section there.
+of two sections as near, the one with the newer points counts.
 
 **After a change of design,** no scan has to be sent again.
 1. The engineer lays the new stretch. What's accepted keeps its price, and a survey that's still
@@ -202,9 +209,8 @@ only tested that a valid request gets an answer.
 - It's accepted only if each failed section in its length is cleared: the survey has a newer section
   within 0.5 m, whose points are no older. That may be a reassessed one, so it doesn't show that
   anyone measured again. Its `unresolved_failures` are just those described above.
-- *A failure exactly at an end, under another design, needn't be cleared,* unless it came between
-  the sending and the reassessing of the section there. So two surveys that meet at such a failure
-  can both be accepted and certified.
+- Whatever the designs, a failure that isn't cleared stops every survey across it, and all those on at
+  least one side. *It's only tested that a section is stored with the right side.*
 - Wherever it takes over the payment, it has or replaces both sections of the span that was paid
   there. Older points never replace one, though they can be added between newer ones, and are then
   paid. It isn't proved that `dropped_sections` lists only sections that it should.

@@ -161,20 +161,20 @@ pub spec fn are_failures_measured_again(before: State, after: State) -> Bool {
   every tunnel: Text, number: Int, id: Text {
     if newly_accepted(before, after, tunnel, number) is some(survey)
         and opened(before.sections.row((tunnel, id))) is some(section)
-        and is_failure_along(survey, id, section) {
+        and is_failure_along(survey, section) {
       is_measured_again(survey, id, section)
     }
   }
 }
 
-pub spec fn is_failure_along(survey: Survey, id: Str, section: Section) -> Bool {
+pub spec fn is_failure_along(survey: Survey, section: Section) -> Bool {
   (first, last) = (survey.stations[0], survey.stations[survey.stations.size - 1])
   is_at_end = section.chainage == first.chainage or section.chainage == last.chainage
   not section.faults.is_empty()
     and (first.chainage < section.chainage < last.chainage
       or (is_at_end and section.design == survey.design)
-      or (section.chainage == first.chainage and sent_as(first) < id < first.section)
-      or (section.chainage == last.chainage and sent_as(last) < id < last.section))
+      or (section.chainage == first.chainage and section.side != :before)
+      or (section.chainage == last.chainage and section.side != :after))
 }
 
 // The id of the section that a station's points were first sent as.

@@ -1,11 +1,10 @@
 // Looking up a tunnel's design.
-import json { Json }
 import ./access { Viewer }
 import ./coverage { Coverage }
 import ./invariants
 import ./outline { Drawing }
 import ./rock_class { RockClass }
-import ./state { Design, State }
+import ./state { Design, Side, State }
 import ./units { Chainage }
 
 pub data Stretch { from: Chainage, to: Chainage, design: Design }
@@ -26,10 +25,6 @@ fn design_of(state: State, viewer: Viewer, stretch: Int) -> Design {
   viewer.open(state.stretches.get((viewer.tunnel(), stretch)) else panic("stretches stay"))
 }
 
-// Where two stretches meet, which of them is meant.
-pub type Side = before | after
-pub Side is Json
-
 pub fn design_at(state: State, viewer: Viewer, chainage: Chainage, side: Side) -> Design? {
   touching = of(state, viewer).pieces.filter(piece => piece.from <= chainage <= piece.to)
   piece = try match side {
@@ -38,6 +33,10 @@ pub fn design_at(state: State, viewer: Viewer, chainage: Chainage, side: Side) -
   }
 
   design_of(state, viewer, piece.number)
+}
+
+pub fn do_designs_meet(state: State, viewer: Viewer, chainage: Chainage) -> Bool {
+  design_at(state, viewer, chainage, :before) != design_at(state, viewer, chainage, :after)
 }
 
 pub fn applies_throughout(

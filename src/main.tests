@@ -198,6 +198,7 @@ test "a section that was sent is reassessed from nothing" with scenarios {
     site = designed_site()
     reply = site.add_section(10, wider_by(0))
     expect reply.json_at("reassessed_from") == "null" and not reply.contains("original")
+    expect not reply.body.contains("side")
     expect rows(site.crew.get("{site.path}/sections"), "items", ["reassessed_from"]) == ["null"]
   })
 }
@@ -1432,6 +1433,24 @@ test "a failure at the end of the design stops a survey of what's laid beyond it
   })
 }
 
+test "a failure that's sent as the design moves has the side of the design that judged it"
+    with scenarios {
+  set_time_limit(120s)
+  with_server(() => {
+    site = gallery_site()
+    _ = site.add_survey(site.send_pair(:high, 0, 4))
+    site.lay_q()
+    replies = simulate(only: [], () => tasks.map([true, false], is_crew => {
+      if not is_crew { return site.add_stretch(4, 100, "gallery", "B") }
+      site.section(site.send(:tight, 4))
+    }))
+
+    // Q applied on both sides, and B only ever on the far one.
+    is_neighbours = replies[0].text_at("design.rock_class") == "B"
+    expect listed(site.read_survey(1), "unresolved_failures").is_empty() == is_neighbours
+  })
+}
+
 // ## Any history, against a plain list of metres
 
 // How far the left wall is in and the right wall is out, in a duct that's 1 m wide and 1 m high. So
@@ -1458,8 +1477,9 @@ type Event =
 
 type History = List<Event> where it.size <= 12
 
-// A tight section, with the price of the class that it was judged by.
-data Failure { metre: Int, price: Int }
+// A tight section, with the price of the class that it was judged by. If two classes met there, it
+// belongs to the metre of tunnel that had that one.
+data Failure { metre: Int, price: Int, belongs_to: Int? }
 
 data ModelSurvey {
   from: Int,
@@ -1473,7 +1493,8 @@ fn ModelSurvey.to(self) -> Int { @from + @cuts.size - 1 }
 
 fn ModelSurvey.skips_failure(self) -> Bool {
   @later_failures.any(it => {
-    @from < it.metre < @to() or (@from <= it.metre <= @to() and it.price == @price)
+    belongs_elsewhere = it.belongs_to is some(metre) and not (@from <= metre < @to())
+    @from <= it.metre <= @to() and not (belongs_elsewhere and it.price != @price)
   })
 }
 
@@ -1529,7 +1550,10 @@ fn Model.submit(edit self, site: Site, from: Int, drawn: Cuts) {
   })
 
   for i, cut in cuts {
-    failure = Failure { metre: from + i, price: @prices[from + max(i - 1, 0)] }
+    (metre, judged_as) = (from + i, from + max(i - 1, 0))
+    classes_meet = 0 < metre < duct_length and @prices[metre - 1] != @prices[metre]
+    belongs_to = if classes_meet { judged_as } else { none }
+    failure = Failure { metre, price: @prices[judged_as], belongs_to }
     if cut is :tight {
       for edit earlier in @surveys { earlier.later_failures.push(failure) }
     }

@@ -100,31 +100,25 @@ fn keys_between(
 fn is_unresolved(survey: Survey, id: Str, section: Section) -> Bool {
   if section.faults.is_empty() or survey.failing_sections.has(id) { return false }
 
-  // At an end, a section under another design belongs to the neighbouring length.
-  is_along = if section.design == survey.design {
-    survey.from() <= section.chainage <= survey.to()
-  } else {
-    survey.from() < section.chainage < survey.to()
-      or was_reassessed_past(survey.stations[0], id, section)
-      or was_reassessed_past(survey.stations[survey.stations.size - 1], id, section)
-  }
-
-  is_along and not survey.stations.any(station => {
+  is_along(survey, section) and not survey.stations.any(station => {
     (station.chainage - section.chainage).abs() <= remeasuring_distance
       and station.section > id
       and station.sent_as() >= (section.original else id)
   })
 }
 
-// If a section came between the sending of an end's points and their reassessing, its design may
-// differ only because the design has changed since.
-fn was_reassessed_past(end: Station, id: Str, section: Section) -> Bool {
-  end.chainage == section.chainage and end.sent_as() < id < end.section
+// At an end, a section is left to the neighbouring length only if it belongs to that side, and has
+// another design.
+fn is_along(survey: Survey, section: Section) -> Bool {
+  faces_away = (section.chainage == survey.from() and section.side == :before)
+    or (section.chainage == survey.to() and section.side == :after)
+  survey.from() <= section.chainage <= survey.to()
+    and not (faces_away and section.design != survey.design)
 }
 
 pub spec fn is_unresolved_failure(state: State, tunnel: Str, survey: Survey, id: Str) -> Bool {
   section = invariants.opened(state.sections.row((tunnel, id))) else return false
-  invariants.is_failure_along(survey, id, section)
+  invariants.is_failure_along(survey, section)
     and not survey.failing_sections.has(id)
     and not invariants.is_measured_again(survey, id, section)
 }

@@ -5,14 +5,14 @@ import server/saved_state
 import ./access
 import ./coverage { Coverage }
 import ./shapes { paying }
-import ./state { Design, Signature }
+import ./state { Design, Side, Signature }
 
 const last_step = 8
 
 type Terms = usual | other_outline | other_class
 
 // One that was reassessed has the place of its `source`.
-data Sent { step: Int, is_failed: Bool, terms: Terms, source: Int? = none }
+data Sent { step: Int, is_failed: Bool, terms: Terms, side: Side?, source: Int? = none }
 
 // Sections are by their place in `World.sent`, in order along the tunnel.
 data Run { sections: List<Int>, is_accepted: Bool }
@@ -37,9 +37,9 @@ fn World.in_order(self, is_listed: fn(Int) -> Bool) -> List<Int> {
 fn World.unresolved_failures(self, run: Run) -> List<Int> {
   (from, to) = (@step(run.sections[0]), @step(run.sections[run.sections.size - 1]))
   @in_order(section => {
-    Sent { step, is_failed, terms, .. } = @sent[section]
-    came_between = run.sections.any(it => @step(it) == step and @original(it) < section < it)
-    is_excepted = (step == from or step == to) and terms is not :usual and not came_between
+    Sent { step, is_failed, terms, side, .. } = @sent[section]
+    away: Side = if step == from { :before } else { :after }
+    is_excepted = (step == from or step == to) and side == away and terms is not :usual
     is_measured_again = run.sections.any(it => {
       it > section and @original(it) >= @original(section) and (@step(it) - step).abs() <= 2
     })
@@ -92,7 +92,13 @@ fn World.drawn(seed: Int) -> World {
       else => :usual
     }
 
-    Sent { step: rng.below(last_step + 1), is_failed: rng.below(3) == 0, terms }
+    side: Side? = match rng.below(3) {
+      0 => :before
+      1 => :after
+      else => none
+    }
+
+    Sent { step: rng.below(last_step + 1), is_failed: rng.below(3) == 0, terms, side }
   })
 
   // From none of them to about half are reassessed.
@@ -159,6 +165,7 @@ fn World.stored(self) -> State {
       submitted: signature,
       reassessed_from: sent.source.map(id_of),
       original: @original_id(i),
+      side: sent.side,
     }
 
     // The tunnels on either side of it in the index have a failure at the same place.

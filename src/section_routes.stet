@@ -9,9 +9,9 @@ import server/saved_state { Tx }
 import server/verbs { Verbs }
 import ./access { Viewer }
 import ./assessment { Assessed, Assessment, Findings, Points, Unusable }
-import ./layout { Side, Terms }
+import ./layout { Terms }
 import ./paging { Listing, PageSize, listing }
-import ./state { database, Design, Measurement, Section, Signature, State }
+import ./state { database, Design, Measurement, Section, Side, Signature, State }
 import ./units { Chainage, first_chainage, last_chainage }
 
 pub fn add_routes(edit router: http.Router<Text>) {
@@ -46,14 +46,14 @@ fn report(id: Str, section: Section, measurement: Measurement) -> Report {
 data NewSection is Json { chainage: Chainage, side: Side = :after, points: Points }
 
 fn submit(caller: SignedIn<Text>, request: Request, tunnel: Str, new: NewSection) -> Response {
-  terms = database.read(request, state => {
+  (terms, side) = database.read(request, state => {
     terms_at(state, access.viewer(state, caller, tunnel, :submit), new.chainage, new.side)
   })
 
   assessed = assess(request, terms, new.points)
   database.write(request, caller, (state, tx) => {
     viewer = access.writer(state, tx, tunnel, :submit)
-    (section, measurement) = rows_for(state, tx, viewer, new.chainage, terms.design, assessed)
+    (section, measurement) = rows_for(state, tx, viewer, new.chainage, terms.design, side, assessed)
     save(edit state, tunnel, tx.new_id(), section, measurement)
   })
 }
@@ -67,7 +67,7 @@ fn reassess(
   id: Str,
   wanted: Reassessment,
 ) -> Response {
-  (terms, points) = database.read(request, state => {
+  ((terms, side), points) = database.read(request, state => {
     viewer = access.viewer(state, caller, tunnel, :submit)
     (source, measured) = find(state, viewer, id)
     (terms_at(state, viewer, source.chainage, wanted.side), measured.points)
@@ -87,18 +87,23 @@ fn reassess(
       )
     }
 
-    (judged, measurement) = rows_for(state, tx, viewer, source.chainage, terms.design, assessed)
+    (judged, measurement) =
+      rows_for(state, tx, viewer, source.chainage, terms.design, side, assessed)
     section = Section { ..judged, reassessed_from: id, original: source.original else id }
     save(edit state, tunnel, tx.new_id(), section, measurement)
   })
 }
 
+// Returns the terms for a section, and the side that it belongs to, if any.
+//
 // The design may move before the section is saved. That does no harm: the section names the terms
-// that it was judged by, and a survey checks that they still apply.
-fn terms_at(state: State, viewer: Viewer, chainage: Chainage, side: Side) -> Terms {
-  design = layout.design_at(state, viewer, chainage, side)
+// that it was judged by, and a survey checks that they still apply. Its side has to come from the
+// same read as they do.
+fn terms_at(state: State, viewer: Viewer, chainage: Chainage, wanted: Side) -> (Terms, Side?) {
+  design = layout.design_at(state, viewer, chainage, wanted)
     else fail error.conflict("no stretch has that chainage", code: "no_design")
-  layout.terms(state, viewer, design)
+  side = if layout.do_designs_meet(state, viewer, chainage) { wanted } else { none }
+  (layout.terms(state, viewer, design), side)
 }
 
 fn assess(request: Request, terms: Terms, points: Points) -> Assessed {
@@ -113,12 +118,13 @@ fn rows_for(
   viewer: Viewer,
   chainage: Chainage,
   design: Design,
+  side: Side?,
   assessed: Assessed,
 ) -> (Section, Measurement) {
   stored = layout.terms(state, viewer, design)  // A proof can't use the earlier read.
   Assessment { faults, areas, findings } = assessed.under(stored.drawing, stored.class)
   submitted = Signature { by: tx.user_id, at: tx.now }
-  section = Section { chainage, design, faults, areas, submitted }
+  section = Section { chainage, design, faults, areas, submitted, side }
   (section, Measurement { points: assessed.points, findings })
 }
 

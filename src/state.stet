@@ -41,6 +41,10 @@ pub RoleIndexes is store.Indexes<(Text, Text), Role> {
 pub data Design { outline: Name, rock_class: Name }
 pub Design is Json
 
+// Where two stretches meet, which of them is meant.
+pub type Side = before | after
+pub Side is Json
+
 // Who did something, by member id, and when.
 pub data Signature { by: Text, at: Moment }
 pub Signature is Json
@@ -56,11 +60,16 @@ pub data Section {
   // Both are none for a section that was sent. They differ once one is reassessed a second time.
   reassessed_from: Text? = none,
   original: Text? = none,  // the section that its points were sent as
+
+  // If two different designs met at its chainage as it was judged, the side whose design that was.
+  // Sections that were stored before this field have none.
+  side: Side? = none,
 }
 
 pub Section is Json {
   writes_null = true
   skip original
+  skip side
 }
 
 pub Section is store.Row
