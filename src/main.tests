@@ -1330,6 +1330,33 @@ test "newer points replace a paid section, whenever they or their neighbours are
   })
 }
 
+test "a later measurement replaces old points that were reassessed after it" with scenarios {
+  with_server(() => {
+    site = gallery_site()
+    highs = site.send_pair(:high, 0, 4)
+    site.lay_q()
+    lows = site.send_pair(:low, 0, 4)
+    _ = site.add_survey(lows)
+    reassessed = site.reassess_all(highs)
+    _ = site.add_survey(reassessed)
+    for number in [2, 1] { expect site.accept(number).status() == 200 }
+    expect site.amount() == "360.00"
+    expect site.put_forward(lows).status() == 200 and site.amount() == "120.00"
+    expect site.dropped_by(reassessed) == lows
+  })
+}
+
+test "a paid section's own points can be used as they are, once the design is back" with scenarios {
+  with_server(() => {
+    site = gallery_site()
+    highs = site.send_pair(:high, 0, 4)
+    site.lay_q()
+    expect site.put_forward(site.reassess_all(highs)).status() == 200 and site.amount() == "360.00"
+    _ = site.add_stretch(0, 100, "gallery", "A")
+    expect site.put_forward(highs).status() == 200 and site.amount() == "400.00"
+  })
+}
+
 // ## Failures at a survey's end, as the design changes
 
 const tall = gallery.replace("gallery", "tall").replace(`"y":3`, `"y":4`)
