@@ -7,7 +7,7 @@ import server/private_rows { Private }
 import server/store
 import ./access { Viewer }
 import ./coverage { Number, Piece }
-import ./invariants
+import ./invariants { sent_as }
 import ./pricing { Station, Stations }
 import ./state { Section, Sections, State, Survey }
 import ./units { Chainage, Metres }
@@ -231,6 +231,17 @@ fn is_dropped(station: Station, paid: Stations, new: Stations) -> Bool {
   points = replacement.sent_as()
   if points == station.sent_as() { return false }  // It's the same section, reassessed.
   points < station.sent_as() or paid.any(it => it.sent_as() == points)
+}
+
+// Whenever any of them was reassessed, a later measurement can always be paid, and an earlier one
+// never takes a paid section's place.
+pub proof fn later_scans_prevail(station: Station, paid: Stations, new: Stations) {
+  require paid.has(station)
+
+  spec are_all_later = every it in new, other in paid { sent_as(it) > sent_as(other) }
+  spec are_all_earlier = every it in new { sent_as(it) < sent_as(station) }
+  claim if are_all_later { not is_dropped(station, paid, new) }
+  claim if are_all_earlier { is_dropped(station, paid, new) }
 }
 
 // Of two that are as near, this is the one with the newer points.

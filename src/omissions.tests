@@ -52,13 +52,15 @@ fn World.unresolved_failures(self, run: Run) -> List<Int> {
   })
 }
 
+fn World.has_points(self, run: Run, section: Int) -> Bool {
+  run.sections.any(it => @original(it) == @original(section))
+}
+
 fn World.is_replaced(self, section: Int, run: Run, other: Run) -> Bool {
   for distance in 0..=last_step {
     as_near = run.sections.filter(it => (@step(it) - @step(section)).abs() == distance)
-    newest = as_near.max_by(it => @original(it)) else continue
-    (points, replaced) = (@original(newest), @original(section))
-    is_in_other = other.sections.any(it => @original(it) == points)
-    return newest > section and (points == replaced or (points > replaced and not is_in_other))
+    points = as_near.map(it => @original(it)).max() else continue
+    return points > @original(section) and not @has_points(other, points)
   }
 
   panic("a run has sections")
@@ -73,7 +75,7 @@ fn World.dropped_sections(self, index: Int) -> List<Int> {
     other = @runs[payer]
     end = other.sections.count(it => @step(it) <= step)
     for section in other.sections[end - 1..end + 1] {
-      if not run.sections.has(section) and not @is_replaced(section, run, other) {
+      if not @has_points(run, section) and not @is_replaced(section, run, other) {
         dropped.add(section)
       }
     }
