@@ -51,7 +51,7 @@
 6. Only a tunnel's team sees its data. Only its engineers design and accept, and only its crew
    submits.
 7. No survey is accepted past a failed section that wasn't measured again.
-8. Accepting a survey never discards a section that's being paid, unless a newer one replaces it.
+8. Accepting a survey never discards points that are being paid, unless newer ones replace them.
 9. No length is billed twice. Over all certificates, each place is in `lines` at most once more than
    in `taken_back`, and only what was certified there is taken back.
 10. Right after a certificate for the whole tunnel with nothing held, all the dues so far plus its

@@ -106,9 +106,10 @@ under any design, and can hold a line that's already accepted. Read a draft cert
 upgrading. To free such a line, accept a survey of it that has a newer scan within 0.5 m of the failure.
 
 **Nor can it drop a section that's being paid.** A *span* is the length between two neighbouring
-sections. Where a survey would take over some length of another's span, it has to have or replace
-both of that span's sections, or they're its `dropped_sections`. One is replaced if the survey's
-nearest section to it is newer, and isn't in the other survey too. Of two as near, the newer counts.
+sections. Where a survey would take over some length of another's span, it has to keep or replace
+both of that span's sections, or they're its `dropped_sections`. It keeps one if it has that one's own
+points, under any design. It replaces one if its nearest section has newer points, which aren't in the
+other survey too. Of two as near, the one with the newer points counts.
 The service knows only when a section was sent, so old points that are sent again count as new.
 
 A survey with either fault can be submitted. That reply, and reading one survey, have both lists, with
@@ -118,9 +119,7 @@ refusals come first, and then `unresolved_failures`. Acceptance is final, so a l
 an accepted survey's list and doesn't change its pay, and its `dropped_sections` is empty.
 
 **Reassessing doesn't make points new.** Their age is that of the section that they were first sent
-as. To clear a failure or replace a paid section, a section has to be newer, and have either that
-one's own points or newer ones. For a replacement, newer points can't be in the other survey too, and
-of two sections as near, the one with the newer points counts.
+as. To clear a failure, a section has to be newer, and have either that one's own points or newer ones.
 
 **After a change of design,** no scan has to be sent again.
 1. The engineer lays the new stretch. What's accepted keeps its price, and a survey that's still

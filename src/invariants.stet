@@ -251,15 +251,13 @@ pub spec fn bounds_span_at(stations: [Station], station: Station, place: Chainag
   }
 }
 
-// Whether one of the `paid` stations is among the `new` ones, or is replaced by the nearest of
-// them. That has to be newer, and have either its points or newer ones that weren't paid.
+// Whether the `new` stations have the points of one of the `paid` ones, or the nearest of them
+// replaces it. That has to have newer points that weren't paid.
 pub spec fn is_kept(station: Station, paid: [Station], new: [Station]) -> Bool {
-  (any same in new { same.section == station.section }) or any nearest in new {
+  (any same in new { sent_as(same) == sent_as(station) }) or any nearest in new {
     is_nearest(nearest, new, station.chainage)
-      and nearest.section > station.section
-      and (sent_as(nearest) == sent_as(station)
-        or (sent_as(nearest) > sent_as(station)
-          and every other in paid { sent_as(other) != sent_as(nearest) }))
+      and sent_as(nearest) > sent_as(station)
+      and every other in paid { sent_as(other) != sent_as(nearest) }
   }
 }
 
@@ -268,9 +266,7 @@ pub spec fn is_nearest(nearest: Station, stations: [Station], place: Chainage) -
   distance = (nearest.chainage.units - place.units).abs()
   every other in stations {
     other_distance = (other.chainage.units - place.units).abs()
-    is_newer = sent_as(nearest) > sent_as(other)
-      or (sent_as(nearest) == sent_as(other) and nearest.section >= other.section)
-    distance < other_distance or (distance == other_distance and is_newer)
+    distance < other_distance or (distance == other_distance and sent_as(nearest) >= sent_as(other))
   }
 }
 

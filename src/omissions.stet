@@ -138,7 +138,7 @@ pub proof fn failure_stops_a_side(up_to: Survey, on_from: Survey, id: Text, fail
 
 // ## Dropped sections
 
-// The paid sections that accepting this survey would discard, with no newer one to replace them.
+// The paid sections that accepting this survey would discard, with no newer points in their place.
 // Each comes once, by chainage and then oldest first.
 pub fn dropped_sections(
   state: State,
@@ -224,12 +224,8 @@ fn dropped_along(piece: Piece, paid: Stations, new: Stations) -> List<Omission> 
 fn is_dropped(station: Station, paid: Stations, new: Stations) -> Bool {
   claim result == not invariants.is_kept(station, paid, new)
 
-  if new.any(it => it.section == station.section) { return false }
-  replacement = nearest(new, station.chainage)
-  if replacement.section <= station.section { return true }
-
-  points = replacement.sent_as()
-  if points == station.sent_as() { return false }  // It's the same section, reassessed.
+  if new.any(it => it.sent_as() == station.sent_as()) { return false }
+  points = nearest(new, station.chainage).sent_as()
   points < station.sent_as() or paid.any(it => it.sent_as() == points)
 }
 
@@ -248,7 +244,7 @@ pub proof fn later_scans_prevail(station: Station, paid: Stations, new: Stations
 fn nearest(stations: Stations, place: Chainage) -> read Station {
   claim stations.has(result) and invariants.is_nearest(result, stations, place)
 
-  stations.max_by(it => (-(it.chainage - place).abs(), it.sent_as(), it.section[..]))
+  stations.max_by(it => (-(it.chainage - place).abs(), it.sent_as()))
     else panic("there are at least two")
 }
 
