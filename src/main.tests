@@ -1478,6 +1478,25 @@ test "a failure that's sent as the design moves has the side of the design that 
   })
 }
 
+// ## Writes with a query
+
+test "a certificate or a reassessment is refused if it has a query" with scenarios {
+  with_server(() => {
+    site = gallery_site()
+    highs = site.send_pair(:high, 0, 4)
+    _ = site.put_forward(highs)
+    refused = site.engineer.post("{site.path}/certificates?from=0&to=1&retention=10", `{}`)
+    expect refused.status() == 400 and site.certificates().int_at("items.size") == 0
+    issued = site.issue(`{"from":0,"to":1,"retention":10}`)
+    expect issued.status() == 201 and issued.int_at("number") == 1
+    expect issued.json_at("due") == "90.00"
+
+    site.lay_q()
+    path = "{site.path}/sections/{highs[1]}/reassess?side=before"
+    expect site.crew.post(path, `{}`).status() == 400 and site.sections().int_at("items.size") == 2
+  })
+}
+
 // ## Any history, against a plain list of metres
 
 // How far the left wall is in and the right wall is out, in a duct that's 1 m wide and 1 m high. So
