@@ -1497,6 +1497,52 @@ test "a certificate or a reassessment is refused if it has a query" with scenari
   })
 }
 
+// This finds each route by itself.
+test "every write under /tunnels refuses a query, in the same words for anyone" with scenarios {
+  with_server(() => {
+    site = new_site()
+    tunnel = site.path.trim_prefix("/tunnels/")
+    callers = [site.engineer, site.crew, log_in("admin"), sign_up("bo"), anonymous()]
+    writes = scenarios.served_routes()
+      .filter(((method, pattern)) => { method != "GET" and pattern.starts_with("/tunnels") })
+
+    expect writes.size >= 11
+    query = each("to=1", "unknown", "&", "?", "%ff")
+    for (method, pattern) in writes {
+      paths = scenarios.fill_in_path(pattern, [tunnel, "1"])
+      for path in paths + paths.map(it => it.replace("/tunnels", "/%74unnels")) {
+        for caller in callers {
+          reply = caller.call(method, "{path}?{query}", `{}`)
+          expect reply.status() == 400
+          expect reply.body
+            == `{"error":"unexpected_query","message":"this request takes no query"}`
+        }
+      }
+    }
+  })
+}
+
+test "a write that's refused for its query can be sent again, with an empty one" with scenarios {
+  with_server(() => {
+    site = gallery_site()
+    site.dig(:high, 0, 4)
+    (retrying, path) =
+      (site.engineer.with_header("idempotency-key", "March"), "{site.path}/certificates")
+    expect retrying.post("{path}?to=1", `{}`).status() == 400
+    expect retrying.post("{path}?", `{"to":1}`).json_at("due") == "100.00"
+  })
+}
+
+test "reads, and writes outside /tunnels, may have any query" with scenarios {
+  with_server(() => {
+    site = new_site()
+    expect site.crew.call(each("GET", "HEAD"), "{site.path}/stretches?a=1", "").status() == 200
+    expect site.crew.post("/tunnelsx?a=1", "").status() == 404
+    expect anonymous().post("/login?a=1", "name=admin&password=admin+password", :form).status()
+      == 200
+  })
+}
+
 // ## Any history, against a plain list of metres
 
 // How far the left wall is in and the right wall is out, in a duct that's 1 m wide and 1 m high. So
