@@ -72,6 +72,10 @@ along the tunnel.
 `cursor`. An error is `{"error": code, "message": …}`. Send an `idempotency-key` header to make a
 write safe to retry. Outlines and classes can't be edited, so give a revision a new name.
 
+A `POST`, `PUT` or `DELETE` at or under `/tunnels` takes no query. With one that isn't empty, it gets
+400 `unexpected_query`, whoever sends it, and changes nothing. So a draft's `from`, `to` and
+`retention` go in the body when it's issued.
+
 **A section passes** unless two neighbouring points are more than `max_gap` apart (`wide_gaps`), or
 rock reaches more than `underbreak_tolerance` into the outline (`rock_to_remove`). Excess never fails
 it, but `over_excavated` shows where that's past `overbreak_tolerance`. Each such zone has its ends,

@@ -9,7 +9,7 @@
 //   omissions finds what a survey may not leave out, statement lists what's paid, and certification
 //   what's still to be billed. invariants, books and worth say what's always true of the stored
 //   data.
-// - The rest are routes.
+// - queries refuses a write that has one, and the rest are routes.
 
 import cores
 import settings
@@ -25,6 +25,7 @@ import ./access
 import ./accounts
 import ./certificate_routes
 import ./design_routes
+import ./queries
 import ./section_routes
 import ./state { admin_role, database }
 import ./statement_routes
@@ -70,6 +71,7 @@ fn main() {
         http.coded_errors,
         add_routes,
         store: database.upkeep(),
+        order: queries.RefusedFirst {},
       )
     })
   }
