@@ -992,6 +992,8 @@ test "whatever fails, an issued certificate is kept, and nothing is billed twice
 const class_q = `{"name":"Q","underbreak_tolerance":0.02,"overbreak_tolerance":0.05,`
   + `"pay_limit":0.2,"max_gap":5,"price":150}`
 
+const tall = gallery.replace("gallery", "tall").replace(`"y":3`, `"y":4`)
+
 // In class Q, a high roof is paid 90 francs a metre, and a low one 30.
 fn Site.lay_q(self, to: Int = 100) {
   expect @add_rock_class(class_q).status() == 201
@@ -1232,6 +1234,28 @@ test "a failure stays cleared when the points that cleared it are reassessed" wi
   })
 }
 
+test "reassessing a failure doesn't undo the scan that cleared it" with scenarios {
+  with_server(() => {
+    site = gallery_site()
+    tight = site.send(:tight, 2)
+    site.lay_q()
+    highs: List<Text> = [site.send(:high, 0), site.send(:high, 2), site.send(:high, 4)]
+    expect site.put_forward(highs).status() == 200
+    expect site.reassess(tight).json_at("passes") == "false"
+    expect entries(site.draft()) == ["lines 0-4 of 1 (360.00)"]
+    expect site.draft().json_at("due") == "360.00"
+    expect listed(site.read_survey(1), "unresolved_failures").is_empty()
+
+    // The points that were accepted can still fail, and hold their line.
+    _ = site.add_outline(tall)
+    _ = site.add_stretch(0, 100, "tall", "Q")
+    failure = site.reassess(highs[1])
+    expect failure.json_at("passes") == "false"
+    expect entries(site.draft()) == ["held 0-4 of 1 (360.00)"]
+    expect listed(site.read_survey(1), "unresolved_failures") == [failure.text_at("id")]
+  })
+}
+
 test "failed points that pass under the new design clear their own failure" with scenarios {
   with_server(() => {
     site = gallery_site()
@@ -1358,8 +1382,6 @@ test "a paid section's own points can be used as they are, once the design is ba
 }
 
 // ## Failures at a survey's end, as the design changes
-
-const tall = gallery.replace("gallery", "tall").replace(`"y":3`, `"y":4`)
 
 test "a failure where two designs met stops the surveys on its own side" with scenarios {
   with_server(() => {
