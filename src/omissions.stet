@@ -136,6 +136,28 @@ pub proof fn failure_stops_a_side(up_to: Survey, on_from: Survey, id: Text, fail
   claim is_unresolved(up_to, id, failure) or is_unresolved(on_from, id, failure)
 }
 
+// Once other points have cleared a failure, no reassessment of it counts against their survey.
+pub proof fn cleared_stays_cleared(
+  survey: Survey,
+  id: Text,
+  failure: Section,
+  reassessed_id: Text,
+  reassessed: Section,
+) {
+  require invariants.is_failure_along(survey, failure), not survey.failing_sections.has(id)
+  require reassessed.chainage == failure.chainage, reassessed.original == (failure.original else id)
+  require every station in survey.stations { sent_as(station) != (failure.original else id) }
+  claim if not is_unresolved(survey, id, failure) {
+    not is_unresolved(survey, reassessed_id, reassessed)
+  }
+}
+
+pub proof fn earlier_scans_never_clear(survey: Survey, id: Text, failure: Section) {
+  require invariants.is_failure_along(survey, failure), not survey.failing_sections.has(id)
+  require every station in survey.stations { sent_as(station) < (failure.original else id) }
+  claim is_unresolved(survey, id, failure)
+}
+
 // ## Dropped sections
 
 // The paid sections that accepting this survey would discard, with no newer points in their place.

@@ -41,7 +41,9 @@ fn World.unresolved_failures(self, run: Run) -> List<Int> {
     away: Side = if step == from { :before } else { :after }
     is_excepted = (step == from or step == to) and side == away and terms is not :usual
     is_measured_again = run.sections.any(it => {
-      it > section and @original(it) >= @original(section) and (@step(it) - step).abs() <= 2
+      has_newer_points = @original(it) > @original(section)
+      is_later_verdict = @original(it) == @original(section) and it > section
+      (has_newer_points or is_later_verdict) and (@step(it) - step).abs() <= 2
     })
 
     is_failed
