@@ -1,12 +1,7 @@
 # Notes
 
 ## Open questions
-11. **Does a reassessed section count as a new measurement?** It doesn't. The ticket has it go in a
-    survey like any other, and any other would be newer than all before it. But then old points could
-    clear a later failure, or bring back figures that were replaced, against rules 7 and 8. So it
-    stands in for the sections that it was made from, and for another only if its points were first
-    sent no earlier than that one's. Failed points that pass under the new design do clear their own
-    failure.
+None.
 
 ## Decided by the owner
 1. **Which excess does the contract pay for?** Each rock class has an overbreak tolerance and a pay
@@ -38,6 +33,10 @@
     accepted, a section at 6 fails, and a new survey of 6 to 8 is accepted. Then 4 to 6 stays held.
     The crew can free it by a survey of it that ends on the newer section. A range that stops short
     of the failure is certified too.
+11. **Does a reassessed section count as a new measurement?** It doesn't. Of two scans, the newer is
+    the one that was first sent later, whenever either was reassessed. A survey that has a paid
+    section's own points, under any design, doesn't drop it. A section with a failure's own points
+    clears it only if it was made after the failure.
 12. **Does a change of design clear a failure at a survey's end?** It doesn't. A failure belongs to
     one side only if two different designs met at its chainage when it was sent or reassessed. It
     counts at an end, unless it belongs to the side away from the survey and also has another design.
@@ -62,6 +61,8 @@
 13. Reassessing alone never changes the statement.
 14. However the design changes, an uncleared failure stops every survey across it, and those on at
     least one side.
+15. Older points never clear a failure or replace a paid section, and reassessing never makes them
+    the newer.
 
 ## Other rules
 - Accounts can't be removed, since the contract's records name who submitted and accepted. They do so
@@ -87,5 +88,3 @@
 - A `retention` or an `expected_due` that's null counts as left out.
 - `same_design` goes by the names of the outline and the class, and not by their figures. It comes
   before the refusal for the quota.
-- A reassessed section that fails is a new failure, as if it had been sent. So it can hold a line
-  that was accepted under the old design.

@@ -95,10 +95,12 @@ Volumes take each area to change evenly from one section to the next. Where acce
 the one that was submitted last is paid. Survey on from the previous survey's last section, or the
 length between the two isn't paid.
 
-**A survey can't leave out a failure.** A section is *newer* than another if the service took it
-later. A failed section that isn't in a survey is one of its `unresolved_failures` if it's in the
-survey's length, ends included, and the survey has no newer section within 0.5 m of it. It may have
-come before or after the survey, and under any design.
+**A survey can't leave out a failure.** Of two sections, the one whose points were first sent later
+has the *newer* points, whenever either was reassessed. A section within 0.5 m of a failed one *clears*
+it if it has newer points, or if it has the same points and was made after it. A failed section that
+isn't in a survey is one of its `unresolved_failures` if it's in the survey's length, ends included,
+and none of the survey's sections clears it. It may have come before or after the survey, and under
+any design.
 
 There's one exception. A failure *belongs to a side* if two different designs met at its chainage when
 it was sent or reassessed. That's the side whose design judged it, and later stretches don't change
@@ -122,9 +124,6 @@ Accepting it gets 409 with the list's name, and a message with the lowest chaina
 refusals come first, and then `unresolved_failures`. Acceptance is final, so a later failure shows in
 an accepted survey's list and doesn't change its pay, and its `dropped_sections` is empty.
 
-**Reassessing doesn't make points new.** Their age is that of the section that they were first sent
-as. To clear a failure, a section has to be newer, and have either that one's own points or newer ones.
-
 **After a change of design,** no scan has to be sent again.
 1. The engineer lays the new stretch. What's accepted keeps its price, and a survey that's still
    waiting there gets 409 `design_differs`.
@@ -133,7 +132,7 @@ as. To clear a failure, a section has to be newer, and have either that one's ow
    was sent. The stored one doesn't change. If it already has the outline and class that apply, the
    request gets 409 `same_design`, and it can be used as it is.
 3. A new section that fails is a failure like any other, so the crew trims or measures there again.
-   For that reason, don't reassess a failure that a later scan has already cleared.
+   It can hold the line that was accepted on its points, but not one that has a later scan there.
 4. The crew submits a survey of the new sections, and the engineer accepts it. Only then does the
    statement change. The next certificate bills the length anew, and takes back what it had billed.
 

@@ -182,8 +182,8 @@ pub spec fn sent_as(station: Station) -> Str { station.original else station.sec
 
 pub spec fn is_measured_again(survey: Survey, id: Str, section: Section) -> Bool {
   any station in survey.stations {
-    station.section > id
-      and sent_as(station) >= (section.original else id)
+    sent_as(station) >= (section.original else id)
+      and (sent_as(station) != (section.original else id) or station.section > id)
       and -500 <= station.chainage.units - section.chainage.units <= 500
   }
 }

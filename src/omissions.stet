@@ -1,8 +1,8 @@
 // The sections that a survey leaves out, and that keep it from being accepted.
 //
-// One section is newer than another if its id is greater. `tx.new_id` keeps that order even if the
-// clock goes back, which a section's time doesn't. A reassessed section is new but its points
-// aren't, so the ids that points were sent as are compared too.
+// One section's points are newer than another's if they were first sent under a greater id,
+// whenever either was reassessed. `tx.new_id` keeps that order even if the clock goes back, which a
+// section's time doesn't.
 import server/private_rows { Private }
 import server/store
 import ./access { Viewer }
@@ -100,11 +100,14 @@ fn keys_between(
 fn is_unresolved(survey: Survey, id: Str, section: Section) -> Bool {
   if section.faults.is_empty() or survey.failing_sections.has(id) { return false }
 
-  is_along(survey, section) and not survey.stations.any(station => {
-    (station.chainage - section.chainage).abs() <= remeasuring_distance
-      and station.section > id
-      and station.sent_as() >= (section.original else id)
-  })
+  is_along(survey, section) and not survey.stations.any(station => clears(station, id, section))
+}
+
+// That takes newer points, or a later verdict on the failure's own.
+fn clears(station: Station, id: Str, failure: Section) -> Bool {
+  points = failure.original else id
+  (station.chainage - failure.chainage).abs() <= remeasuring_distance
+    and (station.sent_as() > points or (station.sent_as() == points and station.section > id))
 }
 
 // At an end, a section is left to the neighbouring length only if it belongs to that side, and has
