@@ -77,6 +77,38 @@ test "when two engineers leave at once, one has to stay" with scenarios {
   })
 }
 
+fn join_reply(name: Str) -> Reply {
+  anonymous()
+    .post("/join", json.object().put("name", name).put("password", "{name} password").finish())
+}
+
+fn Site.add_to_crew(self, name: Str) -> Reply {
+  @engineer.put("{@path}/team/{name.percent_encode()}", `{"role":"crew"}`)
+}
+
+test "nobody joins under a name with an @" with scenarios {
+  with_server(() => {
+    site = new_site()
+    for name in ["anna.meier@example.ch", "crew@3", "@anna"] {
+      refused = join_reply(name)
+      expect refused.status() == 400 and refused.text_at("message").contains("@")
+      expect log_in_reply(name).status() == 401
+    }
+
+    expect anonymous().post("/join", "name=crew%403&password=crew+password", :form).status() == 400
+    expect join_reply("Anna Meier").status() == 200
+    expect site.add_to_crew("Anna Meier").status() == 204
+  })
+}
+
+test "an account that already has an @ in its name logs in" with scenarios {
+  scenarios.run(
+    main,
+    settings: ["ADMIN_NAME=eva@albula", "ADMIN_PASSWORD=eva@albula password"],
+    () => { expect log_in_reply("eva@albula").status() == 200 },
+  )
+}
+
 // ## The design
 
 // This is 8 m wide and 6 m high, so that areas are easy to work out by hand.
