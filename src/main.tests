@@ -77,9 +77,8 @@ test "when two engineers leave at once, one has to stay" with scenarios {
   })
 }
 
-fn join_reply(name: Str) -> Reply {
-  anonymous()
-    .post("/join", json.object().put("name", name).put("password", "{name} password").finish())
+fn join_reply(name: Str, password: Str = "a long password") -> Reply {
+  anonymous().post("/join", json.object().put("name", name).put("password", password).finish())
 }
 
 fn Site.add_to_crew(self, name: Str) -> Reply {
@@ -90,7 +89,7 @@ test "nobody joins under a name with an @" with scenarios {
   with_server(() => {
     site = new_site()
     for name in ["anna.meier@example.ch", "crew@3", "@anna"] {
-      refused = join_reply(name)
+      refused = join_reply(name, "{name} password")
       expect refused.status() == 400 and refused.text_at("message").contains("@")
       expect log_in_reply(name).status() == 401
     }
@@ -107,6 +106,39 @@ test "an account that already has an @ in its name logs in" with scenarios {
     settings: ["ADMIN_NAME=eva@albula", "ADMIN_PASSWORD=eva@albula password"],
     () => { expect log_in_reply("eva@albula").status() == 200 },
   )
+}
+
+test "whoever can join can be given a role" with scenarios {
+  with_server(() => {
+    (site, admin) = (new_site(), log_in("admin"))
+    (prefix, suffix) = (each("", "anna"), each("", "meier.ch"))
+
+    // Beside all of ASCII, these could be changed by a path, by folding case or by normalizing.
+    odd: List<Text> = [
+      "..",
+      "%40",
+      "%2F",
+      "\u{ff20}",
+      "\u{ff0f}",
+      "İ",
+      "ß",
+      "e\u{301}",
+      "\u{a0}",
+      "🪨",
+    ]
+    for middle in List.filled_by(128, code => "{Char(u8(code))}") + odd {
+      name = "{prefix}{middle}{suffix}"
+      joined = join_reply(name)
+      if joined.status() != 200 {
+        expect joined.text_at("error") is "bad_name" | "taken"
+        continue
+      }
+
+      expect site.add_to_crew(name).status() == 204
+      tunnel = json.object().put("name", "Furka").put("engineer", name).finish()
+      expect admin.post("/tunnels", tunnel).status() == 201
+    }
+  })
 }
 
 // ## The design
