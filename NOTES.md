@@ -63,6 +63,7 @@ None.
     least one side.
 15. Older points never clear a failure or replace a paid section, and reassessing never makes them
     the newer.
+16. Whoever can join can be given a role.
 
 ## Other rules
 - Accounts can't be removed, since the contract's records name who submitted and accepted. They do so

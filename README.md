@@ -76,6 +76,9 @@ A `POST`, `PUT` or `DELETE` at or under `/tunnels` takes no query. With one that
 400 `unexpected_query`, whoever sends it, and changes nothing. So a draft's `from`, `to` and
 `retention` go in the body when it's issued.
 
+Joining under a name with an `@` gets 400 `bad_name`. An account that joined under an e-mail address
+before still logs in, but can't be given a role, so its owner should join under another name.
+
 **A section passes** unless two neighbouring points are more than `max_gap` apart (`wide_gaps`), or
 rock reaches more than `underbreak_tolerance` into the outline (`rock_to_remove`). Excess never fails
 it, but `over_excavated` shows where that's past `overbreak_tolerance`. Each such zone has its ends,

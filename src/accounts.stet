@@ -1,5 +1,6 @@
 // Signing up, and logging in and out. Accounts are never removed, since the contract's records name
 // who submitted and accepted each survey.
+import error
 import server/http { Anyone, NoLimit, Request, Response, SignedIn }
 import server/members
 import server/verbs { Verbs }
@@ -17,7 +18,17 @@ pub fn add_routes(edit router: http.Router<Text>) {
 
 // server/members limits these two itself.
 fn join(_: Anyone<NoLimit>, request: Request) -> Response {
-  members.sign_up_by_name(request, database)
+  login = members.login_in(request, "name")
+
+  // server/members takes such a name for an e-mail address, and doesn't find it until that's
+  // confirmed. Nothing here confirms one, so the account could never be given a role.
+  error.check(not login.name.has('@'), "a name can't have an @ in it", code: "bad_name")
+  members.sign_up_and_log_in(
+    request,
+    login,
+    database,
+    (_, member) => member.to_member().to_response(),
+  )
 }
 
 fn log_in(_: Anyone<NoLimit>, request: Request) -> Response {
