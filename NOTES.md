@@ -16,8 +16,8 @@ None.
    survey of it is accepted.
 5. **What is the rock like between two measured points?** It's taken to be straight, and judged like
    the points. So a corner that wasn't measured can fail a section.
-6. **May a survey leave out a failed section?** Only if it has a newer one within 0.5 m. Otherwise it
-   can't be accepted (`unresolved_failures`).
+6. **May a survey leave out a failed section?** Only if it has one within 0.5 m that clears it.
+   Otherwise it can't be accepted (`unresolved_failures`).
 7. **Should a narrow slot of rock fail a section?** Not if it's at most twice the tolerance wide,
    though it counts as underbreak. A new class's `underbreak_tolerance` is at most 0.1 m. Stored
    classes keep theirs.
@@ -40,6 +40,14 @@ None.
 12. **Does a change of design clear a failure at a survey's end?** It doesn't. A failure belongs to
     one side only if two different designs met at its chainage when it was sent or reassessed. It
     counts at an end, unless it belongs to the side away from the survey and also has another design.
+13. **Do the reviews' other findings call for a change?** They don't, so these stand. REVIEWS.md has
+    their inputs, and a few smaller ones.
+    - Repricing part of a paid span can need a scan to be sent again.
+    - Sections whose requests overlap count in the order that they were stored.
+    - A later scan nearby clears a failure that reassessing only finds afterward.
+    - Replaced sections can come back between newer ones, and are then paid.
+    - `rock_to_remove` may not show all the rock at once, and a zone's `depth` is the measured
+      surface's.
 
 ## Rules that must always hold
 1. Excess excavation on one side never cancels intruding rock on the other.

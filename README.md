@@ -14,7 +14,8 @@ the decisions that the brief left open.
 It listens on `HOST` and `PORT` (127.0.0.1:8080), and keeps its data in the folder `DATA` (data/).
 It reserves up to 350 MB there. Set `HOSTS` to the names that it's reached by. If the folder is from
 an earlier build, back it up first. That build can't open it once it has something new to it, such as
-a reassessed section, or at all if it kept its rows in memory. Then, in another shell:
+a section where two designs meet, or at all if it kept its rows in memory. Failures that it stored can
+now hold a line, as below. Then, in another shell:
 
 ```sh
 api() { curl -s "127.0.0.1:8080$2" -H "Authorization: Bearer $1" ${3:+--json "$3"}; echo; }
@@ -98,12 +99,15 @@ Volumes take each area to change evenly from one section to the next. Where acce
 the one that was submitted last is paid. Survey on from the previous survey's last section, or the
 length between the two isn't paid.
 
-**A survey can't leave out a failure.** Of two sections, the one whose points were first sent later
-has the *newer* points, whenever either was reassessed. A section within 0.5 m of a failed one *clears*
-it if it has newer points, or if it has the same points and was made after it. A failed section that
-isn't in a survey is one of its `unresolved_failures` if it's in the survey's length, ends included,
-and none of the survey's sections clears it. It may have come before or after the survey, and under
-any design.
+Of two sections, the one whose points were first sent later has the *newer* points, whenever either
+was reassessed. The service knows only when points were sent, so old ones that are sent again count as
+new. **Sections whose requests overlap count in the order that they were stored,** and a large one
+takes longer. So the crew should wait for one's reply before sending another near it.
+
+**A survey can't leave out a failure.** A section within 0.5 m of a failed one *clears* it if it has
+newer points, or if it has the failure's own and was made after it. A failed section that isn't in a
+survey is one of its `unresolved_failures` if it's in the survey's length, ends included, and none of
+the survey's sections clears it. It may have come before or after the survey, and under any design.
 
 There's one exception. A failure *belongs to a side* if two different designs met at its chainage when
 it was sent or reassessed. That's the side whose design judged it, and later stretches don't change
@@ -112,14 +116,13 @@ and also has another outline or class than the survey's.
 
 **Failures that an earlier build stored belong to neither side.** So one at a survey's end now counts
 under any design, and can hold a line that's already accepted. Read a draft certificate after
-upgrading. To free such a line, accept a survey of it that has a newer scan within 0.5 m of the failure.
+upgrading. To free such a line, accept a survey of it with a newer scan within 0.5 m of the failure.
 
-**Nor can it drop a section that's being paid.** A *span* is the length between two neighbouring
+**A survey can't drop a section that's being paid.** A *span* is the length between two neighbouring
 sections. Where a survey would take over some length of another's span, it has to keep or replace
 both of that span's sections, or they're its `dropped_sections`. It keeps one if it has that one's own
 points, under any design. It replaces one if its nearest section has newer points, which aren't in the
 other survey too. Of two as near, the one with the newer points counts.
-The service knows only when a section was sent, so old points that are sent again count as new.
 
 A survey with either fault can be submitted. That reply, and reading one survey, have both lists, with
 each section's id once, by chainage and then oldest first. They're as things stand at that moment.
@@ -127,17 +130,21 @@ Accepting it gets 409 with the list's name, and a message with the lowest chaina
 refusals come first, and then `unresolved_failures`. Acceptance is final, so a later failure shows in
 an accepted survey's list and doesn't change its pay, and its `dropped_sections` is empty.
 
-**After a change of design,** no scan has to be sent again.
+**After a change of design,** the stored scans can be used again.
 1. The engineer lays the new stretch. What's accepted keeps its price, and a survey that's still
    waiting there gets 409 `design_differs`.
 2. The crew reassesses the latest scan at each place along it, with `"side":"before"` at the stretch's
    far end. Each new section has the stored one's id in `reassessed_from`, which is null for one that
    was sent. The stored one doesn't change. If it already has the outline and class that apply, the
-   request gets 409 `same_design`, and it can be used as it is.
+   request gets 409 `same_design`, and it can be used as it is. But if its points have failed under
+   another design since, reassess that failed section.
 3. A new section that fails is a failure like any other, so the crew trims or measures there again.
    It can hold the line that was accepted on its points, but not one that has a later scan there.
 4. The crew submits a survey of the new sections, and the engineer accepts it. Only then does the
    statement change. The next certificate bills the length anew, and takes back what it had billed.
+
+**Repricing part of a paid span can need a scan to be sent again.** The span's end that's outside the
+new stretch can't be in the new survey, so the section nearest to it needs newer points than it has.
 
 **A certificate bills what isn't certified yet.** Each place stands certified from one survey, or
 from none. A line of the statement for the certificate's range is *held* if one of its survey's
@@ -211,17 +218,20 @@ only tested that a valid request gets an answer.
   Its number is higher than any earlier one's in its tunnel.
 - It's accepted only if all of its sections pass, and its outline and class apply all along it at
   that moment.
-- It's accepted only if each failed section in its length is cleared: the survey has a newer section
-  within 0.5 m, whose points are no older. That may be a reassessed one, so it doesn't show that
-  anyone measured again. Its `unresolved_failures` are just those described above.
+- It's accepted only if it clears each failure that counts against it, and its `unresolved_failures`
+  are just those described above. A failure's own points can clear it, so that doesn't show that
+  anyone measured again.
 - Whatever the designs, a failure that isn't cleared stops every survey across it, and all those on at
   least one side. *It's only tested that a section is stored with the right side.*
-- Wherever it takes over the payment, it has or replaces both sections of the span that was paid
+- Older points never clear a failure. Once newer ones have, reassessing it doesn't undo that, unless
+  the survey has the failure's own points too.
+- Wherever it takes over the payment, it keeps or replaces both sections of the span that was paid
   there. Older points never replace one, though they can be added between newer ones, and are then
-  paid. It isn't proved that `dropped_sections` lists only sections that it should.
-- *The proofs on failures and replacements tell age by sections' ids.* That ids follow the order of
-  arrival, even if the clock goes back, is only tested. Surveys that were accepted before these
-  rules aren't covered.
+  paid. If all its points are newer than all the other survey's, they replace each of that one's
+  sections. It's only tested that `dropped_sections` lists none that's kept or replaced.
+- *The proofs on failures and replacements tell age by the id that points were first sent under,*
+  which reassessing is proved to keep. That ids follow the order of storing, even if the clock goes
+  back, is only tested. Surveys that were accepted before these rules aren't covered.
 - The volume from its first section to any place is exact for areas that change evenly between
   sections, and is then rounded half up to a litre. Each of the five volumes comes from the areas of
   that name, and the amount from the paid excess and the price.
@@ -273,6 +283,7 @@ cover data that anything else has written.
   compared with a plain model, on drawn histories.
 - That no reply to an outsider depends on whether a tunnel exists, or on what it holds. How long a
   reply takes isn't compared.
+- That each write under `/tunnels` refuses a query, and that whoever can join can be given a role.
 - A certificate's two refusals. Drawn histories of certificates are compared with a plain model too.
 - That a team can store more scans, surveys and certificates than fit in memory.
 - That reassessments, acceptances and certificates survive crashes, races and retries.
