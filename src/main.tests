@@ -5,39 +5,16 @@ import server/access_test { Customer }
 import server/request_search
 import server/scenarios { Reply, TestClient, anonymous, as_user, kill, move_clock, start, wait }
 import server/two_worlds
+import ./scenes/fixtures { Roof, box, class_a, class_three, round, tall, wider_by }
+import ./scenes/replies { conflict, entries, listed, rows, sums }
+import ./scenes/site {
+  Site, designed_site, gallery_site, join_reply, log_in, log_in_reply, new_site, sign_up,
+}
 import ./shapes { measured, rectangle, straight_sided }
 import ./units { Metres, Point }
 
-fn with_server(scenario: fn()) {
+pub fn with_server(scenario: fn()) {
   scenarios.run(main, settings: ["ADMIN_NAME=admin", "ADMIN_PASSWORD=admin password"], scenario)
-}
-
-fn sign_up(name: Str) -> TestClient {
-  as_user(name).with_login(anonymous().post("/join", "name={name}&password={name}+password", :form))
-}
-
-fn log_in_reply(name: Str) -> Reply {
-  anonymous().post("/login", "name={name}&password={name}+password", :form)
-}
-
-fn log_in(name: Str) -> TestClient { as_user(name).with_login(log_in_reply(name)) }
-
-// A tunnel's path, and a client for each role on its team.
-data Site { path: Text, engineer: TestClient, crew: TestClient, observer: TestClient }
-
-fn new_site(name: Str = "albula") -> Site {
-  engineer = sign_up("{name}-engineer")
-  created = log_in("admin").post(
-    "/tunnels",
-    """
-      \{"name":"{name}","engineer":"{name}-engineer"}
-      """,
-  )
-  path = "/tunnels/{created.text_at("id")}"
-  (crew, observer) = (sign_up("{name}-crew"), sign_up("{name}-observer"))
-  expect engineer.put("{path}/team/{name}-crew", `{"role":"crew"}`).status() == 204
-  expect engineer.put("{path}/team/{name}-observer", `{"role":"observer"}`).status() == 204
-  Site { path, engineer, crew, observer }
 }
 
 // ## Teams
@@ -75,14 +52,6 @@ test "when two engineers leave at once, one has to stay" with scenarios {
 
     expect statuses.sorted() == [204, 409]
   })
-}
-
-fn join_reply(name: Str, password: Str = "a long password") -> Reply {
-  anonymous().post("/join", json.object().put("name", name).put("password", password).finish())
-}
-
-fn Site.add_to_crew(self, name: Str) -> Reply {
-  @engineer.put("{@path}/team/{name.percent_encode()}", `{"role":"crew"}`)
 }
 
 test "nobody joins under a name with an @" with scenarios {
@@ -143,42 +112,6 @@ test "whoever can join can be given a role" with scenarios {
 
 // ## The design
 
-// This is 8 m wide and 6 m high, so that areas are easy to work out by hand.
-const box = `{"name":"box","start":{"x":-4,"y":0},"segments":[{"to":{"x":4,"y":0}},`
-  + `{"to":{"x":4,"y":6}},{"to":{"x":-4,"y":6}},{"to":{"x":-4,"y":0}}]}`
-
-const round = `{"name":"round","start":{"x":5,"y":0},"segments":[`
-  + `{"via":{"x":0,"y":5},"to":{"x":-5,"y":0}},{"via":{"x":0,"y":-5},"to":{"x":5,"y":0}}]}`
-
-const class_three = `{"name":"III","underbreak_tolerance":0.02,"overbreak_tolerance":0.1,`
-  + `"pay_limit":0.3,"max_gap":1,"price":200}`
-
-fn Site.add_outline(self, body: Str) -> Reply { @engineer.post("{@path}/outlines", body) }
-fn Site.add_rock_class(self, body: Str) -> Reply { @engineer.post("{@path}/rock-classes", body) }
-
-fn Site.add_stretch(self, from: Int, to: Int, outline: Str, rock_class: Str) -> Reply {
-  ends = json.object().put("from", from).put("to", to)
-  body = ends.put("outline", outline).put("rock_class", rock_class).finish()
-  @engineer.post("{@path}/stretches", body)
-}
-
-// A tunnel whose first 100 m are a box in class III. Class IV is the same at twice the price.
-fn designed_site() -> Site {
-  site = new_site()
-  expect site.add_outline(box).status() == 201
-  expect site.add_rock_class(class_three).status() == 201
-  expect site.add_rock_class(class_three.replace("III", "IV").replace("200", "400")).status() == 201
-  expect site.add_stretch(0, 100, "box", "III").status() == 201
-  site
-}
-
-// Returns these fields of each item in a reply's list, as one line for each item.
-fn rows(reply: Reply, list: Str, fields: [Str]) -> List<Text> {
-  List.filled_by(reply.int_at("{list}.size"), i => {
-    fields.map(field => reply.json_at("{list}.{i}.{field}").replace(`"`, "")).join(" ")
-  })
-}
-
 test "outlines and rock classes are stored, and can't be replaced" with scenarios {
   with_server(() => {
     site = new_site()
@@ -230,14 +163,6 @@ test "a stretch takes the place of what it overlaps" with scenarios {
 }
 
 // ## Sections
-
-// The box, with its right wall this many millimetres further out. Each 100 mm is 0.6 m².
-fn wider_by(extra: Int) -> List<Point> { measured(rectangle(-4000, 0, 4000 + extra, 6000), 1000) }
-
-fn Site.add_section(self, chainage: Int, points: List<Point>, side: Str = "after") -> Reply {
-  body = json.object().put("chainage", chainage).put("side", side).put("points", points).finish()
-  @crew.post("{@path}/sections", body)
-}
 
 test "a section is assessed as it arrives, and its report is kept" with scenarios {
   with_server(() => {
@@ -309,14 +234,6 @@ test "sections are listed along the tunnel" with scenarios {
 
 // ## Surveys
 
-fn Site.section_id(self, chainage: Int, extra: Int) -> Text {
-  @add_section(chainage, wider_by(extra)).text_at("id")
-}
-
-fn Site.add_survey(self, sections: List<Text>) -> Reply {
-  @crew.post("{@path}/surveys", json.object().put("sections", sections).finish())
-}
-
 test "a survey has volumes and an amount for each span, and in all" with scenarios {
   with_server(() => {
     site = designed_site()
@@ -383,13 +300,6 @@ test "a retry gets the first report, but only while its sender is on the team" w
 
 // ## Acceptance
 
-// Submits a survey whose right wall is this many millimetres out, and returns its number.
-fn Site.survey(self, from: Int, to: Int, extra: Int) -> Int {
-  @add_survey([@section_id(from, extra), @section_id(to, extra)]).int_at("number")
-}
-
-fn Site.accept(self, number: Int) -> Reply { @engineer.post("{@path}/surveys/{number}/accept", "") }
-
 test "an engineer accepts a survey, once" with scenarios {
   with_server(() => {
     site = designed_site()
@@ -432,12 +342,6 @@ test "a survey can't be accepted once its design has been replaced" with scenari
 }
 
 // ## Payment
-
-fn Site.statement(self, query: Str = "") -> Reply { @observer.get("{@path}/statement{query}") }
-
-fn Site.paid_lines(self) -> List<Text> {
-  rows(@statement(), "lines", ["from", "to", "survey", "amount"])
-}
 
 // In class III, a wall that's 200 mm out is paid 120 francs a metre, and one of 300 mm, 240.
 const first_split_by_second: List<Text> = [
@@ -532,53 +436,6 @@ test "whatever fails, an acknowledged acceptance is kept, and nothing is paid tw
 
 // ## Failures that a survey leaves out
 
-const gallery = `{"name":"gallery","start":{"x":-2,"y":0},"segments":[{"to":{"x":2,"y":0}},`
-  + `{"to":{"x":2,"y":3}},{"to":{"x":-2,"y":3}},{"to":{"x":-2,"y":0}}]}`
-
-const class_a = `{"name":"A","underbreak_tolerance":0.02,"overbreak_tolerance":0,`
-  + `"pay_limit":0.5,"max_gap":5,"price":100}`
-
-// A tunnel whose first 100 m are a gallery in class A. Class B has the same figures.
-fn gallery_site(name: Str = "albula") -> Site {
-  site = new_site(name)
-  expect site.add_outline(gallery).status() == 201
-  expect site.add_rock_class(class_a).status() == 201
-  expect site.add_rock_class(class_a.replace("A", "B")).status() == 201
-  expect site.add_stretch(0, 100, "gallery", "A").status() == 201
-  site
-}
-
-// A high roof is paid 100 francs a metre, and a low one 40. A tight one fails.
-table Roof | height: Int {
-  high     | 3250
-  low      | 3100
-  tight    | 2900
-}
-
-// Sends a section of the gallery, and returns its id.
-fn Site.send(self, roof: Roof, chainage: Metres, side: Str = "after") -> Text {
-  points = rectangle(-2000, 0, 2000, roof.height)
-  body = json.object().put("chainage", chainage).put("side", side).put("points", points).finish()
-  @crew.post("{@path}/sections", body).text_at("id")
-}
-
-// Submits a survey, and tries to accept it.
-fn Site.put_forward(self, sections: List<Text>) -> Reply {
-  @accept(@add_survey(sections).int_at("number"))
-}
-
-fn Site.read_survey(self, number: Int) -> Reply { @observer.get("{@path}/surveys/{number}") }
-fn Site.amount(self) -> Text { @statement().json_at("amount") }
-
-// The code of a 409.
-fn conflict(reply: Reply) -> Text? {
-  if reply.status() == 409 { reply.text_at("error") } else { none }
-}
-
-fn listed(reply: Reply, list: Str) -> List<Text> {
-  List.filled_by(reply.int_at("{list}.size"), i => reply.text_at("{list}.{i}"))
-}
-
 test "a failed section has to be measured again, within half a metre" with scenarios {
   with_server(() => {
     site = gallery_site()
@@ -657,19 +514,6 @@ test "a section is newer if it came later, whatever the clock says" with scenari
 }
 
 // ## Paid sections that a survey leaves out
-
-fn Site.send_pair(self, roof: Roof, from: Metres, to: Metres) -> List<Text> {
-  [@send(roof, from), @send(roof, to)]
-}
-
-// Submits a survey that can't be accepted, and returns the sections that it drops.
-fn Site.dropped_by(self, sections: List<Text>) -> List<Text> {
-  (owed, submitted) = (@statement().body, @add_survey(sections))
-  number = submitted.int_at("number")
-  expect conflict(@accept(number)) == "dropped_sections"
-  expect @statement().body == owed and @read_survey(number).body == submitted.body
-  listed(submitted, "dropped_sections")
-}
 
 test "figures that were replaced don't come back" with scenarios {
   with_server(() => {
@@ -758,32 +602,6 @@ test "of two acceptances at once, the second is judged by what the first left" w
 }
 
 // ## Certificates
-
-fn Site.dig(self, roof: Roof, from: Metres, to: Metres) {
-  expect @put_forward(@send_pair(roof, from, to)).status() == 200
-}
-
-fn Site.issue(self, body: Str = `{}`) -> Reply { @engineer.post("{@path}/certificates", body) }
-fn Site.draft(self, query: Str = "") -> Reply { @crew.get("{@path}/certificates/draft{query}") }
-fn Site.certificate(self, number: Int) -> Reply { @observer.get("{@path}/certificates/{number}") }
-
-fn Site.certificates(self, query: Str = "") -> Reply {
-  @observer.get("{@path}/certificates{query}")
-}
-
-// All three lists of a certificate, with each entry as in "taken_back 0-4 of 1 (400.00)".
-fn entries(reply: Reply) -> List<Text> {
-  ["lines", "taken_back", "held"].flat_map(list => {
-    rows(reply, list, ["from", "to", "survey", "amount"]).map(row => {
-      [from, to, survey, amount] = row.words().list() else panic("four fields were asked for")
-      "{list} {from.without_trailing_zeros()}-{to.without_trailing_zeros()} of {survey} ({amount})"
-    })
-  })
-}
-
-fn sums(reply: Reply) -> Text {
-  ["amount", "total", "retained", "due"].map(name => "{name} {reply.json_at(name)}").join(", ")
-}
 
 test "an engineer certifies what's accepted, once" with scenarios {
   with_server(() => {
@@ -1052,36 +870,6 @@ test "whatever fails, an issued certificate is kept, and nothing is billed twice
 }
 
 // ## Reassessing
-
-const class_q = `{"name":"Q","underbreak_tolerance":0.02,"overbreak_tolerance":0.05,`
-  + `"pay_limit":0.2,"max_gap":5,"price":150}`
-
-const tall = gallery.replace("gallery", "tall").replace(`"y":3`, `"y":4`)
-
-// In class Q, a high roof is paid 90 francs a metre, and a low one 30.
-fn Site.lay_q(self, to: Int = 100) {
-  expect @add_rock_class(class_q).status() == 201
-  expect @add_stretch(0, to, "gallery", "Q").status() == 201
-}
-
-// Lays a gallery of another height, in class A.
-fn Site.lay_roof(self, height: Str) {
-  outline = gallery.replace("gallery", height).replace(`"y":3`, `"y":` + height)
-  expect @add_outline(outline).status() == 201
-  expect @add_stretch(0, 100, height, "A").status() == 201
-}
-
-fn Site.reassess(self, id: Str, body: Str = `{}`) -> Reply {
-  @crew.post("{@path}/sections/{id}/reassess", body)
-}
-
-// Returns the new sections' ids.
-fn Site.reassess_all(self, ids: List<Text>) -> List<Text> {
-  ids.map(id => @reassess(id).text_at("id"))
-}
-
-fn Site.section(self, id: Str) -> Reply { @observer.get("{@path}/sections/{id}") }
-fn Site.sections(self) -> Reply { @observer.get("{@path}/sections") }
 
 test "a stored section is judged again, as a new one" with scenarios {
   with_server(() => {
