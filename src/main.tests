@@ -5,23 +5,23 @@ import server/access_test { Customer }
 import server/request_search
 import server/scenarios { Reply, TestClient, anonymous, as_user, kill, move_clock, start, wait }
 import server/two_worlds
-import ./scenes/fixtures { Roof, box, class_a, class_three, round, tall, wider_by }
+import ./scenes/fixtures { Scan, box, class_a, class_three, round, tall }
 import ./scenes/replies { conflict, entries, listed, rows, sums }
 import ./scenes/site {
-  Site, designed_site, gallery_site, join_reply, log_in, log_in_reply, new_site, sign_up,
+  Site, designed_site, gallery_site, join, join_reply, log_in, log_in_reply, new_site, password,
 }
 import ./shapes { measured, rectangle, straight_sided }
 import ./units { Metres, Point }
 
 pub fn with_server(scenario: fn()) {
-  scenarios.run(main, settings: ["ADMIN_NAME=admin", "ADMIN_PASSWORD=admin password"], scenario)
+  scenarios.run(main, settings: ["ADMIN_NAME=admin", "ADMIN_PASSWORD={password}"], scenario)
 }
 
 // ## Teams
 
 test "only an admin creates a tunnel" with scenarios {
   with_server(() => {
-    (admin, eva) = (log_in("admin"), sign_up("eva"))
+    (admin, eva) = (log_in("admin"), join("eva"))
     body = `{"name":"Albula","engineer":"eva"}`
     expect anonymous().post("/tunnels", body).status() == 401
     expect eva.post("/tunnels", body).status() == 403
@@ -58,23 +58,22 @@ test "nobody joins under a name with an @" with scenarios {
   with_server(() => {
     site = new_site()
     for name in ["anna.meier@example.ch", "crew@3", "@anna"] {
-      refused = join_reply(name, "{name} password")
+      refused = join_reply(name)
       expect refused.status() == 400 and refused.text_at("message").contains("@")
       expect log_in_reply(name).status() == 401
     }
 
     expect anonymous().post("/join", "name=crew%403&password=crew+password", :form).status() == 400
+    expect anonymous().post("/join", "name=crew3&password=crew+password", :form).status() == 200
     expect join_reply("Anna Meier").status() == 200
     expect site.add_to_crew("Anna Meier").status() == 204
   })
 }
 
 test "an account that already has an @ in its name logs in" with scenarios {
-  scenarios.run(
-    main,
-    settings: ["ADMIN_NAME=eva@albula", "ADMIN_PASSWORD=eva@albula password"],
-    () => { expect log_in_reply("eva@albula").status() == 200 },
-  )
+  scenarios.run(main, settings: ["ADMIN_NAME=eva@albula", "ADMIN_PASSWORD={password}"], () => {
+    expect log_in_reply("eva@albula").status() == 200
+  })
 }
 
 test "whoever can join can be given a role" with scenarios {
@@ -167,7 +166,7 @@ test "a stretch takes the place of what it overlaps" with scenarios {
 test "a section is assessed as it arrives, and its report is kept" with scenarios {
   with_server(() => {
     site = designed_site()
-    reply = site.add_section(10, measured(rectangle(-3950, 0, 4500, 6000)))
+    reply = site.add_section(:of(measured(rectangle(-3950, 0, 4500, 6000))), 10)
     expect reply.status() == 201 and reply.json_at("passes") == "false"
     expect reply.json_at("faults") == `["rock_intrudes"]`
     expect reply.json_at("areas")
@@ -185,7 +184,7 @@ test "a section is assessed as it arrives, and its report is kept" with scenario
 test "a section that was sent is reassessed from nothing" with scenarios {
   with_server(() => {
     site = designed_site()
-    reply = site.add_section(10, wider_by(0))
+    reply = site.add_section(:wider_by(0), 10)
     expect reply.json_at("reassessed_from") == "null" and not reply.contains("original")
     expect not reply.body.contains("side")
     expect rows(site.crew.get("{site.path}/sections"), "items", ["reassessed_from"]) == ["null"]
@@ -194,7 +193,7 @@ test "a section that was sent is reassessed from nothing" with scenarios {
 
 test "a section with a wide gap is kept, and fails" with scenarios {
   with_server(() => {
-    reply = designed_site().add_section(10, rectangle(-4000, 0, 4000, 6000))
+    reply = designed_site().add_section(:of(rectangle(-4000, 0, 4000, 6000)), 10)
     expect reply.json_at("passes") == "false" and reply.json_at("faults") == `["gap_too_wide"]`
     expect reply.int_at("wide_gaps.size") == 4
   })
@@ -203,9 +202,10 @@ test "a section with a wide gap is kept, and fails" with scenarios {
 test "a section needs a design, and points that go around" with scenarios {
   with_server(() => {
     site = designed_site()
-    expect site.add_section(101, wider_by(0)).text_at("error") == "no_design"
-    expect site.add_section(10, wider_by(0) + wider_by(0)).text_at("error") == "crosses_itself"
-    expect site.add_section(10, []).status() == 400
+    expect site.add_section(:wider_by(0), 101).text_at("error") == "no_design"
+    once = Scan.wider_by(0).points()
+    expect site.add_section(:of(once + once), 10).text_at("error") == "crosses_itself"
+    expect site.add_section(:of([]), 10).status() == 400
   })
 }
 
@@ -213,9 +213,9 @@ test "where two stretches meet, the crew chooses the side" with scenarios {
   with_server(() => {
     site = designed_site()
     _ = site.add_stretch(40, 100, "box", "IV")
-    expect site.add_section(40, wider_by(0)).text_at("design.rock_class") == "IV"
-    expect site.add_section(40, wider_by(0), "before").text_at("design.rock_class") == "III"
-    expect site.add_section(100, wider_by(0)).text_at("design.rock_class") == "IV"
+    expect site.add_section(:wider_by(0), 40).text_at("design.rock_class") == "IV"
+    expect site.add_section(:wider_by(0), 40, "before").text_at("design.rock_class") == "III"
+    expect site.add_section(:wider_by(0), 100).text_at("design.rock_class") == "IV"
   })
 }
 
@@ -223,7 +223,7 @@ test "sections are listed along the tunnel" with scenarios {
   with_server(() => {
     site = designed_site()
     _ = site.add_stretch(-10, 0, "box", "III")
-    for chainage in [30, -5, 20, 10] { _ = site.add_section(chainage, wider_by(0)) }
+    for chainage in [Metres(30), -5, 20, 10] { _ = site.add_section(:wider_by(0), chainage) }
     path = "{site.path}/sections?from=-5&to=20&limit=2"
     first = site.crew.get(path)
     expect rows(first, "items", ["chainage", "passes"]) == ["-5.000 true", "10.000 true"]
@@ -238,9 +238,9 @@ test "a survey has volumes and an amount for each span, and in all" with scenari
   with_server(() => {
     site = designed_site()
     ids: List<Text> = [
-      site.section_id(14, 500),
-      site.section_id(10, 200),
-      site.section_id(15, -100),
+      site.send(:wider_by(500), 14),
+      site.send(:wider_by(200), 10),
+      site.send(:wider_by(-100), 15),
     ]
     reply = site.add_survey(ids)
     fields = ["from", "to", "volumes.underbreak", "volumes.paid_excess", "amount"]
@@ -259,11 +259,11 @@ test "a survey has volumes and an amount for each span, and in all" with scenari
 test "a survey needs sections of its own tunnel, at different places" with scenarios {
   with_server(() => {
     site = designed_site()
-    id = site.section_id(10, 0)
+    id = site.send(:wider_by(0), 10)
     expect site.add_survey([id]).status() == 400
     expect site.add_survey([id, "nothing"]).text_at("error") == "no_section"
     expect site.add_survey([id, id]).text_at("error") == "same_chainage"
-    expect site.add_survey([id, site.section_id(10, 100)]).text_at("error") == "same_chainage"
+    expect site.add_survey([id, site.send(:wider_by(100), 10)]).text_at("error") == "same_chainage"
   })
 }
 
@@ -273,23 +273,23 @@ test "a survey can't cross other terms, or a length with no design" with scenari
     _ = site.add_stretch(40, 60, "box", "IV")
     _ = site.add_stretch(110, 120, "box", "III")
     _ = site.add_stretch(120, 130, "box", "III")
-    for (from, to, code) in [
+    crossings: List<(Metres, Metres, Text)> = [
       (30, 50, "mixed_design"),
       (30, 70, "design_differs"),
       (90, 115, "design_differs"),
-    ] {
-      expect site.add_survey([site.section_id(from, 0), site.section_id(to, 0)]).text_at("error")
-        == code
+    ]
+    for (from, to, code) in crossings {
+      expect site.add_survey(site.send_pair(:wider_by(0), from, to)).text_at("error") == code
     }
 
-    expect site.add_survey([site.section_id(115, 0), site.section_id(125, 0)]).status() == 201
+    expect site.add_survey(site.send_pair(:wider_by(0), 115, 125)).status() == 201
   })
 }
 
 test "a retry gets the first report, but only while its sender is on the team" with scenarios {
   with_server(() => {
     site = designed_site()
-    ids: List<Text> = [site.section_id(0, 200), site.section_id(10, 200)]
+    ids = site.send_pair(:wider_by(200), 0, 10)
     retrying = Site { ..site, crew: site.crew.with_header("idempotency-key", "first") }
     first = retrying.add_survey(ids)
     expect first.status() == 201 and retrying.add_survey(ids).body == first.body
@@ -303,7 +303,7 @@ test "a retry gets the first report, but only while its sender is on the team" w
 test "an engineer accepts a survey, once" with scenarios {
   with_server(() => {
     site = designed_site()
-    number = site.survey(0, 10, 200)
+    number = site.submit_pair(:wider_by(200), 0, 10)
     path = "{site.path}/surveys/{number}"
     expect site.crew.get(path).json_at("accepted") == "null"
     expect site.crew.post("{path}/accept", "").status() == 403
@@ -318,9 +318,10 @@ test "an engineer accepts a survey, once" with scenarios {
 test "a survey with intruding rock or a wide gap can't be accepted" with scenarios {
   with_server(() => {
     site = designed_site()
-    for points in [wider_by(-21), rectangle(-4000, 0, 4000, 6000)] {
-      failing = site.add_section(5, points).text_at("id")
-      survey = site.add_survey([site.section_id(0, 300), failing, site.section_id(10, 300)])
+    for scan in [Scan.wider_by(-21), :of(rectangle(-4000, 0, 4000, 6000))] {
+      failing = site.send(scan, 5)
+      survey =
+        site.add_survey([site.send(:wider_by(300), 0), failing, site.send(:wider_by(300), 10)])
       expect site.accept(survey.int_at("number")).text_at("error") == "failing_sections"
     }
   })
@@ -329,7 +330,8 @@ test "a survey with intruding rock or a wide gap can't be accepted" with scenari
 test "a survey can't be accepted once its design has been replaced" with scenarios {
   with_server(() => {
     site = designed_site()
-    (replaced, beside) = (site.survey(0, 10, 200), site.survey(0, 9, 200))
+    (replaced, beside) =
+      (site.submit_pair(:wider_by(200), 0, 10), site.submit_pair(:wider_by(200), 0, 9))
     _ = site.add_outline(round)
     (outline, class) = each(("box", "IV"), ("round", "III"))
     _ = site.add_stretch(9, 100, outline, class)
@@ -353,20 +355,21 @@ const first_split_by_second: List<Text> = [
 test "a length is paid once, by its latest accepted survey" with scenarios {
   with_server(() => {
     site = designed_site()
-    (first, second) = (site.survey(0, 10, 200), site.survey(4, 6, 300))
-    _ = site.survey(0, 20, 300)  // This one is never accepted.
-    expect site.statement().json_at("amount") == "0.00"
+    (first, second) =
+      (site.submit_pair(:wider_by(200), 0, 10), site.submit_pair(:wider_by(300), 4, 6))
+    _ = site.submit_pair(:wider_by(300), 0, 20)  // This one is never accepted.
+    expect site.read_statement().json_at("amount") == "0.00"
     _ = site.accept(first)
     expect site.paid_lines() == ["0.000 10.000 1 1200.00"]
     _ = site.accept(second)
     expect site.paid_lines() == first_split_by_second
-    expect site.statement().json_at("amount") == "1440.00"
-    expect site.statement().json_at("length") == "10.000"
-    expect site.statement().json_at("volumes")
+    expect site.read_statement().json_at("amount") == "1440.00"
+    expect site.read_statement().json_at("length") == "10.000"
+    expect site.read_statement().json_at("volumes")
       == `{"excavated":493.200,"underbreak":0.000,`
         + `"tolerated_excess":6.000,"paid_excess":7.200,"unpaid_excess":0.000}`
-    expect site.statement("?from=3.5&to=5").json_at("amount") == "300.00"
-    expect site.statement("?from=5&to=3.5").status() == 400
+    expect site.read_statement("?from=3.5&to=5").json_at("amount") == "300.00"
+    expect site.read_statement("?from=5&to=3.5").status() == 400
   })
 }
 
@@ -376,20 +379,20 @@ test "each of the statement's totals is that of its own column" with scenarios {
 
     // The left wall is 10 mm in, which passes, and the right one is 650 mm out.
     points = measured(rectangle(-3990, 0, 4650, 6000), 1000)
-    _ = site.add_survey([0, 10].map(chainage => site.add_section(chainage, points).text_at("id")))
+    _ = site.add_survey(site.send_pair(:of(points), 0, 10))
     _ = site.accept(1)
-    _ = site.accept(site.survey(8, 12, 200))
-    expect site.statement().json_at("volumes")
+    _ = site.accept(site.submit_pair(:wider_by(200), 8, 12))
+    expect site.read_statement().json_at("volumes")
       == `{"excavated":611.520,"underbreak":0.480,`
         + `"tolerated_excess":7.200,"paid_excess":12.000,"unpaid_excess":16.800}`
-    expect site.statement().json_at("amount") == "2400.00"
+    expect site.read_statement().json_at("amount") == "2400.00"
   })
 }
 
 test "a later survey that finds no excess takes the payment away" with scenarios {
   with_server(() => {
     site = designed_site()
-    for extra in [300, 0] { _ = site.accept(site.survey(0, 10, extra)) }
+    for extra in [300, 0] { _ = site.accept(site.submit_pair(:wider_by(extra), 0, 10)) }
     expect site.paid_lines() == ["0.000 10.000 2 0.00"]
   })
 }
@@ -397,10 +400,10 @@ test "a later survey that finds no excess takes the payment away" with scenarios
 test "new terms change a length's price only through a new survey" with scenarios {
   with_server(() => {
     site = designed_site()
-    _ = site.accept(site.survey(0, 10, 200))
+    _ = site.accept(site.submit_pair(:wider_by(200), 0, 10))
     _ = site.add_stretch(5, 100, "box", "IV")
     expect site.paid_lines() == ["0.000 10.000 1 1200.00"]
-    _ = site.accept(site.survey(5, 10, 200))
+    _ = site.accept(site.submit_pair(:wider_by(200), 5, 10))
     expect site.paid_lines() == ["0.000 5.000 1 600.00", "5.000 10.000 2 1200.00"]
   })
 }
@@ -409,7 +412,8 @@ test "surveys that are accepted at once, in any order, pay the same" with scenar
   set_time_limit(120s)
   with_server(() => {
     site = designed_site()
-    (first, second) = (site.survey(0, 10, 200), site.survey(4, 6, 300))
+    (first, second) =
+      (site.submit_pair(:wider_by(200), 0, 10), site.submit_pair(:wider_by(300), 4, 6))
     statuses =
       simulate(only: [], () => tasks.map([second, first, second], it => site.accept(it).status()))
     expect statuses.sorted() == [200, 200, 409]
@@ -423,7 +427,7 @@ test "whatever fails, an acknowledged acceptance is kept, and nothing is paid tw
   set_time_limit(120s)
   with_server(() => {
     site = designed_site()
-    numbers = [site.survey(0, 10, 200), site.survey(4, 6, 300)]
+    numbers = [site.submit_pair(:wider_by(200), 0, 10), site.submit_pair(:wider_by(300), 4, 6)]
     replies = simulate(() => tasks.map(numbers, number => site.accept(number)))
     for i, reply in replies {
       retried = site.accept(numbers[i])
@@ -455,7 +459,7 @@ test "a failed section has to be measured again, within half a metre" with scena
 test "a failure counts even if it's at an end, and came after the survey" with scenarios {
   with_server(() => {
     site = gallery_site()
-    _ = site.add_survey([site.send(:high, 0), site.send(:high, 4)])
+    _ = site.add_survey(site.send_pair(:high, 0, 4))
     _ = site.send(:tight, each<Metres>(0, 4))
     expect conflict(site.accept(1)) == "unresolved_failures"
   })
@@ -464,7 +468,7 @@ test "a failure counts even if it's at an end, and came after the survey" with s
 test "a failure after acceptance is listed, and changes no pay" with scenarios {
   with_server(() => {
     site = gallery_site()
-    _ = site.add_survey([site.send(:high, 0), site.send(:high, 4)])
+    _ = site.add_survey(site.send_pair(:high, 0, 4))
     _ = site.send(:tight, 4.001)
     expect site.accept(1).status() == 200 and site.amount() == "400.00"
     later = site.send(:tight, 3)
@@ -483,17 +487,17 @@ test "a failure under another design counts, except at an end" with scenarios {
 
     _ = site.send(:tight, 12)
     _ = site.add_stretch(10, 20, "gallery", "A")
-    expect conflict(site.put_forward([site.send(:high, 10), site.send(:high, 14)]))
-      == "unresolved_failures"
+    expect conflict(site.put_forward(site.send_pair(:high, 10, 14))) == "unresolved_failures"
   })
 }
 
 test "failures are listed by chainage and age, and a refusal names the first" with scenarios {
   with_server(() => {
     site = gallery_site()
-    _ = site.add_survey([site.send(:high, 0), site.send(:high, 4)])
+    _ = site.add_survey(site.send_pair(:high, 0, 4))
     (far, older) = (site.send(:tight, 3), site.send(:tight, 1.25))
-    (newer, gappy) = (site.send(:tight, 1.25), site.add_section(2, rectangle(-3000, 0, 3000, 3000)))
+    (newer, gappy) =
+      (site.send(:tight, 1.25), site.add_section(:of(rectangle(-3000, 0, 3000, 3000)), 2))
     expect gappy.json_at("faults") == `["gap_too_wide"]`
     expect listed(site.read_survey(1), "unresolved_failures")
       == [older, newer, gappy.text_at("id"), far]
@@ -504,7 +508,7 @@ test "failures are listed by chainage and age, and a refusal names the first" wi
 test "a section is newer if it came later, whatever the clock says" with scenarios {
   with_server(() => {
     site = gallery_site()
-    _ = site.add_survey([site.send(:high, 0), site.send(:high, 4)])
+    _ = site.add_survey(site.send_pair(:high, 0, 4))
     kill()
     move_clock(-1h)
     start([])
@@ -606,31 +610,32 @@ test "of two acceptances at once, the second is judged by what the first left" w
 test "an engineer certifies what's accepted, once" with scenarios {
   with_server(() => {
     site = gallery_site()
-    expect site.draft().status() == 200
-    expect site.draft().body
+    expect site.read_draft().status() == 200
+    expect site.read_draft().body
       == `{"number":null,"issued":null,"amount":0.00,"total":0.00,"retention":0.00,`
         + `"retained":0.00,"due":0.00,"lines":[],"taken_back":[],"held":[]}`
     expect conflict(site.issue()) == "nothing_to_certify"
 
     site.dig(:high, 0, 4)
-    expect entries(site.draft()) == ["lines 0-4 of 1 (400.00)"]
+    expect entries(site.read_draft()) == ["lines 0-4 of 1 (400.00)"]
     expect site.crew.post("{site.path}/certificates", `{}`).status() == 403
-    expect sign_up("bo").get("{site.path}/certificates/draft").status() == 404
+    expect join("bo").get("{site.path}/certificates/draft").status() == 404
     for retention in ["100.01", "-0.01", "5.001"] {
       expect site.issue(`{"retention":` + retention + "}").status() == 400
-      expect site.draft("?retention={retention}").status() == 400
+      expect site.read_draft("?retention={retention}").status() == 400
     }
 
     expect site.issue(`{"from":4,"to":4}`).status() == 400
-    expect site.draft("?from=4&to=4").status() == 400
+    expect site.read_draft("?from=4&to=4").status() == 400
 
     first = site.issue()
     expect first.status() == 201 and first.int_at("number") == 1
     expect first.text_at("issued.by") == log_in_reply("albula-engineer").text_at("id")
     expect entries(first) == ["lines 0-4 of 1 (400.00)"]
-    expect first.json_at("lines") == site.statement().json_at("lines")
+    expect first.json_at("lines") == site.read_statement().json_at("lines")
     expect sums(first) == "amount 400.00, total 400.00, retained 0.00, due 400.00"
-    expect conflict(site.issue()) == "nothing_to_certify" and site.certificate(2).status() == 404
+    expect conflict(site.issue()) == "nothing_to_certify"
+      and site.read_certificate(2).status() == 404
   })
 }
 
@@ -638,7 +643,7 @@ test "a length that's measured again is taken back, and retention is released" w
   with_server(() => {
     site = gallery_site()
     site.dig(:high, 0, 4)
-    expect site.draft("?retention=10").json_at("due") == "360.00"
+    expect site.read_draft("?retention=10").json_at("due") == "360.00"
     first = site.issue(`{"retention":10}`)
     expect entries(first) == ["lines 0-4 of 1 (400.00)"]
     expect sums(first) == "amount 400.00, total 400.00, retained 40.00, due 360.00"
@@ -656,12 +661,14 @@ test "a length that's measured again is taken back, and retention is released" w
 
     kill()
     start([])
-    for i, issued in [first, second, third] { expect site.certificate(i + 1).body == issued.body }
+    for i, issued in [first, second, third] {
+      expect site.read_certificate(i + 1).body == issued.body
+    }
 
-    page = site.certificates("?limit=2")
+    page = site.list_certificates("?limit=2")
     expect rows(page, "items", ["number", "retention", "due"])
       == ["1 10.00 360.00", "2 10.00 252.00"]
-    rest = site.certificates("?cursor={page.text_at("next")}")
+    rest = site.list_certificates("?cursor={page.text_at("next")}")
     expect rest.json_at("next") == "null"
     expect rest.json_at("items")
       == "[" + third.body.replace(`,"lines":[],"taken_back":[],"held":[]`, "") + "]"
@@ -720,7 +727,7 @@ test "a sum that has changed since the draft isn't signed" with scenarios {
     site = gallery_site()
     _ = site.add_survey(site.send_pair(:high, 0, 8))
     site.dig(:low, 0, 4)
-    expect entries(site.draft()) == ["lines 0-4 of 2 (160.00)"]
+    expect entries(site.read_draft()) == ["lines 0-4 of 2 (160.00)"]
     _ = site.accept(1)
     refused = site.issue(`{"expected_due":160}`)
     expect conflict(refused) == "due_differs" and refused.text_at("message").contains("560.00")
@@ -749,7 +756,7 @@ test "each tunnel has its own certificates, which only its engineers issue" with
     expect site.observer.post("{site.path}/certificates", `{}`).status() == 403
     expect site.issue(`{"retention":10}`).int_at("number") == 1
     expect sums(rival.issue()) == "amount 160.00, total 160.00, retained 0.00, due 160.00"
-    expect rows(rival.certificates(), "items", ["number", "due"]) == ["1 160.00"]
+    expect rows(rival.list_certificates(), "items", ["number", "due"]) == ["1 160.00"]
   })
 }
 
@@ -759,9 +766,11 @@ test "a line with an unresolved failure is held until that's measured again" wit
     site.dig(:high, 0, 4)
     site.dig(:high, 4, 8)
     _ = site.send(:tight, 6)
-    expect entries(site.draft("?to=6")) == ["lines 0-4 of 1 (400.00)", "held 4-6 of 2 (200.00)"]
-    expect entries(site.draft("?to=5")) == ["lines 0-4 of 1 (400.00)", "lines 4-5 of 2 (100.00)"]
-    expect entries(site.draft("?from=6")) == ["held 6-8 of 2 (200.00)"]
+    expect entries(site.read_draft("?to=6"))
+      == ["lines 0-4 of 1 (400.00)", "held 4-6 of 2 (200.00)"]
+    expect entries(site.read_draft("?to=5"))
+      == ["lines 0-4 of 1 (400.00)", "lines 4-5 of 2 (100.00)"]
+    expect entries(site.read_draft("?from=6")) == ["held 6-8 of 2 (200.00)"]
     first = site.issue()
     expect entries(first) == ["lines 0-4 of 1 (400.00)", "held 4-8 of 2 (400.00)"]
     expect first.json_at("due") == "400.00" and site.amount() == "800.00"
@@ -770,7 +779,7 @@ test "a line with an unresolved failure is held until that's measured again" wit
     second = site.issue()
     expect entries(second)
       == ["lines 4-5.5 of 2 (150.00)", "lines 5.5-6.5 of 3 (40.00)", "lines 6.5-8 of 2 (150.00)"]
-    expect second.json_at("total") == "740.00" and site.certificate(1).body == first.body
+    expect second.json_at("total") == "740.00" and site.read_certificate(1).body == first.body
   })
 }
 
@@ -781,8 +790,8 @@ test "a held length stays certified as it was" with scenarios {
     _ = site.issue()
     site.dig(:low, 0, 2)
     _ = site.send_pair(:tight, 1, 3)
-    expect entries(site.draft()) == ["held 0-2 of 2 (80.00)"]
-    expect sums(site.draft()) == "amount 0.00, total 400.00, retained 0.00, due 0.00"
+    expect entries(site.read_draft()) == ["held 0-2 of 2 (80.00)"]
+    expect sums(site.read_draft()) == "amount 0.00, total 400.00, retained 0.00, due 0.00"
     expect conflict(site.issue(`{"expected_due":5}`)) == "nothing_to_certify"
   })
 }
@@ -793,7 +802,7 @@ test "a failure on the certified part of a line holds the rest of it" with scena
     site.dig(:high, 0, 8)
     _ = site.issue(`{"from":2,"to":4}`)
     _ = site.send(:tight, 3)
-    expect entries(site.draft()) == ["held 0-2 of 1 (200.00)", "held 4-8 of 1 (400.00)"]
+    expect entries(site.read_draft()) == ["held 0-2 of 1 (200.00)", "held 4-8 of 1 (400.00)"]
   })
 }
 
@@ -804,12 +813,12 @@ test "a failure where two lines meet holds only the one that didn't measure it a
     site.dig(:high, 4, 8)
     _ = site.send(:tight, 6)
     site.dig(:low, 6, 8)
-    expect entries(site.draft()) == ["lines 6-8 of 2 (80.00)", "held 4-6 of 1 (200.00)"]
+    expect entries(site.read_draft()) == ["lines 6-8 of 2 (80.00)", "held 4-6 of 1 (200.00)"]
 
     // A survey of the held line that ends on the newer section frees it.
     ends = [1, 2].map(number => site.read_survey(number).text_at("stations.0.section"))
     expect site.put_forward(ends).status() == 200
-    expect entries(site.draft()) == ["lines 4-6 of 3 (140.00)", "lines 6-8 of 2 (80.00)"]
+    expect entries(site.read_draft()) == ["lines 4-6 of 3 (140.00)", "lines 6-8 of 2 (80.00)"]
   })
 }
 
@@ -821,7 +830,8 @@ test "a retry gets the first certificate, and doesn't bill what has come since" 
     first = retrying.issue()
     expect first.status() == 201 and retrying.issue().body == first.body
     site.dig(:high, 4, 8)
-    expect retrying.issue().body == first.body and site.certificates().int_at("items.size") == 1
+    expect retrying.issue().body == first.body
+      and site.list_certificates().int_at("items.size") == 1
   })
 }
 
@@ -847,7 +857,7 @@ test "two engineers who issue at once, during an acceptance, bill nothing twice"
       .sorted_by(reply => reply.int_at("number"))
       .map(reply => "{reply.int_at("number")} {reply.json_at("due")}")
     expect billed == ["1 400.00", "2 -120.00"] or billed == ["1 280.00"]
-    expect rows(site.certificates(), "items", ["number", "due"]) == billed
+    expect rows(site.list_certificates(), "items", ["number", "due"]) == billed
   })
 }
 
@@ -860,12 +870,12 @@ test "whatever fails, an issued certificate is kept, and nothing is billed twice
     site.dig(:low, 1, 3)
     replies = simulate(() => tasks.map([1, 2], _ => site.issue())) + [site.issue()]
 
-    second = site.certificate(2)
+    second = site.read_certificate(2)
     expect entries(second) == ["lines 1-3 of 2 (80.00)", "taken_back 1-3 of 1 (200.00)"]
     acknowledged = replies.filter(it => it.end is :status(201))
     expect acknowledged.size <= 1 and acknowledged.all(it => it.body == second.body)
-    expect site.certificate(1).body == first.body
-    expect rows(site.certificates(), "items", ["due"]) == ["400.00", "-120.00"]
+    expect site.read_certificate(1).body == first.body
+    expect rows(site.list_certificates(), "items", ["due"]) == ["400.00", "-120.00"]
   })
 }
 
@@ -875,7 +885,7 @@ test "a stored section is judged again, as a new one" with scenarios {
   with_server(() => {
     site = gallery_site()
     id = site.send(:high, 0)
-    first = site.section(id)
+    first = site.read_section(id)
     expect first.json_at("areas.paid_excess") == "1.000"
     expect first.json_at("reassessed_from") == "null"
 
@@ -892,13 +902,14 @@ test "a stored section is judged again, as a new one" with scenarios {
         + `"tolerated_excess":0.200,"paid_excess":0.600,"unpaid_excess":0.200}`
     expect second.text_at("submitted.by") == log_in_reply("albula-observer").text_at("id")
     expect second.text_at("submitted.at") > first.text_at("submitted.at")
-    expect rows(site.sections(), "items", ["id", "reassessed_from"])
+    expect rows(site.list_sections(), "items", ["id", "reassessed_from"])
       == ["{id} null", "{new_id} {id}"]
-    expect site.section(id).body == first.body
+    expect site.read_section(id).body == first.body
 
     kill()
     start([])
-    expect site.section(id).body == first.body and site.section(new_id).body == second.body
+    expect site.read_section(id).body == first.body
+      and site.read_section(new_id).body == second.body
   })
 }
 
@@ -918,7 +929,7 @@ test "only the crew reassesses, and only under another design" with scenarios {
     expect conflict(site.reassess(id)) == "same_design"
     _ = site.add_stretch(0, 100, "gallery", "A")
     expect conflict(site.reassess(id)) == "same_design"
-    expect site.sections().int_at("items.size") == 1
+    expect site.list_sections().int_at("items.size") == 1
 
     _ = site.add_stretch(0, 100, "gallery", "B")
     expect site.reassess(id).status() == 201
@@ -943,14 +954,14 @@ test "a certified length is priced again only once its new survey is accepted" w
     highs = site.send_pair(:high, 0, 4)
     _ = site.put_forward(highs)
     expect site.issue().json_at("due") == "400.00"
-    owed = site.statement().body
+    owed = site.read_statement().body
 
     site.lay_q(to: 4)
     first = site.reassess(highs[0])
     expect conflict(site.reassess(highs[1])) == "same_design"
     last = site.reassess(highs[1], `{"side":"before"}`)
     expect last.status() == 201 and last.text_at("design.rock_class") == "Q"
-    expect site.statement().body == owed and site.amount() == "400.00"
+    expect site.read_statement().body == owed and site.amount() == "400.00"
 
     expect site.put_forward([first.text_at("id"), last.text_at("id")]).status() == 200
     reply = site.issue()
@@ -963,7 +974,7 @@ test "points that passed can fail under a higher outline" with scenarios {
   with_server(() => {
     site = gallery_site()
     id = site.send(:low, 2)
-    expect site.section(id).json_at("passes") == "true"
+    expect site.read_section(id).json_at("passes") == "true"
     site.lay_roof("3.2")
     reply = site.reassess(id)
     expect reply.status() == 201 and reply.json_at("faults") == `["rock_intrudes"]`
@@ -977,7 +988,7 @@ test "points that passed can be too far apart for another class" with scenarios 
   with_server(() => {
     site = gallery_site()
     id = site.send(:high, 2)
-    expect site.section(id).json_at("passes") == "true"
+    expect site.read_section(id).json_at("passes") == "true"
     _ = site.add_rock_class(class_a.replace("A", "C").replace(`"max_gap":5`, `"max_gap":3.5`))
     _ = site.add_stretch(0, 100, "gallery", "C")
     reply = site.reassess(id)
@@ -989,11 +1000,12 @@ test "points that passed can be too far apart for another class" with scenarios 
 test "a reassessed section reads as its points would if they were sent now" with scenarios {
   with_server(() => {
     site = gallery_site()
-    ids = Roof.all.map(roof => site.send(roof, 2))
+    roofs: List<Scan> = [:high, :low, :tight]
+    ids = roofs.map(roof => site.send(roof, 2))
     site.lay_q()
     if each(true, false) { site.lay_roof(each("2.8", "3.2")) }
-    for i, roof in Roof.all {
-      (reassessed, sent) = (site.reassess(ids[i]), site.section(site.send(roof, 2)))
+    for i, roof in roofs {
+      (reassessed, sent) = (site.reassess(ids[i]), site.read_section(site.send(roof, 2)))
       var expected = sent.body
       for field in ["id", "submitted", "reassessed_from"] {
         expected = expected.replace(sent.json_at(field), reassessed.json_at(field))
@@ -1019,7 +1031,7 @@ test "a retry gets the first reassessment, even once the design has gone back" w
     expect third.text_at("design.rock_class") == "A"
     expect third.json_at("areas.paid_excess") == "1.000"
     expect third.text_at("reassessed_from") == second.text_at("id")
-    expect site.sections().int_at("items.size") == 3
+    expect site.list_sections().int_at("items.size") == 3
 
     _ = site.engineer.delete("{site.path}/team/albula-crew")
     expect retrying.reassess(id).status() == 404
@@ -1038,7 +1050,7 @@ test "a section that's reassessed as the design moves is judged by the class it 
     }))
 
     expect replies.all(it => it.status() == 201)
-    judged = rows(site.sections(), "items", ["design.rock_class", "areas.paid_excess"])
+    judged = rows(site.list_sections(), "items", ["design.rock_class", "areas.paid_excess"])
     expect judged.size == 3 and judged[1..].all(it => it == "Q 0.600" or it == "B 1.000")
   })
 }
@@ -1054,8 +1066,8 @@ test "whatever fails, a reassessment that's retried is stored once" with scenari
 
     last = retrying.reassess(id)
     expect replies.filter(it => it.end is :status(201)).all(it => it.body == last.body)
-    expect site.section(last.text_at("id")).body == last.body
-    expect rows(site.sections(), "items", ["reassessed_from"]) == ["null", id]
+    expect site.read_section(last.text_at("id")).body == last.body
+    expect rows(site.list_sections(), "items", ["reassessed_from"]) == ["null", id]
   })
 }
 
@@ -1094,8 +1106,8 @@ test "reassessing a failure doesn't undo the scan that cleared it" with scenario
     highs: List<Text> = [site.send(:high, 0), site.send(:high, 2), site.send(:high, 4)]
     expect site.put_forward(highs).status() == 200
     expect site.reassess(tight).json_at("passes") == "false"
-    expect entries(site.draft()) == ["lines 0-4 of 1 (360.00)"]
-    expect site.draft().json_at("due") == "360.00"
+    expect entries(site.read_draft()) == ["lines 0-4 of 1 (360.00)"]
+    expect site.read_draft().json_at("due") == "360.00"
     expect listed(site.read_survey(1), "unresolved_failures").is_empty()
 
     // The points that were accepted can still fail, and hold their line.
@@ -1103,7 +1115,7 @@ test "reassessing a failure doesn't undo the scan that cleared it" with scenario
     _ = site.add_stretch(0, 100, "tall", "Q")
     failure = site.reassess(highs[1])
     expect failure.json_at("passes") == "false"
-    expect entries(site.draft()) == ["held 0-4 of 1 (360.00)"]
+    expect entries(site.read_draft()) == ["held 0-4 of 1 (360.00)"]
     expect listed(site.read_survey(1), "unresolved_failures") == [failure.text_at("id")]
   })
 }
@@ -1149,10 +1161,11 @@ test "a failure that reassessing finds holds a line, and old points don't free i
     older = site.send(:high, 2.2)
     (first, low, last) = (site.send(:high, 0), site.send(:low, 2), site.send(:high, 4))
     _ = site.put_forward([first, low, last])
-    owed = site.statement().body
+    owed = site.read_statement().body
     site.lay_roof("3.2")
     failure = site.reassess(low).text_at("id")
-    expect site.statement().body == owed and entries(site.draft()) == ["held 0-4 of 1 (280.00)"]
+    expect site.read_statement().body == owed
+      and entries(site.read_draft()) == ["held 0-4 of 1 (280.00)"]
     submitted = site.add_survey(site.reassess_all([first, older, last]))
     expect listed(submitted, "unresolved_failures") == [failure]
   })
@@ -1252,8 +1265,8 @@ test "a failure where two designs met stops the surveys on its own side" with sc
     expect listed(site.read_survey(2), "unresolved_failures") == [tight]
 
     expect site.put_forward([site.send(:high, 4), last]).status() == 200
-    expect entries(site.draft()) == ["lines 0-4 of 1 (360.00)", "lines 4-8 of 3 (360.00)"]
-    expect site.draft().json_at("due") == "720.00"
+    expect entries(site.read_draft()) == ["lines 0-4 of 1 (360.00)", "lines 4-8 of 3 (360.00)"]
+    expect site.read_draft().json_at("due") == "720.00"
   })
 }
 
@@ -1278,7 +1291,7 @@ test "a neighbour's failure doesn't count against an end that's reassessed after
     _ = site.add_stretch(4, 100, "tall", "A")
     lows: List<Text> = [site.send(:low, 0), site.send(:low, 4, "before")]
     expect site.put_forward(lows).status() == 200 and site.amount() == "160.00"
-    expect site.add_section(4, rectangle(-2000, 0, 2000, 3900)).json_at("passes") == "false"
+    expect site.add_section(:of(rectangle(-2000, 0, 2000, 3900)), 4).json_at("passes") == "false"
     site.lay_q(to: 4)
     ends = lows.map(id => site.reassess(id, `{"side":"before"}`).text_at("id"))
     expect site.put_forward(ends).status() == 200 and site.amount() == "120.00"
@@ -1343,7 +1356,7 @@ test "a failure that's sent as the design moves has the side of the design that 
     site.lay_q()
     replies = simulate(only: [], () => tasks.map([true, false], is_crew => {
       if not is_crew { return site.add_stretch(4, 100, "gallery", "B") }
-      site.section(site.send(:tight, 4))
+      site.read_section(site.send(:tight, 4))
     }))
 
     // Q applied on both sides, and B only ever on the far one.
@@ -1360,14 +1373,15 @@ test "a certificate or a reassessment is refused if it has a query" with scenari
     highs = site.send_pair(:high, 0, 4)
     _ = site.put_forward(highs)
     refused = site.engineer.post("{site.path}/certificates?from=0&to=1&retention=10", `{}`)
-    expect refused.status() == 400 and site.certificates().int_at("items.size") == 0
+    expect refused.status() == 400 and site.list_certificates().int_at("items.size") == 0
     issued = site.issue(`{"from":0,"to":1,"retention":10}`)
     expect issued.status() == 201 and issued.int_at("number") == 1
     expect issued.json_at("due") == "90.00"
 
     site.lay_q()
     path = "{site.path}/sections/{highs[1]}/reassess?side=before"
-    expect site.crew.post(path, `{}`).status() == 400 and site.sections().int_at("items.size") == 2
+    expect site.crew.post(path, `{}`).status() == 400
+      and site.list_sections().int_at("items.size") == 2
   })
 }
 
@@ -1376,7 +1390,7 @@ test "every write under /tunnels refuses a query, in the same words for anyone" 
   with_server(() => {
     site = new_site()
     tunnel = site.path.trim_prefix("/tunnels/")
-    callers = [site.engineer, site.crew, log_in("admin"), sign_up("bo"), anonymous()]
+    callers = [site.engineer, site.crew, log_in("admin"), join("bo"), anonymous()]
     writes = scenarios.served_routes()
       .filter(((method, pattern)) => { method != "GET" and pattern.starts_with("/tunnels") })
 
@@ -1412,7 +1426,7 @@ test "reads, and writes outside /tunnels, may have any query" with scenarios {
     site = new_site()
     expect site.crew.call(each("GET", "HEAD"), "{site.path}/stretches?a=1", "").status() == 200
     expect site.crew.post("/tunnelsx?a=1", "").status() == 404
-    expect anonymous().post("/login?a=1", "name=admin&password=admin+password", :form).status()
+    expect anonymous().post("/login?a=1", "name=admin&password=a+long+password", :form).status()
       == 200
   })
 }
@@ -1512,7 +1526,7 @@ fn Model.submit(edit self, site: Site, from: Int, drawn: Cuts) {
   cuts: List<Cut> = [drawn.0] + drawn.1 + [drawn.2]
   ids = List.filled_by(cuts.size, i => {
     points = measured(rectangle(cuts[i].inward, 0, 1000 + cuts[i].outward, 1000), 1000)
-    site.add_section(from + i, points, if i == 0 { "after" } else { "before" }).text_at("id")
+    site.send(:of(points), Metres(from + i), if i == 0 { "after" } else { "before" })
   })
 
   for i, cut in cuts {
@@ -1551,7 +1565,7 @@ fn Model.accept(edit self, site: Site, number: Int) {
 }
 
 fn Model.expect_statement(self, site: Site, from: Int, to: Int) {
-  reply = site.statement("?from={from}&to={to}")
+  reply = site.read_statement("?from={from}&to={to}")
   paid = List.filled_by(to - from, i => from + i).filter(metre => @payer(metre) is not none)
   expect reply.json_at("length") == "{paid.size}.000" and figures(reply, "") == @figures(paid)
 
@@ -1636,13 +1650,13 @@ fn set_up_customer(name: Str) -> Customer {
   _ = site.add_outline(round.replace("round", "{name} round"))
   _ = site.add_rock_class(class_three.replace("III", "{name} III"))
   _ = site.add_stretch(0, 100, "{name} box", "{name} III")
-  _ = site.accept(site.survey(0, 10, 300))
-  _ = site.survey(5, 15, 200)
-  outdated = site.section_id(50, 200)
+  _ = site.accept(site.submit_pair(:wider_by(300), 0, 10))
+  _ = site.submit_pair(:wider_by(200), 5, 15)
+  outdated = site.send(:wider_by(200), 50)
   _ = site.add_stretch(40, 60, "{name} round", "{name} III")
   _ = site.reassess(outdated)
   _ = site.issue(`{"from":1,"to":8,"retention":10,"expected_due":1512}`)
-  spare = sign_up("{name}-spare")
+  spare = join("{name}-spare")
   _ = engineer.put("{path}/team/{name}-spare", `{"role":"engineer"}`)
   submissions =
     "/tunnels/:tunnel/sections /tunnels/:tunnel/sections/:id/reassess" + " /tunnels/:tunnel/surveys"
@@ -1678,7 +1692,7 @@ fn Site.excavate(self) -> Reply {
   _ = @add_outline(box)
   _ = @add_rock_class(class_three)
   _ = @add_stretch(0, 100, "box", "III")
-  _ = @accept(@survey(0, 10, 200))
+  _ = @accept(@submit_pair(:wider_by(200), 0, 10))
   @issue(`{"to":8,"retention":10}`)
 }
 
@@ -1702,7 +1716,7 @@ test "outsiders can't tell what a tunnel holds" with scenarios {
 test "outsiders can't tell that a tunnel exists" with scenarios {
   set_time_limit(5m)
   two_worlds.run(with_server, worlds => {
-    (eva, bo, admin) = (sign_up("eva"), sign_up("bo"), log_in("admin"))
+    (eva, bo, admin) = (join("eva"), join("bo"), log_in("admin"))
     outsiders = [bo, anonymous()]
     created = worlds.secretly(owner: eva, outsiders, () => {
       admin.post("/tunnels", `{"name":"Albula","engineer":"eva"}`)
@@ -1715,7 +1729,7 @@ test "outsiders can't tell that a tunnel exists" with scenarios {
       _ = outsider.delete("{path}/team/eva")
       _ = site.add_outline(box)
       _ = site.add_stretch(0, 100, "box", "III")
-      _ = site.add_section(0, wider_by(0))
+      _ = site.add_section(:wider_by(0), 0)
       _ = site.issue()
     }
   })

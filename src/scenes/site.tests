@@ -1,23 +1,24 @@
-// The steps that the scenes share.
+// The steps that the scenes share. A method that returns a Reply leaves its caller to check that.
+// Those that begin with `read_` or `list_` are a GET, and those with `add_` are one write.
 import json
 import server/scenarios { Reply, TestClient, anonymous, as_user }
-import ../shapes { rectangle }
-import ../units { Metres, Point }
-import ./fixtures { Roof, box, class_a, class_q, class_three, gallery, wider_by }
+import ../units { Metres }
+import ./fixtures { Scan, box, class_a, class_q, class_three, gallery }
 import ./replies { conflict, listed, rows }
 
 // ## Accounts and tunnels
 
-pub fn join_reply(name: Str, password: Str = "a long password") -> Reply {
+// Every account has this one.
+pub const password = "a long password"
+
+pub fn join_reply(name: Str) -> Reply {
   anonymous().post("/join", json.object().put("name", name).put("password", password).finish())
 }
 
-pub fn sign_up(name: Str) -> TestClient {
-  as_user(name).with_login(anonymous().post("/join", "name={name}&password={name}+password", :form))
-}
+pub fn join(name: Str) -> TestClient { as_user(name).with_login(join_reply(name)) }
 
 pub fn log_in_reply(name: Str) -> Reply {
-  anonymous().post("/login", "name={name}&password={name}+password", :form)
+  anonymous().post("/login", "name={name}&password={password.percent_encode()}", :form)
 }
 
 pub fn log_in(name: Str) -> TestClient { as_user(name).with_login(log_in_reply(name)) }
@@ -26,7 +27,7 @@ pub fn log_in(name: Str) -> TestClient { as_user(name).with_login(log_in_reply(n
 pub data Site { path: Text, engineer: TestClient, crew: TestClient, observer: TestClient }
 
 pub fn new_site(name: Str = "albula") -> Site {
-  engineer = sign_up("{name}-engineer")
+  engineer = join("{name}-engineer")
   created = log_in("admin").post(
     "/tunnels",
     """
@@ -34,7 +35,7 @@ pub fn new_site(name: Str = "albula") -> Site {
       """,
   )
   path = "/tunnels/{created.text_at("id")}"
-  (crew, observer) = (sign_up("{name}-crew"), sign_up("{name}-observer"))
+  (crew, observer) = (join("{name}-crew"), join("{name}-observer"))
   expect engineer.put("{path}/team/{name}-crew", `{"role":"crew"}`).status() == 204
   expect engineer.put("{path}/team/{name}-observer", `{"role":"observer"}`).status() == 204
   Site { path, engineer, crew, observer }
@@ -93,24 +94,18 @@ pub fn Site.lay_roof(self, height: Str) {
 
 // ## Sections
 
-pub fn Site.add_section(self, chainage: Int, points: List<Point>, side: Str = "after") -> Reply {
-  body = json.object().put("chainage", chainage).put("side", side).put("points", points).finish()
-  @crew.post("{@path}/sections", body)
+pub fn Site.add_section(self, scan: Scan, chainage: Metres, side: Str = "after") -> Reply {
+  body = json.object().put("chainage", chainage).put("side", side).put("points", scan.points())
+  @crew.post("{@path}/sections", body.finish())
 }
 
-pub fn Site.section_id(self, chainage: Int, extra: Int) -> Text {
-  @add_section(chainage, wider_by(extra)).text_at("id")
+// Adds a section, and returns its id.
+pub fn Site.send(self, scan: Scan, chainage: Metres, side: Str = "after") -> Text {
+  @add_section(scan, chainage, side).text_at("id")
 }
 
-// Sends a section of the gallery, and returns its id.
-pub fn Site.send(self, roof: Roof, chainage: Metres, side: Str = "after") -> Text {
-  points = rectangle(-2000, 0, 2000, roof.height)
-  body = json.object().put("chainage", chainage).put("side", side).put("points", points).finish()
-  @crew.post("{@path}/sections", body).text_at("id")
-}
-
-pub fn Site.send_pair(self, roof: Roof, from: Metres, to: Metres) -> List<Text> {
-  [@send(roof, from), @send(roof, to)]
+pub fn Site.send_pair(self, scan: Scan, from: Metres, to: Metres) -> List<Text> {
+  [@send(scan, from), @send(scan, to)]
 }
 
 pub fn Site.reassess(self, id: Str, body: Str = `{}`) -> Reply {
@@ -122,9 +117,9 @@ pub fn Site.reassess_all(self, ids: List<Text>) -> List<Text> {
   ids.map(id => @reassess(id).text_at("id"))
 }
 
-pub fn Site.section(self, id: Str) -> Reply { @observer.get("{@path}/sections/{id}") }
+pub fn Site.read_section(self, id: Str) -> Reply { @observer.get("{@path}/sections/{id}") }
 
-pub fn Site.sections(self) -> Reply { @observer.get("{@path}/sections") }
+pub fn Site.list_sections(self) -> Reply { @observer.get("{@path}/sections") }
 
 // ## Surveys
 
@@ -132,9 +127,9 @@ pub fn Site.add_survey(self, sections: List<Text>) -> Reply {
   @crew.post("{@path}/surveys", json.object().put("sections", sections).finish())
 }
 
-// Submits a survey whose right wall is this many millimetres out, and returns its number.
-pub fn Site.survey(self, from: Int, to: Int, extra: Int) -> Int {
-  @add_survey([@section_id(from, extra), @section_id(to, extra)]).int_at("number")
+// Submits a survey of two new sections, and returns its number.
+pub fn Site.submit_pair(self, scan: Scan, from: Metres, to: Metres) -> Int {
+  @add_survey(@send_pair(scan, from, to)).int_at("number")
 }
 
 pub fn Site.accept(self, number: Int) -> Reply {
@@ -146,16 +141,17 @@ pub fn Site.put_forward(self, sections: List<Text>) -> Reply {
   @accept(@add_survey(sections).int_at("number"))
 }
 
-pub fn Site.dig(self, roof: Roof, from: Metres, to: Metres) {
-  expect @put_forward(@send_pair(roof, from, to)).status() == 200
+// Has a survey of two new sections accepted.
+pub fn Site.dig(self, scan: Scan, from: Metres, to: Metres) {
+  expect @put_forward(@send_pair(scan, from, to)).status() == 200
 }
 
 // Submits a survey that can't be accepted, and returns the sections that it drops.
 pub fn Site.dropped_by(self, sections: List<Text>) -> List<Text> {
-  (owed, submitted) = (@statement().body, @add_survey(sections))
+  (owed, submitted) = (@read_statement().body, @add_survey(sections))
   number = submitted.int_at("number")
   expect conflict(@accept(number)) == "dropped_sections"
-  expect @statement().body == owed and @read_survey(number).body == submitted.body
+  expect @read_statement().body == owed and @read_survey(number).body == submitted.body
   listed(submitted, "dropped_sections")
 }
 
@@ -163,22 +159,26 @@ pub fn Site.read_survey(self, number: Int) -> Reply { @observer.get("{@path}/sur
 
 // ## The statement and certificates
 
-pub fn Site.statement(self, query: Str = "") -> Reply { @observer.get("{@path}/statement{query}") }
+pub fn Site.read_statement(self, query: Str = "") -> Reply {
+  @observer.get("{@path}/statement{query}")
+}
 
-pub fn Site.amount(self) -> Text { @statement().json_at("amount") }
+pub fn Site.amount(self) -> Text { @read_statement().json_at("amount") }
 
 pub fn Site.paid_lines(self) -> List<Text> {
-  rows(@statement(), "lines", ["from", "to", "survey", "amount"])
+  rows(@read_statement(), "lines", ["from", "to", "survey", "amount"])
 }
 
 pub fn Site.issue(self, body: Str = `{}`) -> Reply { @engineer.post("{@path}/certificates", body) }
 
-pub fn Site.draft(self, query: Str = "") -> Reply { @crew.get("{@path}/certificates/draft{query}") }
+pub fn Site.read_draft(self, query: Str = "") -> Reply {
+  @crew.get("{@path}/certificates/draft{query}")
+}
 
-pub fn Site.certificate(self, number: Int) -> Reply {
+pub fn Site.read_certificate(self, number: Int) -> Reply {
   @observer.get("{@path}/certificates/{number}")
 }
 
-pub fn Site.certificates(self, query: Str = "") -> Reply {
+pub fn Site.list_certificates(self, query: Str = "") -> Reply {
   @observer.get("{@path}/certificates{query}")
 }
