@@ -5,12 +5,14 @@ import server/access_test { Customer }
 import server/request_search
 import server/scenarios { Reply, TestClient, anonymous, as_user, kill, move_clock, start, wait }
 import server/two_worlds
-import ./scenes/fixtures { Scan, box, class_a, class_three, round, tall }
+import ./scenes/fixtures {
+  Class, Outline, Place, Scan, box, class_a, class_three, rectangular, round,
+}
 import ./scenes/replies { conflict, entries, listed, rows, sums }
 import ./scenes/site {
-  Site, designed_site, gallery_site, join, join_reply, log_in, log_in_reply, new_site, password,
+  Site, box_site, gallery_site, join, join_reply, log_in, log_in_reply, new_site, password,
 }
-import ./shapes { measured, rectangle, straight_sided }
+import ./shapes { measured, rectangle }
 import ./units { Metres, Point }
 
 pub fn with_server(scenario: fn()) {
@@ -116,8 +118,9 @@ test "outlines and rock classes are stored, and can't be replaced" with scenario
     site = new_site()
     expect site.add_outline(box).status() == 201
     expect site.add_rock_class(class_three).status() == 201
-    expect site.add_outline(box.replace("6", "7")).text_at("error") == "name_taken"
-    expect site.add_rock_class(class_three.replace("200", "900")).text_at("error") == "name_taken"
+    expect site.add_outline(rectangular("box", width: 8, height: 7)).text_at("error")
+      == "name_taken"
+    expect site.add_rock_class(Class { ..class_three, price: 900 }).text_at("error") == "name_taken"
     expect site.crew.get("{site.path}/outlines").json_at("items.0.segments.1.to.y") == "6.000"
     expect site.crew.get("{site.path}/rock-classes").json_at("items.0.price") == "200.00"
   })
@@ -126,32 +129,38 @@ test "outlines and rock classes are stored, and can't be replaced" with scenario
 test "a design that makes no sense is refused" with scenarios {
   with_server(() => {
     site = new_site()
-    open = box.replace(`"start":{"x":-4`, `"start":{"x":-3`)
+    open = Outline { ..box, start: Place { x: -3, y: 0 } }
     expect site.add_outline(open).text_at("error") == "not_closed"
-    expect site.add_outline(box.replace("6", "50.001")).status() == 400
-    expect site.add_rock_class(class_three.replace("0.3", "0.099")).status() == 400
-    expect site.add_rock_class(class_three.replace("200", "-1")).status() == 400
+    expect site.add_outline(rectangular("box", width: 8, height: 50.001)).status() == 400
+    expect site.add_rock_class(Class { ..class_three, pay_limit: 0.099 }).status() == 400
+    expect site.add_rock_class(Class { ..class_three, price: -1 }).status() == 400
   })
 }
 
 test "a new rock class's underbreak tolerance is at most 0.1 m" with scenarios {
   with_server(() => {
     site = new_site()
-    for tolerance in ["2", "0.101", "20"] {
-      reply = site.add_rock_class(class_three.replace("0.02", tolerance))
+    for underbreak_tolerance in [Metres(2), 0.101, 20] {
+      reply = site.add_rock_class(Class { ..class_three, underbreak_tolerance })
       expect reply.status() == 400
       expect reply.text_at("message") == "underbreak_tolerance: must be 0 to 0.1, in metres"
     }
 
     expect site.crew.get("{site.path}/rock-classes").int_at("items.size") == 0
-    widest = class_three.replace("0.1", "5").replace("0.3", "5").replace("0.02", "0.1")
+    widest = Class {
+      ..class_three,
+      underbreak_tolerance: 0.1,
+      overbreak_tolerance: 5,
+      pay_limit: 5,
+    }
+
     expect site.add_rock_class(widest).status() == 201
   })
 }
 
 test "a stretch takes the place of what it overlaps" with scenarios {
   with_server(() => {
-    site = designed_site()
+    site = box_site()
     expect site.add_stretch(40, 60, "box", "IV").status() == 201
     expect site.add_stretch(5, 5, "box", "IV").text_at("error") == "no_length"
     expect site.add_stretch(0, 5, "oval", "IV").text_at("error") == "no_outline"
@@ -165,7 +174,7 @@ test "a stretch takes the place of what it overlaps" with scenarios {
 
 test "a section is assessed as it arrives, and its report is kept" with scenarios {
   with_server(() => {
-    site = designed_site()
+    site = box_site()
     reply = site.add_section(:of(measured(rectangle(-3950, 0, 4500, 6000))), 10)
     expect reply.status() == 201 and reply.json_at("passes") == "false"
     expect reply.json_at("faults") == `["rock_intrudes"]`
@@ -183,7 +192,7 @@ test "a section is assessed as it arrives, and its report is kept" with scenario
 
 test "a section that was sent is reassessed from nothing" with scenarios {
   with_server(() => {
-    site = designed_site()
+    site = box_site()
     reply = site.add_section(:wider_by(0), 10)
     expect reply.json_at("reassessed_from") == "null" and not reply.contains("original")
     expect not reply.body.contains("side")
@@ -193,7 +202,7 @@ test "a section that was sent is reassessed from nothing" with scenarios {
 
 test "a section with a wide gap is kept, and fails" with scenarios {
   with_server(() => {
-    reply = designed_site().add_section(:of(rectangle(-4000, 0, 4000, 6000)), 10)
+    reply = box_site().add_section(:of(rectangle(-4000, 0, 4000, 6000)), 10)
     expect reply.json_at("passes") == "false" and reply.json_at("faults") == `["gap_too_wide"]`
     expect reply.int_at("wide_gaps.size") == 4
   })
@@ -201,7 +210,7 @@ test "a section with a wide gap is kept, and fails" with scenarios {
 
 test "a section needs a design, and points that go around" with scenarios {
   with_server(() => {
-    site = designed_site()
+    site = box_site()
     expect site.add_section(:wider_by(0), 101).text_at("error") == "no_design"
     once = Scan.wider_by(0).points()
     expect site.add_section(:of(once + once), 10).text_at("error") == "crosses_itself"
@@ -211,8 +220,8 @@ test "a section needs a design, and points that go around" with scenarios {
 
 test "where two stretches meet, the crew chooses the side" with scenarios {
   with_server(() => {
-    site = designed_site()
-    _ = site.add_stretch(40, 100, "box", "IV")
+    site = box_site()
+    site.lay("box", "IV", from: 40)
     expect site.add_section(:wider_by(0), 40).text_at("design.rock_class") == "IV"
     expect site.add_section(:wider_by(0), 40, "before").text_at("design.rock_class") == "III"
     expect site.add_section(:wider_by(0), 100).text_at("design.rock_class") == "IV"
@@ -221,8 +230,8 @@ test "where two stretches meet, the crew chooses the side" with scenarios {
 
 test "sections are listed along the tunnel" with scenarios {
   with_server(() => {
-    site = designed_site()
-    _ = site.add_stretch(-10, 0, "box", "III")
+    site = box_site()
+    site.lay("box", "III", from: -10, to: 0)
     for chainage in [Metres(30), -5, 20, 10] { _ = site.add_section(:wider_by(0), chainage) }
     path = "{site.path}/sections?from=-5&to=20&limit=2"
     first = site.crew.get(path)
@@ -236,7 +245,7 @@ test "sections are listed along the tunnel" with scenarios {
 
 test "a survey has volumes and an amount for each span, and in all" with scenarios {
   with_server(() => {
-    site = designed_site()
+    site = box_site()
     ids: List<Text> = [
       site.send(:wider_by(500), 14),
       site.send(:wider_by(200), 10),
@@ -258,7 +267,7 @@ test "a survey has volumes and an amount for each span, and in all" with scenari
 
 test "a survey needs sections of its own tunnel, at different places" with scenarios {
   with_server(() => {
-    site = designed_site()
+    site = box_site()
     id = site.send(:wider_by(0), 10)
     expect site.add_survey([id]).status() == 400
     expect site.add_survey([id, "nothing"]).text_at("error") == "no_section"
@@ -269,10 +278,10 @@ test "a survey needs sections of its own tunnel, at different places" with scena
 
 test "a survey can't cross other terms, or a length with no design" with scenarios {
   with_server(() => {
-    site = designed_site()
-    _ = site.add_stretch(40, 60, "box", "IV")
-    _ = site.add_stretch(110, 120, "box", "III")
-    _ = site.add_stretch(120, 130, "box", "III")
+    site = box_site()
+    site.lay("box", "IV", from: 40, to: 60)
+    site.lay("box", "III", from: 110, to: 120)
+    site.lay("box", "III", from: 120, to: 130)
     crossings: List<(Metres, Metres, Text)> = [
       (30, 50, "mixed_design"),
       (30, 70, "design_differs"),
@@ -288,7 +297,7 @@ test "a survey can't cross other terms, or a length with no design" with scenari
 
 test "a retry gets the first report, but only while its sender is on the team" with scenarios {
   with_server(() => {
-    site = designed_site()
+    site = box_site()
     ids = site.send_pair(:wider_by(200), 0, 10)
     retrying = Site { ..site, crew: site.crew.with_header("idempotency-key", "first") }
     first = retrying.add_survey(ids)
@@ -302,7 +311,7 @@ test "a retry gets the first report, but only while its sender is on the team" w
 
 test "an engineer accepts a survey, once" with scenarios {
   with_server(() => {
-    site = designed_site()
+    site = box_site()
     number = site.submit_pair(:wider_by(200), 0, 10)
     path = "{site.path}/surveys/{number}"
     expect site.crew.get(path).json_at("accepted") == "null"
@@ -317,7 +326,7 @@ test "an engineer accepts a survey, once" with scenarios {
 
 test "a survey with intruding rock or a wide gap can't be accepted" with scenarios {
   with_server(() => {
-    site = designed_site()
+    site = box_site()
     for scan in [Scan.wider_by(-21), :of(rectangle(-4000, 0, 4000, 6000))] {
       failing = site.send(scan, 5)
       survey =
@@ -329,16 +338,16 @@ test "a survey with intruding rock or a wide gap can't be accepted" with scenari
 
 test "a survey can't be accepted once its design has been replaced" with scenarios {
   with_server(() => {
-    site = designed_site()
+    site = box_site()
     (replaced, beside) =
       (site.submit_pair(:wider_by(200), 0, 10), site.submit_pair(:wider_by(200), 0, 9))
     _ = site.add_outline(round)
     (outline, class) = each(("box", "IV"), ("round", "III"))
-    _ = site.add_stretch(9, 100, outline, class)
+    site.lay(outline, class, from: 9)
     expect site.accept(replaced).text_at("error") == "design_differs"
     expect site.accept(beside).status() == 200
 
-    _ = site.add_stretch(9, 10, "box", "III")
+    site.lay("box", "III", from: 9, to: 10)
     expect site.accept(replaced).status() == 200
   })
 }
@@ -354,7 +363,7 @@ const first_split_by_second: List<Text> = [
 
 test "a length is paid once, by its latest accepted survey" with scenarios {
   with_server(() => {
-    site = designed_site()
+    site = box_site()
     (first, second) =
       (site.submit_pair(:wider_by(200), 0, 10), site.submit_pair(:wider_by(300), 4, 6))
     _ = site.submit_pair(:wider_by(300), 0, 20)  // This one is never accepted.
@@ -375,13 +384,13 @@ test "a length is paid once, by its latest accepted survey" with scenarios {
 
 test "each of the statement's totals is that of its own column" with scenarios {
   with_server(() => {
-    site = designed_site()
+    site = box_site()
 
     // The left wall is 10 mm in, which passes, and the right one is 650 mm out.
     points = measured(rectangle(-3990, 0, 4650, 6000), 1000)
     _ = site.add_survey(site.send_pair(:of(points), 0, 10))
     _ = site.accept(1)
-    _ = site.accept(site.submit_pair(:wider_by(200), 8, 12))
+    site.dig(:wider_by(200), 8, 12)
     expect site.read_statement().json_at("volumes")
       == `{"excavated":611.520,"underbreak":0.480,`
         + `"tolerated_excess":7.200,"paid_excess":12.000,"unpaid_excess":16.800}`
@@ -391,19 +400,19 @@ test "each of the statement's totals is that of its own column" with scenarios {
 
 test "a later survey that finds no excess takes the payment away" with scenarios {
   with_server(() => {
-    site = designed_site()
-    for extra in [300, 0] { _ = site.accept(site.submit_pair(:wider_by(extra), 0, 10)) }
+    site = box_site()
+    for extra in [300, 0] { site.dig(:wider_by(extra), 0, 10) }
     expect site.paid_lines() == ["0.000 10.000 2 0.00"]
   })
 }
 
 test "new terms change a length's price only through a new survey" with scenarios {
   with_server(() => {
-    site = designed_site()
-    _ = site.accept(site.submit_pair(:wider_by(200), 0, 10))
-    _ = site.add_stretch(5, 100, "box", "IV")
+    site = box_site()
+    site.dig(:wider_by(200), 0, 10)
+    site.lay("box", "IV", from: 5)
     expect site.paid_lines() == ["0.000 10.000 1 1200.00"]
-    _ = site.accept(site.submit_pair(:wider_by(200), 5, 10))
+    site.dig(:wider_by(200), 5, 10)
     expect site.paid_lines() == ["0.000 5.000 1 600.00", "5.000 10.000 2 1200.00"]
   })
 }
@@ -411,7 +420,7 @@ test "new terms change a length's price only through a new survey" with scenario
 test "surveys that are accepted at once, in any order, pay the same" with scenarios {
   set_time_limit(120s)
   with_server(() => {
-    site = designed_site()
+    site = box_site()
     (first, second) =
       (site.submit_pair(:wider_by(200), 0, 10), site.submit_pair(:wider_by(300), 4, 6))
     statuses =
@@ -426,7 +435,7 @@ test "whatever fails, an acknowledged acceptance is kept, and nothing is paid tw
     with scenarios {
   set_time_limit(120s)
   with_server(() => {
-    site = designed_site()
+    site = box_site()
     numbers = [site.submit_pair(:wider_by(200), 0, 10), site.submit_pair(:wider_by(300), 4, 6)]
     replies = simulate(() => tasks.map(numbers, number => site.accept(number)))
     for i, reply in replies {
@@ -480,13 +489,13 @@ test "a failure after acceptance is listed, and changes no pay" with scenarios {
 test "a failure under another design counts, except at an end" with scenarios {
   with_server(() => {
     site = gallery_site()
-    _ = site.add_stretch(4, 100, "gallery", "B")
+    site.lay("gallery", "B", from: 4)
     highs: List<Text> = [site.send(:high, 0), site.send(:high, 4, "before")]
     _ = site.send(:tight, 4)
     expect site.put_forward(highs).status() == 200 and site.amount() == "400.00"
 
     _ = site.send(:tight, 12)
-    _ = site.add_stretch(10, 20, "gallery", "A")
+    site.lay("gallery", "A", from: 10, to: 20)
     expect conflict(site.put_forward(site.send_pair(:high, 10, 14))) == "unresolved_failures"
   })
 }
@@ -586,7 +595,7 @@ test "the older refusals come first, then failures, then dropped sections" with 
     _ = site.send(:tight, 2)
     expect conflict(site.accept(2)) == "unresolved_failures"
     expect conflict(site.put_forward(highs + [site.send(:tight, 1)])) == "failing_sections"
-    _ = site.add_stretch(3, 100, "gallery", "B")
+    site.lay("gallery", "B", from: 3)
     expect conflict(site.accept(2)) == "design_differs"
   })
 }
@@ -681,8 +690,8 @@ test "what's taken back has the price that it was certified at" with scenarios {
     site.dig(:high, 0, 4)
     _ = site.issue()
     site.dig(:low, 0, 4)
-    _ = site.add_rock_class(class_a.replace("A", "C").replace("100", "50"))
-    _ = site.add_stretch(0, 4, "gallery", "C")
+    _ = site.add_rock_class(Class { ..class_a, name: "C", price: 50 })
+    site.lay("gallery", "C", to: 4)
     _ = site.put_forward([site.send(:low, 0), site.send(:low, 4, "before")])
     reply = site.issue(each(`{}`, `{"expected_due":-320}`))
     expect entries(reply) == ["lines 0-4 of 3 (80.00)", "taken_back 0-4 of 1 (400.00)"]
@@ -889,7 +898,7 @@ test "a stored section is judged again, as a new one" with scenarios {
     expect first.json_at("areas.paid_excess") == "1.000"
     expect first.json_at("reassessed_from") == "null"
 
-    site.lay_q()
+    site.lay("gallery", "Q")
     _ = site.engineer.put("{site.path}/team/albula-observer", `{"role":"crew"}`)
     wait(1m)
     second = Site { ..site, crew: site.observer }.reassess(id)
@@ -927,11 +936,11 @@ test "only the crew reassesses, and only under another design" with scenarios {
     }
 
     expect conflict(site.reassess(id)) == "same_design"
-    _ = site.add_stretch(0, 100, "gallery", "A")
+    site.lay("gallery", "A")
     expect conflict(site.reassess(id)) == "same_design"
     expect site.list_sections().int_at("items.size") == 1
 
-    _ = site.add_stretch(0, 100, "gallery", "B")
+    site.lay("gallery", "B")
     expect site.reassess(id).status() == 201
   })
 }
@@ -941,7 +950,7 @@ test "a survey whose design was replaced is made again from its stored sections"
     site = gallery_site()
     highs = site.send_pair(:high, 0, 4)
     _ = site.add_survey(highs)
-    site.lay_q()
+    site.lay("gallery", "Q")
     expect conflict(site.accept(1)) == "design_differs"
     expect site.put_forward(site.reassess_all(highs)).int_at("number") == 2
     expect site.amount() == "360.00"
@@ -956,7 +965,7 @@ test "a certified length is priced again only once its new survey is accepted" w
     expect site.issue().json_at("due") == "400.00"
     owed = site.read_statement().body
 
-    site.lay_q(to: 4)
+    site.lay("gallery", "Q", to: 4)
     first = site.reassess(highs[0])
     expect conflict(site.reassess(highs[1])) == "same_design"
     last = site.reassess(highs[1], `{"side":"before"}`)
@@ -975,7 +984,7 @@ test "points that passed can fail under a higher outline" with scenarios {
     site = gallery_site()
     id = site.send(:low, 2)
     expect site.read_section(id).json_at("passes") == "true"
-    site.lay_roof("3.2")
+    site.lay_roof(3.2)
     reply = site.reassess(id)
     expect reply.status() == 201 and reply.json_at("faults") == `["rock_intrudes"]`
     expect reply.json_at("areas")
@@ -989,8 +998,8 @@ test "points that passed can be too far apart for another class" with scenarios 
     site = gallery_site()
     id = site.send(:high, 2)
     expect site.read_section(id).json_at("passes") == "true"
-    _ = site.add_rock_class(class_a.replace("A", "C").replace(`"max_gap":5`, `"max_gap":3.5`))
-    _ = site.add_stretch(0, 100, "gallery", "C")
+    _ = site.add_rock_class(Class { ..class_a, name: "C", max_gap: 3.5 })
+    site.lay("gallery", "C")
     reply = site.reassess(id)
     expect reply.status() == 201 and reply.json_at("faults") == `["gap_too_wide"]`
     expect rows(reply, "wide_gaps", ["from.y", "to.y"]) == ["0.000 0.000", "3.250 3.250"]
@@ -1002,8 +1011,8 @@ test "a reassessed section reads as its points would if they were sent now" with
     site = gallery_site()
     roofs: List<Scan> = [:high, :low, :tight]
     ids = roofs.map(roof => site.send(roof, 2))
-    site.lay_q()
-    if each(true, false) { site.lay_roof(each("2.8", "3.2")) }
+    site.lay("gallery", "Q")
+    if each(true, false) { site.lay_roof(each<Metres>(2.8, 3.2)) }
     for i, roof in roofs {
       (reassessed, sent) = (site.reassess(ids[i]), site.read_section(site.send(roof, 2)))
       var expected = sent.body
@@ -1020,12 +1029,12 @@ test "a retry gets the first reassessment, even once the design has gone back" w
   with_server(() => {
     site = gallery_site()
     id = site.send(:high, 0)
-    site.lay_q()
+    site.lay("gallery", "Q")
     retrying = Site { ..site, crew: site.crew.with_header("idempotency-key", "again") }
     second = retrying.reassess(id)
     expect second.status() == 201 and retrying.reassess(id).body == second.body
 
-    _ = site.add_stretch(0, 100, "gallery", "A")
+    site.lay("gallery", "A")
     expect retrying.reassess(id).body == second.body
     third = site.reassess(second.text_at("id"))
     expect third.text_at("design.rock_class") == "A"
@@ -1044,7 +1053,7 @@ test "a section that's reassessed as the design moves is judged by the class it 
   with_server(() => {
     site = gallery_site()
     id = site.send(:high, 0)
-    site.lay_q()
+    site.lay("gallery", "Q")
     replies = simulate(only: [], () => tasks.map([true, false, true], is_crew => {
       if is_crew { site.reassess(id) } else { site.add_stretch(0, 100, "gallery", "B") }
     }))
@@ -1060,7 +1069,7 @@ test "whatever fails, a reassessment that's retried is stored once" with scenari
   with_server(() => {
     site = gallery_site()
     id = site.send(:high, 0)
-    site.lay_q()
+    site.lay("gallery", "Q")
     retrying = Site { ..site, crew: site.crew.with_header("idempotency-key", "again") }
     replies = simulate(() => tasks.map([1, 2], _ => retrying.reassess(id)))
 
@@ -1077,7 +1086,7 @@ test "old points don't clear a later failure, however often they're reassessed" 
     var highs = site.send_pair(:high, 0, 4) + [site.send(:high, each<Metres>(2, 2.5))]
     tight = site.send(:tight, 2)
     for class in ["B", "A"] {
-      _ = site.add_stretch(0, 100, "gallery", class)
+      site.lay("gallery", class)
       highs = site.reassess_all(highs)
       submitted = site.add_survey(highs)
       expect conflict(site.accept(submitted.int_at("number"))) == "unresolved_failures"
@@ -1092,7 +1101,7 @@ test "a failure stays cleared when the points that cleared it are reassessed" wi
     site = gallery_site()
     tight = site.send(:tight, each<Metres>(2, 4))
     highs: List<Text> = [site.send(:high, 0), site.send(:high, 2), site.send(:high, 4)]
-    site.lay_q()
+    site.lay("gallery", "Q")
     if each(true, false) { expect site.reassess(tight).json_at("passes") == "false" }
     expect site.put_forward(site.reassess_all(highs)).status() == 200
   })
@@ -1102,7 +1111,7 @@ test "reassessing a failure doesn't undo the scan that cleared it" with scenario
   with_server(() => {
     site = gallery_site()
     tight = site.send(:tight, 2)
-    site.lay_q()
+    site.lay("gallery", "Q")
     highs: List<Text> = [site.send(:high, 0), site.send(:high, 2), site.send(:high, 4)]
     expect site.put_forward(highs).status() == 200
     expect site.reassess(tight).json_at("passes") == "false"
@@ -1111,8 +1120,7 @@ test "reassessing a failure doesn't undo the scan that cleared it" with scenario
     expect listed(site.read_survey(1), "unresolved_failures").is_empty()
 
     // The points that were accepted can still fail, and hold their line.
-    _ = site.add_outline(tall)
-    _ = site.add_stretch(0, 100, "tall", "Q")
+    site.lay_roof(4, class: "Q")
     failure = site.reassess(highs[1])
     expect failure.json_at("passes") == "false"
     expect entries(site.read_draft()) == ["held 0-4 of 1 (360.00)"]
@@ -1125,7 +1133,7 @@ test "failed points that pass under the new design clear their own failure" with
     site = gallery_site()
     highs = site.send_pair(:high, 0, 4)
     tight = site.send(:tight, 2)
-    site.lay_roof("2.8")
+    site.lay_roof(2.8)
     ends = site.reassess_all(highs)
     expect conflict(site.put_forward(ends)) == "unresolved_failures"
     expect site.put_forward(ends + site.reassess_all([tight])).status() == 200
@@ -1137,7 +1145,7 @@ test "a change of design doesn't take old points past a failure at their end" wi
     site = gallery_site()
     highs = site.send_pair(:high, 0, 4)
     tight = site.send(:tight, each<Metres>(0, 4))
-    site.lay_q(to: each(4, 100))
+    site.lay("gallery", "Q", to: each(4, 100))
     _ = site.add_survey(highs.map(id => site.reassess(id, `{"side":"before"}`).text_at("id")))
     expect conflict(site.accept(1)) == "unresolved_failures"
     expect listed(site.read_survey(1), "unresolved_failures") == [tight]
@@ -1148,7 +1156,7 @@ test "a neighbour's later failure doesn't count against a reassessed end" with s
   with_server(() => {
     site = gallery_site()
     highs = site.send_pair(:high, 0, 4)
-    site.lay_q(to: 4)
+    site.lay("gallery", "Q", to: 4)
     ends = highs.map(id => site.reassess(id, `{"side":"before"}`).text_at("id"))
     _ = site.send(:tight, 4)
     expect site.put_forward(ends).status() == 200
@@ -1162,7 +1170,7 @@ test "a failure that reassessing finds holds a line, and old points don't free i
     (first, low, last) = (site.send(:high, 0), site.send(:low, 2), site.send(:high, 4))
     _ = site.put_forward([first, low, last])
     owed = site.read_statement().body
-    site.lay_roof("3.2")
+    site.lay_roof(3.2)
     failure = site.reassess(low).text_at("id")
     expect site.read_statement().body == owed
       and entries(site.read_draft()) == ["held 0-4 of 1 (280.00)"]
@@ -1179,13 +1187,13 @@ test "figures that were replaced don't come back by being reassessed" with scena
     lows = site.send_pair(:low, 0, 4)
     _ = site.put_forward(lows)
     for class in ["B", "A"] {
-      _ = site.add_stretch(0, 100, "gallery", class)
+      site.lay("gallery", class)
       highs = site.reassess_all(highs)
       expect site.dropped_by(highs) == lows
     }
 
     // Nor once the paid sections are reassessed ones too.
-    site.lay_q()
+    site.lay("gallery", "Q")
     paid = site.reassess_all(lows)
     expect site.put_forward(paid).status() == 200 and site.amount() == "120.00"
     expect site.dropped_by(site.reassess_all(highs)) == paid
@@ -1198,7 +1206,7 @@ test "a paid section isn't replaced by reassessing its neighbours" with scenario
     low = site.send(:low, 2)
     highs = site.send_pair(:high, 0, 4)
     _ = site.put_forward(highs + [low])
-    site.lay_q()
+    site.lay("gallery", "Q")
     ends = site.reassess_all(highs)
     expect site.dropped_by(ends) == [low]
     expect site.put_forward(ends + site.reassess_all([low])).status() == 200
@@ -1213,7 +1221,7 @@ test "newer points replace a paid section, whenever they or their neighbours are
     (first, low, last) = (site.send(:high, 0), site.send(:low, 2), site.send(:high, 4))
     _ = site.put_forward([first, low, last])
     newer = site.send(:high, 4)
-    site.lay_q()
+    site.lay("gallery", "Q")
     expect site.put_forward(site.reassess_all([newer, first])).status() == 200
     expect site.amount() == "360.00"
   })
@@ -1223,7 +1231,7 @@ test "a later measurement replaces old points that were reassessed after it" wit
   with_server(() => {
     site = gallery_site()
     highs = site.send_pair(:high, 0, 4)
-    site.lay_q()
+    site.lay("gallery", "Q")
     lows = site.send_pair(:low, 0, 4)
     _ = site.add_survey(lows)
     reassessed = site.reassess_all(highs)
@@ -1239,9 +1247,9 @@ test "a paid section's own points can be used as they are, once the design is ba
   with_server(() => {
     site = gallery_site()
     highs = site.send_pair(:high, 0, 4)
-    site.lay_q()
+    site.lay("gallery", "Q")
     expect site.put_forward(site.reassess_all(highs)).status() == 200 and site.amount() == "360.00"
-    _ = site.add_stretch(0, 100, "gallery", "A")
+    site.lay("gallery", "A")
     expect site.put_forward(highs).status() == 200 and site.amount() == "400.00"
   })
 }
@@ -1251,10 +1259,10 @@ test "a paid section's own points can be used as they are, once the design is ba
 test "a failure where two designs met stops the surveys on its own side" with scenarios {
   with_server(() => {
     site = gallery_site()
-    site.lay_q(to: 4)
+    site.lay("gallery", "Q", to: 4)
     (first, middle) = (site.send(:high, 0), site.send(:high, 4, "before"))
     tight = site.send(:tight, 4)
-    _ = site.add_stretch(4, 100, "gallery", "Q")
+    site.lay("gallery", "Q", from: 4)
     last = site.send(:high, 8)
     expect site.put_forward([first, middle]).status() == 200 and site.amount() == "360.00"
     expect conflict(site.put_forward([middle, last])) == "unresolved_failures"
@@ -1274,11 +1282,11 @@ test "a failure where no designs met counts at an end, under any design" with sc
   with_server(() => {
     site = gallery_site()
     highs = site.send_pair(:high, 0, 4)
-    site.lay_q()
+    site.lay("gallery", "Q")
     ends = site.reassess_all(highs)
-    _ = site.add_stretch(0, 100, "gallery", "A")
+    site.lay("gallery", "A")
     _ = site.send(:tight, 4)
-    _ = site.add_stretch(0, 100, "gallery", "Q")
+    site.lay("gallery", "Q")
     expect conflict(site.put_forward(ends)) == "unresolved_failures"
   })
 }
@@ -1287,12 +1295,11 @@ test "a neighbour's failure doesn't count against an end that's reassessed after
     with scenarios {
   with_server(() => {
     site = gallery_site()
-    _ = site.add_outline(tall)
-    _ = site.add_stretch(4, 100, "tall", "A")
+    site.lay_roof(4, from: 4)
     lows: List<Text> = [site.send(:low, 0), site.send(:low, 4, "before")]
     expect site.put_forward(lows).status() == 200 and site.amount() == "160.00"
     expect site.add_section(:of(rectangle(-2000, 0, 2000, 3900)), 4).json_at("passes") == "false"
-    site.lay_q(to: 4)
+    site.lay("gallery", "Q", to: 4)
     ends = lows.map(id => site.reassess(id, `{"side":"before"}`).text_at("id"))
     expect site.put_forward(ends).status() == 200 and site.amount() == "120.00"
   })
@@ -1305,18 +1312,18 @@ test "a failure spares only the other side of a meeting, under another design" w
     // Each class has a survey that ends at 4, one that begins there, and one across it.
     var surveys = List<(Int, Text, Text)>()
     for class in ["A", "B"] {
-      _ = site.add_stretch(0, 100, "gallery", class)
+      site.lay("gallery", class)
       highs = site.send_pair(:high, 0, 4) + [site.send(:high, 8)]
       for (lies, ids) in [("before", highs[..2]), ("after", highs[1..]), ("across", highs[..])] {
         surveys.push((site.add_survey(ids).int_at("number"), class, lies))
       }
     }
 
-    site.lay_roof("2.8")
+    site.lay_roof(2.8)
     passed = site.send(:tight, 4)
     (first, second, side) = (each("A", "B"), each("A", "B"), each("before", "after"))
-    _ = site.add_stretch(0, 4, "gallery", first)
-    _ = site.add_stretch(4, 100, "gallery", second)
+    site.lay("gallery", first, to: 4)
+    site.lay("gallery", second, from: 4)
     failure = if each(true, false) {
       site.send(:tight, 4, side)
     } else {
@@ -1325,7 +1332,7 @@ test "a failure spares only the other side of a meeting, under another design" w
 
     judged_by = if side == "before" { first } else { second }
     for (number, class, lies) in surveys {
-      _ = site.add_stretch(0, 100, "gallery", class)
+      site.lay("gallery", class)
       if first != second and lies != side and lies != "across" and class != judged_by {
         expect site.accept(number).status() == 200
       } else {
@@ -1341,7 +1348,7 @@ test "a failure at the end of the design stops a survey of what's laid beyond it
     site = gallery_site()
     high = site.send(:high, 100)
     _ = site.send(:tight, 100, each("before", "after"))
-    _ = site.add_stretch(100, 200, "gallery", "B")
+    site.lay("gallery", "B", from: 100, to: 200)
     expect conflict(site.put_forward(site.reassess_all([high]) + [site.send(:high, 104)]))
       == "unresolved_failures"
   })
@@ -1353,7 +1360,7 @@ test "a failure that's sent as the design moves has the side of the design that 
   with_server(() => {
     site = gallery_site()
     _ = site.add_survey(site.send_pair(:high, 0, 4))
-    site.lay_q()
+    site.lay("gallery", "Q")
     replies = simulate(only: [], () => tasks.map([true, false], is_crew => {
       if not is_crew { return site.add_stretch(4, 100, "gallery", "B") }
       site.read_section(site.send(:tight, 4))
@@ -1378,7 +1385,7 @@ test "a certificate or a reassessment is refused if it has a query" with scenari
     expect issued.status() == 201 and issued.int_at("number") == 1
     expect issued.json_at("due") == "90.00"
 
-    site.lay_q()
+    site.lay("gallery", "Q")
     path = "{site.path}/sections/{highs[1]}/reassess?side=before"
     expect site.crew.post(path, `{}`).status() == 400
       and site.list_sections().int_at("items.size") == 2
@@ -1525,7 +1532,7 @@ fn figures(reply: Reply, prefix: Str) -> List<Int> {
 fn Model.submit(edit self, site: Site, from: Int, drawn: Cuts) {
   cuts: List<Cut> = [drawn.0] + drawn.1 + [drawn.2]
   ids = List.filled_by(cuts.size, i => {
-    points = measured(rectangle(cuts[i].inward, 0, 1000 + cuts[i].outward, 1000), 1000)
+    points = measured(rectangle(-500 + cuts[i].inward, 0, 500 + cuts[i].outward, 1000), 1000)
     site.send(:of(points), Metres(from + i), if i == 0 { "after" } else { "before" })
   })
 
@@ -1581,13 +1588,8 @@ fn Model.expect_statement(self, site: Site, from: Int, to: Int) {
 
 fn follow(history: History) {
   with_server(() => {
-    site = designed_site()
-    drawing = straight_sided(rectangle(0, 0, 1000, 1000))
-    duct = json.object()
-      .put("name", "duct")
-      .put("start", drawing.start)
-      .put("segments", drawing.segments)
-    expect site.add_outline(duct.finish()).status() == 201
+    site = box_site()
+    expect site.add_outline(rectangular("duct", width: 1, height: 1)).status() == 201
     expect site.add_stretch(0, duct_length, "duct", "III").status() == 201
 
     var model = Model {}
@@ -1646,14 +1648,13 @@ test "a history with every kind of event" with scenarios {
 fn set_up_customer(name: Str) -> Customer {
   site = new_site(name)
   Site { path, engineer, crew, observer } = site
-  _ = site.add_outline(box.replace("box", "{name} box"))
-  _ = site.add_outline(round.replace("round", "{name} round"))
-  _ = site.add_rock_class(class_three.replace("III", "{name} III"))
-  _ = site.add_stretch(0, 100, "{name} box", "{name} III")
-  _ = site.accept(site.submit_pair(:wider_by(300), 0, 10))
+  class = Class { ..class_three, name: "{name} III" }
+  site.design(Outline { ..box, name: "{name} box" }, [class])
+  _ = site.add_outline(Outline { ..round, name: "{name} round" })
+  site.dig(:wider_by(300), 0, 10)
   _ = site.submit_pair(:wider_by(200), 5, 15)
   outdated = site.send(:wider_by(200), 50)
-  _ = site.add_stretch(40, 60, "{name} round", "{name} III")
+  site.lay("{name} round", class.name, from: 40, to: 60)
   _ = site.reassess(outdated)
   _ = site.issue(`{"from":1,"to":8,"retention":10,"expected_due":1512}`)
   spare = join("{name}-spare")
@@ -1687,12 +1688,10 @@ test "no sequence of requests breaks a rule" (seed: request_search.Seed) with sc
   request_search.run(with_server, seed, set_up_customer)
 }
 
-// Designs the site, and accepts and certifies a survey of it.
-fn Site.excavate(self) -> Reply {
-  _ = @add_outline(box)
-  _ = @add_rock_class(class_three)
-  _ = @add_stretch(0, 100, "box", "III")
-  _ = @accept(@submit_pair(:wider_by(200), 0, 10))
+// Gives the tunnel a row in every table.
+fn Site.fill_tables(self) -> Reply {
+  @design(box, [class_three])
+  @dig(:wider_by(200), 0, 10)
   @issue(`{"to":8,"retention":10}`)
 }
 
@@ -1701,7 +1700,8 @@ test "outsiders can't tell what a tunnel holds" with scenarios {
   two_worlds.run(with_server, worlds => {
     (site, rival) = (new_site(), new_site("rival"))
     outsiders = [rival.engineer, log_in("admin")]
-    expect worlds.secretly(owner: site.engineer, outsiders, () => site.excavate()).status() == 201
+    expect worlds.secretly(owner: site.engineer, outsiders, () => site.fill_tables()).status()
+      == 201
 
     for outsider in outsiders {
       _ = outsider.delete("{site.path}/team/albula-crew")
@@ -1709,7 +1709,7 @@ test "outsiders can't tell what a tunnel holds" with scenarios {
     }
 
     // These use the same names and numbers as the secret does.
-    expect rival.excavate().status() == 201
+    expect rival.fill_tables().status() == 201
   })
 }
 

@@ -1,36 +1,85 @@
-// The outlines, rock classes and scans that the scenes send.
+// The outlines, rock classes and scans that the scenes send. The first two have types of their own,
+// so that a scene can send figures which the server's types would refuse.
+import json { Json }
 import ../shapes { measured, rectangle }
-import ../units { Point }
+import ../units { Francs, Metres, Point }
 
-// ## The box
+// ## Outlines
 
-// This is 8 m wide and 6 m high, so that areas are easy to work out by hand.
-pub const box = `{"name":"box","start":{"x":-4,"y":0},"segments":[{"to":{"x":4,"y":0}},`
-  + `{"to":{"x":4,"y":6}},{"to":{"x":-4,"y":6}},{"to":{"x":-4,"y":0}}]}`
+pub data Place { x: Metres, y: Metres }
+pub data Segment { via: Place? = none, to: Place }
+pub data Outline { name: Text, start: Place, segments: List<Segment> }
+pub Outline is Json
 
-pub const round = `{"name":"round","start":{"x":5,"y":0},"segments":[`
-  + `{"via":{"x":0,"y":5},"to":{"x":-5,"y":0}},{"via":{"x":0,"y":-5},"to":{"x":5,"y":0}}]}`
+// The middle of its floor is on the tunnel's axis.
+pub fn rectangular(name: Str, width: Metres, height: Metres) -> Outline {
+  x = Metres.units(width.units / 2)
+  start = Place { x: -x, y: 0 }
+  corners = [Place { x, y: 0 }, Place { x, y: height }, Place { x: -x, y: height }, start]
+  Outline { name, start, segments: corners.map(to => Segment { to }) }
+}
 
-pub const class_three = `{"name":"III","underbreak_tolerance":0.02,"overbreak_tolerance":0.1,`
-  + `"pay_limit":0.3,"max_gap":1,"price":200}`
+pub const box = rectangular("box", width: 8, height: 6)
+pub const gallery = rectangular("gallery", width: 4, height: 3)
 
-// ## The gallery
+pub const round = Outline {
+  name: "round",
+  start: Place { x: 5, y: 0 },
+  segments: [
+    Segment { via: Place { x: 0, y: 5 }, to: Place { x: -5, y: 0 } },
+    Segment { via: Place { x: 0, y: -5 }, to: Place { x: 5, y: 0 } },
+  ],
+}
 
-pub const gallery = `{"name":"gallery","start":{"x":-2,"y":0},"segments":[{"to":{"x":2,"y":0}},`
-  + `{"to":{"x":2,"y":3}},{"to":{"x":-2,"y":3}},{"to":{"x":-2,"y":0}}]}`
+// ## Rock classes
 
-pub const tall = gallery.replace("gallery", "tall").replace(`"y":3`, `"y":4`)
+pub data Class {
+  name: Text,
+  underbreak_tolerance: Metres,
+  overbreak_tolerance: Metres,
+  pay_limit: Metres,
+  max_gap: Metres,
+  price: Francs,
+}
 
-pub const class_a = `{"name":"A","underbreak_tolerance":0.02,"overbreak_tolerance":0,`
-  + `"pay_limit":0.5,"max_gap":5,"price":100}`
+pub Class is Json
 
-pub const class_q = `{"name":"Q","underbreak_tolerance":0.02,"overbreak_tolerance":0.05,`
-  + `"pay_limit":0.2,"max_gap":5,"price":150}`
+// The classes with numbers are for the box.
+pub const class_three = Class {
+  name: "III",
+  underbreak_tolerance: 0.02,
+  overbreak_tolerance: 0.1,
+  pay_limit: 0.3,
+  max_gap: 1,
+  price: 200,
+}
+
+pub const class_four = Class { ..class_three, name: "IV", price: 400 }
+
+// Those with letters are for the gallery, whose four corners are enough for a section.
+pub const class_a = Class {
+  name: "A",
+  underbreak_tolerance: 0.02,
+  overbreak_tolerance: 0,
+  pay_limit: 0.5,
+  max_gap: 5,
+  price: 100,
+}
+
+pub const class_b = Class { ..class_a, name: "B" }
+
+pub const class_q = Class {
+  ..class_a,
+  name: "Q",
+  overbreak_tolerance: 0.05,
+  pay_limit: 0.2,
+  price: 150,
+}
 
 // ## Scans
 
 // The first three are the gallery's corners, with its roof moved. In class A, a high roof is paid
-// 100 francs a metre, and a low one 40. A tight one fails.
+// 100 francs a metre, and a low one 40. In class Q, they're paid 90 and 30. A tight one fails.
 //
 // `wider_by` is the box, with its right wall this many millimetres further out. Each 100 mm is
 // 0.6 m².

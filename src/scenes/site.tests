@@ -3,7 +3,10 @@
 import json
 import server/scenarios { Reply, TestClient, anonymous, as_user }
 import ../units { Metres }
-import ./fixtures { Scan, box, class_a, class_q, class_three, gallery }
+import ./fixtures {
+  Class, Outline, Scan, box, class_a, class_b, class_four, class_q, class_three, gallery,
+  rectangular,
+}
 import ./replies { conflict, listed, rows }
 
 // ## Accounts and tunnels
@@ -41,36 +44,18 @@ pub fn new_site(name: Str = "albula") -> Site {
   Site { path, engineer, crew, observer }
 }
 
-// A tunnel whose first 100 m are a box in class III. Class IV is the same at twice the price.
-pub fn designed_site() -> Site {
-  site = new_site()
-  expect site.add_outline(box).status() == 201
-  expect site.add_rock_class(class_three).status() == 201
-  expect site.add_rock_class(class_three.replace("III", "IV").replace("200", "400")).status() == 201
-  expect site.add_stretch(0, 100, "box", "III").status() == 201
-  site
-}
-
-// A tunnel whose first 100 m are a gallery in class A. Class B has the same figures.
-pub fn gallery_site(name: Str = "albula") -> Site {
-  site = new_site(name)
-  expect site.add_outline(gallery).status() == 201
-  expect site.add_rock_class(class_a).status() == 201
-  expect site.add_rock_class(class_a.replace("A", "B")).status() == 201
-  expect site.add_stretch(0, 100, "gallery", "A").status() == 201
-  site
-}
-
 pub fn Site.add_to_crew(self, name: Str) -> Reply {
   @engineer.put("{@path}/team/{name.percent_encode()}", `{"role":"crew"}`)
 }
 
 // ## The design
 
-pub fn Site.add_outline(self, body: Str) -> Reply { @engineer.post("{@path}/outlines", body) }
+pub fn Site.add_outline(self, outline: Outline) -> Reply {
+  @engineer.post("{@path}/outlines", json.encode(outline))
+}
 
-pub fn Site.add_rock_class(self, body: Str) -> Reply {
-  @engineer.post("{@path}/rock-classes", body)
+pub fn Site.add_rock_class(self, class: Class) -> Reply {
+  @engineer.post("{@path}/rock-classes", json.encode(class))
 }
 
 pub fn Site.add_stretch(self, from: Int, to: Int, outline: Str, rock_class: Str) -> Reply {
@@ -79,17 +64,36 @@ pub fn Site.add_stretch(self, from: Int, to: Int, outline: Str, rock_class: Str)
   @engineer.post("{@path}/stretches", body)
 }
 
-// In class Q, a high roof is paid 90 francs a metre, and a low one 30.
-pub fn Site.lay_q(self, to: Int = 100) {
-  expect @add_rock_class(class_q).status() == 201
-  expect @add_stretch(0, to, "gallery", "Q").status() == 201
+pub fn Site.lay(self, outline: Str, class: Str, from: Int = 0, to: Int = 100) {
+  expect @add_stretch(from, to, outline, class).status() == 201
 }
 
-// Lays a gallery of another height, in class A.
-pub fn Site.lay_roof(self, height: Str) {
-  outline = gallery.replace("gallery", height).replace(`"y":3`, `"y":` + height)
+// Stores and lays a gallery of another height.
+pub fn Site.lay_roof(self, height: Metres, class: Str = "A", from: Int = 0) {
+  outline = rectangular("gallery of {height} m", width: 4, height: height)
   expect @add_outline(outline).status() == 201
-  expect @add_stretch(0, 100, height, "A").status() == 201
+  @lay(outline.name, class, from)
+}
+
+// Stores an outline and some classes, and lays it with the first of them.
+pub fn Site.design(self, outline: Outline, classes: [Class]) {
+  expect @add_outline(outline).status() == 201
+  for class in classes { expect @add_rock_class(class).status() == 201 }
+  @lay(outline.name, classes[0].name)
+}
+
+// A tunnel whose first 100 m are the box in class III.
+pub fn box_site() -> Site {
+  site = new_site()
+  site.design(box, [class_three, class_four])
+  site
+}
+
+// A tunnel whose first 100 m are the gallery in class A.
+pub fn gallery_site(name: Str = "albula") -> Site {
+  site = new_site(name)
+  site.design(gallery, [class_a, class_b, class_q])
+  site
 }
 
 // ## Sections
