@@ -38,6 +38,17 @@ test "old figures don't come back over a shorter or a longer survey" with scenar
   })
 }
 
+test "replaced sections can come back between newer ones" with scenarios {
+  with_server(() => {
+    site = gallery_site()
+    highs = site.send_pair(:high, 0, 0.5) + site.send_pair(:high, 3.5, 4)
+    expect site.put_forward(highs).status() == 200 and site.amount() == "400.00"
+    lows = site.send_pair(:low, 0, 4)
+    expect site.put_forward(lows).status() == 200 and site.amount() == "160.00"
+    expect site.put_forward(lows + highs[1..3]).status() == 200 and site.amount() == "370.00"
+  })
+}
+
 test "a paid section is replaced only by a newer one that's nearest to it" with scenarios {
   with_server(() => {
     site = gallery_site()
@@ -110,6 +121,19 @@ test "a paid section isn't replaced by reassessing its neighbours" with scenario
     expect site.dropped_by(ends) == [low]
     expect site.put_forward(ends + site.reassess_all([low])).status() == 200
     expect site.amount() == "240.00"
+  })
+}
+
+test "repricing part of a paid span can need a scan to be sent again" with scenarios {
+  with_server(() => {
+    site = gallery_site()
+    (first, middle, last) = (site.send(:high, 0), site.send(:high, 2), site.send(:high, 4))
+    expect site.put_forward([first, last]).status() == 200 and site.amount() == "400.00"
+    site.lay("gallery", "Q", to: 2)
+    reassessed = site.reassess_all([first]) + site.reassess_all([middle], `{"side":"before"}`)
+    expect site.dropped_by(reassessed) == [last]
+    expect site.put_forward([reassessed[0], site.send(:high, 2, "before")]).status() == 200
+    expect site.amount() == "380.00"
   })
 }
 

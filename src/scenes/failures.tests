@@ -5,6 +5,7 @@ import server/scenarios { kill, move_clock, start }
 import ../main { with_server }
 import ../shapes { rectangle }
 import ../units { Metres }
+import ./fixtures { Class, class_a }
 import ./replies { conflict, entries, listed, sums }
 import ./site { gallery_site }
 
@@ -93,6 +94,28 @@ test "a failure stays cleared when the points that cleared it are reassessed" wi
   })
 }
 
+test "a later scan clears a failure that reassessing only finds afterward" with scenarios {
+  with_server(() => {
+    site = gallery_site()
+    _ = site.add_rock_class(Class { ..class_a, name: "L", underbreak_tolerance: 0.1 })
+    site.lay("gallery", "L")
+    (first, tight) = (site.send(:high, 0), site.send(:tight, 2))
+    sent: List<Text> = [first, tight] + site.send_pair(:high, 2.5, 4)
+    expect site.read_section(tight).json_at("passes") == "true"
+
+    site.lay("gallery", "A")
+    is_in_order = each(true, false)
+    ids = if is_in_order {
+      site.reassess_all(sent)
+    } else {
+      site.reassess_all(sent.reversed()).reversed()
+    }
+
+    expect site.read_section(ids[1]).json_at("passes") == "false"
+    expect site.put_forward([ids[0], ids[2], ids[3]]).status() == 200 and site.amount() == "400.00"
+  })
+}
+
 test "reassessing a failure doesn't undo the scan that cleared it" with scenarios {
   with_server(() => {
     site = gallery_site()
@@ -158,7 +181,7 @@ test "a change of design doesn't take old points past a failure at their end" wi
     highs = site.send_pair(:high, 0, 4)
     tight = site.send(:tight, each<Metres>(0, 4))
     site.lay("gallery", "Q", to: each(4, 100))
-    _ = site.add_survey(highs.map(id => site.reassess(id, `{"side":"before"}`).text_at("id")))
+    _ = site.add_survey(site.reassess_all(highs, `{"side":"before"}`))
     expect conflict(site.accept(1)) == "unresolved_failures"
     expect listed(site.read_survey(1), "unresolved_failures") == [tight]
   })
@@ -169,7 +192,7 @@ test "a neighbour's later failure doesn't count against a reassessed end" with s
     site = gallery_site()
     highs = site.send_pair(:high, 0, 4)
     site.lay("gallery", "Q", to: 4)
-    ends = highs.map(id => site.reassess(id, `{"side":"before"}`).text_at("id"))
+    ends = site.reassess_all(highs, `{"side":"before"}`)
     _ = site.send(:tight, 4)
     expect site.put_forward(ends).status() == 200
   })
@@ -219,7 +242,7 @@ test "a neighbour's failure doesn't count against an end that's reassessed after
     expect site.put_forward(lows).status() == 200 and site.amount() == "160.00"
     expect site.add_section(:of(rectangle(-2000, 0, 2000, 3900)), 4).json_at("passes") == "false"
     site.lay("gallery", "Q", to: 4)
-    ends = lows.map(id => site.reassess(id, `{"side":"before"}`).text_at("id"))
+    ends = site.reassess_all(lows, `{"side":"before"}`)
     expect site.put_forward(ends).status() == 200 and site.amount() == "120.00"
   })
 }

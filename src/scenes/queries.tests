@@ -62,7 +62,7 @@ test "reads, and writes outside /tunnels, may have any query" with scenarios {
     site = new_site()
     expect site.crew.call(each("GET", "HEAD"), "{site.path}/stretches?a=1", "").status() == 200
     expect site.crew.post("/tunnelsx?a=1", "").status() == 404
-    expect anonymous().post("/login?a=1", "name=admin&password=a+long+password", :form).status()
-      == 200
+    login = "name=admin&password={password.percent_encode()}"
+    expect anonymous().post("/login?a=1", login, :form).status() == 200
   })
 }

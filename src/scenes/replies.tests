@@ -6,6 +6,9 @@ pub fn conflict(reply: Reply) -> Text? {
   if reply.status() == 409 { reply.text_at("error") } else { none }
 }
 
+// An error's status and code, as in "404 not_found".
+pub fn refusal(reply: Reply) -> Text { "{reply.status()} {reply.text_at("error")}" }
+
 pub fn listed(reply: Reply, list: Str) -> List<Text> {
   List.filled_by(reply.int_at("{list}.size"), i => reply.text_at("{list}.{i}"))
 }

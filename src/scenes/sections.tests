@@ -5,7 +5,7 @@ import ../shapes { measured, rectangle }
 import ../units { Metres }
 import ./fixtures { Scan }
 import ./replies { rows }
-import ./site { box_site }
+import ./site { box_site, gallery_site }
 
 test "a section is assessed as it arrives, and its report is kept" with scenarios {
   with_server(() => {
@@ -40,6 +40,16 @@ test "a section with a wide gap is kept, and fails" with scenarios {
     reply = box_site().add_section(:of(rectangle(-4000, 0, 4000, 6000)), 10)
     expect reply.json_at("passes") == "false" and reply.json_at("faults") == `["gap_too_wide"]`
     expect reply.int_at("wide_gaps.size") == 4
+  })
+}
+
+test "a zone's depth is that of the measured surface, and not of the rock behind it"
+    with scenarios {
+  with_server(() => {
+    reply = gallery_site().add_section(:of(rectangle(-2000, 2500, 2000, 3000)), 0)
+    expect reply.json_at("faults") == `["rock_intrudes"]`
+    expect reply.json_at("areas.underbreak") == "10.000"
+    expect rows(reply, "rock_to_remove", ["depth"]) == ["0.500"]
   })
 }
 

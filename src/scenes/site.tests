@@ -117,8 +117,8 @@ pub fn Site.reassess(self, id: Str, body: Str = `{}`) -> Reply {
 }
 
 // Returns the new sections' ids.
-pub fn Site.reassess_all(self, ids: List<Text>) -> List<Text> {
-  ids.map(id => @reassess(id).text_at("id"))
+pub fn Site.reassess_all(self, ids: List<Text>, body: Str = `{}`) -> List<Text> {
+  ids.map(id => @reassess(id, body).text_at("id"))
 }
 
 pub fn Site.read_section(self, id: Str) -> Reply { @observer.get("{@path}/sections/{id}") }

@@ -3,6 +3,7 @@ import json
 import tasks
 import server/scenarios { anonymous }
 import ../main { with_admin_named, with_server }
+import ./replies { refusal }
 import ./site { Site, join, join_reply, log_in, log_in_reply, new_site, password }
 
 // ## Joining
@@ -82,6 +83,15 @@ test "someone who is taken off the team no longer sees the tunnel" with scenario
     expect crew.put("{path}/team/albula-crew", `{"role":"engineer"}`).status() == 403
     expect engineer.delete("{path}/team/albula-crew").status() == 204
     expect crew.get("{path}/team").status() == 404
+  })
+}
+
+test "only someone who is on the team can be taken off it" with scenarios {
+  with_server(() => {
+    Site { path, engineer, .. } = new_site()
+    _ = join("bo")
+    expect refusal(engineer.delete("{path}/team/bo")) == "404 not_found"
+    expect refusal(engineer.delete("{path}/team/nobody")) == "404 no_member"
   })
 }
 
