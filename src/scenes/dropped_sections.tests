@@ -103,7 +103,7 @@ test "figures that were replaced don't come back by being reassessed" with scena
     }
 
     // Nor once the paid sections are reassessed ones too.
-    site.lay("gallery", "Q")
+    site.lay_q()
     paid = site.reassess_all(lows)
     expect site.put_forward(paid).status() == 200 and site.amount() == "120.00"
     expect site.dropped_by(site.reassess_all(highs)) == paid
@@ -116,7 +116,7 @@ test "a paid section isn't replaced by reassessing its neighbours" with scenario
     low = site.send(:low, 2)
     highs = site.send_pair(:high, 0, 4)
     _ = site.put_forward(highs + [low])
-    site.lay("gallery", "Q")
+    site.lay_q()
     ends = site.reassess_all(highs)
     expect site.dropped_by(ends) == [low]
     expect site.put_forward(ends + site.reassess_all([low])).status() == 200
@@ -129,7 +129,7 @@ test "repricing part of a paid span can need a scan to be sent again" with scena
     site = gallery_site()
     (first, middle, last) = (site.send(:high, 0), site.send(:high, 2), site.send(:high, 4))
     expect site.put_forward([first, last]).status() == 200 and site.amount() == "400.00"
-    site.lay("gallery", "Q", to: 2)
+    site.lay_q(to: 2)
     reassessed = site.reassess_all([first]) + site.reassess_all([middle], `{"side":"before"}`)
     expect site.dropped_by(reassessed) == [last]
     expect site.put_forward([reassessed[0], site.send(:high, 2, "before")]).status() == 200
@@ -144,7 +144,7 @@ test "newer points replace a paid section, whenever they or their neighbours are
     (first, low, last) = (site.send(:high, 0), site.send(:low, 2), site.send(:high, 4))
     _ = site.put_forward([first, low, last])
     newer = site.send(:high, 4)
-    site.lay("gallery", "Q")
+    site.lay_q()
     expect site.put_forward(site.reassess_all([newer, first])).status() == 200
     expect site.amount() == "360.00"
   })
@@ -154,7 +154,7 @@ test "a later measurement replaces old points that were reassessed after it" wit
   with_server(() => {
     site = gallery_site()
     highs = site.send_pair(:high, 0, 4)
-    site.lay("gallery", "Q")
+    site.lay_q()
     lows = site.send_pair(:low, 0, 4)
     _ = site.add_survey(lows)
     reassessed = site.reassess_all(highs)
@@ -170,7 +170,7 @@ test "a paid section's own points can be used as they are, once the design is ba
   with_server(() => {
     site = gallery_site()
     highs = site.send_pair(:high, 0, 4)
-    site.lay("gallery", "Q")
+    site.lay_q()
     expect site.put_forward(site.reassess_all(highs)).status() == 200 and site.amount() == "360.00"
     site.lay("gallery", "A")
     expect site.put_forward(highs).status() == 200 and site.amount() == "400.00"

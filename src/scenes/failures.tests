@@ -88,7 +88,7 @@ test "a failure stays cleared when the points that cleared it are reassessed" wi
     site = gallery_site()
     tight = site.send(:tight, each<Metres>(2, 4))
     highs: List<Text> = [site.send(:high, 0), site.send(:high, 2), site.send(:high, 4)]
-    site.lay("gallery", "Q")
+    site.lay_q()
     if each(true, false) { expect site.reassess(tight).json_at("passes") == "false" }
     expect site.put_forward(site.reassess_all(highs)).status() == 200
   })
@@ -120,7 +120,7 @@ test "reassessing a failure doesn't undo the scan that cleared it" with scenario
   with_server(() => {
     site = gallery_site()
     tight = site.send(:tight, 2)
-    site.lay("gallery", "Q")
+    site.lay_q()
     highs: List<Text> = [site.send(:high, 0), site.send(:high, 2), site.send(:high, 4)]
     expect site.put_forward(highs).status() == 200
     expect site.reassess(tight).json_at("passes") == "false"
@@ -180,7 +180,7 @@ test "a change of design doesn't take old points past a failure at their end" wi
     site = gallery_site()
     highs = site.send_pair(:high, 0, 4)
     tight = site.send(:tight, each<Metres>(0, 4))
-    site.lay("gallery", "Q", to: each(4, 100))
+    site.lay_q(to: each(4, 100))
     _ = site.add_survey(site.reassess_all(highs, `{"side":"before"}`))
     expect conflict(site.accept(1)) == "unresolved_failures"
     expect listed(site.read_survey(1), "unresolved_failures") == [tight]
@@ -191,7 +191,7 @@ test "a neighbour's later failure doesn't count against a reassessed end" with s
   with_server(() => {
     site = gallery_site()
     highs = site.send_pair(:high, 0, 4)
-    site.lay("gallery", "Q", to: 4)
+    site.lay_q(to: 4)
     ends = site.reassess_all(highs, `{"side":"before"}`)
     _ = site.send(:tight, 4)
     expect site.put_forward(ends).status() == 200
@@ -201,7 +201,7 @@ test "a neighbour's later failure doesn't count against a reassessed end" with s
 test "a failure where two designs met stops the surveys on its own side" with scenarios {
   with_server(() => {
     site = gallery_site()
-    site.lay("gallery", "Q", to: 4)
+    site.lay_q(to: 4)
     (first, middle) = (site.send(:high, 0), site.send(:high, 4, "before"))
     tight = site.send(:tight, 4)
     site.lay("gallery", "Q", from: 4)
@@ -224,7 +224,7 @@ test "a failure where no designs met counts at an end, under any design" with sc
   with_server(() => {
     site = gallery_site()
     highs = site.send_pair(:high, 0, 4)
-    site.lay("gallery", "Q")
+    site.lay_q()
     ends = site.reassess_all(highs)
     site.lay("gallery", "A")
     _ = site.send(:tight, 4)
@@ -241,7 +241,7 @@ test "a neighbour's failure doesn't count against an end that's reassessed after
     lows: List<Text> = [site.send(:low, 0), site.send(:low, 4, "before")]
     expect site.put_forward(lows).status() == 200 and site.amount() == "160.00"
     expect site.add_section(:of(rectangle(-2000, 0, 2000, 3900)), 4).json_at("passes") == "false"
-    site.lay("gallery", "Q", to: 4)
+    site.lay_q(to: 4)
     ends = site.reassess_all(lows, `{"side":"before"}`)
     expect site.put_forward(ends).status() == 200 and site.amount() == "120.00"
   })
@@ -302,7 +302,7 @@ test "a failure that's sent as the design moves has the side of the design that 
   with_server(() => {
     site = gallery_site()
     _ = site.add_survey(site.send_pair(:high, 0, 4))
-    site.lay("gallery", "Q")
+    site.lay_q()
     replies = simulate(only: [], () => tasks.map([true, false], is_crew => {
       if not is_crew { return site.add_stretch(4, 100, "gallery", "B") }
       site.read_section(site.send(:tight, 4))

@@ -14,7 +14,7 @@ test "a certificate or a reassessment is refused if it has a query" with scenari
     expect issued.status() == 201 and issued.int_at("number") == 1
     expect issued.json_at("due") == "90.00"
 
-    site.lay("gallery", "Q")
+    site.lay_q()
     path = "{site.path}/sections/{highs[1]}/reassess?side=before"
     expect site.crew.post(path, `{}`).status() == 400
       and site.list_sections().int_at("items.size") == 2

@@ -16,7 +16,7 @@ test "a stored section is judged again, as a new one" with scenarios {
     expect first.json_at("areas.paid_excess") == "1.000"
     expect first.json_at("reassessed_from") == "null"
 
-    site.lay("gallery", "Q")
+    site.lay_q()
     _ = site.engineer.put("{site.path}/team/albula-observer", `{"role":"crew"}`)
     wait(1m)
     second = Site { ..site, crew: site.observer }.reassess(id)
@@ -68,7 +68,7 @@ test "a survey whose design was replaced is made again from its stored sections"
     site = gallery_site()
     highs = site.send_pair(:high, 0, 4)
     _ = site.add_survey(highs)
-    site.lay("gallery", "Q")
+    site.lay_q()
     expect conflict(site.accept(1)) == "design_differs"
     expect site.put_forward(site.reassess_all(highs)).int_at("number") == 2
     expect site.amount() == "360.00"
@@ -83,7 +83,7 @@ test "a certified length is priced again only once its new survey is accepted" w
     expect site.issue().json_at("due") == "400.00"
     owed = site.read_statement().body
 
-    site.lay("gallery", "Q", to: 4)
+    site.lay_q(to: 4)
     first = site.reassess(highs[0])
     expect conflict(site.reassess(highs[1])) == "same_design"
     last = site.reassess(highs[1], `{"side":"before"}`)
@@ -129,7 +129,7 @@ test "a reassessed section reads as its points would if they were sent now" with
     site = gallery_site()
     roofs: List<Scan> = [:high, :low, :tight]
     ids = roofs.map(roof => site.send(roof, 2))
-    site.lay("gallery", "Q")
+    site.lay_q()
     if each(true, false) { site.lay_roof(each<Metres>(2.8, 3.2)) }
     for i, roof in roofs {
       (reassessed, sent) = (site.reassess(ids[i]), site.read_section(site.send(roof, 2)))
@@ -147,7 +147,7 @@ test "a retry gets the first reassessment, even once the design has gone back" w
   with_server(() => {
     site = gallery_site()
     id = site.send(:high, 0)
-    site.lay("gallery", "Q")
+    site.lay_q()
     retrying = Site { ..site, crew: site.crew.with_header("idempotency-key", "again") }
     second = retrying.reassess(id)
     expect second.status() == 201 and retrying.reassess(id).body == second.body
@@ -171,7 +171,7 @@ test "a section that's reassessed as the design moves is judged by the class it 
   with_server(() => {
     site = gallery_site()
     id = site.send(:high, 0)
-    site.lay("gallery", "Q")
+    site.lay_q()
     replies = simulate(only: [], () => tasks.map([true, false, true], is_crew => {
       if is_crew { site.reassess(id) } else { site.add_stretch(0, 100, "gallery", "B") }
     }))
@@ -187,7 +187,7 @@ test "whatever fails, a reassessment that's retried is stored once" with scenari
   with_server(() => {
     site = gallery_site()
     id = site.send(:high, 0)
-    site.lay("gallery", "Q")
+    site.lay_q()
     retrying = Site { ..site, crew: site.crew.with_header("idempotency-key", "again") }
     replies = simulate(() => tasks.map([1, 2], _ => retrying.reassess(id)))
 

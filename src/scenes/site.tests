@@ -68,6 +68,12 @@ pub fn Site.lay(self, outline: Str, class: Str, from: Int = 0, to: Int = 100) {
   expect @add_stretch(from, to, outline, class).status() == 201
 }
 
+// Stores class Q, and lays the gallery in it.
+pub fn Site.lay_q(self, to: Int = 100) {
+  expect @add_rock_class(class_q).status() == 201
+  @lay("gallery", "Q", to: to)
+}
+
 // Stores and lays a gallery of another height.
 pub fn Site.lay_roof(self, height: Metres, class: Str = "A", from: Int = 0) {
   outline = rectangular("gallery of {height} m", width: 4, height: height)
@@ -92,7 +98,7 @@ pub fn box_site() -> Site {
 // A tunnel whose first 100 m are the gallery in class A.
 pub fn gallery_site(name: Str = "albula") -> Site {
   site = new_site(name)
-  site.design(gallery, [class_a, class_b, class_q])
+  site.design(gallery, [class_a, class_b])
   site
 }
 
