@@ -58,8 +58,8 @@ fn Model.certified_from(self, step: Int) -> Int {
 fn Model.is_held(self, line: Entry) -> Bool {
   run = @runs[line.survey - 1]
   @failures.any(it => {
-    is_measured_again = run.sent > it.sent and min(it.step - run.from, run.to - it.step) <= 2
-    line.from <= it.step <= line.to and not is_measured_again
+    is_cleared = run.sent > it.sent and min(it.step - run.from, run.to - it.step) <= 2
+    line.from <= it.step <= line.to and not is_cleared
   })
 }
 

@@ -156,13 +156,13 @@ spec fn designed_at(state: State, tunnel: Str, place: Chainage) -> Design? {
   opened(state.stretches.row((tunnel, number_at(layout.pieces, place))))
 }
 
-// Whether no survey that a change accepts goes past a failed section that wasn't measured again.
-pub spec fn are_failures_measured_again(before: State, after: State) -> Bool {
+// Whether no survey that a change accepts goes past a failed section without clearing it.
+pub spec fn are_failures_cleared(before: State, after: State) -> Bool {
   every tunnel: Text, number: Int, id: Text {
     if newly_accepted(before, after, tunnel, number) is some(survey)
         and opened(before.sections.row((tunnel, id))) is some(section)
         and is_failure_along(survey, section) {
-      is_measured_again(survey, id, section)
+      is_cleared(survey, id, section)
     }
   }
 }
@@ -180,10 +180,14 @@ pub spec fn is_failure_along(survey: Survey, section: Section) -> Bool {
 // The id of the section that a station's points were first sent as.
 pub spec fn sent_as(station: Station) -> Str { station.original else station.section }
 
-pub spec fn is_measured_again(survey: Survey, id: Str, section: Section) -> Bool {
+// The same for a section, which is stored under `id`.
+pub spec fn section_sent_as(section: Section, id: Str) -> Str { section.original else id }
+
+// Whether the survey has newer points near a failure, or a later verdict on the failure's own.
+pub spec fn is_cleared(survey: Survey, id: Str, section: Section) -> Bool {
   any station in survey.stations {
-    sent_as(station) >= (section.original else id)
-      and (sent_as(station) != (section.original else id) or station.section > id)
+    sent_as(station) >= section_sent_as(section, id)
+      and (sent_as(station) != section_sent_as(section, id) or station.section > id)
       and -500 <= station.chainage.units - section.chainage.units <= 500
   }
 }

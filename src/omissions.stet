@@ -1,13 +1,13 @@
 // The sections that a survey leaves out, and that keep it from being accepted.
 //
-// One section's points are newer than another's if they were first sent under a greater id,
-// whenever either was reassessed. `tx.new_id` keeps that order even if the clock goes back, which a
-// section's time doesn't.
+// One section's points are newer than another's if they were first sent under a greater id
+// (`sent_as`), whenever either was reassessed. `tx.new_id` keeps that order even if the clock goes
+// back, which a section's time doesn't.
 import server/private_rows { Private }
 import server/store
 import ./access { Viewer }
 import ./coverage { Number, Piece }
-import ./invariants { sent_as }
+import ./invariants { section_sent_as, sent_as }
 import ./pricing { Station, Stations }
 import ./state { Section, Sections, State, Survey }
 import ./units { Chainage, Metres }
@@ -18,10 +18,10 @@ pub Omission is Ordered
 // ## Unresolved failures
 
 // A section that's measured again after trimming is seldom at the very same chainage.
-const remeasuring_distance: Metres = 0.5
+const clearing_distance: Metres = 0.5
 
-// The failed sections along a survey that it neither has nor measures again, by chainage and then
-// oldest first.
+// The failed sections along a survey that it neither has nor clears, by chainage and then oldest
+// first.
 pub fn unresolved_failures(state: State, viewer: Viewer, survey: Survey) -> List<Omission> {
   claim every id: Text {
     result.any(it => it.section == id) == is_unresolved_failure(state, viewer.tunnel(), survey, id)
@@ -105,9 +105,10 @@ fn is_unresolved(survey: Survey, id: Str, section: Section) -> Bool {
 
 // That takes newer points, or a later verdict on the failure's own.
 fn clears(station: Station, id: Str, failure: Section) -> Bool {
-  points = failure.original else id
-  (station.chainage - failure.chainage).abs() <= remeasuring_distance
-    and (station.sent_as() > points or (station.sent_as() == points and station.section > id))
+  if (station.chainage - failure.chainage).abs() > clearing_distance { return false }
+
+  has_newer_points = station.sent_as() > failure.sent_as(id)
+  has_newer_points or (station.sent_as() == failure.sent_as(id) and station.section > id)
 }
 
 // At an end, a section is left to the neighbouring length only if it belongs to that side, and has
@@ -123,7 +124,7 @@ pub spec fn is_unresolved_failure(state: State, tunnel: Str, survey: Survey, id:
   section = invariants.opened(state.sections.row((tunnel, id))) else return false
   invariants.is_failure_along(survey, section)
     and not survey.failing_sections.has(id)
-    and not invariants.is_measured_again(survey, id, section)
+    and not invariants.is_cleared(survey, id, section)
 }
 
 // Whatever their designs, a failure that isn't cleared stops one of any two surveys that lead up to
@@ -133,7 +134,7 @@ pub proof fn failure_stops_a_side(up_to: Survey, on_from: Survey, id: Text, fail
   require up_to.from() < failure.chainage <= up_to.to()
   require on_from.from() <= failure.chainage < on_from.to()
   require every survey in [up_to, on_from] {
-    not survey.failing_sections.has(id) and not invariants.is_measured_again(survey, id, failure)
+    not survey.failing_sections.has(id) and not invariants.is_cleared(survey, id, failure)
   }
 
   claim is_unresolved(up_to, id, failure) or is_unresolved(on_from, id, failure)
@@ -148,8 +149,9 @@ pub proof fn cleared_stays_cleared(
   reassessed: Section,
 ) {
   require invariants.is_failure_along(survey, failure), not survey.failing_sections.has(id)
-  require reassessed.chainage == failure.chainage, reassessed.original == (failure.original else id)
-  require every station in survey.stations { sent_as(station) != (failure.original else id) }
+  require reassessed.chainage == failure.chainage,
+    reassessed.original == section_sent_as(failure, id)
+  require every station in survey.stations { sent_as(station) != section_sent_as(failure, id) }
   claim if not is_unresolved(survey, id, failure) {
     not is_unresolved(survey, reassessed_id, reassessed)
   }
@@ -157,7 +159,7 @@ pub proof fn cleared_stays_cleared(
 
 pub proof fn earlier_scans_never_clear(survey: Survey, id: Text, failure: Section) {
   require invariants.is_failure_along(survey, failure), not survey.failing_sections.has(id)
-  require every station in survey.stations { sent_as(station) < (failure.original else id) }
+  require every station in survey.stations { sent_as(station) < section_sent_as(failure, id) }
   claim is_unresolved(survey, id, failure)
 }
 
@@ -250,8 +252,8 @@ fn is_dropped(station: Station, paid: Stations, new: Stations) -> Bool {
   claim result == not invariants.is_kept(station, paid, new)
 
   if new.any(it => it.sent_as() == station.sent_as()) { return false }
-  points = nearest(new, station.chainage).sent_as()
-  points < station.sent_as() or paid.any(it => it.sent_as() == points)
+  nearest_sent_as = nearest(new, station.chainage).sent_as()
+  nearest_sent_as < station.sent_as() or paid.any(it => it.sent_as() == nearest_sent_as)
 }
 
 // Whenever any of them was reassessed, a later measurement can always be paid, and an earlier one

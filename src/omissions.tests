@@ -40,7 +40,7 @@ fn World.unresolved_failures(self, run: Run) -> List<Int> {
     Sent { step, is_failed, terms, side, .. } = @sent[section]
     away: Side = if step == from { :before } else { :after }
     is_excepted = (step == from or step == to) and side == away and terms is not :usual
-    is_measured_again = run.sections.any(it => {
+    is_cleared = run.sections.any(it => {
       has_newer_points = @original(it) > @original(section)
       is_later_verdict = @original(it) == @original(section) and it > section
       (has_newer_points or is_later_verdict) and (@step(it) - step).abs() <= 2
@@ -50,7 +50,7 @@ fn World.unresolved_failures(self, run: Run) -> List<Int> {
       and not run.sections.has(section)
       and from <= step <= to
       and not is_excepted
-      and not is_measured_again
+      and not is_cleared
   })
 }
 
@@ -61,8 +61,8 @@ fn World.has_points(self, run: Run, section: Int) -> Bool {
 fn World.is_replaced(self, section: Int, run: Run, other: Run) -> Bool {
   for distance in 0..=last_step {
     as_near = run.sections.filter(it => (@step(it) - @step(section)).abs() == distance)
-    points = as_near.map(it => @original(it)).max() else continue
-    return points > @original(section) and not @has_points(other, points)
+    newest = as_near.map(it => @original(it)).max() else continue
+    return newest > @original(section) and not @has_points(other, newest)
   }
 
   panic("a run has sections")

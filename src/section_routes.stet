@@ -89,7 +89,7 @@ fn reassess(
 
     (judged, measurement) =
       rows_for(state, tx, viewer, source.chainage, terms.design, side, assessed)
-    section = Section { ..judged, reassessed_from: id, original: source.original else id }
+    section = Section { ..judged, reassessed_from: id, original: source.sent_as(id) }
     save(edit state, tunnel, tx.new_id(), section, measurement)
   })
 }

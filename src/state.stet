@@ -74,6 +74,14 @@ pub Section is Json {
 
 pub Section is store.Row
 
+// The id that its points were first sent under, which tells their age. `id` is its own.
+pub fn Section.sent_as(self, id: Str) -> Str {
+  // The rules and the route both call this, so only this claim would notice a mistake in it.
+  claim result == invariants.section_sent_as(self, id)
+
+  @original else id
+}
+
 // The bulk of a section, which lists and surveys don't need.
 pub data Measurement { points: Points, findings: Findings }
 
@@ -294,9 +302,7 @@ pub State is saved_state.Stored {
       }
 
       proved require if invariants.hold(before) { sections_pass }
-      proved require if invariants.hold(before) {
-        invariants.are_failures_measured_again(before, after)
-      }
+      proved require if invariants.hold(before) { invariants.are_failures_cleared(before, after) }
     }
   }
 }
@@ -410,7 +416,7 @@ fn are_reassessments_faithful(before: State, after: State) -> Bool {
     section.chainage == source.chainage
       and unsealed(after.measurements.get((tunnel, id)))?.points == measured.points
       and section.design != source.design
-      and section.original == (source.original else source_id)
+      and section.original == source.sent_as(source_id)
   })
 }
 
