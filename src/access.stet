@@ -3,8 +3,10 @@ import error
 import server/http { SignedIn }
 import server/private_rows { Private, Reader }
 import server/saved_state { Tx }
+import ./books
 import ./coverage { Coverage }
-import ./state { Role, State }
+import ./invariants { Ledgers }
+import ./state { Role, Section, State, Survey }
 
 pub type Action = view | manage_team | design | accept | certify | submit
 
@@ -73,6 +75,8 @@ fn refusal(attempt: fn() -> Viewer fails error.Error) -> error.Error? {
   none
 }
 
+// ## Reading a tunnel's rows
+
 pub fn Viewer.tunnel(self) -> Str { @reader.owner }
 
 // Opens a row that was found under this viewer's tunnel.
@@ -80,7 +84,18 @@ pub fn Viewer.open<T: Copy + Owned>(self, stored: Private<T>) -> T {
   stored.read(@reader) else panic("a row is stored under its owner's id")
 }
 
-// Which accepted survey each length is paid by.
-pub fn Viewer.ledger(self, state: State) -> Coverage {
-  @open(state.ledgers.get(@tunnel()) else return Coverage())
+// The tunnel's row of `layouts`, `ledgers` or `certified`. Until it has one, nothing is covered.
+pub fn Viewer.coverage(self, coverages: Ledgers) -> Coverage {
+  claim result == books.coverage_of(coverages, @tunnel())
+
+  @open(coverages.get(@tunnel()) else return Coverage())
+}
+
+// This and the next are for a key that came from another row, or from an index.
+pub fn Viewer.section(self, state: State, id: Str) -> Section {
+  @open(state.sections.get((@tunnel(), id)) else panic("sections stay"))
+}
+
+pub fn Viewer.survey(self, state: State, number: Int) -> Survey {
+  @open(state.surveys.get((@tunnel(), number)) else panic("surveys stay"))
 }

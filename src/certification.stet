@@ -21,7 +21,7 @@ pub fn draft(
   to: Chainage,
   retention: Retention?,
 ) -> Draft {
-  spec stated = viewer.ledger(state).between(from, to)
+  spec stated = viewer.coverage(state.ledgers).between(from, to)
   spec standing = books.coverage_of(state.certified, viewer.tunnel())
   spec so_far = books.sums(state.certificates, viewer.tunnel())
   claim is_certified_unless_held(state, viewer.tunnel(), stated, standing, result.certified)
@@ -43,7 +43,8 @@ pub fn draft(
       == worth.of(state.surveys, viewer.tunnel(), stated)
   }
 
-  (paid, earlier) = (viewer.ledger(state).between(from, to), certified(state, viewer))
+  paid = viewer.coverage(state.ledgers).between(from, to)
+  earlier = viewer.coverage(state.certified)
   later = certified_unless_held(state, viewer, paid, earlier)
   entries = entries_for(state, viewer, paid, earlier, later)
   figures = last_figures(state, viewer).followed_by(entries.amount(), retention)
@@ -126,12 +127,6 @@ pub fn record(edit state: State, viewer: Viewer, drafted: Draft, issued: Signatu
   }
 
   number
-}
-
-fn certified(state: State, viewer: Viewer) -> Coverage {
-  claim result == books.coverage_of(state.certified, viewer.tunnel())
-
-  viewer.open(state.certified.get(viewer.tunnel()) else return Coverage())
 }
 
 fn last_figures(state: State, viewer: Viewer) -> Figures {

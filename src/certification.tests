@@ -143,7 +143,10 @@ fn Model.accept(edit self, edit stored: State, viewer: Viewer, number: Int) {
   @runs[number - 1].is_accepted = true
   survey = @runs[number - 1].survey()
   stored.surveys.put(("t", number), Private("t", survey))
-  stored.ledgers.put("t", Private("t", viewer.ledger(stored).laid_with(survey.piece(number))))
+  stored.ledgers.put(
+    "t",
+    Private("t", viewer.coverage(stored.ledgers).laid_with(survey.piece(number))),
+  )
 }
 
 fn Model.issue(edit self, edit stored: State, viewer: Viewer, from: Int, to: Int, retention: Int?) {

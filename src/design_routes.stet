@@ -141,7 +141,7 @@ fn add_stretch(
 
     number = state.stretches.count_under(tunnel) + 1
     state.stretches.insert((tunnel, number), Private(tunnel, Design { outline, rock_class }))
-    laid = layout.of(state, viewer).laid_with(Piece { from, to, number })
+    laid = viewer.coverage(state.layouts).laid_with(Piece { from, to, number })
     state.layouts.put(tunnel, Private(tunnel, laid))
     Created(new).respond()
   })

@@ -1,6 +1,6 @@
 // Looking up a tunnel's design.
 import ./access { Viewer }
-import ./coverage { Coverage }
+import ./coverage
 import ./invariants
 import ./outline { Drawing }
 import ./rock_class { RockClass }
@@ -9,14 +9,9 @@ import ./units { Chainage }
 
 pub data Stretch { from: Chainage, to: Chainage, design: Design }
 
-// Which of the stretches that were ever added applies to each length.
-pub fn of(state: State, viewer: Viewer) -> Coverage {
-  viewer.open(state.layouts.get(viewer.tunnel()) else return Coverage())
-}
-
 // The stretches that apply, in order along the tunnel.
 pub fn stretches(state: State, viewer: Viewer) -> List<Stretch> {
-  of(state, viewer).pieces.map(piece => {
+  viewer.coverage(state.layouts).pieces.map(piece => {
     Stretch { from: piece.from, to: piece.to, design: design_of(state, viewer, piece.number) }
   })
 }
@@ -26,7 +21,8 @@ fn design_of(state: State, viewer: Viewer, stretch: Int) -> Design {
 }
 
 pub fn design_at(state: State, viewer: Viewer, chainage: Chainage, side: Side) -> Design? {
-  touching = of(state, viewer).pieces.filter(piece => piece.from <= chainage <= piece.to)
+  touching =
+    viewer.coverage(state.layouts).pieces.filter(piece => piece.from <= chainage <= piece.to)
   piece = try match side {
     :before => touching.first()
     :after => touching.last()
@@ -50,7 +46,7 @@ pub fn applies_throughout(
     invariants.is_designed_as(state, viewer.tunnel(), design, from, to)
   }
 
-  lengths = of(state, viewer)
+  lengths = viewer.coverage(state.layouts)
   var reached: Chainage = from
   for i, piece in lengths.pieces {
     invariant invariants.is_designed_as(state, viewer.tunnel(), design, from, reached)

@@ -29,8 +29,7 @@ pub fn unresolved_failures(state: State, viewer: Viewer, survey: Survey) -> List
 
   keys_between(state.sections, viewer.tunnel(), survey.from(), survey.to())
     .filter_map(((_, id)) => {
-      section =
-        viewer.open(state.sections.get((viewer.tunnel(), id)) else panic("it was just listed"))
+      section = viewer.section(state, id)
       if is_unresolved(survey, id, section) {
         Omission { chainage: section.chainage, section: id }
       } else {
@@ -48,8 +47,7 @@ pub fn failures_on(state: State, viewer: Viewer, piece: Piece) -> List<Text> {
   keys_between(state.sections, viewer.tunnel(), piece.from, piece.to)
     .map(key => key.1)
     .filter(id => {
-      section =
-        viewer.open(state.sections.get((viewer.tunnel(), id)) else panic("it was just listed"))
+      section = viewer.section(state, id)
       not section.faults.is_empty() and piece.from <= section.chainage <= piece.to
     })
 }
@@ -64,11 +62,8 @@ pub fn is_any_unresolved(state: State, viewer: Viewer, number: Int, ids: [Text])
   claim result == has_unresolved(state, viewer.tunnel(), number, ids)
 
   if ids.is_empty() { return false }  // That saves reading the survey from the disk.
-  survey = viewer.open(state.surveys.get((viewer.tunnel(), number)) else panic("surveys stay"))
-  ids.any(id => {
-    stored = state.sections.get((viewer.tunnel(), id)) else panic("sections stay")
-    is_unresolved(survey, id, viewer.open(stored))
-  })
+  survey = viewer.survey(state, number)
+  ids.any(id => is_unresolved(survey, id, viewer.section(state, id)))
 }
 
 pub spec fn has_unresolved(state: State, tunnel: Str, number: Int, ids: [Text]) -> Bool {
@@ -179,7 +174,7 @@ pub fn dropped_sections(
     }
   }
 
-  lengths = viewer.ledger(state).between(survey.from(), survey.to())
+  lengths = viewer.coverage(state.ledgers).between(survey.from(), survey.to())
   var dropped = List<Omission>()
   for done, piece in lengths.pieces {
     invariant every i in 0..done, place: Chainage, station: Station {
@@ -198,8 +193,8 @@ pub fn dropped_sections(
     }
 
     if piece.number >= number { continue }
-    stored = state.surveys.get((viewer.tunnel(), piece.number)) else panic("surveys stay")
-    dropped.append(dropped_along(piece, viewer.open(stored).stations, survey.stations))
+    paid = viewer.survey(state, piece.number)
+    dropped.append(dropped_along(piece, paid.stations, survey.stations))
   }
 
   // Each place that's paid is in one of those pieces.

@@ -26,7 +26,7 @@ pub Statement is Json
 pub fn between(state: State, viewer: Viewer, from: Chainage, to: Chainage) -> Statement {
   claim adds_up(result)
   claim result.amount.units
-    == worth.of(state.surveys, viewer.tunnel(), viewer.ledger(state).between(from, to))
+    == worth.of(state.surveys, viewer.tunnel(), viewer.coverage(state.ledgers).between(from, to))
   claim every line in result.lines { is_priced_by_its_survey(state, viewer.tunnel(), line) }
 
   // No place is paid for twice, and none that wasn't asked about is paid for at all.
@@ -50,7 +50,7 @@ pub fn between(state: State, viewer: Viewer, from: Chainage, to: Chainage) -> St
     }
   }
 
-  lengths = viewer.ledger(state).between(from, to)
+  lengths = viewer.coverage(state.ledgers).between(from, to)
   lines = lines_for(state, viewer, lengths)
 
   // The lines follow the pieces, and the pieces follow the ledger.
@@ -102,8 +102,7 @@ fn line_for(state: State, viewer: Viewer, piece: Piece) -> Line {
   claim is_line_of(result, piece) and is_priced_by_its_survey(state, viewer.tunnel(), result)
   claim result.estimate.value.amount.units == worth.of_piece(state.surveys, viewer.tunnel(), piece)
 
-  stored = state.surveys.get((viewer.tunnel(), piece.number)) else panic("surveys stay")
-  survey = viewer.open(stored)
+  survey = viewer.survey(state, piece.number)
   estimate = format.Flat(pricing.estimate(survey.stations, survey.price, piece.from, piece.to))
   Line { survey: piece.number, design: survey.design, price: survey.price, estimate }
 }

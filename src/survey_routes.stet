@@ -229,7 +229,7 @@ fn record_acceptance(
 
   tunnel = viewer.tunnel()
   state.acceptances.insert((tunnel, number), Private(tunnel, signature))
-  ledger = viewer.ledger(state).laid_with(survey.piece(number))
+  ledger = viewer.coverage(state.ledgers).laid_with(survey.piece(number))
   state.ledgers.put(tunnel, Private(tunnel, ledger))
 
   prove every place: Chainage {
