@@ -5,7 +5,7 @@ import ./billing { Figures, Retention }
 import ./books
 import ./coverage { Coverage, Piece, covers, number_at }
 import ./invariants
-import ./omissions
+import ./omissions { has_unresolved_failure, is_held }
 import ./state { Certificate, Entries, Signature, State }
 import ./statement
 import ./units { Chainage, first_chainage, last_chainage }
@@ -156,13 +156,6 @@ fn certified_unless_held(
   later
 }
 
-fn is_held(state: State, viewer: Viewer, piece: Piece) -> Bool {
-  claim result == has_failure(state, viewer.tunnel(), piece)
-
-  failures = omissions.failures_on(state, viewer, piece)
-  omissions.is_any_unresolved(state, viewer, piece.number, failures)
-}
-
 // ## What the claims mean
 
 // Whether a draft goes on from the tunnel's certificates as they stand.
@@ -176,16 +169,6 @@ spec fn carries_on(drafted: Draft, state: State, tunnel: Str) -> Bool {
       or drafted.figures.total.units == worth.of(state.surveys, tunnel, drafted.certified))
 }
 
-// Whether any of its survey's unresolved failures lies on a line of the statement.
-spec fn has_failure(state: State, tunnel: Str, line: Piece) -> Bool {
-  opaque
-  survey = invariants.opened(state.surveys.row((tunnel, line.number))) else return false
-  any id: Text {
-    omissions.is_failure_on(state, tunnel, line, id)
-      and omissions.is_unresolved_failure(state, tunnel, survey, id)
-  }
-}
-
 // Whether each of the `paid` lines that isn't held becomes certified, and nothing else changes.
 spec fn is_certified_unless_held(
   state: State,
@@ -197,7 +180,7 @@ spec fn is_certified_unless_held(
   opaque
   every place: Chainage {
     is_free = any line in paid.pieces {
-      covers(line, place) and not has_failure(state, tunnel, line)
+      covers(line, place) and not has_unresolved_failure(state, tunnel, line)
     }
 
     number_at(later.pieces, place)
@@ -216,11 +199,13 @@ proof fn free_lines_are_certified(
   later: Coverage,
 ) {
   require every line in free.pieces {
-    paid.pieces.has(line) and not has_failure(state, tunnel, line)
+    paid.pieces.has(line) and not has_unresolved_failure(state, tunnel, line)
   }
 
   require every line in paid.pieces {
-    free.pieces.has(line) or has_failure(state, tunnel, line) or coverage.is_included(line, earlier)
+    free.pieces.has(line)
+      or has_unresolved_failure(state, tunnel, line)
+      or coverage.is_included(line, earlier)
   }
 
   require every place: Chainage {

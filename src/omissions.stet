@@ -38,37 +38,29 @@ pub fn unresolved_failures(state: State, viewer: Viewer, survey: Survey) -> List
     })
 }
 
-// The ids of the failed sections on a length, ends included.
-pub fn failures_on(state: State, viewer: Viewer, piece: Piece) -> List<Text> {
-  claim every id: Text {
-    result.has(id) == is_failure_on(state, viewer.tunnel(), piece, id)
-  }
+// Whether one of its survey's unresolved failures lies on a line of the statement, ends included.
+//
+// A certificate asks this of thousands of lines, which may each be a small part of a long survey.
+// So unlike `unresolved_failures`, it looks only along the line, and reads the survey from the disk
+// only if a section failed there.
+pub fn is_held(state: State, viewer: Viewer, line: Piece) -> Bool {
+  claim result == has_unresolved_failure(state, viewer.tunnel(), line)
 
-  keys_between(state.sections, viewer.tunnel(), piece.from, piece.to)
+  failures = keys_between(state.sections, viewer.tunnel(), line.from, line.to)
     .map(key => key.1)
     .filter(id => {
       section = viewer.section(state, id)
-      not section.faults.is_empty() and piece.from <= section.chainage <= piece.to
+      not section.faults.is_empty() and line.from <= section.chainage <= line.to
     })
-}
 
-pub spec fn is_failure_on(state: State, tunnel: Str, piece: Piece, id: Str) -> Bool {
-  section = invariants.opened(state.sections.row((tunnel, id))) else return false
-  not section.faults.is_empty() and piece.from <= section.chainage <= piece.to
-}
+  // The index misses none.
+  prove every id: Text {
+    failures.has(id) == is_failure_on(state, viewer.tunnel(), line, id)
+  }
 
-// Whether any of these sections is among the unresolved failures of the survey with this number.
-pub fn is_any_unresolved(state: State, viewer: Viewer, number: Int, ids: [Text]) -> Bool {
-  claim result == has_unresolved(state, viewer.tunnel(), number, ids)
-
-  if ids.is_empty() { return false }  // That saves reading the survey from the disk.
-  survey = viewer.survey(state, number)
-  ids.any(id => is_unresolved(survey, id, viewer.section(state, id)))
-}
-
-pub spec fn has_unresolved(state: State, tunnel: Str, number: Int, ids: [Text]) -> Bool {
-  survey = invariants.opened(state.surveys.row((tunnel, number))) else return false
-  any id in ids { is_unresolved_failure(state, tunnel, survey, id) }
+  if failures.is_empty() { return false }
+  survey = viewer.survey(state, line.number)
+  failures.any(id => is_unresolved(survey, id, viewer.section(state, id)))
 }
 
 fn keys_between(
@@ -120,6 +112,19 @@ pub spec fn is_unresolved_failure(state: State, tunnel: Str, survey: Survey, id:
   invariants.is_failure_along(survey, section)
     and not survey.failing_sections.has(id)
     and not invariants.is_cleared(survey, id, section)
+}
+
+pub spec fn has_unresolved_failure(state: State, tunnel: Str, line: Piece) -> Bool {
+  opaque
+  survey = invariants.opened(state.surveys.row((tunnel, line.number))) else return false
+  any id: Text {
+    is_failure_on(state, tunnel, line, id) and is_unresolved_failure(state, tunnel, survey, id)
+  }
+}
+
+spec fn is_failure_on(state: State, tunnel: Str, line: Piece, id: Str) -> Bool {
+  section = invariants.opened(state.sections.row((tunnel, id))) else return false
+  not section.faults.is_empty() and line.from <= section.chainage <= line.to
 }
 
 // Whatever their designs, a failure that isn't cleared stops one of any two surveys that lead up to
