@@ -5,8 +5,7 @@ import server/private_rows { Private, Reader }
 import server/saved_state { Tx }
 import ./books
 import ./coverage { Coverage }
-import ./invariants { Ledgers }
-import ./state { Role, Section, State, Survey }
+import ./state { Coverages, Role, Section, State, Survey }
 
 pub type Action = view | manage_team | design | accept | certify | submit
 
@@ -85,7 +84,7 @@ pub fn Viewer.open<T: Copy + Owned>(self, stored: Private<T>) -> T {
 }
 
 // The tunnel's row of `layouts`, `ledgers` or `certified`. Until it has one, nothing is covered.
-pub fn Viewer.coverage(self, coverages: Ledgers) -> Coverage {
+pub fn Viewer.coverage(self, coverages: Coverages) -> Coverage {
   claim result == books.coverage_of(coverages, @tunnel())
 
   @open(coverages.get(@tunnel()) else return Coverage())

@@ -2,21 +2,21 @@
 // change is proved to keep it true. None of this runs.
 part proofs/books
 
-import server/private_rows { Private }
-import server/store
 import ./billing { Figures }
 import ./coverage { Coverage, Number, number_at }
-import ./invariants { Acceptances, Ledgers, Surveys, opened, paid_by }
-import ./state { Certificate, Entries, State }
+import ./invariants { opened, paid_by }
+import ./state { Acceptances, AllEntries, Certificates, Coverages, Entries, State, Surveys }
 import ./statement { Line }
 import ./units { Chainage }
 import ./worth
 
-pub type Certificates = store.Table<(Text, Int), Private<Certificate>>
-pub type AllEntries = store.Table<(Text, Int), Private<Entries>, store.OnDisk>
+pub spec fn coverage_of(coverages: Coverages, tunnel: Str) -> Coverage {
+  opened(coverages.row(tunnel)) else Coverage()
+}
 
-pub spec fn coverage_of(ledgers: Ledgers, tunnel: Str) -> Coverage {
-  opened(ledgers.row(tunnel)) else Coverage()
+// The survey that a place stands certified from, or 0.
+spec fn certified_from(certified: Coverages, tunnel: Str, place: Chainage) -> Int {
+  number_at(coverage_of(certified, tunnel).pieces, place)
 }
 
 // ## No length is billed twice
@@ -26,12 +26,12 @@ pub spec fn coverage_of(ledgers: Ledgers, tunnel: Str) -> Coverage {
 pub spec fn is_billed_once(
   certificates: Certificates,
   entries: AllEntries,
-  certified: Ledgers,
+  certified: Coverages,
 ) -> Bool {
   opaque
   every tunnel: Text, survey: Number, place: Chainage {
     balance(entries, tunnel, certificates.count_in(:under(tunnel)), survey, place)
-      == if paid_by(certified, tunnel, place) == survey { 1 } else { 0 }
+      == if certified_from(certified, tunnel, place) == survey { 1 } else { 0 }
   }
 }
 
@@ -50,14 +50,20 @@ spec fn times(lines: [Line], survey: Int, place: Chainage) -> Int {
 
 // Whether `lines` and `taken_back` are the lengths whose survey changes, as they are and as they
 // were.
-pub spec fn list_changes(entries: Entries, earlier: Coverage, later: Coverage) -> Bool {
+pub spec fn match_changed_lengths(entries: Entries, earlier: Coverage, later: Coverage) -> Bool {
   opaque
   statement.follow(entries.lines, later.unlike(earlier))
     and statement.follow(entries.taken_back, earlier.unlike(later))
 }
 
-// Whether these entries take each place from its `earlier` survey to its `later` one.
-pub spec fn is_change(entries: Entries, earlier: Coverage, later: Coverage) -> Bool {
+// The same, place by place, as `is_billed_once` needs it. A place whose survey changes is billed
+// once from the `later` one and taken back once from the `earlier`, and no other place is in
+// either.
+pub spec fn count_changed_places_once(
+  entries: Entries,
+  earlier: Coverage,
+  later: Coverage,
+) -> Bool {
   opaque
   every survey: Number, place: Chainage {
     was = if number_at(earlier.pieces, place) == survey { 1 } else { 0 }
@@ -69,10 +75,10 @@ pub spec fn is_change(entries: Entries, earlier: Coverage, later: Coverage) -> B
 
 // ## Only what's accepted is certified
 
-pub spec fn is_accepted(certified: Ledgers, surveys: Surveys, acceptances: Acceptances) -> Bool {
+pub spec fn is_accepted(certified: Coverages, surveys: Surveys, acceptances: Acceptances) -> Bool {
   opaque
   every tunnel: Text, survey: Number, place: Chainage {
-    if paid_by(certified, tunnel, place) == survey {
+    if certified_from(certified, tunnel, place) == survey {
       invariants.is_accepted_at(surveys, acceptances, tunnel, survey, place)
     }
   }
@@ -83,7 +89,7 @@ pub spec fn keeps_to_ledger(state: State, tunnel: Str, later: Coverage) -> Bool 
   opaque
   every place: Chainage {
     survey = number_at(later.pieces, place)
-    survey == paid_by(state.certified, tunnel, place)
+    survey == certified_from(state.certified, tunnel, place)
       or survey == paid_by(state.ledgers, tunnel, place)
   }
 }
@@ -126,7 +132,7 @@ pub spec fn do_figures_add_up(certificates: Certificates) -> Bool {
 // The last certificate's total is also what the lengths that stand certified come to.
 pub spec fn are_totals_right(
   certificates: Certificates,
-  certified: Ledgers,
+  certified: Coverages,
   surveys: Surveys,
 ) -> Bool {
   opaque

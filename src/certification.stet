@@ -74,7 +74,8 @@ fn entries_for(
   earlier: Coverage,
   later: Coverage,
 ) -> Entries {
-  claim books.list_changes(result, earlier, later) and books.is_change(result, earlier, later)
+  claim books.match_changed_lengths(result, earlier, later)
+    and books.count_changed_places_once(result, earlier, later)
   claim statement.follow(result.held, paid.unlike(later))
   claim every line in result.lines + result.taken_back + result.held {
     statement.is_priced_by_its_survey(state, viewer.tunnel(), line)
@@ -91,7 +92,7 @@ fn entries_for(
     held: statement.lines_for(state, viewer, paid.unlike(later)),
   }
 
-  proof books.differences_are_change(entries, earlier, later, added, removed)
+  proof books.differences_count_once(entries, earlier, later, added, removed)
   proof worth.alike_are_equal(state.surveys, viewer.tunnel(), earlier, added, later, removed)
   entries
 }
@@ -102,7 +103,7 @@ pub fn record(edit state: State, viewer: Viewer, drafted: Draft, issued: Signatu
   claim invariants.opened(state.certificates.row((viewer.tunnel(), result)))?.figures
     == drafted.figures
   claim invariants.opened(state.entries.row((viewer.tunnel(), result))) == drafted.entries
-  claim books.list_changes(
+  claim books.match_changed_lengths(
     drafted.entries,
     books.coverage_of((old state).certified, viewer.tunnel()),
     books.coverage_of(state.certified, viewer.tunnel()),
@@ -161,8 +162,8 @@ fn certified_unless_held(
 // Whether a draft goes on from the tunnel's certificates as they stand.
 spec fn carries_on(drafted: Draft, state: State, tunnel: Str) -> Bool {
   standing = books.coverage_of(state.certified, tunnel)
-  books.list_changes(drafted.entries, standing, drafted.certified)
-    and books.is_change(drafted.entries, standing, drafted.certified)
+  books.match_changed_lengths(drafted.entries, standing, drafted.certified)
+    and books.count_changed_places_once(drafted.entries, standing, drafted.certified)
     and books.keeps_to_ledger(state, tunnel, drafted.certified)
     and drafted.figures.follows(books.last_figures(state.certificates, tunnel))
     and (not invariants.hold(state)

@@ -3,17 +3,14 @@
 //
 // Each invariant is given only the tables that it's about, so a change to others needs no proof.
 import server/private_rows { Private }
-import server/store
 import ./assessment { Assessment }
 import ./books
-import ./coverage { Coverage, Number, number_at }
+import ./coverage { Number, number_at }
 import ./pricing { Station }
-import ./state { Design, RockClasses, Section, Sections, Signature, State, Survey }
+import ./state {
+  Acceptances, Coverages, Design, RockClasses, Section, Sections, State, Survey, Surveys,
+}
 import ./units { Chainage }
-
-pub type Surveys = store.Table<(Text, Int), Private<Survey>, store.OnDisk>
-pub type Acceptances = store.Table<(Text, Int), Private<Signature>>
-pub type Ledgers = store.Table<Text, Private<Coverage>>
 
 pub spec fn hold(state: State) -> Bool {
   are_surveys_backed(state.surveys, state.sections, state.rock_classes)
@@ -207,7 +204,8 @@ pub spec fn is_accepted_at(
     and survey.stations[0].chainage <= place < survey.stations[survey.stations.size - 1].chainage
 }
 
-pub spec fn paid_by(ledgers: Ledgers, tunnel: Str, place: Chainage) -> Int {
+// The survey that a place is paid by, or 0.
+pub spec fn paid_by(ledgers: Coverages, tunnel: Str, place: Chainage) -> Int {
   ledger = opened(ledgers.row(tunnel)) else return 0
   number_at(ledger.pieces, place)
 }
@@ -216,7 +214,7 @@ pub spec fn paid_by(ledgers: Ledgers, tunnel: Str, place: Chainage) -> Int {
 pub spec fn are_ledgers_right(
   surveys: Surveys,
   acceptances: Acceptances,
-  ledgers: Ledgers,
+  ledgers: Coverages,
 ) -> Bool {
   opaque
   every tunnel: Text, number: Int, place: Chainage {

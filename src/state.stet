@@ -124,29 +124,38 @@ pub fn Entries.amount(self) -> Francs {
   @lines.sum(it => it.estimate.value.amount) - @taken_back.sum(it => it.estimate.value.amount)
 }
 
+// The tables that are also passed around by themselves.
+pub type RockClasses = store.Table<(Text, Text), Private<RockClass>>
+pub type Sections = store.Table<(Text, Text), Private<Section>, store.InMemory, SectionIndexes>
+pub type Surveys = store.Table<(Text, Int), Private<Survey>, store.OnDisk>
+pub type Acceptances = store.Table<(Text, Int), Private<Signature>>
+pub type Certificates = store.Table<(Text, Int), Private<Certificate>>
+pub type AllEntries = store.Table<(Text, Int), Private<Entries>, store.OnDisk>
+pub type Coverages = store.Table<Text, Private<Coverage>>
+
 // Each key begins with a tunnel's id, which is also the owner of each Private row.
 pub type State {
   pub tunnels: store.Table<Text, Private<Tunnel>> = store.Table(),
   pub roles: store.Table<(Text, Text), Role, store.InMemory, RoleIndexes> = store.Table(),
+
   pub outlines: store.Table<(Text, Text), Private<Drawing>> = store.Table(),  // by name
-  pub rock_classes: store.Table<(Text, Text), Private<RockClass>> = store.Table(),  // by name
+  pub rock_classes: RockClasses = store.Table(),  // by name
   pub stretches: store.Table<(Text, Int), Private<Design>> = store.Table(),  // numbered from 1
-  pub layouts: store.Table<Text, Private<Coverage>> = store.Table(),  // where each stretch applies
-  pub sections: store.Table<(Text, Text), Private<Section>, store.InMemory, SectionIndexes> =
-    store.Table(),
+  pub layouts: Coverages = store.Table(),  // where each stretch applies
+
+  pub sections: Sections = store.Table(),  // by id
 
   // These two can outgrow memory. The first is by section, and the second is numbered from 1.
   pub measurements: store.Table<(Text, Text), Private<Measurement>, store.OnDisk> = store.Table(),
-  pub surveys: store.Table<(Text, Int), Private<Survey>, store.OnDisk> = store.Table(),
+  pub surveys: Surveys = store.Table(),
 
-  pub acceptances: store.Table<(Text, Int), Private<Signature>> = store.Table(),  // by survey
-  pub ledgers: store.Table<Text, Private<Coverage>> = store.Table(),  // where each survey is paid
+  pub acceptances: Acceptances = store.Table(),  // by survey
+  pub ledgers: Coverages = store.Table(),        // where each survey is paid
 
-  // Certificates are numbered from 1, and their entries can outgrow memory. `certified` has the
-  // survey that each length stands certified from.
-  pub certificates: store.Table<(Text, Int), Private<Certificate>> = store.Table(),
-  pub entries: store.Table<(Text, Int), Private<Entries>, store.OnDisk> = store.Table(),
-  pub certified: store.Table<Text, Private<Coverage>> = store.Table(),
+  // Certificates are numbered from 1, and their entries can outgrow memory.
+  pub certificates: Certificates = store.Table(),
+  pub entries: AllEntries = store.Table(),
+  pub certified: Coverages = store.Table(),  // where each survey stands certified
 }
 
 pub State is store.Tables
@@ -387,9 +396,6 @@ fn are_signed(before: State, after: State, signature: Signature) -> Bool {
 
 // ## What's submitted
 
-pub type Sections = store.Table<(Text, Text), Private<Section>, store.InMemory, SectionIndexes>
-pub type RockClasses = store.Table<(Text, Text), Private<RockClass>>
-
 // Only the rules may call this, since it reads any tunnel's rows.
 fn unsealed<T: Copy + Owned>(stored: Private<T>?) -> T? {
   row = try stored
@@ -499,18 +505,16 @@ fn is_billed_as_certified(before: State, after: State) -> Bool {
   after.entries.all_changes(before.entries, ((tunnel, number), _, later) => {
     entries = unsealed(later) else return false
     after.certificates.has((tunnel, number))
-      and entries.list_changes(before.certified, after.certified, tunnel)
+      and entries.match_changed_lengths(before.certified, after.certified, tunnel)
   })
 }
 
-fn Entries.list_changes(
-  self,
-  before: invariants.Ledgers,
-  after: invariants.Ledgers,
-  tunnel: Str,
-) -> Bool {
-  claim result
-    == books.list_changes(self, books.coverage_of(before, tunnel), books.coverage_of(after, tunnel))
+fn Entries.match_changed_lengths(self, before: Coverages, after: Coverages, tunnel: Str) -> Bool {
+  claim result == books.match_changed_lengths(
+    self,
+    books.coverage_of(before, tunnel),
+    books.coverage_of(after, tunnel),
+  )
 
   earlier = unsealed(before.get(tunnel)) else Coverage()
   later = unsealed(after.get(tunnel)) else Coverage()

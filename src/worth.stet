@@ -1,8 +1,9 @@
 // What some lengths come to, in centimes, if each is priced by its survey. That depends only on the
 // survey that each millimetre has, and not on how the lengths are cut up. None of this runs.
 import ./coverage { Coverage, Number, Piece, covers, number_at }
-import ./invariants { Surveys, opened }
+import ./invariants { opened }
 import ./pricing
+import ./state { Surveys }
 import ./units { Chainage, first_chainage, last_chainage }
 
 pub spec fn of(surveys: Surveys, tunnel: Str, lengths: Coverage) -> Int {

@@ -9,7 +9,7 @@ proof fn times_follow(lines: [Line], lengths: Coverage, survey: Number, place: C
   statement.lines_follow(lengths, lines, place)
 }
 
-pub proof fn differences_are_change(
+pub proof fn differences_count_once(
   entries: Entries,
   earlier: Coverage,
   later: Coverage,
@@ -18,7 +18,7 @@ pub proof fn differences_are_change(
 ) {
   require statement.follow(entries.lines, added), statement.follow(entries.taken_back, removed)
   require coverage.is_unlike(added, later, earlier), coverage.is_unlike(removed, earlier, later)
-  claim is_change(entries, earlier, later)
+  claim count_changed_places_once(entries, earlier, later)
 
   // Each list has a place once if its lengths do, and from the same survey.
   prove every survey: Number, place: Chainage {
@@ -72,7 +72,7 @@ pub proof fn issuing_bills_once(
   require is_billed_once(before.certificates, before.entries, before.certified)
   require adds_one(before, after, tunnel, number)
   require opened(after.entries.row((tunnel, number))) == entries
-  require is_change(
+  require count_changed_places_once(
     entries,
     coverage_of(before.certified, tunnel),
     coverage_of(after.certified, tunnel),
@@ -171,7 +171,7 @@ pub proof fn all_is_certified(state: State, tunnel: Text, paid: Coverage, later:
   claim worth.of(state.surveys, tunnel, later) == worth.of(state.surveys, tunnel, paid)
 
   prove every place: Chainage {
-    paid_by(state.certified, tunnel, place) <= paid_by(state.ledgers, tunnel, place)
+    certified_from(state.certified, tunnel, place) <= paid_by(state.ledgers, tunnel, place)
   } by {
     coverage.has_piece(coverage_of(state.certified, tunnel), place)
   }
