@@ -1,7 +1,7 @@
 // Looking up a tunnel's design.
 import ./access { Viewer }
+import ./changes
 import ./coverage
-import ./invariants
 import ./outline { Drawing }
 import ./rock_class { RockClass }
 import ./state { Design, Side, State }
@@ -43,13 +43,13 @@ pub fn applies_throughout(
   to: Chainage,
 ) -> Bool {
   claim if result {
-    invariants.is_designed_as(state, viewer.tunnel(), design, from, to)
+    changes.is_designed_as(state, viewer.tunnel(), design, from, to)
   }
 
   lengths = viewer.coverage(state.layouts)
   var reached: Chainage = from
   for i, piece in lengths.pieces {
-    invariant invariants.is_designed_as(state, viewer.tunnel(), design, from, reached)
+    invariant changes.is_designed_as(state, viewer.tunnel(), design, from, reached)
 
     if piece.from <= reached < min(piece.to, to)
         and design_of(state, viewer, piece.number) == design {

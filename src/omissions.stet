@@ -6,8 +6,9 @@
 import server/private_rows { Private }
 import server/store
 import ./access { Viewer }
+import ./changes { section_sent_as, sent_as }
 import ./coverage { Number, Piece }
-import ./invariants { section_sent_as, sent_as }
+import ./invariants
 import ./pricing { Station, Stations }
 import ./state { Section, Sections, State, Survey }
 import ./units { Chainage, Metres }
@@ -109,9 +110,9 @@ fn is_along(survey: Survey, section: Section) -> Bool {
 
 pub spec fn is_unresolved_failure(state: State, tunnel: Str, survey: Survey, id: Str) -> Bool {
   section = invariants.opened(state.sections.row((tunnel, id))) else return false
-  invariants.is_failure_along(survey, section)
+  changes.is_failure_along(survey, section)
     and not survey.failing_sections.has(id)
-    and not invariants.is_cleared(survey, id, section)
+    and not changes.is_cleared(survey, id, section)
 }
 
 pub spec fn has_unresolved_failure(state: State, tunnel: Str, line: Piece) -> Bool {
@@ -134,7 +135,7 @@ pub proof fn failure_stops_a_side(up_to: Survey, on_from: Survey, id: Text, fail
   require up_to.from() < failure.chainage <= up_to.to()
   require on_from.from() <= failure.chainage < on_from.to()
   require every survey in [up_to, on_from] {
-    not survey.failing_sections.has(id) and not invariants.is_cleared(survey, id, failure)
+    not survey.failing_sections.has(id) and not changes.is_cleared(survey, id, failure)
   }
 
   claim is_unresolved(up_to, id, failure) or is_unresolved(on_from, id, failure)
@@ -148,7 +149,7 @@ pub proof fn cleared_stays_cleared(
   reassessed_id: Text,
   reassessed: Section,
 ) {
-  require invariants.is_failure_along(survey, failure), not survey.failing_sections.has(id)
+  require changes.is_failure_along(survey, failure), not survey.failing_sections.has(id)
   require reassessed.chainage == failure.chainage,
     reassessed.original == section_sent_as(failure, id)
   require every station in survey.stations { sent_as(station) != section_sent_as(failure, id) }
@@ -158,7 +159,7 @@ pub proof fn cleared_stays_cleared(
 }
 
 pub proof fn earlier_scans_never_clear(survey: Survey, id: Text, failure: Section) {
-  require invariants.is_failure_along(survey, failure), not survey.failing_sections.has(id)
+  require changes.is_failure_along(survey, failure), not survey.failing_sections.has(id)
   require every station in survey.stations { sent_as(station) < section_sent_as(failure, id) }
   claim is_unresolved(survey, id, failure)
 }
@@ -222,8 +223,8 @@ pub fn dropped_sections(
 fn dropped_along(piece: Piece, paid: Stations, new: Stations) -> List<Omission> {
   claim every place: Chainage, station: Station {
     if coverage.covers(piece, place)
-        and invariants.bounds_span_at(paid, station, place)
-        and not invariants.is_kept(station, paid, new) {
+        and changes.bounds_span_at(paid, station, place)
+        and not changes.is_kept(station, paid, new) {
       result.has(Omission { chainage: station.chainage, section: station.section })
     }
   }
@@ -233,7 +234,7 @@ fn dropped_along(piece: Piece, paid: Stations, new: Stations) -> List<Omission> 
     invariant every j in 0..i {
       if paid[max(j - 1, 0)].chainage < piece.to
           and piece.from < paid[min(j + 1, paid.size - 1)].chainage
-          and not invariants.is_kept(paid[j], paid, new) {
+          and not changes.is_kept(paid[j], paid, new) {
         dropped.has(Omission { chainage: paid[j].chainage, section: paid[j].section })
       }
     }
@@ -249,7 +250,7 @@ fn dropped_along(piece: Piece, paid: Stations, new: Stations) -> List<Omission> 
 }
 
 fn is_dropped(station: Station, paid: Stations, new: Stations) -> Bool {
-  claim result == not invariants.is_kept(station, paid, new)
+  claim result == not changes.is_kept(station, paid, new)
 
   if new.any(it => it.sent_as() == station.sent_as()) { return false }
   nearest_sent_as = nearest(new, station.chainage).sent_as()
@@ -269,7 +270,7 @@ pub proof fn later_scans_prevail(station: Station, paid: Stations, new: Stations
 
 // Of two that are as near, this is the one with the newer points.
 fn nearest(stations: Stations, place: Chainage) -> read Station {
-  claim stations.has(result) and invariants.is_nearest(result, stations, place)
+  claim stations.has(result) and changes.is_nearest(result, stations, place)
 
   stations.max_by(it => (-(it.chainage - place).abs(), it.sent_as()))
     else panic("there are at least two")
@@ -290,8 +291,8 @@ pub spec fn is_dropped_at(
   survey.stations[0].chainage <= place < survey.stations[survey.stations.size - 1].chainage
     and earlier == invariants.paid_by(state.ledgers, tunnel, place)
     and earlier < number
-    and invariants.bounds_span_at(paid.stations, station, place)
-    and not invariants.is_kept(station, paid.stations, survey.stations)
+    and changes.bounds_span_at(paid.stations, station, place)
+    and not changes.is_kept(station, paid.stations, survey.stations)
 }
 
 pub spec fn drops_nothing(state: State, tunnel: Str, number: Int, survey: Survey) -> Bool {

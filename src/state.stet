@@ -6,6 +6,7 @@ import server/store
 import ./areas { Quantities }
 import ./assessment { Fault, Findings, Points }
 import ./billing { Figures }
+import ./changes
 import ./coverage { Coverage, Number, Piece }
 import ./invariants
 import ./outline { Drawing }
@@ -77,7 +78,7 @@ pub Section is store.Row
 // The id that its points were first sent under, which tells their age. `id` is its own.
 pub fn Section.sent_as(self, id: Str) -> Str {
   // The rules and the route both call this, so only this claim would notice a mistake in it.
-  claim result == invariants.section_sent_as(self, id)
+  claim result == changes.section_sent_as(self, id)
 
   @original else id
 }
@@ -301,17 +302,17 @@ pub State is saved_state.Stored {
     )
 
     if not tx.skips_proof {
-      proved require invariants.are_new_sections_assessed(before, after)
-      proved require invariants.is_pay_kept_by_new_sections(before, after)
-      proved require invariants.are_new_acceptances_designed(before, after)
-      proved require invariants.are_paid_sections_kept(before, after)
+      proved require changes.are_new_sections_assessed(before, after)
+      proved require changes.is_pay_kept_by_new_sections(before, after)
+      proved require changes.are_new_acceptances_designed(before, after)
+      proved require changes.are_paid_sections_kept(before, after)
       proved require if invariants.hold(before) { invariants.hold(after) }
       proved require if invariants.hold(before) {
-        invariants.is_newest_highest(before.surveys, after.surveys)
+        changes.is_newest_highest(before.surveys, after.surveys)
       }
 
       proved require if invariants.hold(before) { sections_pass }
-      proved require if invariants.hold(before) { invariants.are_failures_cleared(before, after) }
+      proved require if invariants.hold(before) { changes.are_failures_cleared(before, after) }
     }
   }
 }

@@ -7,6 +7,7 @@ import server/private_rows { Private }
 import server/verbs { Verbs }
 import ./access { Viewer }
 import ./books
+import ./changes
 import ./coverage { Number }
 import ./invariants
 import ./layout
@@ -157,7 +158,7 @@ fn survey_of(state: State, viewer: Viewer, ids: SectionIds, submitted: Signature
 
 // Otherwise part of the survey would be judged and priced by terms that don't apply there.
 fn check_design(state: State, viewer: Viewer, survey: Survey) {
-  claim if succeeds { invariants.is_design_current(state, viewer.tunnel(), survey) }
+  claim if succeeds { changes.is_design_current(state, viewer.tunnel(), survey) }
 
   if not layout.applies_throughout(state, viewer, survey.design, survey.from(), survey.to()) {
     fail error.conflict(
@@ -223,7 +224,7 @@ fn record_acceptance(
   proved require invariants.opened(state.surveys.row((viewer.tunnel(), number))) == survey
   proved require survey.failing_sections.is_empty()
   proved require omissions.drops_nothing(state, viewer.tunnel(), number, survey)
-  claim invariants.are_paid_sections_kept(old state, state)
+  claim changes.are_paid_sections_kept(old state, state)
   claim if invariants.hold(old state) { invariants.hold(state) }
   claim if invariants.hold(old state) { survey.do_sections_pass(state.sections, viewer.tunnel()) }
 
