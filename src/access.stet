@@ -5,7 +5,8 @@ import server/private_rows { Private, Reader }
 import server/saved_state { Tx }
 import ./books
 import ./coverage { Coverage }
-import ./state { Coverages, Role, Section, State, Survey }
+import ./invariants
+import ./state { Coverages, Role, Section, Sections, State, Survey, Surveys }
 
 pub type Action = view | manage_team | design | accept | certify | submit
 
@@ -91,10 +92,14 @@ pub fn Viewer.coverage(self, coverages: Coverages) -> Coverage {
 }
 
 // This and the next are for a key that came from another row, or from an index.
-pub fn Viewer.section(self, state: State, id: Str) -> Section {
-  @open(state.sections.get((@tunnel(), id)) else panic("sections stay"))
+pub fn Viewer.section(self, sections: Sections, id: Str) -> Section {
+  claim invariants.opened(sections.row((@tunnel(), id))) == result
+
+  @open(sections.get((@tunnel(), id)) else panic("sections stay"))
 }
 
-pub fn Viewer.survey(self, state: State, number: Int) -> Survey {
-  @open(state.surveys.get((@tunnel(), number)) else panic("surveys stay"))
+pub fn Viewer.survey(self, surveys: Surveys, number: Int) -> Survey {
+  claim invariants.opened(surveys.row((@tunnel(), number))) == result
+
+  @open(surveys.get((@tunnel(), number)) else panic("surveys stay"))
 }

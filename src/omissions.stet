@@ -28,15 +28,15 @@ pub fn unresolved_failures(state: State, viewer: Viewer, survey: Survey) -> List
     result.any(it => it.section == id) == is_unresolved_failure(state, viewer.tunnel(), survey, id)
   }
 
-  keys_between(state.sections, viewer.tunnel(), survey.from(), survey.to())
-    .filter_map(((_, id)) => {
-      section = viewer.section(state, id)
-      if is_unresolved(survey, id, section) {
-        Omission { chainage: section.chainage, section: id }
-      } else {
-        none
-      }
-    })
+  var unresolved = List<Omission>()
+  for (_, id) in keys_between(state.sections, viewer.tunnel(), survey.from(), survey.to()) {
+    section = viewer.section(state.sections, id)
+    if is_unresolved(survey, id, section) {
+      unresolved.push(Omission { chainage: section.chainage, section: id })
+    }
+  }
+
+  unresolved
 }
 
 // Whether one of its survey's unresolved failures lies on a line of the statement, ends included.
@@ -50,7 +50,7 @@ pub fn is_held(state: State, viewer: Viewer, line: Piece) -> Bool {
   failures = keys_between(state.sections, viewer.tunnel(), line.from, line.to)
     .map(key => key.1)
     .filter(id => {
-      section = viewer.section(state, id)
+      section = viewer.section(state.sections, id)
       not section.faults.is_empty() and line.from <= section.chainage <= line.to
     })
 
@@ -60,8 +60,11 @@ pub fn is_held(state: State, viewer: Viewer, line: Piece) -> Bool {
   }
 
   if failures.is_empty() { return false }
-  survey = viewer.survey(state, line.number)
-  failures.any(id => is_unresolved(survey, id, viewer.section(state, id)))
+  survey = viewer.survey(state.surveys, line.number)
+  prove has_unresolved_failure(state, viewer.tunnel(), line)
+    == any id in failures { is_unresolved_failure(state, viewer.tunnel(), survey, id) }
+
+  failures.any(id => is_unresolved(survey, id, viewer.section(state.sections, id)))
 }
 
 fn keys_between(
@@ -199,7 +202,7 @@ pub fn dropped_sections(
     }
 
     if piece.number >= number { continue }
-    paid = viewer.survey(state, piece.number)
+    paid = viewer.survey(state.surveys, piece.number)
     dropped.append(dropped_along(piece, paid.stations, survey.stations))
   }
 

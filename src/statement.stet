@@ -102,7 +102,7 @@ fn line_for(state: State, viewer: Viewer, piece: Piece) -> Line {
   claim is_line_of(result, piece) and is_priced_by_its_survey(state, viewer.tunnel(), result)
   claim result.estimate.value.amount.units == worth.of_piece(state.surveys, viewer.tunnel(), piece)
 
-  survey = viewer.survey(state, piece.number)
+  survey = viewer.survey(state.surveys, piece.number)
   estimate = format.Flat(pricing.estimate(survey.stations, survey.price, piece.from, piece.to))
   Line { survey: piece.number, design: survey.design, price: survey.price, estimate }
 }
