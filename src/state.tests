@@ -437,14 +437,13 @@ test "each table's quota is as README.md says" {
     ("certificates", 1000),
   )
   (survey, certificate) = (survey_to("clear"), first_issue().certificate)
-  findings = Findings { wide_gaps: [], rock_to_remove: [], over_excavated: [], offsets: [] }
-  measurement = Measurement { points: rectangle(0, 0, 1, 1), findings }
+  section = sample_state().sections.get(("t", "clear")) else panic("the sample has it")
   var state = State {}
   for count in 1..=quota + 1 {
     match name {
       "classes" => state.rock_classes.put(("t", "{count}"), Private("t", sound_rock()))
       "stretches" => state.stretches.put(("t", count), Private("t", survey.design))
-      "sections" => state.measurements.put(("t", "{count}"), Private("t", measurement))
+      "sections" => state.sections.put(("t", "{count}"), section)
       "certificates" => state.certificates.put(("t", count), Private("t", certificate))
       else => state.surveys.put(("t", count), Private("t", survey))
     }

@@ -217,10 +217,13 @@ fn is_certified_by_certificate(before: State, after: State) -> Bool {
 
 // ## Quotas
 
-inline fn is_within<K: store.SavedKey, V: Copy + Owned + Equal, Place: store.Place<V>>(
+inline fn is_within<K: store.SavedKey, V: Copy + Owned + Equal, Place: store.Place<V>, By: store.Indexes<(
+  Text,
+  K,
+), V>>(
   quota: Int,
-  rows: store.Table<(Text, K), V, Place>,
-  earlier_rows: store.Table<(Text, K), V, Place>,
+  rows: store.Table<(Text, K), V, Place, By>,
+  earlier_rows: store.Table<(Text, K), V, Place, By>,
 ) -> Bool {
   rows.all_changes(earlier_rows, ((tunnel, _), _, _) => rows.count_under(tunnel) <= quota)
 }
@@ -229,7 +232,7 @@ fn is_within_quotas(before: State, after: State) -> Bool {
   is_within(1000, after.outlines, before.outlines)
     and is_within(1000, after.rock_classes, before.rock_classes)
     and is_within(10_000, after.stretches, before.stretches)
-    and is_within(100_000, after.measurements, before.measurements)
+    and is_within(100_000, after.sections, before.sections)
     and is_within(50_000, after.surveys, before.surveys)
     and is_within(1000, after.certificates, before.certificates)
 }
