@@ -20,21 +20,6 @@ fn design_of(state: State, viewer: Viewer, stretch: Int) -> Design {
   viewer.open(state.stretches.get((viewer.tunnel(), stretch)) else panic("stretches stay"))
 }
 
-pub fn design_at(state: State, viewer: Viewer, chainage: Chainage, side: Side) -> Design? {
-  touching =
-    viewer.coverage(state.layouts).pieces.filter(piece => piece.from <= chainage <= piece.to)
-  piece = try match side {
-    :before => touching.first()
-    :after => touching.last()
-  }
-
-  design_of(state, viewer, piece.number)
-}
-
-pub fn do_designs_meet(state: State, viewer: Viewer, chainage: Chainage) -> Bool {
-  design_at(state, viewer, chainage, :before) != design_at(state, viewer, chainage, :after)
-}
-
 pub fn applies_throughout(
   state: State,
   viewer: Viewer,
@@ -75,4 +60,29 @@ pub fn terms(state: State, viewer: Viewer, design: Design) -> Terms {
   drawing = state.outlines.get((viewer.tunnel(), design.outline)) else panic("outlines stay")
   class = state.rock_classes.get((viewer.tunnel(), design.rock_class)) else panic("classes stay")
   Terms { design, drawing: viewer.open(drawing), class: viewer.open(class) }
+}
+
+// Where a section is, the terms that judge it there, and the side that it belongs to, if any.
+pub data Placement { chainage: Chainage, terms: Terms, side: Side? }
+
+// It's none if no stretch has the chainage.
+pub fn placement(state: State, viewer: Viewer, chainage: Chainage, asked_side: Side) -> Placement? {
+  design = try design_at(state, viewer, chainage, asked_side)
+  side = if do_designs_meet(state, viewer, chainage) { asked_side } else { none }
+  Placement { chainage, terms: terms(state, viewer, design), side }
+}
+
+fn design_at(state: State, viewer: Viewer, chainage: Chainage, side: Side) -> Design? {
+  touching =
+    viewer.coverage(state.layouts).pieces.filter(piece => piece.from <= chainage <= piece.to)
+  piece = try match side {
+    :before => touching.first()
+    :after => touching.last()
+  }
+
+  design_of(state, viewer, piece.number)
+}
+
+fn do_designs_meet(state: State, viewer: Viewer, chainage: Chainage) -> Bool {
+  design_at(state, viewer, chainage, :before) != design_at(state, viewer, chainage, :after)
 }

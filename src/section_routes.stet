@@ -9,9 +9,9 @@ import server/saved_state { Tx }
 import server/verbs { Verbs }
 import ./access { Viewer }
 import ./assessment { Assessed, Assessment, Findings, Points, Unusable }
-import ./layout { Terms }
+import ./layout { Placement }
 import ./paging { Listing, PageSize, listing }
-import ./state { database, Design, Measurement, Section, Side, Signature, State }
+import ./state { database, Measurement, Section, Side, Signature, State }
 import ./units { Chainage, first_chainage, last_chainage }
 
 pub fn add_routes(edit router: http.Router<Text>) {
@@ -43,22 +43,23 @@ fn report(id: Str, section: Section, measurement: Measurement) -> Report {
   }
 }
 
-data NewSection is Json { chainage: Chainage, side: Side = :after, points: Points }
+data NewSection { chainage: Chainage, asked_side: Side = :after, points: Points }
+NewSection is Json { asked_side as "side" }
 
 fn submit(caller: SignedIn<Text>, request: Request, tunnel: Str, new: NewSection) -> Response {
-  (terms, side) = database.read(request, state => {
-    terms_at(state, access.viewer(state, caller, tunnel, :submit), new.chainage, new.side)
+  placement = database.read(request, state => {
+    place(state, access.viewer(state, caller, tunnel, :submit), new.chainage, new.asked_side)
   })
 
-  assessed = assess(request, terms, new.points)
+  judged = judge(request, placement, new.points)
   database.write(request, caller, (state, tx) => {
     viewer = access.writer(state, tx, tunnel, :submit)
-    (section, measurement) = rows_for(state, tx, viewer, new.chainage, terms.design, side, assessed)
-    save(edit state, tunnel, tx.new_id(), section, measurement)
+    save(edit state, edit tx, viewer, judged)
   })
 }
 
-data Reassessment is Json { side: Side = :after }
+data Reassessment { asked_side: Side = :after }
+Reassessment is Json { asked_side as "side" }
 
 fn reassess(
   caller: SignedIn<Text>,
@@ -67,74 +68,75 @@ fn reassess(
   id: Str,
   wanted: Reassessment,
 ) -> Response {
-  ((terms, side), points) = database.read(request, state => {
+  (placement, points) = database.read(request, state => {
     viewer = access.viewer(state, caller, tunnel, :submit)
     (source, measured) = find(state, viewer, id)
-    (terms_at(state, viewer, source.chainage, wanted.side), measured.points)
+    (place(state, viewer, source.chainage, wanted.asked_side), measured.points)
   })
 
-  assessed = assess(request, terms, points)
+  judged = judge(request, placement, points)
   database.write(request, caller, (state, tx) => {
     viewer = access.writer(state, tx, tunnel, :submit)
     (source, measured) = find(state, viewer, id)
-    if measured.points != assessed.points { panic("a section's points never change") }
+    if measured.points != judged.assessed.points { panic("a section's points never change") }
 
     // Refusing this any earlier would keep a retry from its first reply, if the design went back.
-    if terms.design == source.design {
+    if judged.placement.terms.design == source.design {
       fail error.conflict(
         "the section already has the outline and rock class that apply",
         code: "same_design",
       )
     }
 
-    (judged, measurement) =
-      rows_for(state, tx, viewer, source.chainage, terms.design, side, assessed)
-    section = Section { ..judged, reassessed_from: id, original: source.sent_as(id) }
-    save(edit state, tunnel, tx.new_id(), section, measurement)
+    save(edit state, edit tx, viewer, judged, Source { id, sent_as: source.sent_as(id) })
   })
 }
 
-// Returns the terms for a section, and the side that it belongs to, if any.
-//
-// The design may move before the section is saved. That does no harm: the section names the terms
-// that it was judged by, and a survey checks that they still apply. Its side has to come from the
-// same read as they do.
-fn terms_at(state: State, viewer: Viewer, chainage: Chainage, wanted: Side) -> (Terms, Side?) {
-  design = layout.design_at(state, viewer, chainage, wanted)
+fn place(state: State, viewer: Viewer, chainage: Chainage, asked_side: Side) -> Placement {
+  layout.placement(state, viewer, chainage, asked_side)
     else fail error.conflict("no stretch has that chainage", code: "no_design")
-  side = if layout.do_designs_meet(state, viewer, chainage) { wanted } else { none }
-  (layout.terms(state, viewer, design), side)
 }
 
-fn assess(request: Request, terms: Terms, points: Points) -> Assessed {
-  request.compute(() => {
+// A section that's ready to be saved. The design may move before then, but that does no harm: the
+// section names the terms that it was judged by, and a survey checks that they still apply. Its
+// side has to come from the same read as they do.
+data Judged { placement: Placement, assessed: Assessed }
+
+fn judge(request: Request, take placement: Placement, points: Points) -> Judged {
+  terms = placement.terms
+  assessed = request.compute(() => {
     Assessed(terms.drawing, terms.class, points) catch unusable { fail refusal(unusable) }
   })
+
+  Judged { placement, assessed }
 }
 
-fn rows_for(
-  state: State,
-  tx: Tx,
-  viewer: Viewer,
-  chainage: Chainage,
-  design: Design,
-  side: Side?,
-  assessed: Assessed,
-) -> (Section, Measurement) {
-  stored = layout.terms(state, viewer, design)  // A proof can't use the earlier read.
-  Assessment { faults, areas, findings } = assessed.under(stored.drawing, stored.class)
-  submitted = Signature { by: tx.user_id, at: tx.now }
-  section = Section { chainage, design, faults, areas, submitted, side }
-  (section, Measurement { points: assessed.points, findings })
-}
+// The section that a reassessed one is made from.
+data Source { id: Text, sent_as: Text }
 
 fn save(
   edit state: State,
-  tunnel: Str,
-  id: Str,
-  section: Section,
-  measurement: Measurement,
+  edit tx: Tx,
+  viewer: Viewer,
+  judged: Judged,
+  source: Source? = none,
 ) -> Response {
+  Placement { chainage, terms, side } = judged.placement
+  stored = layout.terms(state, viewer, terms.design)  // A proof can't use the earlier read.
+  Assessment { faults, areas, findings } = judged.assessed.under(stored.drawing, stored.class)
+  measurement = Measurement { points: judged.assessed.points, findings }
+  section = Section {
+    chainage,
+    design: terms.design,
+    faults,
+    areas,
+    submitted: Signature { by: tx.user_id, at: tx.now },
+    reassessed_from: source?.id,
+    original: source?.sent_as,
+    side,
+  }
+
+  (tunnel, id) = (viewer.tunnel(), tx.new_id())
   state.sections.insert((tunnel, id), Private(tunnel, section))
   state.measurements.insert((tunnel, id), Private(tunnel, measurement))
   Created(report(id, section, measurement)).respond()

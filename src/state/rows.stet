@@ -34,8 +34,8 @@ pub data Section {
   reassessed_from: Text? = none,
   original: Text? = none,  // the section that its points were sent as
 
-  // If two different designs met at its chainage as it was judged, the side whose design that was.
-  // Sections that were stored before this field have none.
+  // The side that it belongs to: if two different designs met at its chainage, the one that judged
+  // it. Sections that were stored before this field have none.
   side: Side? = none,
 }
 
