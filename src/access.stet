@@ -6,7 +6,7 @@ import server/saved_state { Tx }
 import ./books
 import ./coverage { Coverage }
 import ./invariants
-import ./state { Coverages, Role, Section, Sections, State, Survey, Surveys }
+import ./state { Coverages, Role, Section, Sections, Signature, State, Survey, Surveys }
 
 pub type Action = view | manage_team | design | accept | certify | submit
 
@@ -46,6 +46,8 @@ pub fn writer(state: State, tx: Tx, tunnel: Str, action: Action) -> Viewer {
 
   admit(state, tx.user_id, tunnel, action)
 }
+
+pub fn signature(tx: Tx) -> Signature { Signature { by: tx.user_id, at: tx.now } }
 
 // An outsider gets the very refusal that they would from a server with no tunnels at all. So it
 // can't tell them whether a tunnel exists, or anything about it.

@@ -8,6 +8,7 @@ import ./access
 import ./billing { Figures, Retention }
 import ./certification { Draft }
 import ./paging { Listing, Wanted, listing }
+import ./ranges { check_range }
 import ./state { database, Certificate, Entries, Signature }
 import ./units { Chainage, Francs, first_chainage, last_chainage }
 
@@ -35,10 +36,6 @@ data Report is Json { summary: format.Flat<Summary>, entries: format.Flat<Entrie
 
 fn report(take head: Summary, take entries: Entries) -> Report {
   Report { summary: format.Flat(head), entries: format.Flat(entries) }
-}
-
-fn check_range(from: Chainage, to: Chainage) {
-  error.check(from < to, "`from` has to be before `to`", code: "no_length")
 }
 
 data WantedDraft is http.Query {
@@ -74,7 +71,7 @@ fn issue(caller: SignedIn<Text>, request: Request, tunnel: Str, new: NewCertific
     check_range(new.from, new.to)
     draft = certification.draft(state, viewer, new.from, new.to, new.retention)
     check_due(draft, new.expected_due)
-    issued = Signature { by: tx.user_id, at: tx.now }
+    issued = access.signature(tx)
     number = certification.record(edit state, viewer, draft, issued)
     Created(report(summary(number, issued, draft.figures), draft.entries)).respond()
   })

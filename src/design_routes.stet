@@ -11,6 +11,7 @@ import ./coverage { Piece }
 import ./layout
 import ./outline { Drawing, Flaw, Outline, Segments }
 import ./paging { Listing, Wanted, listing }
+import ./ranges { check_range }
 import ./rock_class { Gap, Margin, Price, RockClass, UnderbreakTolerance }
 import ./state { database, Design, Name }
 import ./units { Chainage, Point }
@@ -134,7 +135,7 @@ fn add_stretch(
   database.write(request, caller, (state, tx) => {
     viewer = access.writer(state, tx, tunnel, :design)
     StretchBody { from, to, outline, rock_class } = new
-    error.check(from < to, "`from` has to be before `to`", code: "no_length")
+    check_range(from, to)
     error.check(state.outlines.has((tunnel, outline)), "no such outline", code: "no_outline")
     has_class = state.rock_classes.has((tunnel, rock_class))
     error.check(has_class, "no such rock class", code: "no_rock_class")

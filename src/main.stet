@@ -5,11 +5,12 @@
 // - plane, outline, region, areas and assessment judge one section.
 // - pricing and coverage work out volumes and amounts, and which survey each length is paid by.
 //   billing works out a certificate's sums.
-// - state has the stored data and its rules, access says who may do what, layout finds the design,
-//   omissions finds what a survey may not leave out, statement lists what's paid, and certification
-//   what's still to be billed. invariants, books and worth say what's always true of the stored
-//   data.
-// - queries refuses a write that has one, and the rest are routes.
+// - state has the stored data and its rules, and access says who may do what. layout finds the
+//   design, surveying makes and stores surveys, and omissions finds what one may not leave out.
+//   statement lists what's paid, and certification what's still to be billed.
+// - invariants, books and worth say what's always true of the stored data, and changes what's true
+//   of each change to it.
+// - paging, queries and ranges are shared by the routes, which are the rest.
 
 import cores
 import settings

@@ -130,7 +130,7 @@ fn save(
     design: terms.design,
     faults,
     areas,
-    submitted: Signature { by: tx.user_id, at: tx.now },
+    submitted: access.signature(tx),
     reassessed_from: source?.id,
     original: source?.sent_as,
     side,

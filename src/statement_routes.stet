@@ -1,8 +1,8 @@
 // The route for the statement.
-import error
 import server/http { Request, SignedIn }
 import server/verbs { Verbs }
 import ./access
+import ./ranges { check_range }
 import ./state { database }
 import ./statement { Statement }
 import ./units { Chainage, first_chainage, last_chainage }
@@ -14,7 +14,7 @@ pub fn add_routes(edit router: http.Router<Text>) {
 data Wanted is http.Query { from: Chainage = first_chainage, to: Chainage = last_chainage }
 
 fn show(caller: SignedIn<Text>, request: Request, tunnel: Str, wanted: Wanted) -> Statement {
-  error.check(wanted.from < wanted.to, "`from` has to be before `to`", code: "no_length")
+  check_range(wanted.from, wanted.to)
   database.read(request, state => {
     statement.between(state, access.viewer(state, caller, tunnel), wanted.from, wanted.to)
   })

@@ -71,8 +71,7 @@ data NewSurvey is Json { sections: SectionIds }
 fn submit(caller: SignedIn<Text>, request: Request, tunnel: Str, new: NewSurvey) -> Response {
   database.write(request, caller, (state, tx) => {
     viewer = access.writer(state, tx, tunnel, :submit)
-    survey =
-      surveying.survey_of(state, viewer, new.sections, Signature { by: tx.user_id, at: tx.now })
+    survey = surveying.survey_of(state, viewer, new.sections, access.signature(tx))
     check_design(state, viewer, survey)
     number = surveying.record_survey(edit state, tunnel, survey)
     Created(report(state, viewer, number, survey)).respond()
@@ -132,10 +131,7 @@ fn accept(caller: SignedIn<Text>, request: Request, tunnel: Str, number: Int) ->
     check_design(state, viewer, survey)  // It may have moved since the survey was submitted.
     check_failures(state, viewer, survey)
     check_paid_sections(state, viewer, number, survey)
-    surveying.record_acceptance(edit state, viewer, number, survey, Signature {
-      by: tx.user_id,
-      at: tx.now,
-    })
+    surveying.record_acceptance(edit state, viewer, number, survey, access.signature(tx))
 
     http.json_of(200, summary(state, viewer, number, survey))
   })
