@@ -78,7 +78,9 @@ fn reassess(
   database.write(request, caller, (state, tx) => {
     viewer = access.writer(state, tx, tunnel, :submit)
     (source, measured) = find(state, viewer, id)
-    if measured.points != judged.assessed.points { panic("a section's points never change") }
+    if source.chainage != judged.placement.chainage or measured.points != judged.assessed.points {
+      panic("a section never changes")  // A proof doesn't know that the two reads agree.
+    }
 
     // Refusing this any earlier would keep a retry from its first reply, if the design went back.
     if judged.placement.terms.design == source.design {

@@ -24,13 +24,38 @@ pub State is saved_state.Stored {
       certified: _,
     } = after
 
+    // These run, and are proved.
     keep_team_and_design_rules(before, after, edit tx)
     keep_submission_rules(before, after, edit tx)
     keep_signing_rules(before, after, edit tx)
     keep_payment_rules(before, after, edit tx)
-    keep_passing_rule(before, after, edit tx)
+
+    // This runs too, but it's proved below, since that takes the invariants.
+    sections_pass = do_accepted_sections_pass(before, after)
+    tx.guard_rule("all of an accepted survey's sections pass", sections_pass)
+
+    // These only run.
     guard_limits(before, after, edit tx)
-    prove_changes_and_invariants(before, after, tx)
+
+    // These are only proved, since they'd be too slow to run, or are about rows that a change
+    // doesn't read. The `if` leaves out the changes in state.tests, which break rules on purpose,
+    // as `keeps_rule` does by itself. package.stet keeps a route from skipping its proof.
+    //
+    // They have to stay here. Without a `proved require` of its own, this function would have to
+    // prove its helpers' for any change at all, and not leave them to the routes.
+    if not tx.skips_proof {
+      proved require changes.are_new_sections_assessed(before, after)
+      proved require changes.is_pay_kept_by_new_sections(before, after)
+      proved require changes.are_new_acceptances_designed(before, after)
+      proved require changes.are_paid_sections_kept(before, after)
+      proved require if invariants.hold(before) { invariants.hold(after) }
+      proved require if invariants.hold(before) {
+        changes.is_newest_highest(before.surveys, after.surveys)
+      }
+
+      proved require if invariants.hold(before) { sections_pass }
+      proved require if invariants.hold(before) { changes.are_failures_cleared(before, after) }
+    }
   }
 }
 
@@ -141,19 +166,6 @@ inline fn keep_payment_rules(before: State, after: State, edit tx: Tx) {
   proved require kept_certified
 }
 
-// Its proof needs the invariants, so it can't use `keeps_rule`.
-inline fn keep_passing_rule(before: State, after: State, edit tx: Tx) {
-  sections_pass = do_accepted_sections_pass(before, after)
-  tx.guard_rule("all of an accepted survey's sections pass", sections_pass)
-  if needs_proof(tx) {
-    proved require if invariants.hold(before) { sections_pass }
-  }
-}
-
-// This is false only in state.tests, whose fake changes break the rules on purpose. package.stet
-// keeps a route from skipping its proof. `keeps_rule` makes the same test by itself.
-inline fn needs_proof(tx: Tx) -> Bool { not tx.skips_proof }
-
 // ## Rules that only run
 
 // A request may break these, and then gets 409 with the message.
@@ -168,21 +180,4 @@ inline fn guard_limits(before: State, after: State, edit tx: Tx) {
     is_within_quotas(before, after),
     message: "The tunnel is at its quota.",
   )
-}
-
-// ## Rules that are only proved
-
-// These would be too slow to run, or are about rows that a change doesn't read.
-inline fn prove_changes_and_invariants(before: State, after: State, tx: Tx) {
-  if not needs_proof(tx) { return }
-
-  proved require changes.are_new_sections_assessed(before, after)
-  proved require changes.is_pay_kept_by_new_sections(before, after)
-  proved require changes.are_new_acceptances_designed(before, after)
-  proved require changes.are_paid_sections_kept(before, after)
-  proved require if invariants.hold(before) { invariants.hold(after) }
-  proved require if invariants.hold(before) { changes.are_failures_cleared(before, after) }
-  proved require if invariants.hold(before) {
-    changes.is_newest_highest(before.surveys, after.surveys)
-  }
 }
