@@ -1,12 +1,11 @@
 // These compare certificates with the words of README.md, on drawn histories of a short tunnel. The
 // model counts lengths in steps of 0.25 m, and money in centimes.
 import random
-import server/saved_state
-import ./access
 import ./billing { Percent }
 import ./pricing { Station }
+import ./samples
 import ./shapes { paying }
-import ./state { Design, Section, Survey }
+import ./state { Survey }
 import ./statement { Line }
 import ./units { Francs, Metres, SquareMetres }
 
@@ -86,9 +85,6 @@ fn Model.bill(self, from: Int, to: Int, new_retention: Int?) -> Bill {
 
 // ## The same history, as it's stored
 
-const signature = Signature { by: "eva", at: Moment.epoch() }
-const design = Design { outline: "round", rock_class: "III" }
-
 fn place(step: Int) -> Chainage { Metres.units(250 * step - 1000) }
 
 fn as_entry(line: Line) -> Entry {
@@ -118,35 +114,21 @@ fn Run.survey(self) -> Survey {
     areas: paying(SquareMetres.units(area)),
   })
 
-  Survey {
-    design,
-    price: Francs.units(@price),
-    stations,
-    failing_sections: [],
-    submitted: signature,
-  }
+  Survey { ..samples.survey(stations), price: Francs.units(@price) }
 }
 
 fn Model.add_failure(edit self, edit stored: State, failure: Failure) {
   @failures.push(failure)
-  stored.sections.put(("t", failure.sent.zero_pad(3)), Private("t", Section {
-    chainage: place(failure.step),
-    design,
-    faults: [:rock_intrudes],
-    areas: paying(0),
-    submitted: signature,
-  }))
+  section = samples.section(place(failure.step), [:rock_intrudes])
+  stored.sections.put(("t", failure.sent.zero_pad(3)), Private("t", section))
 }
 
 // Surveys are accepted whatever they leave out, as they may be in older data.
-fn Model.accept(edit self, edit stored: State, viewer: Viewer, number: Int) {
+fn Model.accept(edit self, edit stored: State, number: Int) {
   @runs[number - 1].is_accepted = true
   survey = @runs[number - 1].survey()
   stored.surveys.put(("t", number), Private("t", survey))
-  stored.ledgers.put(
-    "t",
-    Private("t", viewer.coverage(stored.ledgers).laid_with(survey.piece(number))),
-  )
+  samples.pay(edit stored, survey.piece(number))
 }
 
 fn Model.issue(edit self, edit stored: State, viewer: Viewer, from: Int, to: Int, retention: Int?) {
@@ -154,7 +136,7 @@ fn Model.issue(edit self, edit stored: State, viewer: Viewer, from: Int, to: Int
   bill = drafted.as_bill()
   expect bill == @bill(from, to, retention)
   @bills.push(bill)
-  expect record(edit stored, viewer, drafted, signature) == @bills.size
+  expect record(edit stored, viewer, drafted, samples.by_eva) == @bills.size
 
   if to - from == steps and bill.held.is_empty() {
     expect @bills.sum(it => it.due) + bill.retained
@@ -163,9 +145,8 @@ fn Model.issue(edit self, edit stored: State, viewer: Viewer, from: Int, to: Int
 }
 
 test "certificates agree with a plain model, and add up to the statement" (seed: Int) {
-  var rng = random.new(seed), model = Model {}, stored = State {}
-  stored.roles.put(("t", "eva"), :engineer)
-  viewer = access.writer(stored, saved_state.fake_tx("eva", Moment.epoch(), 0), "t", :certify)
+  var rng = random.new(seed), model = Model {}, stored = samples.staffed()
+  viewer = samples.viewer(stored)
   for sent in 0..30 {
     from = rng.below(steps)
     to = from + 1 + rng.below(steps - from)
@@ -178,7 +159,7 @@ test "certificates agree with a plain model, and add up to the statement" (seed:
       }
       4..=6 => {
         waiting = List.filled_by(model.runs.size, i => i).filter(i => not model.runs[i].is_accepted)
-        if rng.choice(waiting) is some(i) { model.accept(edit stored, viewer, i + 1) }
+        if rng.choice(waiting) is some(i) { model.accept(edit stored, i + 1) }
       }
       7 => model.issue(edit stored, viewer, 0, steps, retention)
       else => model.issue(edit stored, viewer, from, to, retention)

@@ -1,11 +1,8 @@
 // These compare both lists with the words of README.md, on drawn histories of a short tunnel. The
 // model knows a section's age by its place in a list, and counts lengths in steps of 0.25 m.
 import random
-import server/saved_state
-import ./access
-import ./coverage { Coverage }
-import ./shapes { paying }
-import ./state { Design, Side, Signature }
+import ./samples
+import ./state { Design, Side }
 
 const last_step = 8
 
@@ -135,38 +132,26 @@ fn World.original_id(self, section: Int) -> Text? {
 }
 
 table design_of(terms: Terms) -> Design {
-  :usual         => Design { outline: "round", rock_class: "III" }
-  :other_outline => Design { outline: "box", rock_class: "III" }
-  :other_class   => Design { outline: "round", rock_class: "IV" }
+  :usual         => samples.design
+  :other_outline => Design { ..samples.design, outline: "box" }
+  :other_class   => Design { ..samples.design, rock_class: "IV" }
 }
 
-const signature = Signature { by: "cla", at: Moment.epoch() }
-
 fn World.survey(self, run: Run) -> Survey {
-  Survey {
-    design: design_of(:usual),
-    price: 200,
-    stations: run.sections.map(it => Station {
-      section: id_of(it),
-      chainage: @chainage(it),
-      areas: paying(1),
-      original: @original_id(it),
-    }),
-    failing_sections: run.sections.filter(it => @sent[it].is_failed).map(id_of),
-    submitted: signature,
-  }
+  stations = run.sections.map(it => {
+    Station { ..samples.station(id_of(it), @chainage(it)), original: @original_id(it) }
+  })
+
+  failing_sections = run.sections.filter(it => @sent[it].is_failed).map(id_of)
+  Survey { ..samples.survey(stations), failing_sections }
 }
 
 fn World.stored(self) -> State {
-  var stored = State {}, ledger = Coverage()
-  stored.roles.put(("t", "cla"), :crew)
+  var stored = samples.staffed()
   for i, sent in @sent {
     section = Section {
-      chainage: @chainage(i),
+      ..samples.section(@chainage(i), if sent.is_failed { [:rock_intrudes] } else { [] }),
       design: design_of(sent.terms),
-      faults: if sent.is_failed { [:rock_intrudes] } else { [] },
-      areas: paying(1),
-      submitted: signature,
       reassessed_from: sent.source.map(id_of),
       original: @original_id(i),
       side: sent.side,
@@ -185,10 +170,9 @@ fn World.stored(self) -> State {
   for i, run in @runs {
     survey = @survey(run)
     stored.surveys.put(("t", i + 1), Private("t", survey))
-    if run.is_accepted { ledger = ledger.laid_with(survey.piece(i + 1)) }
+    if run.is_accepted { samples.pay(edit stored, survey.piece(i + 1)) }
   }
 
-  stored.ledgers.put("t", Private("t", ledger))
   stored
 }
 
@@ -199,7 +183,7 @@ fn World.omissions(self, sections: [Int]) -> List<Omission> {
 test "both lists agree with a plain model" (seed: Int) {
   world = World.drawn(seed)
   stored = world.stored()
-  viewer = access.writer(stored, saved_state.fake_tx("cla", Moment.epoch(), 0), "t", :view)
+  viewer = samples.viewer(stored)
   for i, run in world.runs {
     survey = world.survey(run)
     expect unresolved_failures(stored, viewer, survey)

@@ -3,16 +3,14 @@
 
 import format
 import ./assessment { WideGap, Zone }
+import ./samples { by_eva, pay }
 import ./shapes { at, circle, measured, paying, rectangle, sound_rock }
 import ./units { Metres }
 
-// A State with one tunnel, whose id is "t". Eva is its engineer, and Cla is on its crew. Of its
-// surveys, 1 could be accepted, 2 has a failing section, and 3 is accepted.
+// Of its surveys, 1 could be accepted, 2 has a failing section, and 3 is accepted.
 fn sample_state() -> State {
-  var state = State {}
+  var state = samples.staffed()
   add_tunnel(edit state, "t")
-  state.roles.put(("t", "eva"), :engineer)
-  state.roles.put(("t", "cla"), :crew)
   add_outline(edit state, "round", 5000)
   state.rock_classes.put(("t", "III"), Private("t", sound_rock()))
   add_section(edit state, "start", [], chainage: 0)
@@ -35,17 +33,9 @@ fn add_outline(edit state: State, name: Str, radius: Int) {
 }
 
 fn add_section(edit state: State, id: Str, faults: [Fault], chainage: Chainage = 10) {
-  section = Section {
-    chainage,
-    design: Design { outline: "round", rock_class: "III" },
-    faults,
-    areas: paying(1),
-    submitted: Signature { by: "cla", at: Moment.epoch() },
-  }
-
   var measurement = clear_measurement()
   if faults.has(:rock_intrudes) { measurement.findings.offsets[0] = -1 }
-  state.sections.put(("t", id), Private("t", section))
+  state.sections.put(("t", id), Private("t", samples.section(chainage, faults)))
   state.measurements.put(("t", id), Private("t", measurement))
 }
 
@@ -58,16 +48,10 @@ fn clear_measurement() -> Measurement {
 
 // From 0 to the section `end`.
 fn survey_to(end: Str) -> Survey {
-  Survey {
-    design: Design { outline: "round", rock_class: "III" },
-    price: 200,
-    stations: [
-      Station { section: "start", chainage: 0, areas: paying(1) },
-      Station { section: end, chainage: if end == "middle" { 5 } else { 10 }, areas: paying(1) },
-    ],
-    failing_sections: if end == "tight" { ["tight"] } else { [] },
-    submitted: Signature { by: "cla", at: Moment.epoch() },
-  }
+  last = samples.station(end, if end == "middle" { 5 } else { 10 })
+  var survey = samples.survey([samples.station("start", 0), last])
+  if end == "tight" { survey.failing_sections = ["tight"] }
+  survey
 }
 
 fn add_survey(edit state: State, number: Int, end: Str) {
@@ -77,11 +61,6 @@ fn add_survey(edit state: State, number: Int, end: Str) {
 fn accept(edit state: State, number: Number, to: Chainage = 10) {
   sign_off(edit state, number)
   pay(edit state, Piece { from: 0, to, number })
-}
-
-fn pay(edit state: State, piece: Piece) {
-  ledger = unsealed(state.ledgers.get("t")) else Coverage()
-  state.ledgers.put("t", Private("t", ledger.laid_with(piece)))
 }
 
 fn sign_off(edit state: State, number: Int) {
@@ -133,7 +112,7 @@ test "only an engineer adds to the design, and nobody rewrites it" {
 }
 
 test "only an engineer moves the design" {
-  stretch = Private("t", Design { outline: "round", rock_class: "III" })
+  stretch = Private("t", samples.design)
   expect broken_by("eva", state => state.stretches.put(("t", 1), stretch)) is none
   expect broken_by("cla", state => state.stretches.put(("t", 1), stretch)) == design_rule
   expect broken_by("eva", state => state.layouts.put("t", Private("t", Coverage()))) is none
@@ -330,8 +309,6 @@ fn line(from: Chainage, to: Chainage, survey: Int) -> Line {
   Line { survey, design, price, estimate: format.Flat(pricing.estimate(stations, price, from, to)) }
 }
 
-const by_eva = Signature { by: "eva", at: Moment.epoch() }
-
 fn first_issue() -> Issue {
   Issue {
     number: 1,
@@ -437,13 +414,12 @@ test "each table's quota is as README.md says" {
     ("certificates", 1000),
   )
   (survey, certificate) = (survey_to("clear"), first_issue().certificate)
-  section = sample_state().sections.get(("t", "clear")) else panic("the sample has it")
   var state = State {}
   for count in 1..=quota + 1 {
     match name {
       "classes" => state.rock_classes.put(("t", "{count}"), Private("t", sound_rock()))
       "stretches" => state.stretches.put(("t", count), Private("t", survey.design))
-      "sections" => state.sections.put(("t", "{count}"), section)
+      "sections" => state.sections.put(("t", "{count}"), Private("t", samples.section(10, [])))
       "certificates" => state.certificates.put(("t", count), Private("t", certificate))
       else => state.surveys.put(("t", count), Private("t", survey))
     }
