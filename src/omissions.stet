@@ -28,15 +28,9 @@ pub fn unresolved_failures(state: State, viewer: Viewer, survey: Survey) -> List
     result.any(it => it.section == id) == is_unresolved_failure(state, viewer.tunnel(), survey, id)
   }
 
-  var unresolved = List<Omission>()
-  for (_, id) in keys_between(state.sections, viewer.tunnel(), survey.from(), survey.to()) {
-    section = viewer.section(state.sections, id)
-    if is_unresolved(survey, id, section) {
-      unresolved.push(Omission { chainage: section.chainage, section: id })
-    }
-  }
-
-  unresolved
+  failures_between(state.sections, viewer, survey.from(), survey.to(), (id, failure) => {
+    is_unresolved(survey, id, failure)
+  })
 }
 
 // Whether one of its survey's unresolved failures lies on a line of the statement, ends included.
@@ -47,24 +41,41 @@ pub fn unresolved_failures(state: State, viewer: Viewer, survey: Survey) -> List
 pub fn is_held(state: State, viewer: Viewer, line: Piece) -> Bool {
   claim result == has_unresolved_failure(state, viewer.tunnel(), line)
 
-  failures = keys_between(state.sections, viewer.tunnel(), line.from, line.to)
-    .map(key => key.1)
-    .filter(id => {
-      section = viewer.section(state.sections, id)
-      not section.faults.is_empty() and line.from <= section.chainage <= line.to
-    })
-
-  // The index misses none.
-  prove every id: Text {
-    failures.has(id) == is_failure_on(state, viewer.tunnel(), line, id)
-  }
-
+  failures = failures_between(state.sections, viewer, line.from, line.to, (_, _) => true)
   if failures.is_empty() { return false }
   survey = viewer.survey(state.surveys, line.number)
-  prove has_unresolved_failure(state, viewer.tunnel(), line)
-    == any id in failures { is_unresolved_failure(state, viewer.tunnel(), survey, id) }
+  prove has_unresolved_failure(state, viewer.tunnel(), line) == any it in failures {
+    is_unresolved_failure(state, viewer.tunnel(), survey, it.section)
+  }
 
-  failures.any(id => is_unresolved(survey, id, viewer.section(state.sections, id)))
+  failures.any(it => is_unresolved(survey, it.section, viewer.section(state.sections, it.section)))
+}
+
+// The failed sections on a length, ends included, that pass a test.
+fn failures_between(
+  sections: Sections,
+  viewer: Viewer,
+  from: Chainage,
+  to: Chainage,
+  counts: pure fn(Str, Section) -> Bool,
+) -> List<Omission> {
+  claim every id: Text {
+    result.any(it => it.section == id)
+      == (invariants.opened(sections.row((viewer.tunnel(), id))) is some(section)
+        and not section.faults.is_empty()
+        and from <= section.chainage <= to
+        and counts(id, section))
+  }
+
+  var failures = List<Omission>()
+  for (_, id) in take keys_between(sections, viewer.tunnel(), from, to) {
+    section = viewer.section(sections, id)
+    if not section.faults.is_empty() and from <= section.chainage <= to and counts(id, section) {
+      failures.push(Omission { chainage: section.chainage, section: id })
+    }
+  }
+
+  failures
 }
 
 fn keys_between(
