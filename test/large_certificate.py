@@ -10,8 +10,9 @@ ENTRIES = 5000
 
 
 def each_metre(tunnel, radius, count):
+    points = ring(radius, 8)
     with ThreadPoolExecutor(4) as pool:
-        return list(pool.map(lambda at: tunnel.add_section(at, ring(radius, 8))["id"], range(count)))
+        return list(pool.map(lambda at: tunnel.add_section(at, points)["id"], range(count)))
 
 
 def short_surveys(tunnel, radius):
@@ -40,7 +41,8 @@ def with_large_certificate(accept_surveys):
 
         server.kill()
         server.start()
-        assert tunnel.read_certificate(1) == first and tunnel.read_certificate(2, "reading it") == second
+        assert tunnel.read_certificate(1) == first
+        assert tunnel.read_certificate(2, "reading it") == second
 
 
 if __name__ == "__main__":
